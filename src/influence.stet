@@ -1,0 +1,70 @@
+// The influence line: how much a load at each position bends the beam.
+import csv
+import error
+import ./units { Ordinate, Position }
+
+pub data Point { position: Position, ordinate: Ordinate }
+
+// The line is straight between its points, and 0 outside them. `peak` is how far it gets from 0.
+pub type Line { pub readonly points: List<Point>, pub readonly peak: Ordinate }
+  claim @points.size >= 2 and is_rising(@points)
+  claim @peak > 0 and every point in @points { -@peak <= point.ordinate <= @peak }
+
+spec fn is_rising(points: [Point]) -> Bool {
+  every i in 1..points.size { points[i - 1].position < points[i].position }
+}
+
+pub fn Line.new(take points: List<Point>) -> Line {
+  if points.size < 2 { fail error.other("it needs at least two rows") }
+  if not (every i in 1..points.size { points[i - 1].position < points[i].position }) {
+    fail error.other("each position has to be at least 1 mm past the one before")
+  }
+
+  var peak: Ordinate = 0
+  for point in points { peak = max(peak, point.ordinate.abs()) }
+  if peak == 0 { fail error.other("every value is 0") }
+
+  Line { points, peak }
+}
+
+pub fn Line.start(self) -> Position { @points[0].position }
+pub fn Line.end(self) -> Position { @points[@points.size - 1].position }
+pub fn Line.covers(self, position: Int) -> Bool { @start() <= position <= @end() }
+
+pub fn Line.at(self, position: Int) -> Ordinate {
+  claim -@peak <= result <= @peak
+  claim if not @covers(position) { result == 0 }
+
+  if not @covers(position) { return 0 }
+  next = @points.partition_point(point => point.position < position)
+  if next == 0 { return @points[0].ordinate }
+  between(@points[next - 1], @points[next], position)
+}
+
+fn between(left: Point, right: Point, position: Int) -> Ordinate {
+  require left.position < position <= right.position
+  claim min(left.ordinate, right.ordinate) <= result <= max(left.ordinate, right.ordinate)
+
+  rise = right.ordinate - left.ordinate
+  left.ordinate + rise * (position - left.position) / (right.position - left.position)
+}
+
+data Row is csv.Csv { position_m: F64, knm_per_kn: F64 }
+
+pub fn parse(text: Str) -> Line {
+  rows = csv.decode<Row>(text, ',', csv.RecordOptions { trim_cells: true })
+  Line(
+    rows.map(
+      row => row.point() else fail error.other(
+        "the row at {row.position_m} m is out of range: a position may be up to 100,000 m from 0, and a value up to 1,000"
+      )
+    )
+  )
+}
+
+fn Row.point(self) -> Point? {
+  Point {
+    position: try Position.of(try units.scaled(@position_m, 1e3)),
+    ordinate: try Ordinate.of(try units.scaled(@knm_per_kn, 1e6)),
+  }
+}

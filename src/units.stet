@@ -1,0 +1,14 @@
+// The measures that the program works in. They're all whole numbers, so that a bound and an effect
+// compare exactly. Their ranges are far beyond any real bridge or truck, and keep products in range.
+
+// A place along the bridge, in millimeters.
+pub type Position = Int where -100_000_000 <= it <= 100_000_000
+
+// How much a unit load bends the beam, in millionths of a kN·m per kN.
+pub type Ordinate = Int where -1_000_000_000 <= it <= 1_000_000_000
+
+// Returns the nearest whole number to `value * scale`, or none if that's no Int.
+pub fn scaled(value: F64, scale: F64) -> Int? { (value * scale).round().to_int() }
+
+expect scaled(1.2346, 1000.0) == 1235 and scaled(-0.0004, 1000.0) == 0
+expect scaled(1e300, 1000.0) is none
