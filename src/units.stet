@@ -1,11 +1,22 @@
 // The measures that the program works in. They're all whole numbers, so that a bound and an effect
-// compare exactly. Their ranges are far beyond any real bridge or truck, and keep products in range.
+// compare exactly. Their ranges are far beyond any real bridge or truck, and keep products in
+// range.
 
 // A place along the bridge, in millimeters.
 pub type Position = Int where -100_000_000 <= it <= 100_000_000
 
 // How much a unit load bends the beam, in millionths of a kN·m per kN.
 pub type Ordinate = Int where -1_000_000_000 <= it <= 1_000_000_000
+
+// A length along a truck or the bridge, in millimeters.
+pub type Distance = Int where 0 <= it <= 1_000_000_000
+
+// In kilograms.
+pub type Weight = Int where 1 <= it <= 1_000_000_000
+
+// In meters an hour. At the most, a truck moves 1 mm in a microsecond, so there's a moment when
+// it's at each position.
+pub type Speed = Int where 1 <= it <= 3_600_000
 
 // Returns the nearest whole number to `value * scale`, or none if that's no Int.
 pub fn scaled(value: F64, scale: F64) -> Int? { (value * scale).round().to_int() }

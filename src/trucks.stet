@@ -1,0 +1,63 @@
+// A recorded truck, and how it moves. Its front axle reaches the bridge at its recorded time, and
+// it keeps its recorded speed.
+import ./periods { Period }
+import ./units { Distance, Speed, Weight }
+
+// A speed of 1 m an hour covers a millimeter in this many microseconds.
+const micros_per_mm = 3_600_000
+
+pub data Truck { id: Int, time: Moment, speed: Speed, weight: Weight }
+
+// Returns how many whole millimeters the truck has come since its time, which is negative before
+// it.
+pub fn Truck.traveled(self, moment: Moment) -> Int {
+  claim result * micros_per_mm <= (moment - @time).micros() * @speed < (result + 1) * micros_per_mm
+
+  (moment - @time).micros().mul_div(@speed, micros_per_mm, :floor)
+    else panic("a truck moves at most 1 mm in a microsecond")
+}
+
+// Returns the shortest time in which the truck travels `distance`.
+pub fn Truck.time_to_travel(self, distance: Distance) -> Duration {
+  (distance * micros_per_mm).ceil_div(@speed) * 1us
+}
+
+// Returns the period in which the truck has traveled from 0 to `distance`. With the bridge's length
+// plus the truck's, that's its stay on the bridge.
+pub fn Truck.stay(self, distance: Distance) -> Period {
+  claim result.first == @time
+  claim every moment: Moment { result.has(moment) == (0 <= @traveled(moment) <= distance) }
+
+  micros = ((distance + 1) * micros_per_mm - 1) / @speed
+  Period { first: @time, last: @time + micros * 1us }
+}
+
+// `offset` is how far it is behind the front axle.
+pub data Axle { offset: Distance, weight: Weight }
+
+// A truck whose axles are known.
+pub type Vehicle {
+  pub readonly truck: Truck,
+  pub readonly axles: List<Axle>,
+  pub readonly length: Distance,
+}
+  claim @axles.sum(axle => axle.weight) == @truck.weight
+  claim every axle in @axles { axle.offset <= @length }
+
+// The ways that a truck's axles can contradict what its group's bound assumed.
+pub type Misfit = wrong_total(Int) | too_long(Distance)
+
+pub fn Vehicle.new(truck: Truck, take axles: List<Axle>, max_length: Distance) -> Vehicle {
+  claim if succeeds {
+    result.truck == truck and result.axles == old axles and result.length <= max_length
+  }
+
+  total = axles.sum(axle => Int(axle.weight))
+  if total != truck.weight { fail Misfit.wrong_total(total) }
+
+  var length: Distance = 0
+  for axle in axles { length = max(length, axle.offset) }
+  if length > max_length { fail Misfit.too_long(length) }
+
+  Vehicle { truck, axles, length }
+}
