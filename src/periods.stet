@@ -8,3 +8,67 @@ pub fn Period.has(self, moment: Moment) -> Bool { @first <= moment <= @last }
 pub fn Period.overlaps(self, other: Period) -> Bool {
   @first <= other.last and other.first <= @last
 }
+
+// The items of a list at `from..to`.
+pub data Run { from: Size, to: Size } where from < to
+
+// Splits stays, which are in order of arrival, wherever the bridge is empty. A slow truck can
+// outlast several that came after it, so a gap is measured from the latest departure so far.
+pub fn runs(stays: [Period]) -> List<Run> {
+  proved require every i in 1..stays.size { stays[i - 1].first <= stays[i].first }
+
+  // Each stay is in one run.
+  claim tiles(result, stays.size)
+  claim every run in result { run.to <= stays.size }
+
+  // Stays that overlap are never parted.
+  claim every run in result { is_gap(stays, run.to) }
+
+  // Stays are only joined if the bridge was never empty between them.
+  claim every run in result {
+    every at in run.from + 1..run.to { is_joined(stays, at) }
+  }
+
+  var found = List<Run>(), from = 0
+  var latest = (stays.first() else return found).last
+  for at, stay in stays {
+    invariant 0 <= from <= at and (from < at or at == 0) and tiles(found, from)
+    invariant every run in found { run.to <= from and is_gap(stays, run.to) }
+    invariant every run in found {
+      every i in run.from + 1..run.to { is_joined(stays, i) }
+    }
+
+    invariant every i in from + 1..at { is_joined(stays, i) }
+    invariant every i in 0..at { stays[i].last <= latest }
+    invariant any i in 0..max(at, 1) { stays[i].last == latest }
+
+    if stay.first > latest {
+      found.push(Run { from, to: at })
+      from = at
+    }
+
+    latest = max(latest, stay.last)
+  }
+
+  found.push(Run { from, to: stays.size })
+  found
+}
+
+// The runs follow one another from 0 to `size`.
+pub spec fn tiles(runs: [Run], size: Int) -> Bool {
+  if runs.size == 0 { return size == 0 }
+  runs[0].from == 0
+    and runs[runs.size - 1].to == size
+    and every i in 1..runs.size { runs[i - 1].to == runs[i].from }
+}
+
+// Every stay before `at` is over before any other begins.
+pub spec fn is_gap(stays: [Period], at: Int) -> Bool {
+  0 <= at <= stays.size and every i in 0..at {
+    every j in at..stays.size { stays[i].last < stays[j].first }
+  }
+}
+
+spec fn is_joined(stays: [Period], at: Int) -> Bool {
+  0 <= at < stays.size and any i in 0..at { stays[at].first <= stays[i].last }
+}

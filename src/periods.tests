@@ -1,0 +1,19 @@
+fn run_sizes(seconds: [(Int, Int)]) -> List<Int> {
+  stays = seconds.map(((first, last)) => Period {
+    first: Moment.from_seconds(first),
+    last: Moment.from_seconds(last),
+  })
+
+  runs(stays).map(run => run.to - run.from)
+}
+
+test "a run lasts until the bridge is empty" {
+  expect run_sizes([]) == []
+  expect run_sizes([(0, 2), (3, 5)]) == [1, 1]
+  expect run_sizes([(0, 2), (2, 4), (4, 6), (7, 8)]) == [3, 1]
+  expect run_sizes([(5, 5), (5, 5)]) == [2]
+}
+
+test "a slow truck joins those that overtake it" {
+  expect run_sizes([(0, 10), (1, 2), (5, 6), (9, 12), (13, 14)]) == [4, 1]
+}
