@@ -1,7 +1,7 @@
 // The influence line: how much a load at each position bends the beam.
 import csv
 import error
-import ./units { Ordinate, Position }
+import ./units { Length, Ordinate, Position }
 
 pub data Point { position: Position, ordinate: Ordinate }
 
@@ -11,7 +11,9 @@ pub type Line { pub readonly points: List<Point>, pub readonly peak: Ordinate }
   claim @peak > 0 and every point in @points { -@peak <= point.ordinate <= @peak }
 
 spec fn is_rising(points: [Point]) -> Bool {
-  every i in 1..points.size { points[i - 1].position < points[i].position }
+  every j in 0..points.size {
+    every i in 0..j { points[i].position < points[j].position }
+  }
 }
 
 pub fn Line.new(take points: List<Point>) -> Line {
@@ -29,11 +31,15 @@ pub fn Line.new(take points: List<Point>) -> Line {
 
 pub fn Line.start(self) -> Position { @points[0].position }
 pub fn Line.end(self) -> Position { @points[@points.size - 1].position }
+pub fn Line.length(self) -> Length { @end() - @start() }
 pub fn Line.covers(self, position: Int) -> Bool { @start() <= position <= @end() }
 
 pub fn Line.at(self, position: Int) -> Ordinate {
   claim -@peak <= result <= @peak
   claim if not @covers(position) { result == 0 }
+  claim every point in @points {
+    if point.position == position { result == point.ordinate }
+  }
 
   if not @covers(position) { return 0 }
   next = @points.partition_point(point => point.position < position)

@@ -1,7 +1,7 @@
 // A recorded truck, and how it moves. Its front axle reaches the bridge at its recorded time, and
 // it keeps its recorded speed.
 import ./periods { Period }
-import ./units { Distance, Speed, Weight }
+import ./units { Distance, Length, Speed, Weight }
 
 // A speed of 1 m an hour covers a millimeter in this many microseconds.
 const micros_per_mm = 3_600_000
@@ -33,21 +33,21 @@ pub fn Truck.stay(self, distance: Distance) -> Period {
 }
 
 // `offset` is how far it is behind the front axle.
-pub data Axle { offset: Distance, weight: Weight }
+pub data Axle { offset: Length, weight: Weight }
 
 // A truck whose axles are known.
 pub type Vehicle {
   pub readonly truck: Truck,
   pub readonly axles: List<Axle>,
-  pub readonly length: Distance,
+  pub readonly length: Length,
 }
   claim @axles.sum(axle => axle.weight) == @truck.weight
   claim every axle in @axles { axle.offset <= @length }
 
 // The ways that a truck's axles can contradict what its group's bound assumed.
-pub type Misfit = wrong_total(Int) | too_long(Distance)
+pub type Misfit = wrong_total(Int) | too_long(Length)
 
-pub fn Vehicle.new(truck: Truck, take axles: List<Axle>, max_length: Distance) -> Vehicle {
+pub fn Vehicle.new(truck: Truck, take axles: List<Axle>, max_length: Length) -> Vehicle {
   claim if succeeds {
     result.truck == truck and result.axles == old axles and result.length <= max_length
   }
@@ -55,7 +55,7 @@ pub fn Vehicle.new(truck: Truck, take axles: List<Axle>, max_length: Distance) -
   total = axles.sum(axle => Int(axle.weight))
   if total != truck.weight { fail Misfit.wrong_total(total) }
 
-  var length: Distance = 0
+  var length: Length = 0
   for axle in axles { length = max(length, axle.offset) }
   if length > max_length { fail Misfit.too_long(length) }
 

@@ -8,7 +8,10 @@ pub type Position = Int where -100_000_000 <= it <= 100_000_000
 // How much a unit load bends the beam, in millionths of a kN·m per kN.
 pub type Ordinate = Int where -1_000_000_000 <= it <= 1_000_000_000
 
-// A length along a truck or the bridge, in millimeters.
+// The length of a bridge or a truck, in millimeters.
+pub type Length = Int where 0 <= it <= 200_000_000
+
+// How far a truck has come, in millimeters.
 pub type Distance = Int where 0 <= it <= 1_000_000_000
 
 // In kilograms.
@@ -17,6 +20,9 @@ pub type Weight = Int where 1 <= it <= 1_000_000_000
 // In meters an hour. At the most, a truck moves 1 mm in a microsecond, so there's a moment when
 // it's at each position.
 pub type Speed = Int where 1 <= it <= 3_600_000
+
+// A Weight times an Ordinate, or a sum of those.
+pub type Effect = i128
 
 // Returns the nearest whole number to `value * scale`, or none if that's no Int.
 pub fn scaled(value: F64, scale: F64) -> Int? { (value * scale).round().to_int() }
