@@ -9,6 +9,18 @@ pub fn Period.overlaps(self, other: Period) -> Bool {
   @first <= other.last and other.first <= @last
 }
 
+// Returns the shortest period that has all of these.
+pub fn span(periods: [Period]) -> Period {
+  require periods.size > 0
+
+  var whole = periods[0]
+  for period in periods {
+    whole = Period { first: min(whole.first, period.first), last: max(whole.last, period.last) }
+  }
+
+  whole
+}
+
 // The items of a list at `from..to`.
 pub data Run { from: Size, to: Size } where from < to
 

@@ -1,0 +1,113 @@
+// Rolls vehicles across the bridge, and finds the worst moment of each crossing.
+import ./effects { Load }
+import ./influence { Line }
+import ./periods { Period }
+import ./trucks { Vehicle }
+import ./units { Effect }
+
+// All that happens from when a truck comes onto an empty bridge until it's empty again. `moment` is
+// when the beam is bent most, and `effect` and `loads` are for that moment.
+pub type Crossing {
+  pub readonly period: Period,
+  pub readonly truck_count: Size,
+  pub readonly moment: Moment,
+  pub readonly effect: Effect,
+  pub readonly loads: List<Load>,
+}
+  claim @loads.sum(load => load.effect) == @effect
+
+// What a crossing is ranked by, since bending either way can do harm.
+pub fn Crossing.severity(self) -> Effect { @effect.abs() }
+
+// Returns the crossings that these vehicles make. There may be several, since trucks that seemed
+// close enough to share the bridge may turn out too short to.
+pub fn find(line: Line, vehicles: [Vehicle]) -> List<Crossing> {
+  proved require every i in 1..vehicles.size {
+    vehicles[i - 1].truck.time <= vehicles[i].truck.time
+  }
+
+  claim every crossing in result { is_limited(crossing, line, vehicles) }
+
+  stays = vehicles.map(vehicle => effects.stay(line, vehicle))
+  var found = List<Crossing>()
+  for run in periods.runs(stays) {
+    invariant every crossing in found { is_limited(crossing, line, vehicles) }
+
+    crossing = assess(line, vehicles[run.from..run.to], stays[run.from..run.to])
+    proof part_weighs_less(line, vehicles, run.from, run.to, crossing.moment)
+    found.push(crossing)
+  }
+
+  found
+}
+
+// A crossing does no more than the weight that was on the bridge would at the line's peak.
+pub spec fn is_limited(crossing: Crossing, line: Line, vehicles: [Vehicle]) -> Bool {
+  limit = line.peak * vehicles.sum(vehicle => effects.weight_on(line, vehicle, crossing.moment))
+  -limit <= crossing.effect <= limit
+}
+
+proof fn part_weighs_less(line: Line, vehicles: [Vehicle], from: Int, to: Int, moment: Moment) {
+  require 0 <= from <= to <= vehicles.size
+  claim vehicles[from..to].sum(vehicle => effects.weight_on(line, vehicle, moment))
+    <= vehicles.sum(vehicle => effects.weight_on(line, vehicle, moment))
+}
+
+fn assess(line: Line, vehicles: [Vehicle], stays: [Period]) -> Crossing {
+  require vehicles.size == stays.size > 0
+  claim is_limited(result, line, vehicles)
+
+  moment = worst_moment(line, vehicles, stays)
+  proof effects.effect_is_limited(line, vehicles, moment)
+  Crossing {
+    period: periods.span(stays),
+    truck_count: vehicles.size,
+    moment,
+    effect: effects.effect_at(line, vehicles, moment),
+    loads: effects.loads_at(line, vehicles, moment),
+  }
+}
+
+// The effect changes at a steady rate between turning moments, so it's worst at one of them. The
+// earliest wins a tie.
+fn worst_moment(line: Line, vehicles: [Vehicle], stays: [Period]) -> Moment {
+  var worst = stays[0].first, severity: Effect = 0
+
+  // On a long bridge, a crossing can go on for hours. So only the vehicles that are near the one in
+  // hand are added up, which are those whose stays come within a microsecond of its own.
+  var near = List<Vehicle>(), arrived = 0
+  for at, vehicle in vehicles {
+    while arrived < vehicles.size and stays[arrived].first <= stays[at].last + 1us {
+      near.push(vehicles[arrived])
+      arrived += 1
+    }
+
+    near.retain(other => effects.stay(line, other).last >= stays[at].first - 1us)
+    for moment in turning_moments(line, vehicle) {
+      size = effects.effect_at(line, near, moment).abs()
+      if size > severity or (size == severity and moment < worst) {
+        (worst, severity) = (moment, size)
+      }
+    }
+  }
+
+  worst
+}
+
+// Returns the moments when an axle is at a point of the line. A line needn't be 0 at its ends, and
+// then the effect jumps, so the moments just before an axle comes on and just after it goes off
+// count too.
+fn turning_moments(line: Line, vehicle: Vehicle) -> List<Moment> {
+  truck = vehicle.truck
+  var moments = List<Moment>()
+  for axle in vehicle.axles {
+    moments.push(truck.time + truck.time_to_travel(axle.offset) - 1us)
+    for point in line.points {
+      moments.push(truck.time + truck.time_to_travel(axle.offset + point.position - line.start()))
+    }
+
+    moments.push(truck.time + truck.time_to_travel(axle.offset + line.length() + 1))
+  }
+
+  moments
+}
