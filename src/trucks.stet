@@ -8,6 +8,10 @@ const micros_per_mm = 3_600_000
 
 pub data Truck { id: Int, time: Moment, speed: Speed, weight: Weight }
 
+pub spec fn in_order(traffic: [Truck]) -> Bool {
+  every i in 1..traffic.size { traffic[i - 1].time <= traffic[i].time }
+}
+
 // Returns how many whole millimeters the truck has come since its time, which is negative before
 // it.
 pub fn Truck.traveled(self, moment: Moment) -> Int {

@@ -1,0 +1,108 @@
+// Finds the trucks that may have shared the bridge, and bounds their effect, without their axles.
+import ./crossings
+import ./effects
+import ./influence { Line }
+import ./periods { Period, Run }
+import ./trucks { Truck, Vehicle }
+import ./units { Effect, Length }
+
+// `max_length` is the furthest that any truck's last axle may be from its first.
+pub data Bridge { line: Line, max_length: Length }
+
+// The period in which a truck may have had an axle on the bridge.
+pub fn Bridge.longest_stay(self, truck: Truck) -> Period {
+  truck.stay(@line.length() + @max_length)
+}
+
+// `run` says which of the trucks are in it.
+pub data Group { run: Run, bound: Effect }
+
+pub fn find(bridge: Bridge, traffic: [Truck]) -> List<Group> {
+  proved require trucks.in_order(traffic)
+
+  // Each truck is in one group.
+  claim periods.tiles(result.map(group => group.run), traffic.size)
+  claim every group in result { group.run.to <= traffic.size }
+
+  // No truck is ever on the bridge with one from a later group.
+  claim every group in result { is_clear(bridge, traffic, group.run.to) }
+
+  claim every group in result {
+    is_bound(group.bound, bridge, traffic[group.run.from..group.run.to])
+  }
+
+  runs = periods.runs(traffic.map(truck => bridge.longest_stay(truck)))
+  runs.map(run => Group { run, bound: upper_bound(bridge, traffic[run.from..run.to]) })
+}
+
+spec fn is_clear(bridge: Bridge, traffic: [Truck], at: Int) -> Bool {
+  0 <= at <= traffic.size and every i in 0..at {
+    every j in at..traffic.size { bridge.longest_stay(traffic[i]).last < traffic[j].time }
+  }
+}
+
+// Returns the most weight that can be on the bridge at once, times the line's peak. In dense
+// traffic that's far less than the whole group's weight would give.
+fn upper_bound(bridge: Bridge, group: [Truck]) -> Effect {
+  proved require trucks.in_order(group)
+  claim is_bound(result, bridge, group)
+
+  var present = List<Truck>(), heaviest = 0
+  for at, truck in group {
+    invariant every moment: Moment { weight_on(bridge, group[..at], moment) <= heaviest }
+    invariant every moment: Moment {
+      if at == 0 or moment >= group[at - 1].time {
+        weight_on(bridge, group[..at], moment) == weight_on(bridge, present, moment)
+      }
+    }
+
+    present.retain(other => bridge.longest_stay(other).last >= truck.time)
+    present.push(truck)
+    heaviest = max(heaviest, present.sum(other => Int(other.weight)))
+  }
+
+  i128(heaviest) * bridge.line.peak
+}
+
+spec fn weight_on(bridge: Bridge, group: [Truck], moment: Moment) -> Int {
+  group.sum(truck => if bridge.longest_stay(truck).has(moment) { truck.weight } else { 0 })
+}
+
+pub spec fn is_bound(bound: Int, bridge: Bridge, group: [Truck]) -> Bool {
+  every moment: Moment { bridge.line.peak * weight_on(bridge, group, moment) <= bound }
+}
+
+// Whatever axles a group's trucks turn out to have, none of their crossings is worse than its
+// bound.
+pub proof fn bound_is_safe(
+  bridge: Bridge,
+  group: [Truck],
+  bound: Int,
+  vehicles: [Vehicle],
+  crossing: crossings.Crossing,
+) {
+  require is_bound(bound, bridge, group)
+  require vehicles.size == group.size
+  require every i, vehicle in vehicles {
+    vehicle.truck == group[i] and vehicle.length <= bridge.max_length
+  }
+
+  require crossings.is_limited(crossing, bridge.line, vehicles)
+  claim -bound <= crossing.effect <= bound
+
+  vehicles_weigh_less(bridge, group, vehicles, crossing.moment)
+}
+
+proof fn vehicles_weigh_less(bridge: Bridge, group: [Truck], vehicles: [Vehicle], moment: Moment) {
+  require vehicles.size == group.size
+  require every i, vehicle in vehicles {
+    vehicle.truck == group[i] and vehicle.length <= bridge.max_length
+  }
+
+  claim vehicles.sum(vehicle => effects.weight_on(bridge.line, vehicle, moment))
+    <= weight_on(bridge, group, moment)
+
+  if group.size > 0 {
+    vehicles_weigh_less(bridge, group[..group.size - 1], vehicles[..group.size - 1], moment)
+  }
+}
