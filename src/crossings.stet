@@ -12,12 +12,11 @@ pub type Crossing {
   pub readonly truck_count: Size,
   pub readonly moment: Moment,
   pub readonly effect: Effect,
+  pub readonly severity: Effect,  // what it's ranked by, since bending either way can do harm
   pub readonly loads: List<Load>,
 }
   claim @loads.sum(load => load.effect) == @effect
-
-// What a crossing is ranked by, since bending either way can do harm.
-pub fn Crossing.severity(self) -> Effect { @effect.abs() }
+  claim @severity == max(@effect, -@effect)
 
 // Returns the crossings that these vehicles make. There may be several, since trucks that seemed
 // close enough to share the bridge may turn out too short to.
@@ -58,12 +57,14 @@ fn assess(line: Line, vehicles: [Vehicle], stays: [Period]) -> Crossing {
   claim is_limited(result, line, vehicles)
 
   moment = worst_moment(line, vehicles, stays)
+  effect = effects.effect_at(line, vehicles, moment)
   proof effects.effect_is_limited(line, vehicles, moment)
   Crossing {
     period: periods.span(stays),
     truck_count: vehicles.size,
     moment,
-    effect: effects.effect_at(line, vehicles, moment),
+    effect,
+    severity: effect.abs(),
     loads: effects.loads_at(line, vehicles, moment),
   }
 }

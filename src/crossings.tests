@@ -26,7 +26,7 @@ test "trucks make one crossing only if they're on the bridge at once" {
 test "bending the other way counts, and keeps its sign" {
   line = line_of([(0, 0), (5_000, 1_000_000), (10_000, 0), (15_000, -2_000_000), (20_000, 0)])
   [crossing] = find(line, [vehicle(1, 0s, [(0, 1_000)])]) else panic("one")
-  expect crossing.effect == -2_000_000_000 and crossing.severity() == 2_000_000_000
+  expect crossing.effect == -2_000_000_000 and crossing.severity == 2_000_000_000
 }
 
 test "the worst moment can be just before a relieving axle comes on, or just after it goes off" {
