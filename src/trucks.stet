@@ -49,7 +49,7 @@ pub type Vehicle {
   claim every axle in @axles { axle.offset <= @length }
 
 // The ways that a truck's axles can contradict what its group's bound assumed.
-pub type Misfit = wrong_total(Int) | too_long(Length)
+pub type Misfit = wrong_total(Truck, total: Int) | too_long(Truck, length: Length)
 
 pub fn Vehicle.new(truck: Truck, take axles: List<Axle>, max_length: Length) -> Vehicle {
   claim if succeeds {
@@ -57,11 +57,11 @@ pub fn Vehicle.new(truck: Truck, take axles: List<Axle>, max_length: Length) -> 
   }
 
   total = axles.sum(axle => Int(axle.weight))
-  if total != truck.weight { fail Misfit.wrong_total(total) }
+  if total != truck.weight { fail Misfit.wrong_total(truck, total) }
 
   var length: Length = 0
   for axle in axles { length = max(length, axle.offset) }
-  if length > max_length { fail Misfit.too_long(length) }
+  if length > max_length { fail Misfit.too_long(truck, length) }
 
   Vehicle { truck, axles, length }
 }

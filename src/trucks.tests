@@ -19,9 +19,10 @@ test "a truck is at each distance at the time that's given for it" (
 test "axles have to add up to the truck's weight, and fit the longest truck" {
   axles: List<Axle> = [Axle { offset: 0, weight: 10_000 }, Axle { offset: 6_000, weight: 20_000 }]
   expect Vehicle(truck, axles, 6_000).length == 6_000
-  expect Vehicle(truck, axles, 5_999) fails :too_long(6_000)
+  expect Vehicle(truck, axles, 5_999) fails :too_long(_, 6_000)
   expect Vehicle(Truck { ..truck, weight: each(29_999, 30_001) }, axles, 6_000) fails :wrong_total(
-    30_000
+    _,
+    30_000,
   )
-  expect Vehicle(truck, [], 6_000) fails :wrong_total(0)
+  expect Vehicle(truck, [], 6_000) fails :wrong_total(_, 0)
 }

@@ -1,0 +1,79 @@
+import ./samples { line_of, simple_span, vehicle }
+
+// Runs a search, and returns the list and the ids of the trucks whose axles were fetched.
+fn search(bridge: Bridge, vehicles: [Vehicle], room: Room) -> (List<Crossing>, List<Int>) {
+  var fetched = List<Int>()
+  outcome = run(bridge, vehicles.map(one => one.truck), room, members => {
+    fetched.extend(members.map(truck => truck.id))
+    members.map(truck => vehicles[truck.id].axles)
+  })
+
+  (outcome.ranking.listed, fetched)
+}
+
+fn ids(listed: [Crossing]) -> List<Int> { listed.map(crossing => crossing.loads[0].truck.id) }
+
+fn bridge() -> Bridge { Bridge { line: simple_span(), max_length: 20_000 } }
+
+test "a short truck beats a heavier long one, and a light one isn't fetched" {
+  vehicles = [
+    vehicle(0, 0m, [(0, 10_000)]),
+    vehicle(1, 1m, [(0, 15_000), (1_000, 15_000)]),
+    vehicle(2, 2m, [(0, 20_000), (18_000, 20_000)]),
+  ]
+  (listed, fetched) = search(bridge(), vehicles, 1)
+  expect ids(listed) == [1] and fetched == [2, 1]
+}
+
+test "two light trucks together beat a heavy one" {
+  vehicles = [
+    vehicle(0, 0m, [(0, 30_000)]),
+    vehicle(1, 1m, [(0, 20_000)]),
+    vehicle(2, 1m + 50ms, [(0, 20_000)]),
+  ]
+  (listed, fetched) = search(bridge(), vehicles, 1)
+  expect ids(listed) == [1] and fetched == [1, 2]
+}
+
+test "a group whose bound ties with the list is fetched, and wins if it's earlier" {
+  vehicles = [vehicle(0, 0m, [(0, 10_000)]), vehicle(1, 1m, [(0, 10_000), (15_000, 1_000)])]
+  expect ids(search(bridge(), vehicles, 1).0) == [0]
+}
+
+test "one group can put several crossings on the list" {
+  vehicles = [vehicle(0, 0s, [(0, 10_000)]), vehicle(1, 1500ms, [(0, 11_000)])]
+  expect ids(search(bridge(), vehicles, 5).0) == [1, 0]
+}
+
+type Small = Int where 0 <= it <= 5
+type Height = Int where -2 <= it <= 4
+type Few = Int where 1 <= it <= 4
+data Sketch { delay: Small, speed: Few, front: Few, spacing: Small, rear: Few }
+
+test "it lists what fetching every truck would, and fetches only what could rank" (
+  heights: [Height; 3],
+  sketches: List<Sketch>,
+  room: Few,
+) {
+  if heights.all(height => height == 0) { return }
+  line = line_of(List.filled_by(3, i => (i * 10_000, heights[i] * 1_000_000)))
+  var vehicles = List<Vehicle>(), after = 0s
+  for id, sketch in sketches {
+    after += 300ms * sketch.delay * sketch.delay
+    axles = [(0, sketch.front * 1_000), (sketch.spacing * 4_000, sketch.rear * 1_000)]
+    vehicles.push(vehicle(id, after, axles, speed: 25_000 * sketch.speed))
+  }
+
+  site = Bridge { line, max_length: 20_000 }
+  (listed, fetched) = search(site, vehicles, room)
+  everything = crossings.find(line, vehicles).sorted_by(one => (-one.severity, one.moment))
+  expect listed == everything.first_items(room)
+
+  var needed = List<Int>()
+  for group in groups.find(site, vehicles.map(one => one.truck)) {
+    if listed.size == room and group.bound < listed[room - 1].severity { continue }
+    for id in group.run.from..group.run.to { needed.push(id) }
+  }
+
+  expect fetched.sorted() == needed
+}
