@@ -1,0 +1,79 @@
+// Sets aside the records from faulty periods, and checks the rest.
+import json { Json }
+import ./periods { Period }
+import ./trucks { Truck }
+import ./units { Speed, Weight }
+
+// A truck as the station reports it. Faulty scales may report any number or none, so these are only
+// checked once the record is known to be sound.
+pub data Record is Json { id: Int, time: Moment, speed_kmh: F64?, weight_kg: F64? }
+
+pub data Screened { sound: List<Truck>, faulty_count: Int }
+
+// A record from outside the faulty periods that can't be right. Each case has the truck's id.
+pub type BadRecord = bad_speed(Int) | bad_weight(Int)
+
+spec fn is_faulty(faults: [Period], moment: Moment) -> Bool {
+  any fault in faults { fault.first <= moment <= fault.last }
+}
+
+// Neither list needs to be in order, and the faults may overlap.
+pub fn screen(take records: List<Record>, faults: [Period]) -> Screened {
+  claim if succeeds { trucks.in_order(result.sound) }
+
+  // No record from a faulty period goes on to be ranked. They're counted, and no other is.
+  claim if succeeds {
+    every truck in result.sound { not is_faulty(faults, truck.time) }
+  }
+
+  claim if succeeds {
+    result.faulty_count == (old records).count(record => is_faulty(faults, record.time))
+  }
+
+  claim if succeeds {
+    result.sound.size + result.faulty_count == (old records).size
+  }
+
+  records.sort_by(record => (record.time, record.id))
+  by_start = faults.sorted_by(fault => fault.first)
+
+  var sound = List<Truck>(), faulty_count = 0, ended = 0
+  for at, record in records {
+    invariant 0 <= ended <= by_start.size and sound.size + faulty_count == at
+    invariant every i in 0..ended { at > 0 and by_start[i].last < records[at - 1].time }
+    invariant faulty_count == records[..at].count(done => is_faulty(faults, done.time))
+    invariant trucks.in_order(sound)
+    invariant every truck in sound {
+      at > 0 and truck.time <= records[at - 1].time and not is_faulty(faults, truck.time)
+    }
+
+    // If any fault has this record, then so does the first to start of those that haven't ended.
+    while ended < by_start.size and by_start[ended].last < record.time {
+      invariant 0 <= ended <= by_start.size
+        and every i in 0..ended { by_start[i].last < record.time }
+
+      ended += 1
+    }
+
+    is_in_fault = ended < by_start.size and by_start[ended].first <= record.time
+    prove is_in_fault == is_faulty(faults, record.time)
+    if is_in_fault { faulty_count += 1 } else { sound.push(record.truck()) }
+  }
+
+  Screened { sound, faulty_count }
+}
+
+fn Record.truck(self) -> Truck {
+  speed = speed_of(@speed_kmh) else fail BadRecord.bad_speed(@id)
+  weight = weight_of(@weight_kg) else fail BadRecord.bad_weight(@id)
+  Truck { id: @id, time: @time, speed, weight }
+}
+
+fn speed_of(kmh: F64?) -> Speed? { Speed.of(try units.scaled(try kmh, 1e3)) }
+
+// A weight isn't rounded, because the axles have to add up to it.
+fn weight_of(reported: F64?) -> Weight? {
+  kg = try reported
+  if kg != kg.round() { return none }
+  Weight.of(try kg.to_int())
+}
