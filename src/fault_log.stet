@@ -1,0 +1,24 @@
+// The server that knows when the station's scales were faulty.
+import error
+import json { Json }
+import web
+import ./periods { Period }
+import ./service
+
+// `to` is none if the scales haven't been mended yet.
+data Fault is Json { from: Moment, to: Moment? }
+
+// Returns the faulty periods that touch the window.
+pub fn faults(api: web.Client, window: Period) -> List<Period> {
+  var found = List<Period>()
+  service.each_item<Fault>(api, "faults", window, fault => {
+    last = fault.to else max(fault.from, window.last)
+    if last < fault.from {
+      fail error.other("the fault from {fault.from} ends before it begins")
+    }
+
+    found.push(Period { first: fault.from, last })
+  })
+
+  found
+}
