@@ -71,9 +71,4 @@ fn Record.truck(self) -> Truck {
 
 fn speed_of(kmh: F64?) -> Speed? { Speed.of(try units.scaled(try kmh, 1e3)) }
 
-// A weight isn't rounded, because the axles have to add up to it.
-fn weight_of(reported: F64?) -> Weight? {
-  kg = try reported
-  if kg != kg.round() { return none }
-  Weight.of(try kg.to_int())
-}
+fn weight_of(kg: F64?) -> Weight? { units.weight_of(try kg) }

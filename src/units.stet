@@ -29,3 +29,9 @@ pub fn scaled(value: F64, scale: F64) -> Int? { (value * scale).round().to_int()
 
 expect scaled(1.2346, 1000.0) == 1235 and scaled(-0.0004, 1000.0) == 0
 expect scaled(1e300, 1000.0) is none
+
+// A weight isn't rounded, because a truck's axles have to add up to its total.
+pub fn weight_of(kg: F64) -> Weight? {
+  if kg != kg.round() { return none }
+  Weight.of(try kg.to_int())
+}

@@ -1,0 +1,46 @@
+const day = Period { first: Moment.epoch(), last: Moment.epoch() + 24h - 1us }
+
+fn api() -> web.Client { service.client("https://station.example") }
+
+// Takes pages of (id, hour) pairs, and returns the ids that are read.
+fn ids_from(pages: [List<(Int, Int)>]) -> List<Int> {
+  var http = web.FakeHttp { replies: [] }
+  for index, page in pages {
+    items = page.map(((id, hour)) => Record {
+      id,
+      time: day.first + 1h * hour,
+      speed_kmh: 80.0,
+      weight_kg: none,
+    })
+
+    next = if index + 1 < pages.size { "\"{index}\"" } else { "null" }
+    http.replies.push(web.reply(200, "\{\"items\": {json.encode(items)}, \"next\": {next}\}"))
+  }
+
+  with Http = edit http { records(api(), day).map(record => record.id) }
+}
+
+test "a record that's on two pages is read once" {
+  expect ids_from([[(1, 1), (2, 2)], [(2, 2), (3, 3)]]) == [1, 2, 3]
+  expect ids_from([[(1, 1), (2, 2)], [(2, 3)]]) fails error.Error { .. }
+}
+
+test "records from outside the window are left out" {
+  expect ids_from([[(1, -1), (2, 0), (3, 23), (4, 24)]]) == [2, 3]
+}
+
+test "spacings add up to each axle's offset" {
+  body = `{"axles": [{"spacing_m": 0, "weight_kg": 6000}, {"spacing_m": 3.6, "weight_kg": 9000}, {"spacing_m": 1.31, "weight_kg": 8000}]}`
+  var http = web.FakeHttp { replies: [web.reply(200, body)] }
+  truck = Truck { id: 7, time: day.first, speed: 80_000, weight: 23_000 }
+  found = with Http = edit http { axles(api(), [truck]) }
+  expect found[0].map(axle => (Int(axle.offset), Int(axle.weight)))
+    == [(0, 6_000), (3_600, 9_000), (4_910, 8_000)]
+}
+
+test "impossible axles are refused" {
+  front = ReportedAxle { spacing_m: 0.0, weight_kg: 6_000.0 }
+  expect lay_out([ReportedAxle { ..front, spacing_m: 3.6 }]) is none
+  expect lay_out([front, ReportedAxle { ..front, spacing_m: each(-1.0, 1e9) }]) is none
+  expect lay_out([front, ReportedAxle { ..front, weight_kg: each(0.0, -5.0, 0.5, 1e30) }]) is none
+}
