@@ -1,0 +1,103 @@
+// Writes what a search found, for an engineer to read.
+import unicode
+import ./crossings { Crossing }
+import ./effects { Load }
+import ./groups { Bridge }
+import ./periods { Period }
+import ./search { Outcome }
+import ./units { Effect }
+
+type Tenths = Decimal(1)
+type Thousandths = Decimal(3)
+
+// What was searched.
+pub data Survey {
+  bridge: Bridge,
+  window: Period,
+  faults: List<Period>,
+  sound_count: Int,
+  faulty_count: Int,
+}
+
+pub fn write(survey: Survey, outcome: Outcome) -> Text {
+  var text = summary(survey, outcome)
+  if outcome.ranking.listed.is_empty() { text.add("\nThere are no crossings to list.\n") }
+  for index, crossing in outcome.ranking.listed {
+    text.add("\n{index + 1}. {kilonewton_meters(crossing.effect)} kN·m at {crossing.moment}, ")
+    text.add("in a crossing of {crossing.truck_count.with_noun("truck", "trucks")}\n")
+    for warning in warnings(survey, crossing) { text.add("   Warning: {warning}.\n") }
+    for line in load_table(crossing.loads).lines() { text.add("   {line}\n") }
+  }
+
+  text
+}
+
+fn summary(survey: Survey, outcome: Outcome) -> Text {
+  fetched = outcome.groups[..outcome.assessed].sum(group => group.run.to - group.run.from)
+  skipped = outcome.groups[outcome.assessed..]
+  highest = if skipped.first() is some(group) {
+    ", none above {kilonewton_meters(group.bound, :up)} kN·m"
+  } else {
+    ""
+  }
+
+  """
+    From {survey.window.first} to {survey.window.last + 1us}
+    Records: {(survey.sound_count + survey.faulty_count).with_commas()}
+    From faulty periods, and not ranked: {survey.faulty_count.with_commas()}
+    Assessed by their axles: {trucks_in_groups(fetched, outcome.assessed)}
+    Skipped by their bounds: {trucks_in_groups(survey.sound_count - fetched, skipped.size)}{highest}
+    Longest truck allowed for: {thousandths(survey.bridge.max_length).without_trailing_zeros()} m
+
+    """
+}
+
+fn trucks_in_groups(truck_count: Int, group_count: Int) -> Text {
+  "{truck_count.with_noun("truck", "trucks")} in {group_count.with_noun("group", "groups")}"
+}
+
+// Says why a crossing may have had more trucks in it than were assessed. A truck that wasn't seen
+// has no speed to go by, so it's taken to be as slow as the slowest that's listed.
+fn warnings(survey: Survey, crossing: Crossing) -> List<Text> {
+  longest = crossing.loads
+      .map(load => survey.bridge.longest_stay(load.truck).last - load.truck.time)
+      .max()
+    else 0s
+  arrivals = Period { ..crossing.period, first: crossing.period.first - longest }
+
+  var found = List<Text>()
+  if survey.faults.any(fault => fault.overlaps(arrivals)) {
+    found.push("a truck from a faulty period may have been on the bridge too")
+  }
+
+  if not survey.window.has(arrivals.first) or not survey.window.has(arrivals.last) {
+    found.push("a truck from outside these dates may have been on the bridge too")
+  }
+
+  found
+}
+
+fn load_table(loads: [Load]) -> Text {
+  var rows: List<List<Text>> = [["truck", "km/h", "axle", "kg", "at m", "kN·m"]]
+  for load in loads {
+    rows.push([
+      "{load.truck.id}",
+      thousandths(load.truck.speed).without_trailing_zeros(),
+      "{load.number}",
+      load.weight.with_commas(),
+      thousandths(load.position),
+      kilonewton_meters(load.effect),
+    ])
+  }
+
+  unicode.format_table(rows, List.filled(6, unicode.Align.right))
+}
+
+fn thousandths(count: Int) -> Text { Thousandths.units(count).text() }
+
+// A kilogram weighs 9.80665 N, and an Effect's lever is in millionths of a meter.
+fn kilonewton_meters(effect: Effect, rounding: Round = :half_up) -> Text {
+  tenths = effect.mul_div(980_665, 10_000_000_000_000, rounding)
+    else panic("the result is smaller than the effect")
+  Tenths.units(Int(tenths)).text().with_commas()
+}
