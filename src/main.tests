@@ -23,10 +23,20 @@ const traffic: List<Pass> = [
 ]
 
 // A truck's id is its place in `passes`.
-shared type Servers { passes: List<Pass> = traffic, page_size: Int = 3, fetched: List<Int> = [] }
+shared type Servers {
+  passes: List<Pass> = traffic,
+  page_size: Int = 3,
+  fetched: List<Int> = [],
+  failures_left: Int = 0,
+}
 
 Servers is Peers {
   fn respond(edit self, request: PeerRequest) -> FakeResponse {
+    if @failures_left > 0 {
+      @failures_left -= 1
+      return FakeResponse { status: 500 }
+    }
+
     match (request.peer, request.route) {
       ("faults", ["GET", "faults"]) => FakeResponse {
         body: `{"items": [{"from": "2026-03-02T08:10:00Z", "to": "2026-03-02T08:20:00Z"}]}`,
@@ -137,5 +147,77 @@ test "a mistake in the command or the table exits with 2" {
     expect_failure("{top_two} --max-length 0", 2, "--max-length")
     expect_failure(top_two.replace("span", "gone"), 2, "no such file")
     expect_failure(top_two.replace("span", "bad"), 2, "line 3")
+  })
+}
+
+// ## Servers that fail or send what can't be right
+
+test "nothing is listed if either server keeps failing" {
+  with_servers(() => {
+    (peer, message) =
+      each(("station", "can't get the trucks"), ("faults", "can't get the faulty periods"))
+    set_peer(peer, each(:status(500), :status(404), :down, :stall, :drop))
+    expect_failure(top_two, 1, message)
+  })
+}
+
+test "nothing is listed if a contender's axles can't be had" {
+  with_servers(() => {
+    set_peer_behavior("station", Behavior {
+      path: "/trucks/1/axles",
+      response: each(:status(404), :stall),
+    })
+
+    expect_failure(top_two, 1, "can't get the axles: truck 1")
+  })
+}
+
+test "a record that can't be right stops the run, if the scales weren't faulty" {
+  Peers.passes[0].kmh = 0
+  with_servers(() => expect_failure(top_two, 1, "truck 0 has no usable speed"))
+}
+
+test "axles that break what the bounds assumed stop the run" {
+  Peers.passes[1].kg = 35_000
+  with_servers(() => {
+    expect_failure(top_two, 1, "truck 1 weighs 35000 kg, but its axles add up to 36000 kg")
+    expect_failure(
+      "{top_two} --max-length 3.999",
+      1,
+      "truck 2 is 4.000 m long, so raise --max-length",
+    )
+  })
+}
+
+test "a sound truck beside a faulty record is ranked by itself, with a warning" {
+  Peers.passes.insert(4, Pass { after: 10m - 100ms, kg: 50_000, axles: [(0, 50_000)] })
+  with_servers(() => {
+    expect run_command(top_two).stdout.contains(
+      "1. 2,451.7 kN·m at 2026-03-02T08:10:00.400Z, in a crossing of 1 truck\n   Warning: a truck from a faulty period"
+    )
+  })
+}
+
+test "whatever goes wrong, the report is whole and right or the run fails" {
+  with_servers(() => {
+    result = simulate(() => run_command(top_two))
+    match result.exit_code {
+      0 => expect result.stdout == expected
+      1 | 2 => expect result.stdout == ""
+
+      // Standard output itself failed, and what was printed can't be taken back.
+      3 => expect expected.starts_with(result.stdout)
+        and result.stderr.contains("the output is incomplete")
+      137 => expect expected.starts_with(result.stdout)  // The simulation killed it.
+      else => panic("exit code {result.exit_code}")
+    }
+  })
+}
+
+test "a call that fails once is made again" {
+  Peers.failures_left = 1
+  with_servers(() => {
+    result = run_command(top_two)
+    expect result.exit_code == 0 and result.stdout == expected
   })
 }
