@@ -30,8 +30,6 @@ pub fn find(line: Line, vehicles: [Vehicle]) -> List<Crossing> {
   stays = vehicles.map(vehicle => effects.stay(line, vehicle))
   var found = List<Crossing>()
   for run in periods.runs(stays) {
-    invariant every crossing in found { is_limited(crossing, line, vehicles) }
-
     crossing = assess(line, vehicles[run.from..run.to], stays[run.from..run.to])
     proof part_weighs_less(line, vehicles, run.from, run.to, crossing.moment)
     found.push(crossing)

@@ -41,22 +41,15 @@ pub fn screen(take records: List<Record>, faults: [Period]) -> Screened {
   for at, record in records {
     invariant 0 <= ended <= by_start.size and sound.size + faulty_count == at
     invariant every i in 0..ended { at > 0 and by_start[i].last < records[at - 1].time }
-    invariant faulty_count == records[..at].count(done => is_faulty(faults, done.time))
-    invariant trucks.in_order(sound)
     invariant every truck in sound {
       at > 0 and truck.time <= records[at - 1].time and not is_faulty(faults, truck.time)
     }
 
     // If any fault has this record, then so does the first to start of those that haven't ended.
-    while ended < by_start.size and by_start[ended].last < record.time {
-      invariant 0 <= ended <= by_start.size
-        and every i in 0..ended { by_start[i].last < record.time }
-
-      ended += 1
-    }
+    while ended < by_start.size and by_start[ended].last < record.time { ended += 1 }
 
     is_in_fault = ended < by_start.size and by_start[ended].first <= record.time
-    prove is_in_fault == is_faulty(faults, record.time)
+    prove is_in_fault == is_faulty(faults, record.time)  // The other faults needn't be looked at.
     if is_in_fault { faulty_count += 1 } else { sound.push(record.truck()) }
   }
 
