@@ -22,3 +22,23 @@
 4. A listed effect is the worst of its crossing, and the listed axle positions add up to it.
 5. Axles are fetched only for groups that could still make the list.
 6. If a server fails or its data can't be right, I get an error and never a partial list.
+
+## Other rules
+- A faulty period includes both of its ends, and a record is faulty if its time is in one. Its speed
+  and weight may then be any number, or null.
+- Any other record with no usable speed or weight stops the run, as do axles that don't add up
+  exactly to their truck's weight.
+- A record that comes twice is counted once, and two different records with one id stop the run.
+  Records from outside the window are ignored.
+- A crossing carries a warning if a truck from a faulty period, or from outside the window, could
+  have joined it. That truck is taken to be as slow as the slowest that the crossing lists.
+- A crossing is listed once, at its worst moment, however many trucks it has. Only the axles that
+  are on the bridge at that moment are shown.
+- Of two equally bad crossings, the earlier comes first. So a group whose bound ties with the last
+  on the list is fetched.
+- Positions and spacings are rounded to 1 mm, speeds to 0.001 km/h and the line's values to six
+  places. The arithmetic takes positions within 100 km of 0, values within 1,000 of 0, speeds up to
+  3,600 km/h and weights up to a million tonnes, and anything beyond those is refused.
+- Effects are static, with no allowance for bounce, and use g = 9.80665 m/s².
+- A call is tried up to four times, for 30 s each, and a reply may have up to 16 MiB. Up to eight of
+  a group's trucks are fetched at once.
