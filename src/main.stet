@@ -69,6 +69,16 @@ fn read_line(file: cli.File) -> influence.Line {
 }
 
 fn run(options: Options) -> Text {
+  // The faults are asked for once all the trucks are in, and for the same window, so they include
+  // one that was logged while the pages were read.
+  claim before fault_log.faults(_, asked) { last station.records(window: asked) returned _ }
+
+  // Just those records are screened, against just those faults.
+  claim before screening.screen(given, against) {
+    (last station.records returned all_read and identical(all_read, given))
+      and (last fault_log.faults returned logged and logged == against)
+  }
+
   bridge = Bridge { line: read_line(options.line), max_length: options.max_length.units }
   window = Period { first: options.from.moment, last: options.before.moment - 1us }
   (station_api, faults_api) = connect() catch e { fail Failure.bad_setup("{e}") }
@@ -77,7 +87,6 @@ fn run(options: Options) -> Text {
     fail Failure.bad_source("can't get the trucks: {e.operator_message()}")
   }
 
-  // These come second, so that they include a fault that was logged while the pages were read.
   faults = fault_log.faults(faults_api, window) catch e {
     fail Failure.bad_source("can't get the faulty periods: {e.operator_message()}")
   }

@@ -28,6 +28,8 @@ shared type Servers {
   page_size: Int = 3,
   fetched: List<Int> = [],
   failures_left: Int = 0,
+  is_fault_logged_late: Bool = false,  // not until the last page of trucks has been sent
+  is_last_page_sent: Bool = false,
 }
 
 Servers is Peers {
@@ -38,11 +40,17 @@ Servers is Peers {
     }
 
     match (request.peer, request.route) {
+      ("faults", ["GET", "faults"])
+        if @is_fault_logged_late and not @is_last_page_sent => FakeResponse {
+          body: `{"items": []}`,
+        }
       ("faults", ["GET", "faults"]) => FakeResponse {
         body: `{"items": [{"from": "2026-03-02T08:10:00Z", "to": "2026-03-02T08:20:00Z"}]}`,
       }
-      ("station", ["GET", "trucks"]) => FakeResponse {
-        body: truck_page(@passes, @page_size, request),
+      ("station", ["GET", "trucks"]) => {
+        body = truck_page(@passes, @page_size, request)
+        @is_last_page_sent = body.contains(`"next":""`)
+        FakeResponse { body }
       }
       ("station", ["GET", "trucks", digits, "axles"]) => {
         id = digits.to_int() else panic("an id is a number")
@@ -128,6 +136,13 @@ test "the report is the same wherever the pages break, and only contenders are f
   with_servers(() => {
     expect run_command(top_two) == scenarios.CommandResult { stdout: expected }
     expect Peers.fetched.sorted() == [1, 2, 3]
+  })
+}
+
+test "a fault that's logged while the pages are read still sets its records aside" {
+  Peers.is_fault_logged_late = true
+  with_servers(() => {
+    expect run_command(top_two) == scenarios.CommandResult { stdout: expected }
   })
 }
 
