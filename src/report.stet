@@ -56,9 +56,28 @@ fn trucks_in_groups(truck_count: Int, group_count: Int) -> Text {
   "{truck_count.with_noun("truck", "trucks")} in {group_count.with_noun("group", "groups")}"
 }
 
+const faulty_warning = "a truck from a faulty period may have been on the bridge too"
+const outside_warning = "a truck from outside these dates may have been on the bridge too"
+
+// A truck that came at `arrival` could have joined the crossing, if it was as slow as one of those
+// that are listed.
+spec fn could_join(bridge: Bridge, crossing: Crossing, arrival: Moment) -> Bool {
+  crossing.period.has(arrival) or any load in crossing.loads {
+    stay = bridge.longest_stay(load.truck)
+    arrival <= crossing.period.first <= arrival + (stay.last - stay.first)
+  }
+}
+
 // Says why a crossing may have had more trucks in it than were assessed. A truck that wasn't seen
 // has no speed to go by, so it's taken to be as slow as the slowest that's listed.
 fn warnings(survey: Survey, crossing: Crossing) -> List<Text> {
+  claim every arrival: Moment {
+    if could_join(survey.bridge, crossing, arrival) {
+      (result.has(faulty_warning) or not survey.faults.any(fault => fault.has(arrival)))
+        and (result.has(outside_warning) or survey.window.has(arrival))
+    }
+  }
+
   longest = crossing.loads
       .map(load => survey.bridge.longest_stay(load.truck).last - load.truck.time)
       .max()
@@ -66,12 +85,10 @@ fn warnings(survey: Survey, crossing: Crossing) -> List<Text> {
   arrivals = Period { ..crossing.period, first: crossing.period.first - longest }
 
   var found = List<Text>()
-  if survey.faults.any(fault => fault.overlaps(arrivals)) {
-    found.push("a truck from a faulty period may have been on the bridge too")
-  }
+  if survey.faults.any(fault => fault.overlaps(arrivals)) { found.push(faulty_warning) }
 
   if not survey.window.has(arrivals.first) or not survey.window.has(arrivals.last) {
-    found.push("a truck from outside these dates may have been on the bridge too")
+    found.push(outside_warning)
   }
 
   found
