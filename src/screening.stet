@@ -17,6 +17,18 @@ spec fn is_faulty(faults: [Period], moment: Moment) -> Bool {
   any fault in faults { fault.first <= moment <= fault.last }
 }
 
+// The truck has the record's id and time, its speed in meters an hour and its weight.
+pub spec fn describes(record: Record, truck: Truck) -> Bool {
+  truck.id == record.id
+    and truck.time == record.time
+    and (record.speed_kmh is some(kmh) and units.scaled(kmh, 1e3) == Int(truck.speed))
+    and (record.weight_kg is some(kg) and units.weight_of(kg) == truck.weight)
+}
+
+spec fn is_usable(record: Record) -> Bool {
+  speed_of(record.speed_kmh) is not none and weight_of(record.weight_kg) is not none
+}
+
 // Neither list needs to be in order, and the faults may overlap.
 pub fn screen(take records: List<Record>, faults: [Period]) -> Screened {
   claim if succeeds { trucks.in_order(result.sound) }
@@ -34,6 +46,19 @@ pub fn screen(take records: List<Record>, faults: [Period]) -> Screened {
     result.sound.size + result.faulty_count == (old records).size
   }
 
+  // Each of the others goes on once, with its own id, time, speed and weight.
+  claim if succeeds {
+    every truck: Truck {
+      result.sound.count(other => other == truck) == (old records).count(
+        record => not is_faulty(faults, record.time) and describes(record, truck)
+      )
+    }
+  }
+
+  // What faulty scales report never stops the run.
+  claim succeeds
+    == every record in old records { is_faulty(faults, record.time) or is_usable(record) }
+
   records.sort_by(record => (record.time, record.id))
   by_start = faults.sorted_by(fault => fault.first)
 
@@ -43,6 +68,12 @@ pub fn screen(take records: List<Record>, faults: [Period]) -> Screened {
     invariant every i in 0..ended { at > 0 and by_start[i].last < records[at - 1].time }
     invariant every truck in sound {
       at > 0 and truck.time <= records[at - 1].time and not is_faulty(faults, truck.time)
+    }
+
+    invariant every i in 0..at { is_faulty(faults, records[i].time) or is_usable(records[i]) }
+    invariant every truck: Truck {
+      sound.count(other => other == truck)
+        == records[..at].count(done => not is_faulty(faults, done.time) and describes(done, truck))
     }
 
     // If any fault has this record, then so does the first to start of those that haven't ended.
@@ -57,6 +88,11 @@ pub fn screen(take records: List<Record>, faults: [Period]) -> Screened {
 }
 
 fn Record.truck(self) -> Truck {
+  claim succeeds == is_usable(self)
+  claim if succeeds {
+    every truck: Truck { describes(self, truck) == (truck == result) }
+  }
+
   speed = speed_of(@speed_kmh) else fail BadRecord.bad_speed(@id)
   weight = weight_of(@weight_kg) else fail BadRecord.bad_weight(@id)
   Truck { id: @id, time: @time, speed, weight }

@@ -39,3 +39,15 @@ test "it keeps just the records that are in no fault" (
   kept = seconds.filter(second => not ends.any(((a, b)) => a <= second <= b or b <= second <= a))
   expect screened.sound.map(truck => truck.id) == kept.sorted().map(second => Int(second))
 }
+
+test "any speed and weight in range come through exactly, each with its own record" (
+  readings: List<(Speed, Weight)>,
+) {
+  sent = List.filled_by(readings.size, i => Record {
+    ..record(-i),
+    speed_kmh: F64(readings[i].0) / 1e3,
+    weight_kg: F64(readings[i].1),
+  })
+
+  expect screen(sent, []).sound.map(truck => (truck.speed, truck.weight)) == readings.reversed()
+}
