@@ -38,7 +38,7 @@ def ms_of(text):
 class Traffic:
     """Each truck is (ms after START, km/h, spacings, axle weights), and its id is its index."""
 
-    def __init__(self, count, mean_gap_s, page_size=1000):
+    def __init__(self, count, mean_gap_s, page_size=1000, layouts=LAYOUTS):
         rng = random.Random(1)
         self.page_size = page_size
         self.faults = [(9 * HOUR_MS, 10 * HOUR_MS)]
@@ -47,7 +47,7 @@ class Traffic:
         ms = 0
         for _ in range(count):
             ms += 200 + round(rng.expovariate(1 / mean_gap_s) * 1000)
-            spacings, full = rng.choice(LAYOUTS)
+            spacings, full = rng.choice(layouts)
             load = rng.triangular(0.3, 1.15, 0.8) * (3 if self.is_faulty(ms) else 1)
             weights = [round(kg * load) for kg in full]
             self.trucks.append((ms, round(rng.uniform(70, 90), 1), spacings, weights))

@@ -1,3 +1,4 @@
+import random
 import ./samples { line_of, morning, simple_span, vehicle }
 
 fn positions(crossing: Crossing) -> List<Int> { crossing.loads.map(load => Int(load.position)) }
@@ -43,6 +44,24 @@ test "the earliest of equally bad moments is given" {
   expect find(flat, [vehicle(1, 0s, [(0, 1_000)])])[0].moment == morning + 250ms
 }
 
+test "the heavy axle of a long truck is found at the peak of a long line, wherever each comes" {
+  (heavy, peak) = (each(0..13), each(1, 7, 8, 255, 256, 598))
+  line = line_of(List.filled_by(600, i => (i * 100, if i == peak { 1_000_000 } else { 0 })))
+  axles = List.filled_by(13, i => (i * 1_333, if i == heavy { 12_000 } else { 9_000 }))
+  [crossing] = find(line, [vehicle(1, 0s, axles)]) else panic("one")
+  expect crossing.effect == 12_000 * 1_000_000
+  expect crossing.moment == morning + 50us * (peak * 100 + heavy * 1_333)
+}
+
+test "the heavy truck of a long convoy is found, wherever it comes" {
+  heavy = each(0, 8, 39)
+  convoy =
+    List.filled_by(40, i => vehicle(i, 900ms * i, [(0, if i == heavy { 9_001 } else { 9_000 })]))
+  [crossing] = find(simple_span(), convoy) else panic("one")
+  expect crossing.truck_count == 40 and crossing.effect == 9_001 * 5_000_000
+  expect crossing.moment == morning + 900ms * heavy + 500ms
+}
+
 // ## A model that tries every microsecond
 // The bridge is tiny and the trucks are very fast, to keep that quick.
 
@@ -61,8 +80,9 @@ fn model_effect(heights: [Height], vehicles: [Vehicle], moment: Moment) -> F64 {
       x = (micros * F64(each_vehicle.truck.speed) / 3.6e6 - F64(axle.offset)).floor()
         / F64(point_spacing)
       if x < 0.0 or x > F64(heights.size - 1) { continue }
-      for i, height in heights {
-        total += F64(axle.weight) * F64(height) * max(0.0, 1.0 - (x - F64(i)).abs())
+      left = x.floor().to_int() else panic("it's on the bridge")
+      for i in left..min(left + 2, heights.size) {
+        total += F64(axle.weight) * F64(heights[i]) * (1.0 - (x - F64(i)).abs())
       }
     }
   }
@@ -94,4 +114,36 @@ test "no moment is worse than the one that's found" (heights: [Height; 4], sketc
       expect model_effect(heights, vehicles, moment).abs() <= effect.abs() + slack
     }
   }
+}
+
+type AxleCount = Int where 1 <= it <= 14
+type RowCount = Int where 2 <= it <= 400
+
+// A lone truck gets no slack, since it's at each millimeter in turn.
+test "no moment is worse for a lone truck of many axles, on a line of many rows" (
+  seed: u64,
+  axle_count: AxleCount,
+  row_count: RowCount,
+) {
+  var rng = random.new(seed)
+  heights = List.filled_by(row_count, _ => Height(rng.below(7) - 3))
+  if heights.all(height => height == 0) { return }
+  line = line_of(List.filled_by(row_count, i => (i * point_spacing, heights[i] * 1_000_000)))
+
+  var axles = List<(Int, Int)>(), offset = 0
+  for _ in 0..axle_count {
+    axles.push((offset, 1 + rng.below(12_000)))
+    offset += rng.below(300)
+  }
+
+  alone = [vehicle(1, 0s, axles, speed: 3_600_000)]
+  [crossing] = find(line, alone) else panic("one")
+  expect F64(Int(crossing.effect)) / 1e6 == model_effect(heights, alone, crossing.moment)
+
+  var worst = 0.0
+  for micros in 0..=row_count * point_spacing + offset {
+    worst = max(worst, model_effect(heights, alone, morning + 1us * micros).abs())
+  }
+
+  expect F64(Int(crossing.severity)) / 1e6 == worst
 }

@@ -1,6 +1,8 @@
 #!/usr/bin/env python3
 # Runs the built program over real sockets, and compares its list with a model that knows every
 # truck's axles and simply looks at the bridge every millisecond.
+import bisect
+import math
 import os
 import pathlib
 import re
@@ -12,18 +14,30 @@ sys.path.insert(0, str(pathlib.Path(__file__).resolve().parent.parent / "demo"))
 import servers
 
 # The middle of the first of two continuous spans, so that the second span relieves it.
-LINE = [(0, 0), (5, 1.9), (10, 4.06), (15, 1.7), (20, 0), (28, -0.96), (40, 0)]
+SHORT_LINE = [(0, 0), (5, 1.9), (10, 4.06), (15, 1.7), (20, 0), (28, -0.96), (40, 0)]
+
+# The middle of the second span, as a curve with a row every 100 mm.
+LONG_LINE = [(i / 10, round(-0.96 * math.sin(math.pi * i / 200), 4)) for i in range(200)] + [
+    (20 + i / 10, round(4.06 * (1 - abs(i - 100) / 100) ** 1.2, 4)) for i in range(201)
+]
+
+# A crane of ten axles, and a low loader of twelve with its load at the back.
+LONG_LAYOUTS = [
+    ([0, 1.6, 1.7, 1.6, 2.4, 1.6, 1.6, 1.7, 1.6, 1.6], [9000] * 6 + [12000] * 4),
+    ([0, 2.6, 1.4, 1.4, 2.5, 1.4, 9.0, 1.4, 1.4, 1.4, 1.4, 1.4], [7000] * 6 + [12000] * 6),
+]
 TOP = 15
 
 
-def ordinate(x):
-    for (x0, y0), (x1, y1) in zip(LINE, LINE[1:]):
-        if x0 <= x <= x1:
-            return y0 + (y1 - y0) * (x - x0) / (x1 - x0)
-    return 0
+def ordinate(line, x):
+    if not line[0][0] <= x < line[-1][0]:
+        return 0
+    after = bisect.bisect_right(line, (x, math.inf))
+    (x0, y0), (x1, y1) = line[after - 1], line[after]
+    return y0 + (y1 - y0) * (x - x0) / (x1 - x0)
 
 
-def model(traffic):
+def model(line, traffic):
     """Returns each crossing's worst effect in kN·m and its number of trucks, worst first."""
     effects, present = {}, {}
     for id, (start, kmh, spacings, weights) in enumerate(traffic.trucks):
@@ -31,8 +45,8 @@ def model(traffic):
             continue
         axles = [(sum(spacings[: i + 1]), kg * 0.00980665) for i, kg in enumerate(weights)]
         ms = start
-        while (front := (ms - start) * kmh / 3600) <= LINE[-1][0] + sum(spacings):
-            effects[ms] = effects.get(ms, 0) + sum(kn * ordinate(front - back) for back, kn in axles)
+        while (front := (ms - start) * kmh / 3600) <= line[-1][0] + sum(spacings):
+            effects[ms] = effects.get(ms, 0) + sum(kn * ordinate(line, front - back) for back, kn in axles)
             present.setdefault(ms, []).append(id)
             ms += 1
 
@@ -45,21 +59,28 @@ def model(traffic):
     return sorted(((effect, len(ids)) for effect, ids in crossings), reverse=True)
 
 
-traffic = servers.Traffic(count=400, mean_gap_s=12, page_size=7)
-traffic.faults = [(600_000, 1_500_000)]
-settings = servers.serve(traffic, int(os.environ["PORT"]))
-pathlib.Path("line.csv").write_text("position_m,knm_per_kn\n" + "".join(f"{x},{y}\n" for x, y in LINE))
-arguments = f"line.csv --from 2026-03-02 --before 2026-03-03 --top {TOP} --max-length 13".split()
-report = subprocess.check_output([os.environ["PROGRAM"], *arguments], env={**os.environ, **settings}, text=True)
+def compare(line, traffic, max_length, port):
+    traffic.faults = [(600_000, 1_500_000)]
+    settings = servers.serve(traffic, port)
+    pathlib.Path("line.csv").write_text("position_m,knm_per_kn\n" + "".join(f"{x},{y}\n" for x, y in line))
+    arguments = f"line.csv --from 2026-03-02 --before 2026-03-03 --top {TOP} --max-length {max_length}".split()
+    report = subprocess.check_output([os.environ["PROGRAM"], *arguments], env={**os.environ, **settings}, text=True)
 
-listed = re.findall(r"^\d+\. ([\d,.]+) kN·m at .* of (\d+) truck", report, re.M)
-assert len(listed) == TOP, report
-for (effect, count), (model_effect, model_count) in zip(listed, model(traffic)):
-    # The report rounds to 0.1, and the model can miss a peak by half a millisecond's travel.
-    assert -0.1 <= float(effect.replace(",", "")) - model_effect <= 1.5, (effect, model_effect)
-    assert int(count) == model_count, (effect, count, model_count)
+    listed = re.findall(r"^\d+\. ([\d,.]+) kN·m at .* of (\d+) truck", report, re.M)
+    assert len(listed) == TOP, report
+    for (effect, count), (model_effect, model_count) in zip(listed, model(line, traffic)):
+        # The report rounds to 0.1, and the model can miss a peak by half a millisecond's travel.
+        assert -0.1 <= float(effect.replace(",", "")) - model_effect <= 1.5, (effect, model_effect)
+        assert int(count) == model_count, (effect, count, model_count)
 
-faulty = {id for id, ms in enumerate(traffic.times) if traffic.is_faulty(ms)}
-assert f"not ranked: {len(faulty)}\n" in report and faulty.isdisjoint(traffic.fetched)
-assert f"Assessed by their axles: {len(set(traffic.fetched))} trucks" in report
-assert len(set(traffic.fetched)) == len(traffic.fetched) < 400 - len(faulty)
+    faulty = {id for id, ms in enumerate(traffic.times) if traffic.is_faulty(ms)}
+    assert f"not ranked: {len(faulty)}\n" in report and faulty.isdisjoint(traffic.fetched)
+    assert f"Assessed by their axles: {len(set(traffic.fetched))} trucks" in report
+    assert len(set(traffic.fetched)) == len(traffic.fetched) < len(traffic.trucks) - len(faulty)
+
+
+port = int(os.environ["PORT"])
+compare(SHORT_LINE, servers.Traffic(count=400, mean_gap_s=12, page_size=7), 13, port)
+
+mixed = servers.Traffic(count=250, mean_gap_s=12, page_size=7, layouts=servers.LAYOUTS + LONG_LAYOUTS)
+compare(LONG_LINE, mixed, 26, port + 1)
