@@ -9,6 +9,7 @@ pub data Point { position: Position, ordinate: Ordinate }
 pub type Line { pub readonly points: List<Point>, pub readonly peak: Ordinate }
   claim @points.size >= 2 and is_rising(@points)
   claim @peak > 0 and every point in @points { -@peak <= point.ordinate <= @peak }
+  claim any point in @points { point.ordinate == @peak or point.ordinate == -@peak }
 
 spec fn is_rising(points: [Point]) -> Bool {
   every j in 0..points.size {
@@ -17,6 +18,8 @@ spec fn is_rising(points: [Point]) -> Bool {
 }
 
 pub fn Line.new(take points: List<Point>) -> Line {
+  claim if succeeds { result.points == old points }
+
   if points.size < 2 { fail error.other("it needs at least two rows") }
   if not (every i in 1..points.size { points[i - 1].position < points[i].position }) {
     fail error.other("each position has to be at least 1 mm past the one before")
@@ -34,11 +37,23 @@ pub fn Line.end(self) -> Position { @points[@points.size - 1].position }
 pub fn Line.length(self) -> Length { @end() - @start() }
 pub fn Line.covers(self, position: Int) -> Bool { @start() <= position <= @end() }
 
+// `value` is less than a millionth from the straight line through the two points.
+pub spec fn is_straight(left: Point, right: Point, position: Int, value: Int) -> Bool {
+  (rise, run) = (right.ordinate - left.ordinate, right.position - left.position)
+  -run < run * (value - left.ordinate) - rise * (position - left.position) < run
+}
+
 pub fn Line.at(self, position: Int) -> Ordinate {
   claim -@peak <= result <= @peak
   claim if not @covers(position) { result == 0 }
   claim every point in @points {
     if point.position == position { result == point.ordinate }
+  }
+
+  claim every i in 1..@points.size {
+    if @points[i - 1].position <= position <= @points[i].position {
+      is_straight(@points[i - 1], @points[i], position, result)
+    }
   }
 
   if not @covers(position) { return 0 }
@@ -50,6 +65,7 @@ pub fn Line.at(self, position: Int) -> Ordinate {
 fn between(left: Point, right: Point, position: Int) -> Ordinate {
   require left.position < position <= right.position
   claim min(left.ordinate, right.ordinate) <= result <= max(left.ordinate, right.ordinate)
+  claim is_straight(left, right, position, result)
 
   rise = right.ordinate - left.ordinate
   left.ordinate + rise * (position - left.position) / (right.position - left.position)

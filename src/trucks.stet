@@ -23,6 +23,12 @@ pub fn Truck.traveled(self, moment: Moment) -> Int {
 
 // Returns the shortest time in which the truck travels `distance`.
 pub fn Truck.time_to_travel(self, distance: Distance) -> Duration {
+  claim result >= 0s
+  claim every moment: Moment {
+    (@traveled(moment) >= distance) == (moment - @time >= result)
+      and (moment - @time > result or @traveled(moment) <= distance)
+  }
+
   (distance * micros_per_mm).ceil_div(@speed) * 1us
 }
 
@@ -47,6 +53,7 @@ pub type Vehicle {
 }
   claim @axles.sum(axle => axle.weight) == @truck.weight
   claim every axle in @axles { axle.offset <= @length }
+  claim any axle in @axles { axle.offset == @length }
 
 // The ways that a truck's axles can contradict what its group's bound assumed.
 pub type Misfit = wrong_total(Truck, total: Int) | too_long(Truck, length: Length)
@@ -56,11 +63,24 @@ pub fn Vehicle.new(truck: Truck, take axles: List<Axle>, max_length: Length) -> 
     result.truck == truck and result.axles == old axles and result.length <= max_length
   }
 
+  claim succeeds
+    == ((old axles).sum(axle => axle.weight) == truck.weight
+      and every axle in old axles { axle.offset <= max_length })
+
   total = axles.sum(axle => Int(axle.weight))
   if total != truck.weight { fail Misfit.wrong_total(truck, total) }
 
   var length: Length = 0
-  for axle in axles { length = max(length, axle.offset) }
+  for at, axle in axles {
+    invariant if at == 0 {
+      length == 0
+    } else {
+      any i in 0..at { axles[i].offset == length }
+    }
+
+    length = max(length, axle.offset)
+  }
+
   if length > max_length { fail Misfit.too_long(truck, length) }
 
   Vehicle { truck, axles, length }
