@@ -3,6 +3,7 @@ import ./effects { Load }
 import ./influence { Line }
 import ./periods { Period }
 import ./trucks { Vehicle }
+import ./turning
 import ./units { Effect }
 
 // All that happens from when a truck comes onto an empty bridge until it's empty again. `moment` is
@@ -52,9 +53,10 @@ proof fn part_weighs_less(line: Line, vehicles: [Vehicle], from: Int, to: Int, m
 
 fn assess(line: Line, vehicles: [Vehicle], stays: [Period]) -> Crossing {
   require vehicles.size == stays.size > 0
+  proved require effects.are_stays(stays, line, vehicles)
   claim is_limited(result, line, vehicles)
 
-  moment = worst_moment(line, vehicles, stays)
+  moment = turning.worst_moment(line, vehicles, stays)
   effect = effects.effect_at(line, vehicles, moment)
   proof effects.effect_is_limited(line, vehicles, moment)
   Crossing {
@@ -65,48 +67,4 @@ fn assess(line: Line, vehicles: [Vehicle], stays: [Period]) -> Crossing {
     severity: effect.abs(),
     loads: effects.loads_at(line, vehicles, moment),
   }
-}
-
-// The effect changes at a steady rate between turning moments, so it's worst at one of them. The
-// earliest wins a tie.
-fn worst_moment(line: Line, vehicles: [Vehicle], stays: [Period]) -> Moment {
-  var worst = stays[0].first, severity: Effect = 0
-
-  // On a long bridge, a crossing can go on for hours. So only the vehicles that are near the one in
-  // hand are added up, which are those whose stays come within a microsecond of its own.
-  var near = List<Vehicle>(), arrived = 0
-  for at, vehicle in vehicles {
-    while arrived < vehicles.size and stays[arrived].first <= stays[at].last + 1us {
-      near.push(vehicles[arrived])
-      arrived += 1
-    }
-
-    near.retain(other => effects.stay(line, other).last >= stays[at].first - 1us)
-    for moment in turning_moments(line, vehicle) {
-      size = effects.effect_at(line, near, moment).abs()
-      if size > severity or (size == severity and moment < worst) {
-        (worst, severity) = (moment, size)
-      }
-    }
-  }
-
-  worst
-}
-
-// Returns the moments when an axle is at a point of the line. A line needn't be 0 at its ends, and
-// then the effect jumps, so the moments just before an axle comes on and just after it goes off
-// count too.
-fn turning_moments(line: Line, vehicle: Vehicle) -> List<Moment> {
-  truck = vehicle.truck
-  var moments = List<Moment>()
-  for axle in vehicle.axles {
-    moments.push(truck.time + truck.time_to_travel(axle.offset) - 1us)
-    for point in line.points {
-      moments.push(truck.time + truck.time_to_travel(axle.offset + point.position - line.start()))
-    }
-
-    moments.push(truck.time + truck.time_to_travel(axle.offset + line.length() + 1))
-  }
-
-  moments
 }

@@ -9,6 +9,15 @@ pub fn stay(line: Line, vehicle: Vehicle) -> Period {
   vehicle.truck.stay(line.length() + vehicle.length)
 }
 
+// `stays` has each vehicle's stay, in order of arrival.
+pub spec fn are_stays(stays: [Period], line: Line, vehicles: [Vehicle]) -> Bool {
+  stays.size == vehicles.size
+    and (every i, vehicle in vehicles { stays[i] == stay(line, vehicle) })
+    and every j in 0..stays.size {
+      every i in 0..j { stays[i].first <= stays[j].first }
+    }
+}
+
 // What a vehicle adds to the weight on the bridge, counting all of it if any of it is on.
 pub spec fn weight_on(line: Line, vehicle: Vehicle, moment: Moment) -> Int {
   claim result >= 0
@@ -19,6 +28,23 @@ pub spec fn weight_on(line: Line, vehicle: Vehicle, moment: Moment) -> Int {
 pub spec fn effect_of(line: Line, vehicle: Vehicle, moment: Moment) -> Int {
   front = line.start() + vehicle.truck.traveled(moment)
   vehicle.axles.sum(axle => axle.weight * line.at(front - axle.offset))
+}
+
+pub spec fn total(line: Line, vehicles: [Vehicle], moment: Moment) -> Int {
+  vehicles.sum(vehicle => effect_of(line, vehicle, moment))
+}
+
+pub proof fn no_effect_when_off(line: Line, vehicle: Vehicle, moment: Moment) {
+  claim stay(line, vehicle).has(moment) or effect_of(line, vehicle, moment) == 0
+
+  one_effect_is_limited(line, vehicle, moment)
+}
+
+pub proof fn no_total_when_off(line: Line, vehicles: [Vehicle], moment: Moment) {
+  claim total(line, vehicles, moment) == 0
+    or any vehicle in vehicles { stay(line, vehicle).has(moment) }
+
+  effect_is_limited(line, vehicles, moment)
 }
 
 // Returns the sum of each axle's weight times the line's value under it.

@@ -1,0 +1,156 @@
+// Finds the moment when vehicles bend the beam most. The effect changes at a steady rate between
+// turning moments, so only those are tried.
+import ./effects
+import ./influence { Line }
+import ./periods { Period }
+import ./trucks { Axle, Truck, Vehicle }
+import ./units { Effect }
+
+// When the axle gets to a position, which is on the bridge or just past it.
+spec fn reaches(line: Line, truck: Truck, axle: Axle, position: Int) -> Moment {
+  if not (line.start() <= position <= line.end() + 1) { return truck.time }
+  truck.time + truck.time_to_travel(axle.offset + position - line.start())
+}
+
+// The axle gets to a point of the line. A line needn't be 0 at its ends, and then the effect jumps,
+// so the moments just before the axle comes on and just after it goes off count too.
+spec fn turns(line: Line, truck: Truck, axle: Axle, moment: Moment) -> Bool {
+  moment == reaches(line, truck, axle, line.start()) - 1us
+    or moment == reaches(line, truck, axle, line.end() + 1)
+    or any point in line.points { moment == reaches(line, truck, axle, point.position) }
+}
+
+pub spec fn is_turning(line: Line, vehicle: Vehicle, moment: Moment) -> Bool {
+  any axle in vehicle.axles { turns(line, vehicle.truck, axle, moment) }
+}
+
+// How much the vehicles bend the beam, either way.
+pub spec fn size_at(line: Line, vehicles: [Vehicle], moment: Moment) -> Int {
+  total = effects.total(line, vehicles, moment)
+  max(total, -total)
+}
+
+// No turning moment of any vehicle is worse than `limit`.
+pub spec fn tops_every_turn(limit: Int, line: Line, vehicles: [Vehicle]) -> Bool {
+  every vehicle in vehicles {
+    every moment: Moment {
+      if is_turning(line, vehicle, moment) { size_at(line, vehicles, moment) <= limit }
+    }
+  }
+}
+
+// The earliest wins a tie.
+pub fn worst_moment(line: Line, vehicles: [Vehicle], stays: [Period]) -> Moment {
+  require vehicles.size == stays.size > 0
+  proved require effects.are_stays(stays, line, vehicles)
+  claim tops_every_turn(size_at(line, vehicles, result), line, vehicles)
+  claim any stay in stays { stay.has(result) }
+
+  var worst = stays[0].first, severity: Effect = 0
+
+  // On a long bridge, a crossing can go on for hours. So only the vehicles that are near the one in
+  // hand are added up, which are those whose stays come within a microsecond of its own.
+  var near = List<Vehicle>(), arrived = 0
+  for at, vehicle in vehicles {
+    invariant 0 <= arrived <= vehicles.size
+    invariant 0 <= severity <= size_at(line, vehicles, worst)
+      and (severity > 0 or worst == stays[0].first)
+    invariant every i in 0..at {
+      every moment: Moment {
+        if is_turning(line, vehicles[i], moment) { size_at(line, vehicles, moment) <= severity }
+      }
+    }
+
+    invariant every moment: Moment {
+      if at == 0 or moment >= stays[at - 1].first - 1us {
+        effects.total(line, near, moment) == effects.total(line, vehicles[..arrived], moment)
+      }
+    }
+
+    while arrived < vehicles.size and stays[arrived].first <= stays[at].last + 1us {
+      invariant 0 <= arrived <= vehicles.size
+      invariant every moment: Moment {
+        if moment >= stays[at].first - 1us {
+          effects.total(line, near, moment) == effects.total(line, vehicles[..arrived], moment)
+        }
+      }
+
+      near.push(vehicles[arrived])
+      arrived += 1
+    }
+
+    drop_departed(edit near, line, stays[at].first - 1us)
+    moments = turning_moments(line, vehicle)
+    spec before = severity
+    for tried, moment in moments {
+      invariant before <= severity <= size_at(line, vehicles, worst)
+        and (severity > 0 or worst == stays[0].first)
+      invariant every i in 0..tried { size_at(line, vehicles, moments[i]) <= severity }
+
+      size = effects.effect_at(line, near, moment).abs()
+      prove size == size_at(line, vehicles, moment) by {
+        effects.no_total_when_off(line, vehicles[arrived..], moment)
+      }
+
+      if size > severity or (size == severity and stays[0].first <= moment < worst) {
+        (worst, severity) = (moment, size)
+      }
+    }
+  }
+
+  proof effects.no_total_when_off(line, vehicles, worst)
+  worst
+}
+
+// Drops the vehicles that left the bridge before `from`.
+fn drop_departed(edit near: List<Vehicle>, line: Line, from: Moment) {
+  claim every moment: Moment {
+    if moment >= from {
+      effects.total(line, near, moment) == effects.total(line, old near, moment)
+    }
+  } by {
+    prove every vehicle in old near {
+      effects.stay(line, vehicle).has(moment) or effects.effect_of(line, vehicle, moment) == 0
+    } by {
+      effects.no_effect_when_off(line, vehicle, moment)
+    }
+  }
+
+  near.retain(other => effects.stay(line, other).last >= from)
+}
+
+fn turning_moments(line: Line, vehicle: Vehicle) -> List<Moment> {
+  claim every moment: Moment {
+    if is_turning(line, vehicle, moment) { result.has(moment) }
+  }
+
+  spec stay = effects.stay(line, vehicle)
+  claim every moment in result { stay.first - 1us <= moment <= stay.last + 1us }
+
+  truck = vehicle.truck
+  var moments = List<Moment>()
+  for at, axle in vehicle.axles {
+    invariant every moment in moments { stay.first - 1us <= moment <= stay.last + 1us }
+    invariant every i in 0..at {
+      every moment: Moment {
+        if turns(line, truck, vehicle.axles[i], moment) { moments.has(moment) }
+      }
+    }
+
+    moments.push(truck.time + truck.time_to_travel(axle.offset) - 1us)
+    spec before = moments
+    for passed, point in line.points {
+      invariant before.is_prefix_of(moments)
+      invariant every moment in moments { stay.first - 1us <= moment <= stay.last + 1us }
+      invariant every i in 0..passed {
+        moments.has(reaches(line, truck, axle, line.points[i].position))
+      }
+
+      moments.push(truck.time + truck.time_to_travel(axle.offset + point.position - line.start()))
+    }
+
+    moments.push(truck.time + truck.time_to_travel(axle.offset + line.length() + 1))
+  }
+
+  moments
+}
