@@ -4,7 +4,7 @@ import ./periods { Period }
 import ./units { Distance, Length, Speed, Weight }
 
 // A speed of 1 m an hour covers a millimeter in this many microseconds.
-const micros_per_mm = 3_600_000
+pub const micros_per_mm = 3_600_000
 
 pub data Truck { id: Int, time: Moment, speed: Speed, weight: Weight }
 

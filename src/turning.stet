@@ -1,5 +1,7 @@
 // Finds the moment when vehicles bend the beam most. The effect changes at a steady rate between
 // turning moments, so only those are tried.
+part proofs/between_turns
+
 import ./effects
 import ./influence { Line }
 import ./periods { Period }
@@ -39,11 +41,38 @@ pub spec fn tops_every_turn(limit: Int, line: Line, vehicles: [Vehicle]) -> Bool
   }
 }
 
+// Positions are whole millimeters, so between turning moments an axle can be up to 1 mm from where
+// a steady rate would put it. This is what that millimeter changes, and 4 millionths for rounding.
+spec fn axle_slack(line: Line, position: Int) -> Int {
+  if not (line.start() <= position <= line.end()) { return 0 }
+  step = line.at(position + 1) - line.at(position)
+  max(step, -step) + 4
+}
+
+pub spec fn slack_of(line: Line, vehicle: Vehicle, moment: Moment) -> Int {
+  front = line.start() + vehicle.truck.traveled(moment)
+  vehicle.axles.sum(axle => axle.weight * axle_slack(line, front - axle.offset))
+}
+
+// This moment is no worse than `limit`, but for what 1 mm of each axle's travel would change.
+pub spec fn is_within(limit: Int, line: Line, vehicles: [Vehicle], moment: Moment) -> Bool {
+  size_at(line, vehicles, moment)
+    <= limit + vehicles.sum(vehicle => slack_of(line, vehicle, moment))
+}
+
 // The earliest wins a tie.
 pub fn worst_moment(line: Line, vehicles: [Vehicle], stays: [Period]) -> Moment {
   require vehicles.size == stays.size > 0
   proved require effects.are_stays(stays, line, vehicles)
   claim tops_every_turn(size_at(line, vehicles, result), line, vehicles)
+
+  // Nor is any other moment worse.
+  claim every moment: Moment {
+    is_within(size_at(line, vehicles, result), line, vehicles, moment)
+  } by {
+    turns_are_enough(size_at(line, vehicles, result), line, vehicles, moment)
+  }
+
   claim any stay in stays { stay.has(result) }
 
   var worst = stays[0].first, severity: Effect = 0
