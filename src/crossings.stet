@@ -1,4 +1,6 @@
 // Rolls vehicles across the bridge, and finds the worst moment of each crossing.
+part proofs/crossings
+
 import ./effects { Load }
 import ./influence { Line }
 import ./periods { Period }
@@ -19,6 +21,44 @@ pub type Crossing {
   claim @loads.sum(load => load.effect) == @effect
   claim @severity == max(@effect, -@effect)
 
+// What it takes to be a true crossing of these vehicles, of which any number may come at other
+// times.
+pub spec fn is_true(crossing: Crossing, line: Line, vehicles: [Vehicle]) -> Bool {
+  is_whole(crossing, line, vehicles)
+    and is_real(crossing, line, vehicles)
+    and is_worst(crossing, line, vehicles)
+}
+
+// The bridge is never empty in its period, and it has all of each vehicle that's on in that time.
+pub spec fn is_whole(crossing: Crossing, line: Line, vehicles: [Vehicle]) -> Bool {
+  period = crossing.period
+  (every moment: Moment {
+    if period.has(moment) {
+      any vehicle in vehicles { effects.stay(line, vehicle).has(moment) }
+    }
+  })
+    and (every vehicle in vehicles {
+      stay = effects.stay(line, vehicle)
+      period.contains(stay) or not period.overlaps(stay)
+    })
+    and crossing.truck_count == vehicles.count(vehicle => period.has(vehicle.truck.time))
+}
+
+// Its effect is what all the vehicles did at its moment, and its loads are their axles.
+pub spec fn is_real(crossing: Crossing, line: Line, vehicles: [Vehicle]) -> Bool {
+  crossing.period.has(crossing.moment)
+    and crossing.effect == effects.total(line, vehicles, crossing.moment)
+    and effects.are_real(crossing.loads, line, vehicles, crossing.moment)
+}
+
+// No moment of it is worse: exactly so when an axle gets to a point of the line, and otherwise to
+// within 1 mm of travel.
+pub spec fn is_worst(crossing: Crossing, line: Line, vehicles: [Vehicle]) -> Bool {
+  every moment: Moment {
+    if crossing.period.has(moment) { turning.is_topped(crossing.severity, line, vehicles, moment) }
+  }
+}
+
 // Returns the crossings that these vehicles make. There may be several, since trucks that seemed
 // close enough to share the bridge may turn out too short to.
 pub fn find(line: Line, vehicles: [Vehicle]) -> List<Crossing> {
@@ -27,12 +67,45 @@ pub fn find(line: Line, vehicles: [Vehicle]) -> List<Crossing> {
   }
 
   claim every crossing in result { is_limited(crossing, line, vehicles) }
+  claim every crossing in result { is_true(crossing, line, vehicles) }
+
+  // Each vehicle is in a crossing, and in only one, since they don't overlap.
+  claim every vehicle in vehicles {
+    any crossing in result { crossing.period.contains(effects.stay(line, vehicle)) }
+  }
+
+  claim every j in 0..result.size {
+    every i in 0..j { result[i].period.last < result[j].period.first }
+  }
 
   stays = vehicles.map(vehicle => effects.stay(line, vehicle))
   var found = List<Crossing>()
-  for run in periods.runs(stays) {
+  runs = periods.runs(stays)
+  for at, run in runs {
+    spec done = if at == 0 { 0 } else { runs[at - 1].to }
+
+    invariant found.size == at
+    invariant every crossing in found { is_true(crossing, line, vehicles) }
+    invariant every i in 0..done {
+      any crossing in found { crossing.period.contains(stays[i]) }
+    }
+
+    invariant every crossing in found {
+      every i in done..stays.size { crossing.period.last < stays[i].first }
+    }
+
+    invariant every j in 0..found.size {
+      every i in 0..j { found[i].period.last < found[j].period.first }
+    }
+
+    prove run.from == done and periods.is_gap(stays, run.from) and periods.is_gap(stays, run.to)
+    proof run_is_unbroken(stays, run)
     crossing = assess(line, vehicles[run.from..run.to], stays[run.from..run.to])
     proof part_weighs_less(line, vehicles, run.from, run.to, crossing.moment)
+    prove every i in 0..run.from { stays[i].last < crossing.period.first }
+    prove every i in run.to..stays.size { crossing.period.last < stays[i].first }
+    proof others_change_nothing(crossing, line, vehicles, run.from, run.to)
+    prove every i in run.from..run.to { crossing.period.contains(stays[i]) }
     found.push(crossing)
   }
 
@@ -54,11 +127,15 @@ proof fn part_weighs_less(line: Line, vehicles: [Vehicle], from: Int, to: Int, m
 fn assess(line: Line, vehicles: [Vehicle], stays: [Period]) -> Crossing {
   require vehicles.size == stays.size > 0
   proved require effects.are_stays(stays, line, vehicles)
+  proved require is_unbroken(stays)
   claim is_limited(result, line, vehicles)
+  claim result.period == periods.span(stays)
+  claim is_true(result, line, vehicles)
 
   moment = turning.worst_moment(line, vehicles, stays)
   effect = effects.effect_at(line, vehicles, moment)
   proof effects.effect_is_limited(line, vehicles, moment)
+  proof no_moment_is_empty(stays)
   Crossing {
     period: periods.span(stays),
     truck_count: vehicles.size,

@@ -99,12 +99,28 @@ proof fn axles_are_limited(line: Line, axles: [Axle], front: Int, peak: Int) {
 // An axle that's on the bridge. `number` counts from 1 at the front of its truck.
 pub data Load { truck: Truck, number: Int, weight: Weight, position: Position, effect: Effect }
 
+// The load is one of the vehicle's axles, where that is at this moment.
+pub spec fn is_axle_of(load: Load, line: Line, vehicle: Vehicle, moment: Moment) -> Bool {
+  load.truck == vehicle.truck
+    and vehicle.axles.get(load.number - 1) is some(axle)
+    and load.weight == axle.weight
+    and load.position == line.start() + vehicle.truck.traveled(moment) - axle.offset
+}
+
+// Each load is a real axle on the bridge, and its effect is its weight times the line's value
+// there.
+pub spec fn are_real(loads: [Load], line: Line, vehicles: [Vehicle], moment: Moment) -> Bool {
+  every load in loads {
+    line.covers(load.position)
+      and load.effect == load.weight * line.at(load.position)
+      and any vehicle in vehicles { is_axle_of(load, line, vehicle, moment) }
+  }
+}
+
 // Returns the axles that are on the bridge at this moment.
 pub fn loads_at(line: Line, vehicles: [Vehicle], moment: Moment) -> List<Load> {
   claim result.sum(load => load.effect) == vehicles.sum(vehicle => effect_of(line, vehicle, moment))
-  claim every load in result {
-    line.covers(load.position) and load.effect == load.weight * line.at(load.position)
-  }
+  claim are_real(result, line, vehicles, moment)
 
   var loads = List<Load>()
   for vehicle in vehicles { loads.append(loads_of(line, vehicle, moment)) }
@@ -116,6 +132,8 @@ fn loads_of(line: Line, vehicle: Vehicle, moment: Moment) -> List<Load> {
   claim every load in result {
     line.covers(load.position) and load.effect == load.weight * line.at(load.position)
   }
+
+  claim every load in result { is_axle_of(load, line, vehicle, moment) }
 
   front = line.start() + vehicle.truck.traveled(moment)
   var loads = List<Load>()

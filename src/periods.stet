@@ -9,12 +9,23 @@ pub fn Period.overlaps(self, other: Period) -> Bool {
   @first <= other.last and other.first <= @last
 }
 
+pub spec fn Period.contains(self, other: Period) -> Bool {
+  @first <= other.first and other.last <= @last
+}
+
 // Returns the shortest period that has all of these.
 pub fn span(periods: [Period]) -> Period {
   require periods.size > 0
+  claim every period in periods { result.contains(period) }
+  claim any period in periods { period.first == result.first }
+  claim any period in periods { period.last == result.last }
 
   var whole = periods[0]
-  for period in periods {
+  for at, period in periods {
+    invariant every i in 0..at { whole.contains(periods[i]) }
+    invariant any other in periods { other.first == whole.first }
+    invariant any other in periods { other.last == whole.last }
+
     whole = Period { first: min(whole.first, period.first), last: max(whole.last, period.last) }
   }
 
@@ -81,6 +92,6 @@ pub spec fn is_gap(stays: [Period], at: Int) -> Bool {
   }
 }
 
-spec fn is_joined(stays: [Period], at: Int) -> Bool {
+pub spec fn is_joined(stays: [Period], at: Int) -> Bool {
   0 <= at < stays.size and any i in 0..at { stays[at].first <= stays[i].last }
 }

@@ -60,6 +60,16 @@ pub spec fn is_within(limit: Int, line: Line, vehicles: [Vehicle], moment: Momen
     <= limit + vehicles.sum(vehicle => slack_of(line, vehicle, moment))
 }
 
+// This moment is within `limit`, and needs no slack if it's a turning moment of a vehicle that's
+// on.
+pub spec fn is_topped(limit: Int, line: Line, vehicles: [Vehicle], moment: Moment) -> Bool {
+  is_within(limit, line, vehicles, moment) and every vehicle in vehicles {
+    if effects.stay(line, vehicle).has(moment) and is_turning(line, vehicle, moment) {
+      size_at(line, vehicles, moment) <= limit
+    }
+  }
+}
+
 // The earliest wins a tie.
 pub fn worst_moment(line: Line, vehicles: [Vehicle], stays: [Period]) -> Moment {
   require vehicles.size == stays.size > 0
@@ -182,4 +192,37 @@ fn turning_moments(line: Line, vehicle: Vehicle) -> List<Moment> {
   }
 
   moments
+}
+
+// The vehicles outside `from..to` are off the bridge, so they add no effect and no slack.
+pub proof fn only_those_on_count(
+  line: Line,
+  vehicles: [Vehicle],
+  from: Int,
+  to: Int,
+  moment: Moment,
+) {
+  require 0 <= from <= to <= vehicles.size
+  require every i, vehicle in vehicles {
+    from <= i < to or not effects.stay(line, vehicle).has(moment)
+  }
+
+  claim effects.total(line, vehicles, moment) == effects.total(line, vehicles[from..to], moment)
+  claim vehicles.sum(vehicle => slack_of(line, vehicle, moment))
+    == vehicles[from..to].sum(vehicle => slack_of(line, vehicle, moment))
+
+  effects.no_total_when_off(line, vehicles[..from], moment)
+  effects.no_total_when_off(line, vehicles[to..], moment)
+  prove every vehicle in vehicles {
+    effects.stay(line, vehicle).has(moment) or slack_of(line, vehicle, moment) == 0
+  } by {
+    no_slack_when_off(line, vehicle, moment)
+  }
+
+  prove vehicles[..from].sum(vehicle => slack_of(line, vehicle, moment)) == 0
+  prove vehicles[to..].sum(vehicle => slack_of(line, vehicle, moment)) == 0
+}
+
+proof fn no_slack_when_off(line: Line, vehicle: Vehicle, moment: Moment) {
+  claim effects.stay(line, vehicle).has(moment) or slack_of(line, vehicle, moment) == 0
 }
