@@ -59,6 +59,12 @@ pub spec fn is_worst(crossing: Crossing, line: Line, vehicles: [Vehicle]) -> Boo
   }
 }
 
+pub spec fn are_apart(found: [Crossing]) -> Bool {
+  every j in 0..found.size {
+    every i in 0..j { not found[i].period.overlaps(found[j].period) }
+  }
+}
+
 // Returns the crossings that these vehicles make. There may be several, since trucks that seemed
 // close enough to share the bridge may turn out too short to.
 pub fn find(line: Line, vehicles: [Vehicle]) -> List<Crossing> {

@@ -18,6 +18,9 @@ pub type Ranking {
   claim @listed.size == min(@room, @offered.size)
   claim every crossing in @listed { @offered.has(crossing) }
 
+  // None is listed twice.
+  claim if crossings.are_apart(@offered) { crossings.are_apart(@listed) }
+
   // A crossing is only left out if none that's listed is milder.
   claim every crossing in @offered {
     @listed.has(crossing) or (@listed.size == @room and not outranks(crossing, @listed[@room - 1]))
@@ -28,12 +31,18 @@ pub fn Ranking.new(room: Room) -> Ranking { Ranking { room, listed: [], offered:
 // Of two that are equally bad, the earlier goes first.
 fn outranks(one: Crossing, other: Crossing) -> Bool {
   claim if one.severity != other.severity { result == (one.severity > other.severity) }
+  claim if one.severity == other.severity { result == (one.moment < other.moment) }
 
   one.severity > other.severity or (one.severity == other.severity and one.moment < other.moment)
 }
 
 pub fn Ranking.offer(edit self, crossing: Crossing) {
   claim @room == old @room and @offered == old @offered + [crossing]
+
+  // It takes a crossing that's worse than a bound to put the list out of that bound's reach.
+  claim every bound: i128 {
+    if crossing.severity <= bound and @is_beyond(bound) { (old self).is_beyond(bound) }
+  }
 
   place = @listed.partition_point(other => not outranks(crossing, other))
   @listed.insert(place, crossing)

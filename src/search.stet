@@ -32,18 +32,49 @@ pub fn run<E>(
     }
   }
 
+  // And it's fetched only when its bound does reach the list, even as that is at the end.
+  claim if succeeds {
+    every at in 0..result.assessed { not result.ranking.is_beyond(result.groups[at].bound) }
+  }
+
+  claim if succeeds {
+    ask.calls.size == result.assessed and every ask(members, _) returned _ {
+      any group in result.groups[..result.assessed] {
+        members == traffic[group.run.from..group.run.to]
+      }
+    }
+  }
+
   var queue = groups.find(bridge, traffic)
   queue.sort_by(group => -group.bound)
 
   var worst = Ranking(room), assessed = 0
   while assessed < queue.size and worst.can_be_reached(queue[assessed].bound) {
+    invariant 0 <= assessed <= queue.size and worst.room == room and ask.calls.size == assessed
+    invariant assessed == 0 or not worst.is_beyond(queue[assessed - 1].bound)
+    invariant every ask(asked, _) returned _ {
+      any at in 0..assessed { asked == traffic[queue[at].run.from..queue[at].run.to] }
+    }
+
     group = queue[assessed]
     members = traffic[group.run.from..group.run.to]
-    for crossing in assess(bridge, members, fetch(members)) { worst.offer(crossing) }
+    found = assess(bridge, members, ask(members, fetch))
+    prove every crossing in found { crossing.severity <= group.bound }
+    for crossing in found {
+      invariant worst.room == room and not worst.is_beyond(group.bound)
+
+      worst.offer(crossing)
+    }
+
     assessed += 1
   }
 
   Outcome { ranking: worst, groups: queue, assessed }
+}
+
+// A claim can't name a callback's calls, so they all go through here.
+fn ask<E>(members: [Truck], fetch: fn([Truck]) -> List<List<Axle>> fails E) -> List<List<Axle>> {
+  fetch(members)
 }
 
 fn assess(bridge: Bridge, members: [Truck], axles: [List<Axle>]) -> List<Crossing> {
