@@ -72,7 +72,6 @@ pub fn find(line: Line, vehicles: [Vehicle]) -> List<Crossing> {
     vehicles[i - 1].truck.time <= vehicles[i].truck.time
   }
 
-  claim every crossing in result { is_limited(crossing, line, vehicles) }
   claim every crossing in result { is_true(crossing, line, vehicles) }
 
   // Each vehicle is in a crossing, and in only one, since they don't overlap.
@@ -107,7 +106,6 @@ pub fn find(line: Line, vehicles: [Vehicle]) -> List<Crossing> {
     prove run.from == done and periods.is_gap(stays, run.from) and periods.is_gap(stays, run.to)
     proof run_is_unbroken(stays, run)
     crossing = assess(line, vehicles[run.from..run.to], stays[run.from..run.to])
-    proof part_weighs_less(line, vehicles, run.from, run.to, crossing.moment)
     prove every i in 0..run.from { stays[i].last < crossing.period.first }
     prove every i in run.to..stays.size { crossing.period.last < stays[i].first }
     proof others_change_nothing(crossing, line, vehicles, run.from, run.to)
@@ -118,29 +116,15 @@ pub fn find(line: Line, vehicles: [Vehicle]) -> List<Crossing> {
   found
 }
 
-// A crossing does no more than the weight that was on the bridge would at the line's peak.
-pub spec fn is_limited(crossing: Crossing, line: Line, vehicles: [Vehicle]) -> Bool {
-  limit = line.peak * vehicles.sum(vehicle => effects.weight_on(line, vehicle, crossing.moment))
-  -limit <= crossing.effect <= limit
-}
-
-proof fn part_weighs_less(line: Line, vehicles: [Vehicle], from: Int, to: Int, moment: Moment) {
-  require 0 <= from <= to <= vehicles.size
-  claim vehicles[from..to].sum(vehicle => effects.weight_on(line, vehicle, moment))
-    <= vehicles.sum(vehicle => effects.weight_on(line, vehicle, moment))
-}
-
 fn assess(line: Line, vehicles: [Vehicle], stays: [Period]) -> Crossing {
   require vehicles.size == stays.size > 0
   proved require effects.are_stays(stays, line, vehicles)
   proved require is_unbroken(stays)
-  claim is_limited(result, line, vehicles)
   claim result.period == periods.span(stays)
   claim is_true(result, line, vehicles)
 
   moment = turning.worst_moment(line, vehicles, stays)
   effect = effects.effect_at(line, vehicles, moment)
-  proof effects.effect_is_limited(line, vehicles, moment)
   proof no_moment_is_empty(stays)
   Crossing {
     period: periods.span(stays),

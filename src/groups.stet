@@ -1,5 +1,4 @@
 // Finds the trucks that may have shared the bridge, and bounds their effect, without their axles.
-import ./crossings
 import ./effects
 import ./influence { Line }
 import ./periods { Period, Run }
@@ -24,8 +23,18 @@ pub fn find(bridge: Bridge, traffic: [Truck]) -> List<Group> {
   claim periods.tiles(result.map(group => group.run), traffic.size)
   claim every group in result { group.run.to <= traffic.size }
 
+  claim every j in 0..result.size {
+    every i in 0..j { result[i].run.to <= result[j].run.from }
+  }
+
+  claim every at in 0..traffic.size {
+    any group in result { group.run.from <= at < group.run.to }
+  }
+
   // No truck is ever on the bridge with one from a later group.
-  claim every group in result { is_clear(bridge, traffic, group.run.to) }
+  claim every group in result {
+    is_clear(bridge, traffic, group.run.from) and is_clear(bridge, traffic, group.run.to)
+  }
 
   claim every group in result {
     is_bound(group.bound, bridge, traffic[group.run.from..group.run.to])
@@ -35,7 +44,7 @@ pub fn find(bridge: Bridge, traffic: [Truck]) -> List<Group> {
   runs.map(run => Group { run, bound: upper_bound(bridge, traffic[run.from..run.to]) })
 }
 
-spec fn is_clear(bridge: Bridge, traffic: [Truck], at: Int) -> Bool {
+pub spec fn is_clear(bridge: Bridge, traffic: [Truck], at: Int) -> Bool {
   0 <= at <= traffic.size and every i in 0..at {
     every j in at..traffic.size { bridge.longest_stay(traffic[i]).last < traffic[j].time }
   }
@@ -72,33 +81,30 @@ pub spec fn is_bound(bound: Int, bridge: Bridge, group: [Truck]) -> Bool {
   every moment: Moment { bridge.line.peak * weight_on(bridge, group, moment) <= bound }
 }
 
-// Whatever axles a group's trucks turn out to have, none of their crossings is worse than its
-// bound.
+// The vehicles are these trucks, with any axles that fit the longest truck allowed for.
+pub spec fn fit(vehicles: [Vehicle], bridge: Bridge, traffic: [Truck]) -> Bool {
+  vehicles.size == traffic.size and every i, vehicle in vehicles {
+    vehicle.truck == traffic[i] and vehicle.length <= bridge.max_length
+  }
+}
+
+// Whatever axles a group's trucks turn out to have, they never bend the beam more than its bound.
 pub proof fn bound_is_safe(
   bridge: Bridge,
   group: [Truck],
   bound: Int,
   vehicles: [Vehicle],
-  crossing: crossings.Crossing,
+  moment: Moment,
 ) {
-  require is_bound(bound, bridge, group)
-  require vehicles.size == group.size
-  require every i, vehicle in vehicles {
-    vehicle.truck == group[i] and vehicle.length <= bridge.max_length
-  }
+  require is_bound(bound, bridge, group) and fit(vehicles, bridge, group)
+  claim -bound <= effects.total(bridge.line, vehicles, moment) <= bound
 
-  require crossings.is_limited(crossing, bridge.line, vehicles)
-  claim -bound <= crossing.effect <= bound
-
-  vehicles_weigh_less(bridge, group, vehicles, crossing.moment)
+  effects.effect_is_limited(bridge.line, vehicles, moment)
+  vehicles_weigh_less(bridge, group, vehicles, moment)
 }
 
 proof fn vehicles_weigh_less(bridge: Bridge, group: [Truck], vehicles: [Vehicle], moment: Moment) {
-  require vehicles.size == group.size
-  require every i, vehicle in vehicles {
-    vehicle.truck == group[i] and vehicle.length <= bridge.max_length
-  }
-
+  require fit(vehicles, bridge, group)
   claim vehicles.sum(vehicle => effects.weight_on(bridge.line, vehicle, moment))
     <= weight_on(bridge, group, moment)
 

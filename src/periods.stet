@@ -43,9 +43,16 @@ pub fn runs(stays: [Period]) -> List<Run> {
   // Each stay is in one run.
   claim tiles(result, stays.size)
   claim every run in result { run.to <= stays.size }
+  claim every at in 0..stays.size {
+    any run in result { run.from <= at < run.to }
+  }
+
+  claim every j in 0..result.size {
+    every i in 0..j { result[i].to <= result[j].from }
+  }
 
   // Stays that overlap are never parted.
-  claim every run in result { is_gap(stays, run.to) }
+  claim every run in result { is_gap(stays, run.from) and is_gap(stays, run.to) }
 
   // Stays are only joined if the bridge was never empty between them.
   claim every run in result {
@@ -56,7 +63,19 @@ pub fn runs(stays: [Period]) -> List<Run> {
   var latest = (stays.first() else return found).last
   for at, stay in stays {
     invariant 0 <= from <= at and (from < at or at == 0) and tiles(found, from)
-    invariant every run in found { run.to <= from and is_gap(stays, run.to) }
+    invariant every run in found {
+      run.to <= from and is_gap(stays, run.from) and is_gap(stays, run.to)
+    }
+
+    invariant is_gap(stays, from)
+    invariant every i in 0..from {
+      any run in found { run.from <= i < run.to }
+    }
+
+    invariant every j in 0..found.size {
+      every i in 0..j { found[i].to <= found[j].from }
+    }
+
     invariant every run in found {
       every i in run.from + 1..run.to { is_joined(stays, i) }
     }

@@ -108,7 +108,7 @@ fn assess(bridge: Bridge, members: [Truck], axles: [List<Axle>]) -> List<Crossin
   } by {
     if groups.is_bound(bound, bridge, members) {
       prove every crossing in found { crossing.severity <= bound } by {
-        groups.bound_is_safe(bridge, members, bound, vehicles, crossing)
+        groups.bound_is_safe(bridge, members, bound, vehicles, crossing.moment)
       }
     }
   }
