@@ -65,6 +65,15 @@ pub spec fn are_apart(found: [Crossing]) -> Bool {
   }
 }
 
+// These are true crossings, and each vehicle is in just one.
+pub spec fn are_all(found: [Crossing], line: Line, vehicles: [Vehicle]) -> Bool {
+  are_apart(found)
+    and (every crossing in found { is_true(crossing, line, vehicles) })
+    and every vehicle in vehicles {
+      any crossing in found { crossing.period.contains(effects.stay(line, vehicle)) }
+    }
+}
+
 // Returns the crossings that these vehicles make. There may be several, since trucks that seemed
 // close enough to share the bridge may turn out too short to.
 pub fn find(line: Line, vehicles: [Vehicle]) -> List<Crossing> {
@@ -72,13 +81,7 @@ pub fn find(line: Line, vehicles: [Vehicle]) -> List<Crossing> {
     vehicles[i - 1].truck.time <= vehicles[i].truck.time
   }
 
-  claim every crossing in result { is_true(crossing, line, vehicles) }
-
-  // Each vehicle is in a crossing, and in only one, since they don't overlap.
-  claim every vehicle in vehicles {
-    any crossing in result { crossing.period.contains(effects.stay(line, vehicle)) }
-  }
-
+  claim are_all(result, line, vehicles)
   claim every j in 0..result.size {
     every i in 0..j { result[i].period.last < result[j].period.first }
   }

@@ -1,13 +1,48 @@
 // Finds the worst crossings, asking for as few axles as the bounds allow.
+part proofs/search
+
 import ./crossings { Crossing }
+import ./effects
 import ./groups { Bridge, Group }
+import ./influence { Line }
+import ./periods { Run }
 import ./ranking { Ranking, Room }
 import ./trucks { Axle, Truck, Vehicle }
+import ./turning
 
 // `groups` has the highest bound first. The first `assessed` of them had their axles fetched, and
 // the rest were skipped.
 pub data Outcome { ranking: Ranking, groups: List<Group>, assessed: Size }
   where assessed <= groups.size
+
+// The list is right for this fleet, which is all the traffic with every truck's axles.
+pub spec fn is_right(ranking: Ranking, line: Line, fleet: [Vehicle]) -> Bool {
+  crossings.are_apart(ranking.listed)
+    and (every crossing in ranking.listed { crossings.is_true(crossing, line, fleet) })
+    and every moment: Moment { not is_missed(ranking, line, fleet, moment) }
+}
+
+// Something was on the bridge, in no listed crossing, though the list has room or a milder one.
+spec fn is_missed(ranking: Ranking, line: Line, fleet: [Vehicle], moment: Moment) -> Bool {
+  (any vehicle in fleet { effects.stay(line, vehicle).has(moment) })
+    and not (any crossing in ranking.listed { crossing.period.has(moment) })
+    and (ranking.listed.size < ranking.room or any crossing in ranking.listed {
+      not turning.is_topped(crossing.severity, line, fleet, moment)
+    })
+}
+
+// Each truck that was fetched has the axles that came back for it. The rest may have any.
+spec fn has_fetched_axles(fleet: [Vehicle]) -> Bool {
+  every ask(members, _) returned axles { has_axles(fleet, members, axles) }
+}
+
+spec fn has_axles(fleet: [Vehicle], members: [Truck], axles: [List<Axle>]) -> Bool {
+  every vehicle in fleet {
+    every i, truck in members {
+      if vehicle.truck == truck { axles.get(i) == vehicle.axles }
+    }
+  }
+}
 
 // `fetch` returns the axles of each truck that it's given.
 //
@@ -20,6 +55,15 @@ pub fn run<E>(
   fetch: fn([Truck]) -> List<List<Axle>> fails E,
 ) -> Outcome {
   proved require trucks.in_order(traffic)
+
+  // No crossing that belongs on the list is missed, whatever axles the skipped trucks have.
+  claim if succeeds {
+    every fleet: List<Vehicle> {
+      if groups.fit(fleet, bridge, traffic) and has_fetched_axles(fleet) {
+        is_right(result.ranking, bridge.line, fleet)
+      }
+    }
+  }
 
   claim if succeeds {
     result.ranking.room == room and is_permutation(result.groups, groups.find(bridge, traffic))
@@ -47,6 +91,7 @@ pub fn run<E>(
 
   var queue = groups.find(bridge, traffic)
   queue.sort_by(group => -group.bound)
+  prove are_all_groups(queue, bridge, traffic)
 
   var worst = Ranking(room), assessed = 0
   while assessed < queue.size and worst.can_be_reached(queue[assessed].bound) {
@@ -56,17 +101,48 @@ pub fn run<E>(
       any at in 0..assessed { asked == traffic[queue[at].run.from..queue[at].run.to] }
     }
 
+    invariant every fleet: List<Vehicle> {
+      if groups.fit(fleet, bridge, traffic) and has_fetched_axles(fleet) {
+        accounts_for(worst.offered, queue, assessed, bridge.line, fleet)
+      }
+    }
+
+    spec earlier = worst.offered
     group = queue[assessed]
     members = traffic[group.run.from..group.run.to]
-    found = assess(bridge, members, ask(members, fetch))
+    axles = ask(members, fetch)
+    found = assess(bridge, members, axles)
+    prove every fleet: List<Vehicle> {
+      if groups.fit(fleet, bridge, traffic) and has_fetched_axles(fleet) {
+        accounts_for(earlier + found, queue, assessed + 1, bridge.line, fleet)
+      }
+    } by {
+      if groups.fit(fleet, bridge, traffic) and has_fetched_axles(fleet) {
+        prove has_axles(fleet, members, axles)
+        prove crossings.are_all(found, bridge.line, fleet[group.run.from..group.run.to])
+        one_more_group(earlier, found, queue, assessed, bridge, traffic, fleet)
+      }
+    }
+
     prove every crossing in found { crossing.severity <= group.bound }
-    for crossing in found {
+    for at, crossing in found {
+      invariant worst.offered == earlier + found[..at]
       invariant worst.room == room and not worst.is_beyond(group.bound)
 
       worst.offer(crossing)
     }
 
     assessed += 1
+  }
+
+  prove every fleet: List<Vehicle> {
+    if groups.fit(fleet, bridge, traffic) and has_fetched_axles(fleet) {
+      is_right(worst, bridge.line, fleet)
+    }
+  } by {
+    if groups.fit(fleet, bridge, traffic) and has_fetched_axles(fleet) {
+      list_is_right(worst, queue, assessed, bridge, traffic, fleet)
+    }
   }
 
   Outcome { ranking: worst, groups: queue, assessed }
@@ -81,6 +157,15 @@ fn assess(bridge: Bridge, members: [Truck], axles: [List<Axle>]) -> List<Crossin
   require axles.size == members.size
   proved require trucks.in_order(members)
 
+  claim if succeeds {
+    every fleet: List<Vehicle> {
+      if groups.fit(fleet, bridge, members)
+          and every i, vehicle in fleet { vehicle.axles == axles[i] } {
+        crossings.are_all(result, bridge.line, fleet)
+      }
+    }
+  }
+
   // Skipping is safe: whatever the axles are, they can't take a crossing past its group's bound.
   claim if succeeds {
     every bound: i128 {
@@ -94,10 +179,19 @@ fn assess(bridge: Bridge, members: [Truck], axles: [List<Axle>]) -> List<Crossin
   for at, truck in members {
     invariant vehicles.size == at
     invariant every i, vehicle in vehicles {
-      vehicle.truck == members[i] and vehicle.length <= bridge.max_length
+      vehicle.truck == members[i]
+        and vehicle.axles == axles[i]
+        and vehicle.length <= bridge.max_length
     }
 
     vehicles.push(Vehicle(truck, axles[at], bridge.max_length))
+  }
+
+  prove every fleet: List<Vehicle> {
+    if groups.fit(fleet, bridge, members)
+        and every i, vehicle in fleet { vehicle.axles == axles[i] } {
+      fleet == vehicles
+    }
   }
 
   found = crossings.find(bridge.line, vehicles)

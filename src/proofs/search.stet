@@ -1,0 +1,204 @@
+// Why the list is right for all the traffic, though it's made from some of the groups, one at a
+// time.
+part of search
+
+// What `groups.find` promises, in a form that doesn't depend on the groups' order.
+spec fn are_all_groups(queue: [Group], bridge: Bridge, traffic: [Truck]) -> Bool {
+  (every group in queue {
+    groups.is_clear(bridge, traffic, group.run.from)
+      and groups.is_clear(bridge, traffic, group.run.to)
+      and groups.is_bound(group.bound, bridge, traffic[group.run.from..group.run.to])
+  })
+    and (every at in 0..traffic.size {
+      any group in queue { group.run.from <= at < group.run.to }
+    })
+    and every j in 0..queue.size {
+      every i in 0..j {
+        queue[i].run.to <= queue[j].run.from or queue[j].run.to <= queue[i].run.from
+      }
+    }
+}
+
+spec fn has(run: Run, at: Int) -> Bool { run.from <= at < run.to }
+
+// `offered` has each crossing of the first `assessed` groups once, and nothing of the others.
+spec fn accounts_for(
+  offered: [Crossing],
+  queue: [Group],
+  assessed: Int,
+  line: Line,
+  fleet: [Vehicle],
+) -> Bool {
+  crossings.are_apart(offered)
+    and (every crossing in offered { crossings.is_true(crossing, line, fleet) })
+    and every place, group in queue {
+      every at, vehicle in fleet {
+        if has(group.run, at) {
+          stay = effects.stay(line, vehicle)
+          if place < assessed {
+            any crossing in offered { crossing.period.contains(stay) }
+          } else {
+            every crossing in offered { not crossing.period.overlaps(stay) }
+          }
+        }
+      }
+    }
+}
+
+// While one of a group's vehicles is on the bridge, no other group's is.
+proof fn group_is_alone(
+  run: Run,
+  member: Int,
+  moment: Moment,
+  bridge: Bridge,
+  traffic: [Truck],
+  fleet: [Vehicle],
+) {
+  require groups.fit(fleet, bridge, traffic)
+  require groups.is_clear(bridge, traffic, run.from) and groups.is_clear(bridge, traffic, run.to)
+  require has(run, member) and effects.stay(bridge.line, fleet[member]).has(moment)
+  claim every at, vehicle in fleet {
+    has(run, at) or not effects.stay(bridge.line, vehicle).has(moment)
+  }
+
+  prove every at, vehicle in fleet {
+    if effects.stay(bridge.line, vehicle).has(moment) {
+      bridge.longest_stay(traffic[at]).has(moment)
+    }
+  }
+}
+
+proof fn crossing_is_alone(
+  crossing: Crossing,
+  run: Run,
+  bridge: Bridge,
+  traffic: [Truck],
+  fleet: [Vehicle],
+) {
+  require groups.fit(fleet, bridge, traffic)
+  require groups.is_clear(bridge, traffic, run.from) and groups.is_clear(bridge, traffic, run.to)
+  require crossings.is_true(crossing, bridge.line, fleet[run.from..run.to])
+  claim every at, vehicle in fleet {
+    has(run, at) or not crossing.period.overlaps(effects.stay(bridge.line, vehicle))
+  } by {
+    moment = max(crossing.period.first, vehicle.truck.time)
+    if crossing.period.has(moment) {
+      if fleet[run.from..run.to].find_where(other => effects.stay(bridge.line, other).has(moment))
+          is some(member) {
+        group_is_alone(run, run.from + member, moment, bridge, traffic, fleet)
+      }
+    }
+  }
+}
+
+proof fn one_more_group(
+  offered: [Crossing],
+  found: [Crossing],
+  queue: [Group],
+  assessed: Int,
+  bridge: Bridge,
+  traffic: [Truck],
+  fleet: [Vehicle],
+) {
+  require 0 <= assessed < queue.size and are_all_groups(queue, bridge, traffic)
+  require groups.fit(fleet, bridge, traffic)
+  require accounts_for(offered, queue, assessed, bridge.line, fleet)
+  require crossings.are_all(
+    found,
+    bridge.line,
+    fleet[queue[assessed].run.from..queue[assessed].run.to],
+  )
+  claim accounts_for(offered + found, queue, assessed + 1, bridge.line, fleet)
+
+  (run, line) = (queue[assessed].run, bridge.line)
+  prove every crossing in found {
+    crossings.is_true(crossing, line, fleet) and every at, vehicle in fleet {
+      has(run, at) or not crossing.period.overlaps(effects.stay(line, vehicle))
+    }
+  } by {
+    crossing_is_alone(crossing, run, bridge, traffic, fleet)
+    crossings.others_change_nothing(crossing, line, fleet, run.from, run.to)
+  }
+
+  prove every earlier in offered {
+    every crossing in found { not earlier.period.overlaps(crossing.period) }
+  } by {
+    moment = max(earlier.period.first, crossing.period.first)
+    if crossing.period.has(moment) {
+      prove any vehicle in fleet[run.from..run.to] { effects.stay(line, vehicle).has(moment) }
+    }
+  }
+
+  prove crossings.are_apart(offered + found)
+  prove every at, vehicle in fleet {
+    if has(run, at) {
+      any crossing in found { crossing.period.contains(effects.stay(line, vehicle)) }
+    }
+  } by {
+    if has(run, at) { prove fleet[run.from..run.to][at - run.from] == vehicle }
+  }
+}
+
+proof fn list_is_right(
+  ranking: Ranking,
+  queue: [Group],
+  assessed: Int,
+  bridge: Bridge,
+  traffic: [Truck],
+  fleet: [Vehicle],
+) {
+  require 0 <= assessed <= queue.size and are_all_groups(queue, bridge, traffic)
+  require groups.fit(fleet, bridge, traffic)
+  require accounts_for(ranking.offered, queue, assessed, bridge.line, fleet)
+  require every at in assessed..queue.size { ranking.is_beyond(queue[at].bound) }
+  claim is_right(ranking, bridge.line, fleet)
+
+  line = bridge.line
+  prove every moment: Moment { not is_missed(ranking, line, fleet, moment) } by {
+    if fleet.find_where(vehicle => effects.stay(line, vehicle).has(moment)) is some(member) {
+      place = queue.find_where(group => has(group.run, member)) else queue.size
+      prove place < queue.size
+      if place < assessed {
+        prove any crossing in ranking.offered { crossing.period.has(moment) }
+        if ranking.offered.first_where(crossing => crossing.period.has(moment)) is some(crossing) {
+          prove turning.is_topped(crossing.severity, line, fleet, moment)
+          prove ranking.listed.has(crossing)
+            or (ranking.listed.size == ranking.room
+              and every other in ranking.listed { other.severity >= crossing.severity })
+        }
+      } else {
+        skipped_group_is_mild(queue[place], member, moment, bridge, traffic, fleet)
+        prove ranking.is_beyond(queue[place].bound)
+      }
+    }
+  }
+}
+
+proof fn skipped_group_is_mild(
+  group: Group,
+  member: Int,
+  moment: Moment,
+  bridge: Bridge,
+  traffic: [Truck],
+  fleet: [Vehicle],
+) {
+  require groups.fit(fleet, bridge, traffic)
+  require groups.is_clear(bridge, traffic, group.run.from)
+    and groups.is_clear(bridge, traffic, group.run.to)
+  require groups.is_bound(group.bound, bridge, traffic[group.run.from..group.run.to])
+  require has(group.run, member) and effects.stay(bridge.line, fleet[member]).has(moment)
+  claim turning.size_at(bridge.line, fleet, moment) <= group.bound
+  claim turning.is_topped(group.bound, bridge.line, fleet, moment)
+
+  run = group.run
+  group_is_alone(run, member, moment, bridge, traffic, fleet)
+  turning.only_those_on_count(bridge.line, fleet, run.from, run.to, moment)
+  groups.bound_is_safe(
+    bridge,
+    traffic[run.from..run.to],
+    group.bound,
+    fleet[run.from..run.to],
+    moment,
+  )
+  prove every vehicle in fleet { turning.slack_of(bridge.line, vehicle, moment) >= 0 }
+}
