@@ -10,6 +10,8 @@ data Fault is Json { from: Moment, to: Moment? }
 
 // Returns the faulty periods that touch the window.
 pub fn faults(api: web.Client, window: Period) -> List<Period> {
+  claim if succeeds { web.Client.get_json never failed }
+
   var found = List<Period>()
   service.each_item<Fault>(api, "faults", window, fault => {
     last = fault.to else max(fault.from, window.last)

@@ -79,6 +79,34 @@ fn run(options: Options) -> Text {
       and (last fault_log.faults returned logged and logged == against)
   }
 
+  // Just the sound trucks are searched, on the engineer's bridge.
+  claim before search.run(site, traffic, room, _) {
+    (last screening.screen returned kept and kept.sound == traffic)
+      and (last read_line returned line and line == site.line)
+      and site.max_length == options.max_length.units
+      and room == options.top
+  }
+
+  // The report is of that search, with those counts and faults.
+  claim before report.write(searched, found) {
+    (last search.run(site, _, _, _) returned ranked
+        and identical(ranked, found)
+        and site == searched.bridge)
+      and (last fault_log.faults(_, asked) returned logged
+        and logged == searched.faults
+        and asked == searched.window)
+      and (last screening.screen returned kept
+        and kept.sound.size == searched.sound_count
+        and kept.faulty_count == searched.faulty_count)
+  }
+
+  // Nothing is printed until all of it has worked.
+  claim if succeeds {
+    station.records never failed and fault_log.faults never failed and search.run never failed
+  }
+
+  claim never uses Stdout
+
   bridge = Bridge { line: read_line(options.line), max_length: options.max_length.units }
   window = Period { first: options.from.moment, last: options.before.moment - 1us }
   (station_api, faults_api) = connect() catch e { fail Failure.bad_setup("{e}") }
@@ -139,6 +167,9 @@ fn report_error(exit_code: u8, message: Str) -> u8 {
 }
 
 fn main() -> u8 {
+  claim before io.with_stdout(_) { run returned _ }
+  claim if run failed _ { result == 1 or result == 2 }
+
   options = cli.read<Options>("heaviest-crossings") catch e { return cli.report(e) }
   text = run(options) catch failure {
     return match failure {

@@ -89,6 +89,8 @@ pub fn run<E>(
     }
   }
 
+  claim if succeeds { ask never failed and assess never failed }
+
   var queue = groups.find(bridge, traffic)
   queue.sort_by(group => -group.bound)
   prove are_all_groups(queue, bridge, traffic)

@@ -29,6 +29,27 @@ test "records from outside the window are left out" {
   expect ids_from([[(1, -1), (2, 0), (3, 23), (4, 24)]]) == [2, 3]
 }
 
+type Id = Int where 0 <= it <= 7
+
+// Ids 0 and 7 are outside the window, and 2 and 3 have the same time.
+const hours = [-1, 0, 5, 5, 9, 2, 23, 24]
+
+test "each record in the window is read once, however the pages repeat, skip or shuffle" (
+  first: List<Id>,
+  rest: List<List<Id>>,
+) {
+  pages = [first] + rest
+  found = ids_from(pages.map(page => page.map(id => (Int(id), hours[id]))))
+  for id in 0..=7 {
+    is_wanted = 1 <= id <= 6 and pages.any(page => page.has(id))
+    expect found.count(other => other == id) == if is_wanted { 1 } else { 0 }
+  }
+}
+
+test "a thousand pages are all read" {
+  expect ids_from(List.filled_by(1_000, id => [(id, 1)])) == List.filled_by(1_000, id => id)
+}
+
 test "spacings add up to each axle's offset" {
   body = `{"axles": [{"spacing_m": 0, "weight_kg": 6000}, {"spacing_m": 3.6, "weight_kg": 9000}, {"spacing_m": 1.31, "weight_kg": 8000}]}`
   var http = web.FakeHttp { replies: [web.reply(200, body)] }
