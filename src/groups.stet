@@ -37,7 +37,8 @@ pub fn find(bridge: Bridge, traffic: [Truck]) -> List<Group> {
   }
 
   claim every group in result {
-    is_bound(group.bound, bridge, traffic[group.run.from..group.run.to])
+    members = traffic[group.run.from..group.run.to]
+    is_bound(group.bound, bridge, members) and is_tight(group.bound, bridge, members)
   }
 
   runs = periods.runs(traffic.map(truck => bridge.longest_stay(truck)))
@@ -55,6 +56,7 @@ pub spec fn is_clear(bridge: Bridge, traffic: [Truck], at: Int) -> Bool {
 fn upper_bound(bridge: Bridge, group: [Truck]) -> Effect {
   proved require trucks.in_order(group)
   claim is_bound(result, bridge, group)
+  claim group.is_empty() or is_tight(result, bridge, group)
 
   var present = List<Truck>(), heaviest = 0
   for at, truck in group {
@@ -65,8 +67,16 @@ fn upper_bound(bridge: Bridge, group: [Truck]) -> Effect {
       }
     }
 
+    invariant every other in present { at > 0 and other.time <= group[at - 1].time }
+    invariant at > 0 or heaviest == 0
+    invariant at == 0
+      or any i in 0..at { heaviest <= weight_on(bridge, group[..at], group[i].time) }
+
     present.retain(other => bridge.longest_stay(other).last >= truck.time)
     present.push(truck)
+    prove every other in present { bridge.longest_stay(other).has(truck.time) }
+    prove present.sum(other => other.weight) == weight_on(bridge, present, truck.time)
+    prove weight_on(bridge, present, truck.time) == weight_on(bridge, group[..at + 1], truck.time)
     heaviest = max(heaviest, present.sum(other => Int(other.weight)))
   }
 
@@ -79,6 +89,14 @@ spec fn weight_on(bridge: Bridge, group: [Truck], moment: Moment) -> Int {
 
 pub spec fn is_bound(bound: Int, bridge: Bridge, group: [Truck]) -> Bool {
   every moment: Moment { bridge.line.peak * weight_on(bridge, group, moment) <= bound }
+}
+
+// The bound is no higher than it has to be: that much weight may be on as one of the trucks
+// arrives.
+spec fn is_tight(bound: Int, bridge: Bridge, group: [Truck]) -> Bool {
+  any truck in group {
+    bound <= bridge.line.peak * weight_on(bridge, group, truck.time)
+  }
 }
 
 // The vehicles are these trucks, with any axles that fit the longest truck allowed for.

@@ -31,3 +31,8 @@ test "a bound allows for bending the other way" {
   truck = Truck { id: 1, time: morning, speed: 72_000, weight: 1_000 }
   expect find(Bridge { ..bridge(), line }, [truck])[0].bound == 3_000_000_000
 }
+
+test "the longest truck stays until its last axle is past the end of the line" {
+  truck = Truck { id: 1, time: morning, speed: 72_000, weight: 1_000 }
+  expect bridge().longest_stay(truck) == Period { first: morning, last: morning + 2s + 49us }
+}
