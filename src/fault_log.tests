@@ -33,3 +33,39 @@ test "pages that never end are refused" {
   (a, b) = (`{"items": [], "next": "a"}`, `{"items": [], "next": "b"}`)
   expect refusal([a, b, a]).contains("circle")
 }
+
+test "a fault counts if it began before the window, ends after it or lasts an instant" {
+  (first, last) = each((-48h, 1h), (23h, 72h), (-48h, 72h), (-1h, 0h), (5h, 5h))
+  fault = Period { first: day.first + first, last: day.first + last }
+  page = "\{\"items\": [\{\"from\": \"{fault.first}\", \"to\": \"{fault.last}\"\}]\}"
+  expect faults_from([page]) == [fault]
+}
+
+test "a fault that began before the window and has no end covers all of it" {
+  expect faults_from([`{"items": [{"from": "1969-12-01T00:00:00Z", "to": null}]}`])
+    == [Period { first: day.first - 24h * 31, last: day.last }]
+}
+
+test "every fault on a long page is read" {
+  logged = List.filled_by(3_000, i => Period {
+    first: day.first + 20s * i,
+    last: day.first + 20s * i + 5s,
+  })
+
+  items = logged.map(period => Fault { from: period.first, to: period.last })
+  expect faults_from(["\{\"items\": {json.encode(items)}\}"]) == logged
+}
+
+test "a busy or failing server is tried four times, and no more" {
+  failure = web.reply(each(429, 500, 502, 503, 504), "")
+  failure_count = each(3, 4)
+  var http = web.FakeHttp {
+    replies: List.filled(failure_count, failure) + [web.reply(200, `{"items": []}`)],
+  }
+
+  is_read = with Http = edit http {
+    faults(service.client("https://faults.example"), day) succeeds
+  }
+
+  expect is_read == (failure_count == 3) and http.sent.size == 4
+}

@@ -27,3 +27,9 @@ test "a table that isn't a line is refused" {
   expect refusal("0,0\n5,much\n").contains("line 3")
   expect refusal(each("0,0\n5,NaN\n", "0,0\ninf,1\n")) != "accepted"
 }
+
+test "every row of a long table is read" {
+  rows = List.filled_by(5_000, i => "{F64(i) / 100.0},{F64(i % 97 - 48) / 1e3}\n")
+  expect parse(header + rows.join("")).points
+    == List.filled_by(5_000, i => Point { position: i * 10, ordinate: (i % 97 - 48) * 1_000 })
+}

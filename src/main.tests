@@ -30,6 +30,8 @@ shared type Servers {
   failures_left: Int = 0,
   is_fault_logged_late: Bool = false,  // not until the last page of trucks has been sent
   is_last_page_sent: Bool = false,
+  axle_delays_ms: List<Int> = [],  // for each truck that has one
+  fetch_times: List<Moment> = [],
 }
 
 Servers is Peers {
@@ -56,10 +58,14 @@ Servers is Peers {
         id = digits.to_int() else panic("an id is a number")
         expect not (10m <= @passes[id].after <= 20m)  // A faulty record is never looked into.
         @fetched.push(id)
+        @fetch_times.push(Clock.now())
         axles = @passes[id].axles.map(
           ((meters, kg)) => "\{\"spacing_m\": {meters}, \"weight_kg\": {kg}\}"
         )
-        FakeResponse { body: json.object().raw_list("axles", axles).finish() }
+        FakeResponse {
+          body: json.object().raw_list("axles", axles).finish(),
+          delay_ms: @axle_delays_ms.get(id) else 0,
+        }
       }
       else => FakeResponse { status: 404 }
     }
@@ -144,6 +150,23 @@ test "a fault that's logged while the pages are read still sets its records asid
   with_servers(() => {
     expect run_command(top_two) == scenarios.CommandResult { stdout: expected }
   })
+}
+
+test "a group's trucks are fetched eight at a time, and each gets its own axles" {
+  // No two weigh the same, so a mix-up would stop the run. The first to be asked for answer last.
+  Peers.passes =
+    List.filled_by(20, i => Pass { after: 1s * i, kg: 9_000 + i, axles: [(0, 9_000 + i)] })
+  Peers.axle_delays_ms = List.filled_by(20, i => 5_000 - 100 * i)
+  with_servers(() => {
+    expect run_command(top_two).stdout
+      .contains("at 2026-03-02T08:00:19.500Z, in a crossing of 20 trucks")
+    times = Peers.fetch_times
+    expect times.size == 20 and times.count(asked => asked < times[0] + 4s) == 8
+  })
+}
+
+test "a time of day is kept, and so is its offset from UTC" {
+  expect Time.read("2026-03-02T09:30:00.250+01:00") == Time { moment: morning + 30m + 250ms }
 }
 
 test "a station with no trucks gives an empty list" {

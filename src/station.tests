@@ -25,6 +25,20 @@ test "a record that's on two pages is read once" {
   expect ids_from([[(1, 1), (2, 2)], [(2, 3)]]) fails error.Error { .. }
 }
 
+test "two records of one truck are refused if they differ in speed or weight" {
+  one = Record { id: 1, time: day.first, speed_kmh: 80.0, weight_kg: 9_000.0 }
+  other = each(
+    Record { ..one, speed_kmh: 80.1 },
+    Record { ..one, weight_kg: 9_001.0 },
+    Record { ..one, weight_kg: none },
+  )
+  var http = web.FakeHttp {
+    replies: [web.reply(200, "\{\"items\": {json.encode([one, other])}\}")],
+  }
+
+  with Http = edit http { expect records(api(), day) fails error.Error { .. } }
+}
+
 test "records from outside the window are left out" {
   expect ids_from([[(1, -1), (2, 0), (3, 23), (4, 24)]]) == [2, 3]
 }
@@ -57,6 +71,18 @@ test "spacings add up to each axle's offset" {
   found = with Http = edit http { axles(api(), [truck]) }
   expect found[0].map(axle => (Int(axle.offset), Int(axle.weight)))
     == [(0, 6_000), (3_600, 9_000), (4_910, 8_000)]
+}
+
+test "every axle of a very long truck is read" {
+  reported = List.filled_by(40, i => ReportedAxle {
+    spacing_m: if i == 0 { 0.0 } else { 1.2 },
+    weight_kg: F64(9_000 + i),
+  })
+
+  var http = web.FakeHttp { replies: [web.reply(200, json.encode(AxleReply { axles: reported }))] }
+  truck = Truck { id: 7, time: day.first, speed: 10_000, weight: 360_780 }
+  found = with Http = edit http { axles(api(), [truck]) }
+  expect found == [List.filled_by(40, i => Axle { offset: i * 1_200, weight: 9_000 + i })]
 }
 
 test "impossible axles are refused" {
