@@ -1,4 +1,5 @@
-import ./samples { morning, simple_span, vehicle }
+import ./samples { line_of, morning, simple_span, vehicle }
+import ./trucks { Vehicle }
 
 // At 20 m/s, the longest truck takes 2 s to cross.
 fn survey() -> Survey {
@@ -11,6 +12,20 @@ fn survey() -> Survey {
   }
 }
 
+// Each vehicle's id is its place in the list.
+fn report_on(searched: Survey, vehicles: [Vehicle], room: Int) -> Text {
+  outcome = search.run(
+    searched.bridge,
+    vehicles.map(one => one.truck),
+    room,
+    members => members.map(truck => vehicles[truck.id].axles),
+  ) catch e {
+    panic("{e}")
+  }
+
+  write(searched, outcome)
+}
+
 test "a tonne on a meter's lever is 9.8 kN·m" {
   expect kilonewton_meters(1_000_000_000) == "9.8"
     and kilonewton_meters(1_000_000_000, :up) == "9.9"
@@ -19,13 +34,7 @@ test "a tonne on a meter's lever is 9.8 kN·m" {
 
 test "a report has the counts, and each crossing's axles" {
   vehicles = [vehicle(0, 0s, [(0, 6_000), (4_000, 20_000)]), vehicle(1, 1m, [(0, 5_000)])]
-  outcome = search.run(
-    survey().bridge,
-    vehicles.map(one => one.truck),
-    1,
-    members => members.map(truck => vehicles[truck.id].axles),
-  )
-  expect write(survey(), outcome) == """
+  expect report_on(survey(), vehicles, 1) == """
     From 2026-03-02T07:00:00.000Z to 2026-03-02T09:00:00.000Z
     Records: 1,202
     From faulty periods, and not ranked: 1,200
@@ -39,6 +48,53 @@ test "a report has the counts, and each crossing's axles" {
            0    72     2  20,000  10.000  980.7
 
     """
+}
+
+test "signs are kept, and an axle is shown even where the line is 0" {
+  line = line_of([(-10_000, 0), (-5_000, 1_000_000), (0, 0), (5_000, -3_000_000), (10_000, 0)])
+  searched = Survey { ..survey(), bridge: Bridge { line, max_length: 20_000 } }
+  one = vehicle(0, 0s, [(0, 10_000), (5_000, 1_000), (10_000, 1_000)])
+  expect report_on(searched, [one], 1).ends_with("""
+    1. -284.4 kN·m at 2026-03-02T08:00:00.750Z, in a crossing of 1 truck
+       truck  km/h  axle      kg    at m    kN·m
+           0    72     1  10,000   5.000  -294.2
+           0    72     2   1,000   0.000     0.0
+           0    72     3   1,000  -5.000     9.8
+
+    """)
+}
+
+test "the highest skipped bound is rounded up, so that none is above it" {
+  // 5,001 kg at the peak is 245.215 kN·m.
+  vehicles = [vehicle(0, 0s, [(0, 9_000)]), vehicle(1, 1m, [(0, 5_001)])]
+  expect report_on(survey(), vehicles, 1).contains("none above 245.3 kN·m")
+}
+
+fn number_in(word: Str) -> F64 {
+  word.replace(",", "").to_float() else panic("{word} is no number")
+}
+
+test "a long list is printed whole, and each crossing's printed axles add up to its effect" {
+  // Each crossing is of three trucks side by side, with all 36 of their axles on the bridge.
+  vehicles = List.filled_by(
+    150,
+    id => vehicle(id, 1m * (id / 3 - 25), List.filled_by(12, i => (i * 800, 5_000 + id))),
+  )
+  entries =
+    report_on(Survey { ..survey(), sound_count: 150 }, vehicles, 50).split_text("\n\n").list()[1..]
+  expect entries.size == 50
+  for index, entry in entries {
+    lines = entry.lines().map(line => line.words().list())
+    rows = lines[2..]
+    expect lines[0][0] == "{index + 1}." and rows.size == 36
+
+    // Each of the 37 figures is rounded to 0.1.
+    total = rows.sum(row => number_in(row[5]))
+    expect (total - number_in(lines[0][1])).abs() <= 37.0 * 0.05
+    for at, row in rows {
+      expect row[0] == "{147 - 3 * index + at / 12}" and row[2] == "{at % 12 + 1}"
+    }
+  }
 }
 
 // The crossing is from 0 to 1 s.
@@ -94,13 +150,7 @@ test "the warnings last until the last truck has left" {
 test "each crossing is printed with its own warnings, and may have both" {
   vehicles = [vehicle(0, 0s, [(0, 5_000)]), vehicle(1, 1m, [(0, 9_000)])]
   searched = Survey { ..survey(), window: period(-1s, 1h), faults: [period(-1s, -1s)] }
-  outcome = search.run(
-    searched.bridge,
-    vehicles.map(one => one.truck),
-    2,
-    members => members.map(truck => vehicles[truck.id].axles),
-  )
-  text = write(searched, outcome)
+  text = report_on(searched, vehicles, 2)
   expect text.count("Warning") == 2 and text.contains("""
     2. 245.2 kN·m at 2026-03-02T08:00:00.500Z, in a crossing of 1 truck
        Warning: a truck from a faulty period may have been on the bridge too.
