@@ -92,8 +92,6 @@ pub fn find(line: Line, vehicles: [Vehicle]) -> List<Crossing> {
   for at, run in runs {
     spec done = if at == 0 { 0 } else { runs[at - 1].to }
 
-    invariant found.size == at
-    invariant every crossing in found { is_true(crossing, line, vehicles) }
     invariant every i in 0..done {
       any crossing in found { crossing.period.contains(stays[i]) }
     }
@@ -102,17 +100,10 @@ pub fn find(line: Line, vehicles: [Vehicle]) -> List<Crossing> {
       every i in done..stays.size { crossing.period.last < stays[i].first }
     }
 
-    invariant every j in 0..found.size {
-      every i in 0..j { found[i].period.last < found[j].period.first }
-    }
-
     prove run.from == done and periods.is_gap(stays, run.from) and periods.is_gap(stays, run.to)
     proof run_is_unbroken(stays, run)
     crossing = assess(line, vehicles[run.from..run.to], stays[run.from..run.to])
-    prove every i in 0..run.from { stays[i].last < crossing.period.first }
-    prove every i in run.to..stays.size { crossing.period.last < stays[i].first }
     proof others_change_nothing(crossing, line, vehicles, run.from, run.to)
-    prove every i in run.from..run.to { crossing.period.contains(stays[i]) }
     found.push(crossing)
   }
 

@@ -34,12 +34,6 @@ pub spec fn total(line: Line, vehicles: [Vehicle], moment: Moment) -> Int {
   vehicles.sum(vehicle => effect_of(line, vehicle, moment))
 }
 
-pub proof fn no_effect_when_off(line: Line, vehicle: Vehicle, moment: Moment) {
-  claim stay(line, vehicle).has(moment) or effect_of(line, vehicle, moment) == 0
-
-  one_effect_is_limited(line, vehicle, moment)
-}
-
 pub proof fn no_total_when_off(line: Line, vehicles: [Vehicle], moment: Moment) {
   claim total(line, vehicles, moment) == 0
     or any vehicle in vehicles { stay(line, vehicle).has(moment) }

@@ -21,11 +21,7 @@ pub fn span(periods: [Period]) -> Period {
   claim any period in periods { period.last == result.last }
 
   var whole = periods[0]
-  for at, period in periods {
-    invariant every i in 0..at { whole.contains(periods[i]) }
-    invariant any other in periods { other.first == whole.first }
-    invariant any other in periods { other.last == whole.last }
-
+  for period in periods {
     whole = Period { first: min(whole.first, period.first), last: max(whole.last, period.last) }
   }
 
@@ -65,19 +61,6 @@ pub fn runs(stays: [Period]) -> List<Run> {
     invariant 0 <= from <= at and (from < at or at == 0) and tiles(found, from)
     invariant every run in found {
       run.to <= from and is_gap(stays, run.from) and is_gap(stays, run.to)
-    }
-
-    invariant is_gap(stays, from)
-    invariant every i in 0..from {
-      any run in found { run.from <= i < run.to }
-    }
-
-    invariant every j in 0..found.size {
-      every i in 0..j { found[i].to <= found[j].from }
-    }
-
-    invariant every run in found {
-      every i in run.from + 1..run.to { is_joined(stays, i) }
     }
 
     invariant every i in from + 1..at { is_joined(stays, i) }

@@ -64,7 +64,6 @@ pub fn screen(take records: List<Record>, faults: [Period]) -> Screened {
 
   var sound = List<Truck>(), faulty_count = 0, ended = 0
   for at, record in records {
-    invariant 0 <= ended <= by_start.size and sound.size + faulty_count == at
     invariant every i in 0..ended { at > 0 and by_start[i].last < records[at - 1].time }
     invariant every truck in sound {
       at > 0 and truck.time <= records[at - 1].time and not is_faulty(faults, truck.time)

@@ -17,6 +17,7 @@ pub data Outcome { ranking: Ranking, groups: List<Group>, assessed: Size }
 
 // The list is right for this fleet, which is all the traffic with every truck's axles.
 pub spec fn is_right(ranking: Ranking, line: Line, fleet: [Vehicle]) -> Bool {
+  opaque
   crossings.are_apart(ranking.listed)
     and (every crossing in ranking.listed { crossings.is_true(crossing, line, fleet) })
     and every moment: Moment { not is_missed(ranking, line, fleet, moment) }
@@ -137,6 +138,8 @@ pub fn run<E>(
     assessed += 1
   }
 
+  // The groups that are left have no higher bounds than the one that stopped the loop.
+  prove every at in assessed..queue.size { worst.is_beyond(queue[at].bound) }
   prove every fleet: List<Vehicle> {
     if groups.fit(fleet, bridge, traffic) and has_fetched_axles(fleet) {
       is_right(worst, bridge.line, fleet)
@@ -180,11 +183,6 @@ fn assess(bridge: Bridge, members: [Truck], axles: [List<Axle>]) -> List<Crossin
   var vehicles = List<Vehicle>()
   for at, truck in members {
     invariant vehicles.size == at
-    invariant every i, vehicle in vehicles {
-      vehicle.truck == members[i]
-        and vehicle.axles == axles[i]
-        and vehicle.length <= bridge.max_length
-    }
 
     vehicles.push(Vehicle(truck, axles[at], bridge.max_length))
   }

@@ -29,8 +29,6 @@ pub fn each_item<T: Json + Owned, E>(
   (from, to) = (window.first, window.last + 1us)
   var page = api.get_json<Page<T>>("/{list}?from={from}&to={to}"), cursors = Set<Text>()
   loop {
-    invariant any web.Client.get_json<Page<T>> returned latest { latest.next == page.next }
-
     for item in page.items { visit(item) }
 
     cursor = copy (page.next else "")

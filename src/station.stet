@@ -70,11 +70,6 @@ fn lay_out(reported: [ReportedAxle]) -> List<Axle>? {
   var laid_out = List<Axle>(), offset: Length = 0
   for at, axle in reported {
     invariant laid_out.size == at and offset == if at == 0 { 0 } else { laid_out[at - 1].offset }
-    invariant every i, done in laid_out {
-      ahead = if i == 0 { 0 } else { laid_out[i - 1].offset }
-      units.weight_of(reported[i].weight_kg) == done.weight
-        and units.scaled(reported[i].spacing_m, 1e3) == done.offset - ahead
-    }
 
     spacing = try Length.of(try units.scaled(axle.spacing_m, 1e3))
 

@@ -100,6 +100,7 @@ pub fn worst_moment(line: Line, vehicles: [Vehicle], stays: [Period]) -> Moment 
       }
     }
 
+    // From here on, the near vehicles do all that those which have arrived do.
     invariant every moment: Moment {
       if at == 0 or moment >= stays[at - 1].first - 1us {
         effects.total(line, near, moment) == effects.total(line, vehicles[..arrived], moment)
@@ -107,7 +108,6 @@ pub fn worst_moment(line: Line, vehicles: [Vehicle], stays: [Period]) -> Moment 
     }
 
     while arrived < vehicles.size and stays[arrived].first <= stays[at].last + 1us {
-      invariant 0 <= arrived <= vehicles.size
       invariant every moment: Moment {
         if moment >= stays[at].first - 1us {
           effects.total(line, near, moment) == effects.total(line, vehicles[..arrived], moment)
@@ -150,8 +150,6 @@ fn drop_departed(edit near: List<Vehicle>, line: Line, from: Moment) {
   } by {
     prove every vehicle in old near {
       effects.stay(line, vehicle).has(moment) or effects.effect_of(line, vehicle, moment) == 0
-    } by {
-      effects.no_effect_when_off(line, vehicle, moment)
     }
   }
 
@@ -220,7 +218,6 @@ pub proof fn only_those_on_count(
   }
 
   prove vehicles[..from].sum(vehicle => slack_of(line, vehicle, moment)) == 0
-  prove vehicles[to..].sum(vehicle => slack_of(line, vehicle, moment)) == 0
 }
 
 proof fn no_slack_when_off(line: Line, vehicle: Vehicle, moment: Moment) {

@@ -3,30 +3,25 @@
 // the slack, and an average is no worse than both.
 part of turning
 
+// If an axle is on the bridge, then it has a turning moment on each side of this one.
 proof fn turns_are_enough(limit: Int, line: Line, vehicles: [Vehicle], moment: Moment) {
   require limit >= 0 and tops_every_turn(limit, line, vehicles)
   claim is_within(limit, line, vehicles, moment)
 
-  prove every vehicle in vehicles { slack_of(line, vehicle, moment) >= 0 } by {
-    slack_is_not_negative(line, vehicle, moment)
-  }
+  prove every vehicle in vehicles { slack_of(line, vehicle, moment) >= 0 }
 
   if size_at(line, vehicles, moment) > limit {
-    effects.no_total_when_off(line, vehicles, moment)
     prove every vehicle in vehicles {
       if effects.effect_of(line, vehicle, moment) != 0 { is_within(limit, line, vehicles, moment) }
     } by {
       if effects.effect_of(line, vehicle, moment) != 0 {
         front = line.start() + vehicle.truck.traveled(moment)
-        prove any axle in vehicle.axles { line.covers(front - axle.offset) }
         prove every axle in vehicle.axles {
           if line.covers(front - axle.offset) { is_within(limit, line, vehicles, moment) }
         } by {
           if line.covers(front - axle.offset) {
             first = reaches(line, vehicle.truck, axle, line.start())
             last = reaches(line, vehicle.truck, axle, line.end() + 1)
-            prove turns(line, vehicle.truck, axle, first - 1us)
-              and turns(line, vehicle.truck, axle, last)
             prove is_turning(line, vehicle, first - 1us) and is_turning(line, vehicle, last)
             close_in(limit, line, vehicles, first - 1us, moment, last)
           }
@@ -34,10 +29,6 @@ proof fn turns_are_enough(limit: Int, line: Line, vehicles: [Vehicle], moment: M
       }
     }
   }
-}
-
-proof fn slack_is_not_negative(line: Line, vehicle: Vehicle, moment: Moment) {
-  claim slack_of(line, vehicle, moment) >= 0
 }
 
 // Narrows two moments that are within the limit, until no turning moment is between them.
@@ -70,10 +61,6 @@ proof fn close_in(
       }
     }
   } else {
-    prove every vehicle in vehicles {
-      every axle in vehicle.axles { is_steady(line, vehicle.truck, axle, from, to) }
-    }
-
     vehicles_are_near_average(line, vehicles, from, moment, to)
     average_is_no_worse(
       limit,
@@ -245,22 +232,15 @@ proof fn axle_is_near_average(
   travel_is_near_average(truck, from, moment, to)
   if middle < line.start() {
     prove turns(line, truck, axle, reaches(line, truck, axle, line.start()) - 1us)
-    prove last < line.start()
   } else if middle > line.end() {
     prove turns(line, truck, axle, reaches(line, truck, axle, line.end() + 1))
-    prove first > line.end()
   } else if middle == line.end() {
     prove turns(line, truck, axle, reaches(line, truck, axle, line.end()))
-    prove turns(line, truck, axle, reaches(line, truck, axle, line.end() + 1))
-    prove first == line.end() and last <= line.end() + 1
   } else {
     next = line.points.find_where(point => point.position > middle) else 0
-    prove 1 <= next < line.points.size
     (left, right) = (line.points[next - 1], line.points[next])
-    prove left.position <= middle < right.position
     prove turns(line, truck, axle, reaches(line, truck, axle, left.position))
     prove turns(line, truck, axle, reaches(line, truck, axle, right.position))
-    prove left.position <= first and last <= right.position
     piece_is_near_average(
       line,
       next,
@@ -291,9 +271,7 @@ proof fn travel_is_near_average(truck: Truck, from: Moment, moment: Moment, to: 
   middle =
     (moment - truck.time).micros() * truck.speed - truck.traveled(moment) * trucks.micros_per_mm
   last = (to - truck.time).micros() * truck.speed - truck.traveled(to) * trucks.micros_per_mm
-  prove 0 <= until * first <= until * trucks.micros_per_mm
   prove 0 <= (since + until) * middle <= (since + until) * trucks.micros_per_mm
-  prove 0 <= since * last <= since * trucks.micros_per_mm
   drift = (since + until) * truck.traveled(moment)
     - until * truck.traveled(from)
     - since * truck.traveled(to)
@@ -323,13 +301,9 @@ proof fn piece_is_near_average(
   )
 
   (left, right) = (line.points[next - 1], line.points[next])
-  (rise, run) = (right.ordinate - left.ordinate, right.position - left.position)
-  prove influence.is_straight(left, right, first, line.at(first))
   prove influence.is_straight(left, right, middle, line.at(middle))
   prove influence.is_straight(left, right, middle + 1, line.at(middle + 1))
-  prove influence.is_straight(left, right, last, line.at(last))
   slope = axle_slack(line, middle) - 2
-  prove -run * slope <= rise <= run * slope
   straight_is_near_average(
     left,
     right,
@@ -354,38 +328,33 @@ proof fn straight_is_near_average(
   first: Int,
   middle: Int,
   last: Int,
-  a: Int,
-  b: Int,
-  c: Int,
+  at_first: Int,
+  at_middle: Int,
+  at_last: Int,
 ) {
-  spec rise = right.ordinate - left.ordinate
-  spec run = right.position - left.position
-
   require since > 0 and until > 0 and is_near_average(since, until, first, middle, last, 1)
-  require influence.is_straight(left, right, first, a)
-    and influence.is_straight(left, right, middle, b)
-    and influence.is_straight(left, right, last, c)
+  require influence.is_straight(left, right, first, at_first)
+  require influence.is_straight(left, right, middle, at_middle)
+  require influence.is_straight(left, right, last, at_last)
   require -(right.position - left.position) * slope
     <= right.ordinate - left.ordinate
     <= (right.position - left.position) * slope
+  claim is_near_average(since, until, at_first, at_middle, at_last, slope + 2)
 
-  claim is_near_average(since, until, a, b, c, slope + 2)
-
+  (rise, run) = (right.ordinate - left.ordinate, right.position - left.position)
   whole = since + until
   drift = whole * middle - until * first - since * last
-  (ea, eb, ec) = (
-    run * (a - left.ordinate) - rise * (first - left.position),
-    run * (b - left.ordinate) - rise * (middle - left.position),
-    run * (c - left.ordinate) - rise * (last - left.position),
-  )
+  first_error = run * (at_first - left.ordinate) - rise * (first - left.position)
+  middle_error = run * (at_middle - left.ordinate) - rise * (middle - left.position)
+  last_error = run * (at_last - left.ordinate) - rise * (last - left.position)
+
+  // The value is off by the position's drift up the slope, and by the three roundings.
+  prove run * (whole * at_middle - until * at_first - since * at_last)
+    == rise * drift + whole * middle_error - until * first_error - since * last_error
   product_is_limited(rise, run * slope, drift, whole)
-  product_is_limited(until, until, ea, run)
-  product_is_limited(whole, whole, eb, run)
-  product_is_limited(since, since, ec, run)
-  gap = whole * b - until * a - since * c
-  prove run * gap == rise * drift + whole * eb - until * ea - since * ec
-  prove -run * whole * (slope + 2) <= run * gap <= run * whole * (slope + 2)
-  prove -whole * (slope + 2) <= gap <= whole * (slope + 2)
+  product_is_limited(until, until, first_error, run)
+  product_is_limited(whole, whole, middle_error, run)
+  product_is_limited(since, since, last_error, run)
 }
 
 proof fn product_is_limited(a: Int, a_limit: Int, b: Int, b_limit: Int) {

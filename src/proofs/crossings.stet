@@ -10,11 +10,6 @@ proof fn run_is_unbroken(stays: [Period], run: periods.Run) {
   require run.to <= stays.size and periods.is_gap(stays, run.from)
   require every at in run.from + 1..run.to { periods.is_joined(stays, at) }
   claim is_unbroken(stays[run.from..run.to])
-
-  prove every at in 1..run.to - run.from { periods.is_joined(stays[run.from..run.to], at) } by {
-    prove periods.is_joined(stays, run.from + at)
-    prove any i in run.from..run.from + at { stays[run.from + at].first <= stays[i].last }
-  }
 }
 
 proof fn no_moment_is_empty(stays: [Period]) {
@@ -22,11 +17,6 @@ proof fn no_moment_is_empty(stays: [Period]) {
   claim every moment: Moment {
     if stays[0].first <= moment and any stay in stays { moment <= stay.last } {
       any stay in stays { stay.has(moment) }
-    }
-  } by {
-    if stays.find_where(stay => moment <= stay.last) is some(at) {
-      prove at == 0 or periods.is_joined(stays, at)
-      prove if stays[0].first <= moment { stays[at].has(moment) }
     }
   }
 }
@@ -46,10 +36,8 @@ pub proof fn others_change_nothing(
 
   claim is_true(crossing, line, vehicles)
 
-  prove vehicles == vehicles[..from] + vehicles[from..to] + vehicles[to..]
   prove vehicles[..from].count(vehicle => crossing.period.has(vehicle.truck.time)) == 0
   prove vehicles[to..].count(vehicle => crossing.period.has(vehicle.truck.time)) == 0
-  prove is_whole(crossing, line, vehicles)
   prove is_real(crossing, line, vehicles) by {
     turning.only_those_on_count(line, vehicles, from, to, crossing.moment)
   }
@@ -59,7 +47,6 @@ pub proof fn others_change_nothing(
   } by {
     if crossing.period.has(moment) {
       turning.only_those_on_count(line, vehicles, from, to, moment)
-      prove turning.is_topped(crossing.severity, line, vehicles[from..to], moment)
     }
   }
 }

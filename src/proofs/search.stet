@@ -128,15 +128,6 @@ proof fn one_more_group(
       prove any vehicle in fleet[run.from..run.to] { effects.stay(line, vehicle).has(moment) }
     }
   }
-
-  prove crossings.are_apart(offered + found)
-  prove every at, vehicle in fleet {
-    if has(run, at) {
-      any crossing in found { crossing.period.contains(effects.stay(line, vehicle)) }
-    }
-  } by {
-    if has(run, at) { prove fleet[run.from..run.to][at - run.from] == vehicle }
-  }
 }
 
 proof fn list_is_right(
