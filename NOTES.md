@@ -12,6 +12,9 @@
   whatever its sign.
 - **What if a sound truck shared the bridge with a faulty record?** Hiding a heavy truck seems the
   greater harm, so the sound trucks are ranked by themselves, and the crossing carries a warning.
+- **Is a millimeter close enough for rule 4?** Positions are whole millimeters, so with trucks at
+  different speeds, some moment can be worse than the listed one by what 1 mm of travel changes.
+  That's far less than a scale's error, so it's taken to be.
 
 ## Rules that must always hold
 1. A crossing that belongs on the list is never missed: a group is skipped only when its upper
@@ -26,6 +29,8 @@
 ## Other rules
 - A faulty period includes both of its ends, and a record is faulty if its time is in one. Its speed
   and weight may then be any number, or null.
+- The faults are read once, after the trucks. One that's logged later, while axles are being
+  fetched, is only seen by the next run.
 - Any other record with no usable speed or weight stops the run, as do axles that don't add up
   exactly to their truck's weight.
 - A record that comes twice is counted once, and two different records with one id stop the run.

@@ -65,22 +65,55 @@ a `to` of null.
 
 ## What's proved
 These suppose that no truck is longer than `--max-length`, and that its axles add up to its weight.
-Both are checked for each truck that's fetched.
+They're about the line, the records and the axles as they were read, and the list before it's
+printed.
 
-- Whatever a group's axles are, none of its crossings is worse than its bound.
-- A group is skipped only if the list is full of crossings that are worse than its bound.
-- Of the crossings that are offered to the list, none is left out for a milder one, and the worst
-  comes first.
-- Each truck is in one group, and trucks in different groups are never on the bridge at once.
-- No record in a faulty period goes on to be grouped. Just those are counted as faulty, and the two
-  counts add up to the records that were read.
-- A crossing's listed axles add up to its effect, before rounding for print.
+**The list**
+- Nothing that belongs on it is missed, whatever axles the skipped trucks have. Any moment with a
+  sound truck on the bridge is in a listed crossing, or else the list is full and that moment is no
+  worse than the last on it.\*
+- A listed crossing runs from an empty bridge until it's empty again, and has every sound truck that
+  was on in that time. None is listed twice, and the worst comes first.
+- A listed effect is what those trucks did at the listed moment, and no moment of the crossing is
+  worse,\* however many axles and rows there are.
+- Each listed axle is one of theirs, where it was at that moment, and the axles add up to the effect.
+- The line has each row's value at that row, is straight between rows to within a millionth, and is
+  0 outside them.
+
+\* That's exact for the moment at which any axle gets to any row. Positions are whole millimeters,
+so another moment can be worse by what each axle's next 1 mm of travel would change, plus 4
+millionths of a kN·m per kN for rounding. On the demo's line that's about 0.5 kN·m for each 100
+tonnes on the bridge. It says little about a moment when an axle is on a jump in the line.
+
+**What's fetched**
+- Each sound truck is in one group, and trucks in different groups are never on the bridge at once.
+- Whatever a group's axles are, they never do more than its bound, and the bound is no more than the
+  weight that can be on at once would do at the line's peak.
+- Axles are asked for if a group's bound reaches the final list, and only then.
+
+**Faults and warnings**
+- The faults are asked for after the last page of trucks, and for the same window.
+- The records that are screened are all from the window, and no two have one id. Just those in a
+  faulty period are counted as faulty, and their speeds and weights never stop the run. Each of the
+  others goes on to the search once, with its own id, time, speed and weight.
+- A crossing gets a warning if a truck from a faulty period, or from outside the window, could have
+  joined it at the speed of any truck that it lists.
+
+**Failures**
+- No report is printed unless both servers' pages were read up to one with no `next`, and every
+  call for a page or for axles worked, if only on a retry.
+
+## What's checked as it runs
+That a fetched truck is no longer than `--max-length`, and that its axles add up to its weight. A
+truck that's never fetched can't be checked.
 
 ## What's only tested
-- That the moment given for a crossing is its worst, against models that try every microsecond or
-  millisecond. Positions are whole millimeters, so with several trucks it can fall short by what
-  1 mm of travel would change.
-- That the whole list is what fetching every truck would give, and that only the groups whose bounds
-  reach it are fetched.
-- Reading the line, its values between rows, reading both servers' pages wherever they break, retries
-  and failures, the warnings, and the units and layout of the report.
+- Reading the line's CSV, the options and the servers' JSON, and rounding their numbers.
+- That every record and fault on every page is kept, wherever the pages break, that two different
+  records with one id are refused, and that each truck gets the reply that was meant for it.
+- That a lone truck's worst moment needs no allowance, against a model that tries every millimeter,
+  on up to 14 axles and 400 rows. Other models try every microsecond or millisecond of several trucks.
+- That the earliest of a crossing's equally bad moments is given, that each axle on the bridge is
+  shown once, and that no warning is given needlessly.
+- Retries, time limits, exit codes, and that good data gives a report at all.
+- The report's units, rounding and layout, and that it prints every crossing, axle and warning.
