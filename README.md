@@ -115,5 +115,7 @@ truck that's never fetched can't be checked.
   on up to 14 axles and 400 rows. Other models try every microsecond or millisecond of several trucks.
 - That the earliest of a crossing's equally bad moments is given, that each axle on the bridge is
   shown once, and that no warning is given needlessly.
+- The definitions that the claims share with the code: how far a speed takes a truck, and how long
+  it stays on the bridge.
 - Retries, time limits, exit codes, and that good data gives a report at all.
 - The report's units, rounding and layout, and that it prints every crossing, axle and warning.

@@ -10,7 +10,9 @@ data Fault is Json { from: Moment, to: Moment? }
 
 // Returns the faulty periods that touch the window.
 pub fn faults(api: web.Client, window: Period) -> List<Period> {
-  claim if succeeds { web.Client.get_json never failed }
+  claim if succeeds {
+    service.each_item(window: window) returned _ and web.Client.get_json never failed
+  }
 
   var found = List<Period>()
   service.each_item<Fault>(api, "faults", window, fault => {

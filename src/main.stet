@@ -72,6 +72,7 @@ fn run(options: Options) -> Text {
   // The faults are asked for once all the trucks are in, and for the same window, so they include
   // one that was logged while the pages were read.
   claim before fault_log.faults(_, asked) { last station.records(window: asked) returned _ }
+  claim station.records.calls.size <= 1
 
   // Just those records are screened, against just those faults.
   claim before screening.screen(given, against) {
@@ -105,6 +106,8 @@ fn run(options: Options) -> Text {
     station.records never failed and fault_log.faults never failed and search.run never failed
   }
 
+  claim if succeeds { station.axles never failed }
+  claim if succeeds { last report.write returned text and text == result }
   claim never uses Stdout
 
   bridge = Bridge { line: read_line(options.line), max_length: options.max_length.units }

@@ -14,7 +14,10 @@ const calls_at_once = 8
 // Returns each record in the window once. Nothing is grouped until all of them are here, so it
 // doesn't matter where the pages break, or whether they overlap or are out of order.
 pub fn records(api: web.Client, window: Period) -> List<Record> {
-  claim if succeeds { web.Client.get_json never failed }
+  claim if succeeds {
+    service.each_item(window: window) returned _ and web.Client.get_json never failed
+  }
+
   claim if succeeds {
     every record in result { window.has(record.time) }
   }
