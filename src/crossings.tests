@@ -39,6 +39,17 @@ test "the worst moment can be just before a relieving axle comes on, or just aft
   expect positions(after) == [11_001]
 }
 
+test "the worst moment can be a slow axle's last at the top of a jump" {
+  // The line drops to 0 after 20 m, at its end or at a row 1 mm on.
+  ramp: List<(Int, Int)> = [(0, 0), (20_000, 20_000_000)]
+  line = line_of(each(ramp, ramp + [(20_001, 0), (30_000, 0)]))
+
+  // The slow truck is at 20 m for 3.6 ms, in which the fast one climbs another 71 mm.
+  pair = [vehicle(1, 0s, [(0, 40_000)], speed: 1_000), vehicle(2, 71_500ms, [(0, 30_000)])]
+  [crossing] = find(line, pair) else panic("one")
+  expect positions(crossing) == [20_000, 10_071]
+}
+
 test "the earliest of equally bad moments is given" {
   flat = line_of([(0, 0), (5_000, 1_000_000), (15_000, 1_000_000), (20_000, 0)])
   expect find(flat, [vehicle(1, 0s, [(0, 1_000)])])[0].moment == morning + 250ms
