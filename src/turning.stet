@@ -41,10 +41,18 @@ pub spec fn tops_every_turn(limit: Int, line: Line, vehicles: [Vehicle]) -> Bool
   }
 }
 
+// The line jumps after this position: it ends here, or has rows both here and 1 mm on.
+spec fn is_jump(line: Line, position: Int) -> Bool {
+  position == line.end() or any i in 1..line.points.size {
+    line.points[i - 1].position == position and line.points[i].position == position + 1
+  }
+}
+
 // Positions are whole millimeters, so between turning moments an axle can be up to 1 mm from where
 // a steady rate would put it. This is what that millimeter changes, and 4 millionths for rounding.
+// A jump gets none, since it could hide an axle's whole effect.
 spec fn axle_slack(line: Line, position: Int) -> Int {
-  if not (line.start() <= position <= line.end()) { return 0 }
+  if not (line.start() <= position <= line.end()) or is_jump(line, position) { return 0 }
   step = line.at(position + 1) - line.at(position)
   max(step, -step) + 4
 }
