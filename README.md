@@ -83,7 +83,8 @@ printed.
 \* That's exact for the moment at which any axle gets to any row. Positions are whole millimeters,
 so another moment can be worse by what each axle's next 1 mm of travel would change, plus 4
 millionths of a kN·m per kN for rounding. On the demo's line that's about 0.5 kN·m for each 100
-tonnes on the bridge. It says little about a moment when an axle is on a jump in the line.
+tonnes on the bridge. Nothing is allowed for a jump, which is the line's end or a step between rows
+1 mm apart. A step that's spread over a few millimeters is a steep slope, and is allowed for.
 
 **What's fetched**
 - Each sound truck is in one group, and trucks in different groups are never on the bridge at once.

@@ -14,12 +14,23 @@ spec fn reaches(line: Line, truck: Truck, axle: Axle, position: Int) -> Moment {
   truck.time + truck.time_to_travel(axle.offset + position - line.start())
 }
 
-// The axle gets to a point of the line. A line needn't be 0 at its ends, and then the effect jumps,
-// so the moments just before the axle comes on and just after it goes off count too.
+// The line jumps after this position: it ends here, or has rows both here and 1 mm on.
+spec fn is_jump(line: Line, position: Int) -> Bool {
+  position == line.end() or any i in 1..line.points.size {
+    line.points[i - 1].position == position and line.points[i].position == position + 1
+  }
+}
+
+// The axle gets to a point of the line, or is on either side of a jump. A line needn't be 0 at its
+// ends, so coming on and going off count as jumps.
 spec fn turns(line: Line, truck: Truck, axle: Axle, moment: Moment) -> Bool {
   moment == reaches(line, truck, axle, line.start()) - 1us
     or moment == reaches(line, truck, axle, line.end() + 1)
     or any point in line.points { moment == reaches(line, truck, axle, point.position) }
+    or any point in line.points {
+      is_jump(line, point.position)
+        and moment == reaches(line, truck, axle, point.position + 1) - 1us
+    }
 }
 
 pub spec fn is_turning(line: Line, vehicle: Vehicle, moment: Moment) -> Bool {
@@ -38,13 +49,6 @@ pub spec fn tops_every_turn(limit: Int, line: Line, vehicles: [Vehicle]) -> Bool
     every moment: Moment {
       if is_turning(line, vehicle, moment) { size_at(line, vehicles, moment) <= limit }
     }
-  }
-}
-
-// The line jumps after this position: it ends here, or has rows both here and 1 mm on.
-spec fn is_jump(line: Line, position: Int) -> Bool {
-  position == line.end() or any i in 1..line.points.size {
-    line.points[i - 1].position == position and line.points[i].position == position + 1
   }
 }
 
@@ -182,21 +186,39 @@ fn turning_moments(line: Line, vehicle: Vehicle) -> List<Moment> {
       }
     }
 
-    moments.push(truck.time + truck.time_to_travel(axle.offset) - 1us)
-    spec before = moments
-    for passed, point in line.points {
-      invariant before.is_prefix_of(moments)
-      invariant every moment in moments { stay.first - 1us <= moment <= stay.last + 1us }
-      invariant every i in 0..passed {
-        moments.has(reaches(line, truck, axle, line.points[i].position))
-      }
-
-      moments.push(truck.time + truck.time_to_travel(axle.offset + point.position - line.start()))
-    }
-
-    moments.push(truck.time + truck.time_to_travel(axle.offset + line.length() + 1))
+    moments.append(axle_turns(line, truck, axle))
   }
 
+  moments
+}
+
+fn axle_turns(line: Line, truck: Truck, axle: Axle) -> List<Moment> {
+  claim every moment: Moment {
+    if turns(line, truck, axle, moment) { result.has(moment) }
+  }
+
+  spec stay = truck.stay(line.length() + axle.offset)
+  claim every moment in result { stay.first - 1us <= moment <= stay.last + 1us }
+
+  var moments: List<Moment> = [truck.time + truck.time_to_travel(axle.offset) - 1us]
+  for passed, point in line.points {
+    invariant moments.has(reaches(line, truck, axle, line.start()) - 1us)
+    invariant every moment in moments { stay.first - 1us <= moment <= stay.last + 1us }
+    invariant every i in 0..passed {
+      position = line.points[i].position
+      moments.has(reaches(line, truck, axle, position))
+        and (not is_jump(line, position)
+          or moments.has(reaches(line, truck, axle, position + 1) - 1us))
+    }
+
+    distance = axle.offset + point.position - line.start()
+    moments.push(truck.time + truck.time_to_travel(distance))
+    if passed + 1 == line.points.size or line.points[passed + 1].position == point.position + 1 {
+      moments.push(truck.time + truck.time_to_travel(distance + 1) - 1us)
+    }
+  }
+
+  moments.push(truck.time + truck.time_to_travel(axle.offset + line.length() + 1))
   moments
 }
 

@@ -234,8 +234,10 @@ proof fn axle_is_near_average(
     prove turns(line, truck, axle, reaches(line, truck, axle, line.start()) - 1us)
   } else if middle > line.end() {
     prove turns(line, truck, axle, reaches(line, truck, axle, line.end() + 1))
-  } else if middle == line.end() {
-    prove turns(line, truck, axle, reaches(line, truck, axle, line.end()))
+  } else if is_jump(line, middle) {
+    prove turns(line, truck, axle, reaches(line, truck, axle, middle))
+    prove turns(line, truck, axle, reaches(line, truck, axle, middle + 1) - 1us)
+    prove first == middle and middle == last
   } else {
     next = line.points.find_where(point => point.position > middle) else 0
     (left, right) = (line.points[next - 1], line.points[next])
@@ -289,7 +291,7 @@ proof fn piece_is_near_average(
 ) {
   require 1 <= next < line.points.size and since > 0 and until > 0
   require line.points[next - 1].position <= first <= middle <= last <= line.points[next].position
-  require middle < line.points[next].position
+  require middle < line.points[next].position and not is_jump(line, middle)
   require is_near_average(since, until, first, middle, last, 1)
   claim is_near_average(
     since,
