@@ -1,5 +1,6 @@
 #!/usr/bin/env python3
-# Runs the built program on a busy month, and on a bridge so long that it's never empty.
+# Runs the built program on a busy month, on a bridge so long that it's never empty, and on one
+# where a truck has all but stopped.
 import os
 import pathlib
 import re
@@ -16,7 +17,7 @@ def run(traffic, span, port):
     pathlib.Path("line.csv").write_text(line)
     command = [os.environ["PROGRAM"], "line.csv", "--from", "2026-03-02", "--before", "2027-03-02"]
     settings = servers.serve(traffic, port)
-    return subprocess.check_output(command, env={**os.environ, **settings}, text=True)
+    return subprocess.check_output(command, env={**os.environ, **settings}, text=True, timeout=50)
 
 
 def bounded_groups(traffic, span):
@@ -50,3 +51,10 @@ for bound, ids in bounded_groups(month, 30):
 stream = servers.Traffic(count=5_000, mean_gap_s=2)
 report = run(stream, 1000, port + 1)
 assert "in a crossing of 5,000 trucks\n" in report and "\n2. " not in report, report
+
+# One truck takes over a day to cross, and all the others pass it. Only a few are on at once.
+passing = servers.Traffic(count=40_000, mean_gap_s=3)
+passing.faults = []
+passing.trucks[0] = (passing.times[0], 0.001, [0, 5.2], [6500, 11000])
+report = run(passing, 40, port + 2)
+assert "in a crossing of 40,000 trucks\n" in report, report
