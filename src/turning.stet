@@ -97,6 +97,11 @@ pub fn worst_moment(line: Line, vehicles: [Vehicle], stays: [Period]) -> Moment 
 
   claim any stay in stays { stay.has(result) }
 
+  // A crossing can go on for hours, so a moment only costs as much as the vehicles that are on.
+  claim before effects.effect_at(_, added, moment) {
+    every vehicle in added { effects.stay(line, vehicle).has(moment) }
+  }
+
   var worst = stays[0].first, severity: Effect = 0
 
   // On a long bridge, a crossing can go on for hours. So only the vehicles that are near the one in
