@@ -2,6 +2,7 @@
 // turning moments, so only those are tried.
 part proofs/between_turns
 
+import ./deck { Deck }
 import ./effects
 import ./influence { Line }
 import ./periods { Period }
@@ -103,12 +104,10 @@ pub fn worst_moment(line: Line, vehicles: [Vehicle], stays: [Period]) -> Moment 
   }
 
   var worst = stays[0].first, severity: Effect = 0
-
-  // On a long bridge, a crossing can go on for hours. So only the vehicles that are near the one in
-  // hand are added up, which are those whose stays come within a microsecond of its own.
-  var near = List<Vehicle>(), arrived = 0
+  var at_arrival = Deck { moment: stays[0].first - 1us }
   for at, vehicle in vehicles {
-    invariant 0 <= arrived <= vehicles.size
+    invariant at_arrival.follows(line, vehicles)
+    invariant at_arrival.moment == stays[max(at - 1, 0)].first - 1us
     invariant 0 <= severity <= size_at(line, vehicles, worst)
       and (severity > 0 or worst == stays[0].first)
     invariant every i in 0..at {
@@ -117,37 +116,22 @@ pub fn worst_moment(line: Line, vehicles: [Vehicle], stays: [Period]) -> Moment 
       }
     }
 
-    // From here on, the near vehicles do all that those which have arrived do.
-    invariant every moment: Moment {
-      if at == 0 or moment >= stays[at - 1].first - 1us {
-        effects.total(line, near, moment) == effects.total(line, vehicles[..arrived], moment)
-      }
-    }
+    at_arrival.advance(line, vehicles, stays[at].first - 1us)
 
-    while arrived < vehicles.size and stays[arrived].first <= stays[at].last + 1us {
-      invariant every moment: Moment {
-        if moment >= stays[at].first - 1us {
-          effects.total(line, near, moment) == effects.total(line, vehicles[..arrived], moment)
-        }
-      }
-
-      near.push(vehicles[arrived])
-      arrived += 1
-    }
-
-    drop_departed(edit near, line, stays[at].first - 1us)
-    moments = turning_moments(line, vehicle)
+    // The next vehicle may arrive before this one leaves, so a copy goes through this one's stay.
+    var at_turn = copy at_arrival, moments = turning_moments(line, vehicle)
+    moments.sort()
     spec before = severity
     for tried, moment in moments {
       invariant before <= severity <= size_at(line, vehicles, worst)
         and (severity > 0 or worst == stays[0].first)
       invariant every i in 0..tried { size_at(line, vehicles, moments[i]) <= severity }
+      invariant at_turn.follows(line, vehicles)
+      invariant every i in tried..moments.size { at_turn.moment <= moments[i] }
 
-      size = effects.effect_at(line, near, moment).abs()
-      prove size == size_at(line, vehicles, moment) by {
-        effects.no_total_when_off(line, vehicles[arrived..], moment)
-      }
-
+      at_turn.advance(line, vehicles, moment)
+      size = effects.effect_at(line, at_turn.on, moment).abs()
+      prove size == size_at(line, vehicles, moment)
       if size > severity or (size == severity and stays[0].first <= moment < worst) {
         (worst, severity) = (moment, size)
       }
@@ -156,21 +140,6 @@ pub fn worst_moment(line: Line, vehicles: [Vehicle], stays: [Period]) -> Moment 
 
   proof effects.no_total_when_off(line, vehicles, worst)
   worst
-}
-
-// Drops the vehicles that left the bridge before `from`.
-fn drop_departed(edit near: List<Vehicle>, line: Line, from: Moment) {
-  claim every moment: Moment {
-    if moment >= from {
-      effects.total(line, near, moment) == effects.total(line, old near, moment)
-    }
-  } by {
-    prove every vehicle in old near {
-      effects.stay(line, vehicle).has(moment) or effects.effect_of(line, vehicle, moment) == 0
-    }
-  }
-
-  near.retain(other => effects.stay(line, other).last >= from)
 }
 
 fn turning_moments(line: Line, vehicle: Vehicle) -> List<Moment> {
