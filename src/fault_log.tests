@@ -29,6 +29,11 @@ test "a reply that can't be right isn't taken to mean that there were no faults"
     .contains("ends before it begins")
 }
 
+test "a fault whose end is under another name isn't taken to go on for good" {
+  page = `{"items": [{"from": "1970-01-01T01:00:00Z", "until": "1970-01-01T02:00:00Z"}]}`
+  expect refusal([page]).contains("has no `to`")
+}
+
 test "pages that never end are refused" {
   (a, b) = (`{"items": [], "next": "a"}`, `{"items": [], "next": "b"}`)
   expect refusal([a, b, a]).contains("circle")
