@@ -32,43 +32,50 @@ shared type Servers {
   is_last_page_sent: Bool = false,
   axle_delays_ms: List<Int> = [],  // for each truck that has one
   fetch_times: List<Moment> = [],
+  renamed: Text? = none,  // a field that's sent under another name
 }
 
 Servers is Peers {
   fn respond(edit self, request: PeerRequest) -> FakeResponse {
-    if @failures_left > 0 {
-      @failures_left -= 1
-      return FakeResponse { status: 500 }
+    var response = @answer(request)
+    if @renamed is some(field) {
+      response.body = response.body.replace("\"{field}\"", `"other"`)
     }
 
-    match (request.peer, request.route) {
-      ("faults", ["GET", "faults"])
-        if @is_fault_logged_late and not @is_last_page_sent => FakeResponse {
-          body: `{"items": []}`,
-        }
-      ("faults", ["GET", "faults"]) => FakeResponse {
-        body: `{"items": [{"from": "2026-03-02T08:10:00Z", "to": "2026-03-02T08:20:00Z"}]}`,
-      }
-      ("station", ["GET", "trucks"]) => {
-        body = truck_page(@passes, @page_size, request)
-        @is_last_page_sent = body.contains(`"next":""`)
-        FakeResponse { body }
-      }
-      ("station", ["GET", "trucks", digits, "axles"]) => {
-        id = digits.to_int() else panic("an id is a number")
-        expect not (10m <= @passes[id].after <= 20m)  // A faulty record is never looked into.
-        @fetched.push(id)
-        @fetch_times.push(Clock.now())
-        axles = @passes[id].axles.map(
-          ((meters, kg)) => "\{\"spacing_m\": {meters}, \"weight_kg\": {kg}\}"
-        )
-        FakeResponse {
-          body: json.object().raw_list("axles", axles).finish(),
-          delay_ms: @axle_delays_ms.get(id) else 0,
-        }
-      }
-      else => FakeResponse { status: 404 }
+    response
+  }
+}
+
+fn Servers.answer(edit self, request: PeerRequest) -> FakeResponse {
+  if @failures_left > 0 {
+    @failures_left -= 1
+    return FakeResponse { status: 500 }
+  }
+
+  match (request.peer, request.route) {
+    ("faults", ["GET", "faults"])
+      if @is_fault_logged_late and not @is_last_page_sent => FakeResponse { body: `{"items": []}` }
+    ("faults", ["GET", "faults"]) => FakeResponse {
+      body: `{"items": [{"from": "2026-03-02T08:10:00Z", "to": "2026-03-02T08:20:00Z"}]}`,
     }
+    ("station", ["GET", "trucks"]) => {
+      body = truck_page(@passes, @page_size, request)
+      @is_last_page_sent = body.contains(`"next":""`)
+      FakeResponse { body }
+    }
+    ("station", ["GET", "trucks", digits, "axles"]) => {
+      id = digits.to_int() else panic("an id is a number")
+      expect not (10m <= @passes[id].after <= 20m)  // A faulty record is never looked into.
+      @fetched.push(id)
+      @fetch_times.push(Clock.now())
+      axles =
+        @passes[id].axles.map(((meters, kg)) => "\{\"spacing_m\": {meters}, \"weight_kg\": {kg}\}")
+      FakeResponse {
+        body: json.object().raw_list("axles", axles).finish(),
+        delay_ms: @axle_delays_ms.get(id) else 0,
+      }
+    }
+    else => FakeResponse { status: 404 }
   }
 }
 
@@ -213,6 +220,13 @@ test "nothing is listed if a contender's axles can't be had" {
 test "a record that can't be right stops the run, if the scales weren't faulty" {
   Peers.passes[0].kmh = 0
   with_servers(() => expect_failure(top_two, 1, "truck 0 has no usable speed"))
+}
+
+// `next` is the one field that may be missing.
+test "nothing is listed if any field is missing from the replies" {
+  Peers.renamed =
+    each("items", "id", "time", "speed_kmh", "weight_kg", "axles", "spacing_m", "from", "to")
+  with_servers(() => expect_failure(top_two, 1, "heaviest-crossings: "))
 }
 
 test "axles that break what the bounds assumed stop the run" {
