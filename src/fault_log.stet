@@ -5,8 +5,8 @@ import web
 import ./periods { Period }
 import ./service
 
-// `to` is none if the scales haven't been mended yet.
-data Fault is Json { from: Moment, to: Moment? }
+// `to` is null if the scales haven't been mended yet, and the outer none is for a missing field.
+data Fault is Json { from: Moment, to: Moment?? }
 
 // Returns the faulty periods that touch the window.
 pub fn faults(api: web.Client, window: Period) -> List<Period> {
@@ -16,7 +16,8 @@ pub fn faults(api: web.Client, window: Period) -> List<Period> {
 
   var found = List<Period>()
   service.each_item<Fault>(api, "faults", window, fault => {
-    last = fault.to else max(fault.from, window.last)
+    to = fault.to else fail error.other("the fault from {fault.from} has no `to`, not even a null")
+    last = to else max(fault.from, window.last)
     if last < fault.from {
       fail error.other("the fault from {fault.from} ends before it begins")
     }
