@@ -88,6 +88,7 @@ tonnes on the bridge. Nothing is allowed for a jump, which is the line's end or 
 
 **What's fetched**
 - Each sound truck is in one group, and trucks in different groups are never on the bridge at once.
+  A truck only joins a group if an earlier one may still be on when it arrives.
 - Whatever a group's axles are, they never do more than its bound, and the bound is no more than the
   weight that can be on at once would do at the line's peak.
 - Axles are asked for if a group's bound reaches the final list, and only then.

@@ -36,12 +36,22 @@ pub fn find(bridge: Bridge, traffic: [Truck]) -> List<Group> {
     is_clear(bridge, traffic, group.run.from) and is_clear(bridge, traffic, group.run.to)
   }
 
+  // A truck only joins a group if it may have met an earlier one. Otherwise one group of all the
+  // traffic would meet these claims, and every truck would be fetched.
+  claim every group in result {
+    every at in group.run.from + 1..group.run.to { may_meet_earlier(bridge, traffic, at) }
+  }
+
   claim every group in result {
     members = traffic[group.run.from..group.run.to]
     is_bound(group.bound, bridge, members) and is_tight(group.bound, bridge, members)
   }
 
   runs = periods.runs(traffic.map(truck => bridge.longest_stay(truck)))
+  prove every run in runs {
+    every at in run.from + 1..run.to { may_meet_earlier(bridge, traffic, at) }
+  }
+
   runs.map(run => Group { run, bound: upper_bound(bridge, traffic[run.from..run.to]) })
 }
 
@@ -49,6 +59,11 @@ pub spec fn is_clear(bridge: Bridge, traffic: [Truck], at: Int) -> Bool {
   0 <= at <= traffic.size and every i in 0..at {
     every j in at..traffic.size { bridge.longest_stay(traffic[i]).last < traffic[j].time }
   }
+}
+
+spec fn may_meet_earlier(bridge: Bridge, traffic: [Truck], at: Int) -> Bool {
+  0 <= at < traffic.size
+    and any i in 0..at { traffic[at].time <= bridge.longest_stay(traffic[i]).last }
 }
 
 // Returns the most weight that can be on the bridge at once, times the line's peak. In dense
