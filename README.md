@@ -41,12 +41,15 @@ It prints:
   in the direction of travel. It's straight between its rows, and 0 outside them. Each truck's front
   axle reaches the first position at its recorded time, and keeps its recorded speed.
 - **`--from` and `--before`** take a date in UTC or an RFC 3339 time. **`--top`** is 10 by default.
+  Trucks outside those times aren't read, so a crossing that spans either one is cut short and may
+  be missed. If you split a survey into several runs, let them overlap.
 - **`--max-length`** is the furthest, in meters, that any truck's last axle is from its first, and
   is 50 by default. The list relies on it, since a truck that's never fetched can't be checked. A
   lower one means fewer fetches.
 
 It exits with 1 if a server fails or sends what can't be right, 2 for a mistake in the options,
-settings or line, and 3 if the output can't be written. With 1 or 2, nothing is listed.
+settings or line, and 3 if the output can't be written. With 1 or 2, nothing is listed. A closed
+pipe ends it quietly with 141.
 
 A made-up year of 3 million trucks took a minute and a half and 1.2 GB, with servers on the same
 machine, and fetched the axles of 11% of them.
@@ -66,7 +69,7 @@ a `to` of null.
 ## What's proved
 These suppose that no truck is longer than `--max-length`, and that its axles add up to its weight.
 They're about the line, the records and the axles as they were read, and the list before it's
-printed.
+printed. They say nothing of trucks from outside the window.
 
 **The list**
 - Nothing that belongs on it is missed, whatever axles the skipped trucks have. Any moment with a
@@ -96,8 +99,8 @@ tonnes on the bridge. Nothing is allowed for a jump, which is the line's end or 
 **Faults and warnings**
 - The faults are asked for after the last page of trucks, and for the same window.
 - The records that are screened are all from the window, and no two have one id. Just those in a
-  faulty period are counted as faulty, and their speeds and weights never stop the run. Each of the
-  others goes on to the search once, with its own id, time, speed and weight.
+  faulty period are counted as faulty, and none is refused for an unusable speed or weight. Each of
+  the others goes on to the search once, with its own id, time, speed and weight.
 - A crossing gets a warning if a truck from a faulty period, or from outside the window, could have
   joined it at the speed of any truck that it lists.
 
