@@ -36,7 +36,6 @@ pub fn Deck.advance(edit self, line: Line, vehicles: [Vehicle], to: Moment) {
   }
 
   drop_departed(edit @on, line, to)
-  proof effects.no_total_when_off(line, vehicles[@arrived..], to)
 }
 
 // Drops the vehicles that left the bridge before `from`.

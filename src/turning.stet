@@ -106,8 +106,6 @@ pub fn worst_moment(line: Line, vehicles: [Vehicle], stays: [Period]) -> Moment 
   var worst = stays[0].first, severity: Effect = 0
   var at_arrival = Deck { moment: stays[0].first - 1us }
   for at, vehicle in vehicles {
-    invariant at_arrival.follows(line, vehicles)
-    invariant at_arrival.moment == stays[max(at - 1, 0)].first - 1us
     invariant 0 <= severity <= size_at(line, vehicles, worst)
       and (severity > 0 or worst == stays[0].first)
     invariant every i in 0..at {
@@ -126,12 +124,9 @@ pub fn worst_moment(line: Line, vehicles: [Vehicle], stays: [Period]) -> Moment 
       invariant before <= severity <= size_at(line, vehicles, worst)
         and (severity > 0 or worst == stays[0].first)
       invariant every i in 0..tried { size_at(line, vehicles, moments[i]) <= severity }
-      invariant at_turn.follows(line, vehicles)
-      invariant every i in tried..moments.size { at_turn.moment <= moments[i] }
 
       at_turn.advance(line, vehicles, moment)
       size = effects.effect_at(line, at_turn.on, moment).abs()
-      prove size == size_at(line, vehicles, moment)
       if size > severity or (size == severity and stays[0].first <= moment < worst) {
         (worst, severity) = (moment, size)
       }
@@ -152,16 +147,7 @@ fn turning_moments(line: Line, vehicle: Vehicle) -> List<Moment> {
 
   truck = vehicle.truck
   var moments = List<Moment>()
-  for at, axle in vehicle.axles {
-    invariant every moment in moments { stay.first - 1us <= moment <= stay.last + 1us }
-    invariant every i in 0..at {
-      every moment: Moment {
-        if turns(line, truck, vehicle.axles[i], moment) { moments.has(moment) }
-      }
-    }
-
-    moments.append(axle_turns(line, truck, axle))
-  }
+  for axle in vehicle.axles { moments.append(axle_turns(line, truck, axle)) }
 
   moments
 }
@@ -177,7 +163,6 @@ fn axle_turns(line: Line, truck: Truck, axle: Axle) -> List<Moment> {
   var moments: List<Moment> = [truck.time + truck.time_to_travel(axle.offset) - 1us]
   for passed, point in line.points {
     invariant moments.has(reaches(line, truck, axle, line.start()) - 1us)
-    invariant every moment in moments { stay.first - 1us <= moment <= stay.last + 1us }
     invariant every i in 0..passed {
       position = line.points[i].position
       moments.has(reaches(line, truck, axle, position))

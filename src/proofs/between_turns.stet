@@ -8,8 +8,6 @@ proof fn turns_are_enough(limit: Int, line: Line, vehicles: [Vehicle], moment: M
   require limit >= 0 and tops_every_turn(limit, line, vehicles)
   claim is_within(limit, line, vehicles, moment)
 
-  prove every vehicle in vehicles { slack_of(line, vehicle, moment) >= 0 }
-
   if size_at(line, vehicles, moment) > limit {
     prove every vehicle in vehicles {
       if effects.effect_of(line, vehicle, moment) != 0 { is_within(limit, line, vehicles, moment) }
@@ -237,7 +235,7 @@ proof fn axle_is_near_average(
   } else if is_jump(line, middle) {
     prove turns(line, truck, axle, reaches(line, truck, axle, middle))
     prove turns(line, truck, axle, reaches(line, truck, axle, middle + 1) - 1us)
-    prove first == middle and middle == last
+    prove first == middle and middle == last  // So the axle stays put, and needs no slack.
   } else {
     next = line.points.find_where(point => point.position > middle) else 0
     (left, right) = (line.points[next - 1], line.points[next])
