@@ -6,24 +6,6 @@
   days' lists can miss that crossing with no warning. The alternative is to read a margin on each
   side, and list every crossing that touches the dates. That needs a slowest speed to size the
   margin, and a crossing could then be on both days' lists.
-- **Should the faults be read again at the end?** They're read once, after the trucks, so one that's
-  logged while axles are being fetched is only seen by the next run. The alternative is to read them
-  again before printing, and search again if they've changed.
-- **What do the two servers look like?** SPEC.md names no real service, so README.md defines a
-  small JSON API for each.
-- **How long can a truck be?** Its length isn't known until its axles are fetched, but grouping and
-  bounding come before that. So the engineer gives a limit (`--max-length`). A fetched truck that's
-  longer stops the run, but one that's never fetched can't be checked, and may hide a crossing.
-- **Do lanes and directions matter?** The brief's records have neither, so every truck rolls the
-  same way along the one line, and trucks may be side by side.
-- **Is bending one way worse than the other?** Crossings are ranked by the size of the effect,
-  whatever its sign.
-- **What if a sound truck shared the bridge with a faulty record?** Hiding a heavy truck seems the
-  greater harm, so the sound trucks are ranked by themselves, and the crossing carries a warning.
-  A faulty record's speed isn't trusted, so one that's slower than the listed trucks may give none.
-- **Is a millimeter close enough for rule 4?** Positions are whole millimeters, so with trucks at
-  different speeds, some moment can be worse than the listed one by what 1 mm of travel changes.
-  That's far less than a scale's error, so it's taken to be.
 
 ## Rules that must always hold
 1. A crossing that belongs on the list is never missed: a group is skipped only when its upper
@@ -36,6 +18,15 @@
 6. If a server fails or its data can't be right, I get an error and never a partial list.
 
 ## Other rules
+- The servers' replies are as README.md has them, and a fault with no `to` is refused.
+- There's one line and no lanes: every truck rolls the same way along it, and trucks may be side by
+  side. Crossings are ranked by the size of the effect, whatever its sign.
+- Rules 1 and 2 suppose that no truck is longer than `--max-length`. A longer one stops the run if
+  it's fetched, and can hide a crossing if it isn't.
+- Whole millimeters are close enough for rule 4.
+- The faults are read once, after the trucks. One that's logged later waits for the next run.
+- Sound trucks beside a faulty record are ranked by themselves, with a warning. That record's speed
+  isn't trusted, so a truck that's slower than the listed ones may give no warning.
 - A faulty period includes both of its ends, and a record is faulty if its time is in one. Its speed
   and weight may then be any number that fits a 64-bit float, or null.
 - Any other record with no usable speed or weight stops the run, as do axles that don't add up

@@ -44,8 +44,11 @@ It prints:
   Trucks outside those times aren't read, so a crossing that spans either one is cut short and may
   be missed. If you split a survey into several runs, let them overlap.
 - **`--max-length`** is the furthest, in meters, that any truck's last axle is from its first, and
-  is 50 by default. The list relies on it, since a truck that's never fetched can't be checked. A
-  lower one means fewer fetches.
+  is 50 by default. A lower one means fewer fetches. The list relies on it: a longer truck that's
+  never fetched can't be checked, and can hide a crossing.
+- **Faulty periods** are read once, after the trucks, so one that's logged later waits for the next
+  run. Sound trucks beside a faulty record are ranked by themselves, with a warning. That record's
+  speed isn't trusted, so a truck that's slower than the listed ones may give no warning.
 
 It exits with 1 if a server fails or sends what can't be right, 2 for a mistake in the options,
 settings or line, and 3 if the output can't be written. With 1 or 2, nothing is listed. A closed
@@ -64,7 +67,7 @@ machine, and fetched the axles of 11% of them.
 A page's `next` is sent back as `&cursor=…`, until it's null, empty or missing. A spacing is from the
 axle in front, so the first is 0. Ids and weights are whole numbers, and a truck's axles add up to
 its weight. The faults have to include all that touch the window, and one that's still going on has
-a `to` of null.
+a `to` of null. One with no `to` is refused.
 
 ## What's proved
 These suppose that no truck is longer than `--max-length`, and that its axles add up to its weight.
