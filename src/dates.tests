@@ -1,0 +1,83 @@
+// These tests run the real main on traffic at the ends of the dates.
+import json
+import time
+import server/scenarios { FakeResponse, PeerRequest, Peers, peer_address, run_command }
+import ./main as command
+import ./screening { Record }
+
+with scenarios
+
+// The start of 2026-05-05, in UTC.
+const midnight = Moment.from_seconds(1_777_939_200)
+
+const the_4th = "--from 2026-05-04 --before 2026-05-05"
+const the_5th = "--from 2026-05-05 --before 2026-05-06"
+
+fn truck(id: Int, after_midnight: Duration, tonnes: Int, kmh: F64? = 72.0) -> Record {
+  Record { id, time: midnight + after_midnight, speed_kmh: kmh, weight_kg: F64(tonnes * 1_000) }
+}
+
+// The station only sends what's in the times that it's asked for, one record to a page. Each truck
+// has two equal axles, 4 m apart.
+shared type Servers { records: List<Record> = [], fetched: List<Int> = [] }
+
+Servers is Peers {
+  fn respond(edit self, request: PeerRequest) -> FakeResponse {
+    match request.route {
+      ["GET", "trucks"] => {
+        (from, to) = (asked(request, "from"), asked(request, "to"))
+        page_of(@records.filter(record => from <= record.time < to).map(json.encode), request)
+      }
+      ["GET", "trucks", digits, "axles"] => {
+        record = @records.first_where(one => one.id == digits.to_int()) else panic("no such truck")
+        @fetched.push(record.id)
+        kg = (record.weight_kg else panic("it has no weight")) / 2.0
+        axles = [0, 4].map(meters => "\{\"spacing_m\": {meters}, \"weight_kg\": {kg}\}")
+        FakeResponse { body: json.object().raw_list("axles", axles).finish() }
+      }
+      ["GET", "faults"] => page_of([], request)
+      else => FakeResponse { status: 404 }
+    }
+  }
+}
+
+with Peers = Servers {}
+
+fn asked(request: PeerRequest, name: Str) -> Moment {
+  time.parse(request.query.get(name) else "") else panic("{name} isn't an RFC 3339 time")
+}
+
+fn page_of(items: [Text], request: PeerRequest) -> FakeResponse {
+  at = (request.query.get("cursor") else "0").to_int() else panic("the cursor was changed")
+  next = if at + 1 < items.size { "{at + 1}" } else { "" }
+  FakeResponse {
+    body: json.object().raw_list("items", items[at..].first_items(1)).put("next", next).finish(),
+  }
+}
+
+// Returns the report for a span of 30 m.
+fn report_for(options: Str) -> Text {
+  variables: [Str] = [
+    "STATION_URL={peer_address("station")}",
+    "FAULTS_URL={peer_address("faults")}",
+  ]
+  files: [(Str, [u8])] = [("line.csv", "position_m,knm_per_kn\n0,0\n15,7.5\n30,0\n")]
+  var report = ""
+  scenarios.run(command.main, autostart: false, settings: variables, files: files, () => {
+    result = run_command("line.csv {options}")
+    expect result.exit_code == 0 and result.stderr == ""
+    report = result.stdout
+  })
+
+  report
+}
+
+fn pair_at_midnight() -> List<Record> {
+  [truck(1, -12h, 40), truck(2, -50ms, 30), truck(3, 50ms, 30), truck(4, 12h, 40)]
+}
+
+test "two trucks that share the bridge across midnight are on both days' lists" {
+  Peers.records = pair_at_midnight()
+  expect report_for("{each(the_4th, the_5th)} --top 1")
+    .contains("1. 3,824.6 kN·m at 2026-05-05T00:00:00.800Z, in a crossing of 2 trucks\n")
+}
