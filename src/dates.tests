@@ -3,6 +3,9 @@ import json
 import time
 import server/scenarios { FakeResponse, PeerRequest, Peers, peer_address, run_command }
 import ./main as command
+import ./crossings { Crossing }
+import ./periods { Period }
+import ./samples { line_of, morning, vehicle }
 import ./screening { Record }
 
 with scenarios
@@ -80,4 +83,71 @@ test "two trucks that share the bridge across midnight are on both days' lists" 
   Peers.records = pair_at_midnight()
   expect report_for("{each(the_4th, the_5th)} --top 1")
     .contains("1. 3,824.6 kN·m at 2026-05-05T00:00:00.800Z, in a crossing of 2 trucks\n")
+}
+
+// ## Drawn traffic, at each end of the dates and of the extra hours
+
+type Edge = first_hour | from | before | last_hour
+type Step = Int where -4 <= it <= 4
+type Few = Int where 1 <= it <= 4
+data Sketch { edge: Edge, step: Step, load: Few, speed: Few }
+
+// In order of arrival. A truck is on the bridge for 1.7 to 6.8 s, so many share it.
+fn records_around(dates: Period, sketches: [Sketch]) -> List<Record> {
+  var records = List<Record>()
+  for id, sketch in sketches {
+    edge = match sketch.edge {
+      :first_hour => dates.first - 1h
+      :from => dates.first
+      :before => dates.last + 1us
+      :last_hour => dates.last + 1us + 1h
+    }
+
+    after_midnight = edge + 700ms * sketch.step - midnight
+    records.push(truck(id, after_midnight, 10 * sketch.load, F64(18 * sketch.speed)))
+  }
+
+  records.sorted_by(record => record.time)
+}
+
+fn whole(reading: F64?) -> Int { reading?.to_int() else panic("it isn't usable") }
+
+// Returns every crossing that these records make, worst first. It knows nothing of the dates.
+fn crossings_of(records: [Record]) -> List<Crossing> {
+  vehicles = records.map(record => {
+    (kg, kmh) = (whole(record.weight_kg) / 2, whole(record.speed_kmh))
+    vehicle(record.id, record.time - morning, [(0, kg), (4_000, kg)], speed: kmh * 1_000)
+  })
+
+  line = line_of([(0, 0), (15_000, 7_500_000), (30_000, 0)])
+  crossings.find(line, vehicles).sorted_by(crossing => (-crossing.severity, crossing.moment))
+}
+
+test "wherever the dates fall, the list has the worst whole crossings with a truck in them" (
+  sketches: [Sketch; 12],
+  length: Few,
+  top: Few,
+) {
+  // The shortest of these lets one crossing span both ends.
+  before = midnight + [1s, 4s, 1m, 24h][length - 1]
+  dates = Period { first: midnight, last: before - 1us }
+  Peers.records = records_around(dates, sketches)
+  entries = report_for("--from {midnight} --before {before} --top {top}")
+    .split_text("\n\n")
+    .filter(entry => entry.contains("in a crossing of"))
+    .map(entry => copy entry)
+
+  read = Peers.records.filter(record => midnight - 1h <= record.time < before + 1h)
+  inside = read.filter(record => dates.has(record.time))
+  wanted = crossings_of(read).filter(crossing => inside.any(one => crossing.period.has(one.time)))
+  expect entries.size == min(top, wanted.size)
+  for at, entry in entries {
+    crossing = wanted[at]
+    members = read.filter(record => crossing.period.has(record.time))
+    expect entry.contains(" at {crossing.moment}, in a crossing of {members.size} truck")
+
+    // The report rounds to 0.1 kN·m.
+    printed = (entry.words().get(1) else "").replace(",", "").to_float() else panic("no effect")
+    expect (printed - F64(Int(crossing.effect)) * 9.80665e-9).abs() <= 0.0501
+  }
 }

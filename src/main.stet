@@ -69,6 +69,11 @@ fn read_line(file: cli.File) -> influence.Line {
 }
 
 fn run(options: Options) -> Text {
+  // The trucks are read from an hour before the dates until an hour after them.
+  claim before station.records(_, asked) {
+    asked.first == options.from.moment - 1h and asked.last + 1us == options.before.moment + 1h
+  }
+
   // The faults are asked for once all the trucks are in, and for the same window, so they include
   // one that was logged while the pages were read.
   claim before fault_log.faults(_, asked) { last station.records(window: asked) returned _ }
