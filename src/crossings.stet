@@ -4,7 +4,7 @@ part proofs/crossings
 import ./effects { Load }
 import ./influence { Line }
 import ./periods { Period }
-import ./trucks { Vehicle }
+import ./trucks { Truck, Vehicle }
 import ./turning
 import ./units { Effect }
 
@@ -12,7 +12,7 @@ import ./units { Effect }
 // when the beam is bent most, and `effect` and `loads` are for that moment.
 pub type Crossing {
   pub readonly period: Period,
-  pub readonly truck_count: Size,
+  pub readonly trucks: List<Truck>,
   pub readonly moment: Moment,
   pub readonly effect: Effect,
   pub readonly severity: Effect,  // what it's ranked by, since bending either way can do harm
@@ -41,7 +41,11 @@ pub spec fn is_whole(crossing: Crossing, line: Line, vehicles: [Vehicle]) -> Boo
       stay = effects.stay(line, vehicle)
       period.contains(stay) or not period.overlaps(stay)
     })
-    and crossing.truck_count == vehicles.count(vehicle => period.has(vehicle.truck.time))
+    and crossing.trucks == trucks_in(period, vehicles)
+}
+
+pub spec fn trucks_in(period: Period, vehicles: [Vehicle]) -> [Truck] {
+  vehicles.filter(vehicle => period.has(vehicle.truck.time)).map(vehicle => vehicle.truck)
 }
 
 // Its effect is what all the vehicles did at its moment, and its loads are their axles.
@@ -122,7 +126,7 @@ fn assess(line: Line, vehicles: [Vehicle], stays: [Period]) -> Crossing {
   proof no_moment_is_empty(stays)
   Crossing {
     period: periods.span(stays),
-    truck_count: vehicles.size,
+    trucks: vehicles.map(vehicle => vehicle.truck),
     moment,
     effect,
     severity: effect.abs(),

@@ -14,7 +14,7 @@ test "a lone truck is worst with its heavy axle at the peak" {
 test "a fast truck catches a slow one at the peak" {
   pair = [vehicle(1, 0s, [(0, 8_000)], speed: 36_000), vehicle(2, 500ms, [(0, 9_000)])]
   [crossing] = find(simple_span(), pair) else panic("one")
-  expect crossing.truck_count == 2 and positions(crossing) == [10_000, 10_000]
+  expect crossing.trucks.size == 2 and positions(crossing) == [10_000, 10_000]
   expect crossing.effect == 17_000 * 5_000_000
 }
 
@@ -69,7 +69,7 @@ test "the heavy truck of a long convoy is found, wherever it comes" {
   convoy =
     List.filled_by(40, i => vehicle(i, 900ms * i, [(0, if i == heavy { 9_001 } else { 9_000 })]))
   [crossing] = find(simple_span(), convoy) else panic("one")
-  expect crossing.truck_count == 40 and crossing.effect == 9_001 * 5_000_000
+  expect crossing.trucks.size == 40 and crossing.effect == 9_001 * 5_000_000
   expect crossing.moment == morning + 900ms * heavy + 500ms
 }
 
@@ -112,13 +112,13 @@ test "no moment is worse than the one that's found" (heights: [Height; 4], sketc
   }
 
   found = find(line, vehicles)
-  expect found.sum(crossing => crossing.truck_count) == 4
+  expect found.sum(crossing => crossing.trucks.size) == 4
   for crossing in found {
     effect = F64(Int(crossing.effect)) / 1e6
     expect effect == model_effect(heights, vehicles, crossing.moment)
 
     // Positions are whole millimeters, so another truck's axles can each be 1 mm further on.
-    others = if crossing.truck_count == 1 { 0 } else { vehicles.sum(one => Int(one.truck.weight)) }
+    others = if crossing.trucks.size == 1 { 0 } else { vehicles.sum(one => Int(one.truck.weight)) }
     slack = F64(others) * 6.0 / F64(point_spacing)
     for micros in 0..=(crossing.period.last - crossing.period.first).micros() {
       moment = crossing.period.first + 1us * micros

@@ -24,7 +24,7 @@ pub fn write(survey: Survey, outcome: Outcome) -> Text {
   if outcome.ranking.listed.is_empty() { text.add("\nThere are no crossings to list.\n") }
   for index, crossing in outcome.ranking.listed {
     text.add("\n{index + 1}. {kilonewton_meters(crossing.effect)} kN·m at {crossing.moment}, ")
-    text.add("in a crossing of {crossing.truck_count.with_noun("truck", "trucks")}\n")
+    text.add("in a crossing of {crossing.trucks.size.with_noun("truck", "trucks")}\n")
     for warning in warnings(survey, crossing) { text.add("   Warning: {warning}.\n") }
     for line in load_table(crossing.loads).lines() { text.add("   {line}\n") }
   }
