@@ -24,7 +24,7 @@ import ./trucks
 // server, and FAULTS_URL to the server that knows when its scales were faulty.
 data Options {
   line: cli.File,           // the influence line: CSV with the columns position_m and knm_per_kn
-  from: Time,               // take trucks from this date (in UTC) or RFC 3339 time
+  from: Time,               // list crossings with a truck from this date (in UTC) or RFC 3339 time
   before: Time,             // and from before this one
   top: Room = 10,           // how many crossings to list
   max_length: Meters = 50,  // the furthest that any truck's last axle is from its first
@@ -53,6 +53,10 @@ Time is Shown, FromText {
   }
 }
 
+spec fn are_asked_for(dates: Period, options: Options) -> Bool {
+  dates.first == options.from.moment and dates.last + 1us == options.before.moment
+}
+
 // The ways that a run can fail. Each one holds the message for the user.
 type Failure = bad_setup(Text) | bad_source(Text)
 
@@ -68,6 +72,12 @@ fn read_line(file: cli.File) -> influence.Line {
   }
 }
 
+// Returns the times to read: the dates, and an hour on each side for the trucks that join a
+// crossing there.
+fn window_around(dates: Period) -> Period {
+  Period { first: dates.first - 1h, last: dates.last + 1h }
+}
+
 fn run(options: Options) -> Text {
   // The trucks are read from an hour before the dates until an hour after them.
   claim before station.records(_, asked) {
@@ -80,30 +90,33 @@ fn run(options: Options) -> Text {
   claim station.records.calls.size <= 1
 
   // Just those records are screened, against just those faults.
-  claim before screening.screen(given, against) {
+  claim before screening.screen(given, against, inside) {
     (last station.records returned all_read and identical(all_read, given))
       and (last fault_log.faults returned logged and logged == against)
+      and are_asked_for(inside, options)
   }
 
-  // Just the sound trucks are searched, on the engineer's bridge.
-  claim before search.run(site, traffic, room, _) {
+  // Just the sound trucks are searched, on the engineer's bridge and for their dates.
+  claim before search.run(site, traffic, inside, room, _) {
     (last screening.screen returned kept and kept.sound == traffic)
       and (last read_line returned line and line == site.line)
       and site.max_length == options.max_length.units
+      and are_asked_for(inside, options)
       and room == options.top
   }
 
   // The report is of that search, with those counts and faults.
   claim before report.write(searched, found) {
-    (last search.run(site, _, _, _) returned ranked
+    (last search.run(site, _, _, _, _) returned ranked
         and identical(ranked, found)
         and site == searched.bridge)
       and (last fault_log.faults(_, asked) returned logged
         and logged == searched.faults
         and asked == searched.window)
       and (last screening.screen returned kept
-        and kept.sound.size == searched.sound_count
+        and kept.sound == searched.sound
         and kept.faulty_count == searched.faulty_count)
+      and are_asked_for(searched.dates, options)
   }
 
   // Nothing is printed until all of it has worked.
@@ -116,7 +129,8 @@ fn run(options: Options) -> Text {
   claim never uses Stdout
 
   bridge = Bridge { line: read_line(options.line), max_length: options.max_length.units }
-  window = Period { first: options.from.moment, last: options.before.moment - 1us }
+  dates = Period { first: options.from.moment, last: options.before.moment - 1us }
+  window = window_around(dates)
   (station_api, faults_api) = connect() catch e { fail Failure.bad_setup("{e}") }
 
   records = station.records(station_api, window) catch e {
@@ -127,13 +141,14 @@ fn run(options: Options) -> Text {
     fail Failure.bad_source("can't get the faulty periods: {e.operator_message()}")
   }
 
-  screened = screening.screen(records, faults) catch e {
+  screened = screening.screen(records, faults, dates) catch e {
     fail Failure.bad_source(describe_record(e))
   }
 
   outcome = search.run(
     bridge,
     screened.sound,
+    dates,
     options.top,
     group => station.axles(station_api, group),
   ) catch e {
@@ -145,9 +160,10 @@ fn run(options: Options) -> Text {
 
   survey = report.Survey {
     bridge,
+    dates,
     window,
     faults,
-    sound_count: screened.sound.size,
+    sound: screened.sound,
     faulty_count: screened.faulty_count,
   }
 

@@ -82,8 +82,8 @@ fn Servers.answer(edit self, request: PeerRequest) -> FakeResponse {
 with Peers = Servers {}
 
 fn truck_page(passes: [Pass], page_size: Int, request: PeerRequest) -> Text {
-  expect request.query.get("from") == "2026-03-02T00:00:00.000Z"
-  expect request.query.get("to") == "2026-03-03T00:00:00.000Z"
+  expect request.query.get("from") == "2026-03-01T23:00:00.000Z"
+  expect request.query.get("to") == "2026-03-03T01:00:00.000Z"
 
   // The cursor has characters that a URL has to escape.
   cursor = request.query.get("cursor") else "a+/&=0"

@@ -2,20 +2,22 @@
 import unicode
 import ./crossings { Crossing }
 import ./effects { Load }
-import ./groups { Bridge }
+import ./groups { Bridge, Group }
 import ./periods { Period }
 import ./search { Outcome }
+import ./trucks { Truck }
 import ./units { Effect }
 
 type Tenths = Decimal(1)
 type Thousandths = Decimal(3)
 
-// What was searched.
+// What was searched. `dates` are what the engineer asked for, and `window` is all that was read.
 pub data Survey {
   bridge: Bridge,
+  dates: Period,
   window: Period,
   faults: List<Period>,
-  sound_count: Int,
+  sound: List<Truck>,
   faulty_count: Int,
 }
 
@@ -33,8 +35,8 @@ pub fn write(survey: Survey, outcome: Outcome) -> Text {
 }
 
 fn summary(survey: Survey, outcome: Outcome) -> Text {
-  fetched = outcome.groups[..outcome.assessed].sum(group => group.run.to - group.run.from)
-  skipped = outcome.groups[outcome.assessed..]
+  record_count = trucks.count_in(survey.dates, survey.sound) + survey.faulty_count
+  (assessed, skipped) = (outcome.groups[..outcome.assessed], outcome.groups[outcome.assessed..])
   highest = if skipped.first() is some(group) {
     ", none above {kilonewton_meters(group.bound, :up)} kN·m"
   } else {
@@ -42,18 +44,21 @@ fn summary(survey: Survey, outcome: Outcome) -> Text {
   }
 
   """
-    From {survey.window.first} to {survey.window.last + 1us}
-    Records: {(survey.sound_count + survey.faulty_count).with_commas()}
+    From {survey.dates.first} to {survey.dates.last + 1us}
+    Records: {record_count.with_commas()}
     From faulty periods, and not ranked: {survey.faulty_count.with_commas()}
-    Assessed by their axles: {trucks_in_groups(fetched, outcome.assessed)}
-    Skipped by their bounds: {trucks_in_groups(survey.sound_count - fetched, skipped.size)}{highest}
+    Assessed by their axles: {trucks_in_groups(survey, assessed)}
+    Skipped by their bounds: {trucks_in_groups(survey, skipped)}{highest}
     Longest truck allowed for: {thousandths(survey.bridge.max_length).without_trailing_zeros()} m
 
     """
 }
 
-fn trucks_in_groups(truck_count: Int, group_count: Int) -> Text {
-  "{truck_count.with_noun("truck", "trucks")} in {group_count.with_noun("group", "groups")}"
+// Only the trucks inside the dates are counted, so that the heading adds up.
+fn trucks_in_groups(survey: Survey, counted: [Group]) -> Text {
+  truck_count =
+    counted.sum(group => trucks.count_in(survey.dates, survey.sound[group.run.from..group.run.to]))
+  "{truck_count.with_noun("truck", "trucks")} in {counted.size.with_noun("group", "groups")}"
 }
 
 const faulty_warning = "a truck from a faulty period may have been on the bridge too"

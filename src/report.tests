@@ -5,25 +5,28 @@ import ./trucks { Vehicle }
 fn survey() -> Survey {
   Survey {
     bridge: Bridge { line: simple_span(), max_length: 20_000 },
-    window: Period { first: morning - 1h, last: morning + 1h - 1us },
+    dates: Period { first: morning - 1h, last: morning + 1h - 1us },
+    window: Period { first: morning - 2h, last: morning + 2h - 1us },
     faults: [],
-    sound_count: 2,
+    sound: [],
     faulty_count: 1_200,
   }
 }
 
 // Each vehicle's id is its place in the list.
 fn report_on(searched: Survey, vehicles: [Vehicle], room: Int) -> Text {
+  sound = vehicles.map(one => one.truck)
   outcome = search.run(
     searched.bridge,
-    vehicles.map(one => one.truck),
+    sound,
+    searched.dates,
     room,
     members => members.map(truck => vehicles[truck.id].axles),
   ) catch e {
     panic("{e}")
   }
 
-  write(searched, outcome)
+  write(Survey { ..searched, sound }, outcome)
 }
 
 test "a tonne on a meter's lever is 9.8 kN·m" {
@@ -80,8 +83,7 @@ test "a long list is printed whole, and each crossing's printed axles add up to 
     150,
     id => vehicle(id, 1m * (id / 3 - 25), List.filled_by(12, i => (i * 800, 5_000 + id))),
   )
-  entries =
-    report_on(Survey { ..survey(), sound_count: 150 }, vehicles, 50).split_text("\n\n").list()[1..]
+  entries = report_on(survey(), vehicles, 50).split_text("\n\n").list()[1..]
   expect entries.size == 50
   for index, entry in entries {
     lines = entry.lines().map(line => line.words().list())

@@ -1,9 +1,13 @@
 // Bridges and trucks that several modules' tests use.
 import ./influence { Line, Point }
+import ./periods { Period }
 import ./trucks { Axle, Truck, Vehicle }
 
 // 2026-03-02 at 08:00 UTC.
 pub const morning = Moment.from_seconds(1_772_438_400)
+
+// Dates that every sample is inside.
+pub const any_time = Period { first: morning - 24h * 36_500, last: morning + 24h * 36_500 }
 
 // Takes (mm, millionths) pairs.
 pub fn line_of(points: [(Int, Int)]) -> Line {

@@ -8,6 +8,7 @@ import ./units { Speed, Weight }
 // checked once the record is known to be sound.
 pub data Record is Json { id: Int, time: Moment, speed_kmh: F64?, weight_kg: F64? }
 
+// `sound` has trucks from outside the dates too, but `faulty_count` is only of those inside them.
 pub data Screened { sound: List<Truck>, faulty_count: Int }
 
 // A record from outside the faulty periods that can't be right. Each case has the truck's id.
@@ -30,20 +31,23 @@ spec fn is_usable(record: Record) -> Bool {
 }
 
 // Neither list needs to be in order, and the faults may overlap.
-pub fn screen(take records: List<Record>, faults: [Period]) -> Screened {
+pub fn screen(take records: List<Record>, faults: [Period], dates: Period) -> Screened {
   claim if succeeds { trucks.in_order(result.sound) }
 
-  // No record from a faulty period goes on to be ranked. They're counted, and no other is.
+  // No record from a faulty period goes on to be ranked. Those inside the dates are counted, and
+  // no other is.
   claim if succeeds {
     every truck in result.sound { not is_faulty(faults, truck.time) }
   }
 
   claim if succeeds {
-    result.faulty_count == (old records).count(record => is_faulty(faults, record.time))
+    result.faulty_count
+      == (old records).count(record => dates.has(record.time) and is_faulty(faults, record.time))
   }
 
   claim if succeeds {
-    result.sound.size + result.faulty_count == (old records).size
+    trucks.count_in(dates, result.sound) + result.faulty_count
+      == (old records).count(record => dates.has(record.time))
   }
 
   // Each of the others goes on once, with its own id, time, speed and weight.
@@ -80,7 +84,12 @@ pub fn screen(take records: List<Record>, faults: [Period]) -> Screened {
 
     is_in_fault = ended < by_start.size and by_start[ended].first <= record.time
     prove is_in_fault == is_faulty(faults, record.time)  // The other faults needn't be looked at.
-    if is_in_fault { faulty_count += 1 } else { sound.push(record.truck()) }
+    if is_in_fault {
+      if dates.has(record.time) { faulty_count += 1 }
+      continue
+    }
+
+    sound.push(record.truck())
   }
 
   Screened { sound, faulty_count }

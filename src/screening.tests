@@ -1,3 +1,5 @@
+import ./samples { any_time }
+
 fn record(second: Int) -> Record {
   Record { id: second, time: Moment.from_seconds(second), speed_kmh: 80.5, weight_kg: 40_000.0 }
 }
@@ -7,25 +9,26 @@ fn fault(first: Int, last: Int) -> Period {
 }
 
 test "a sound record becomes a truck" {
-  expect screen([record(7)], []).sound
+  expect screen([record(7)], [], any_time).sound
     == [Truck { id: 7, time: Moment.from_seconds(7), speed: 80_500, weight: 40_000 }]
 }
 
 test "faults include both of their ends, and may be nested or out of order" {
-  screened = screen([9, 0, 5, 1, 6, 4, 7].map(record), [fault(7, 7), fault(2, 3), fault(1, 5)])
+  screened =
+    screen([9, 0, 5, 1, 6, 4, 7].map(record), [fault(7, 7), fault(2, 3), fault(1, 5)], any_time)
   expect screened.sound.map(truck => truck.id) == [0, 6, 9] and screened.faulty_count == 4
 }
 
 test "an impossible speed is refused, unless the scales were faulty" {
   odd = Record { ..record(3), speed_kmh: each(some(0.0), some(-80.0), some(3600.001), none) }
-  expect screen([odd], []) fails :bad_speed(3)
-  expect screen([odd], [fault(3, 3)]) == Screened { sound: [], faulty_count: 1 }
+  expect screen([odd], [], any_time) fails :bad_speed(3)
+  expect screen([odd], [fault(3, 3)], any_time) == Screened { sound: [], faulty_count: 1 }
 }
 
 test "an impossible weight is refused, unless the scales were faulty" {
   odd = Record { ..record(3), weight_kg: each(some(0.0), some(-1.0), some(10.5), some(1e30), none) }
-  expect screen([odd], []) fails :bad_weight(3)
-  expect screen([odd], [fault(3, 3)]) == Screened { sound: [], faulty_count: 1 }
+  expect screen([odd], [], any_time) fails :bad_weight(3)
+  expect screen([odd], [fault(3, 3)], any_time) == Screened { sound: [], faulty_count: 1 }
 }
 
 type Second = Int where 0 <= it <= 12
@@ -34,8 +37,11 @@ test "it keeps just the records that are in no fault" (
   seconds: List<Second>,
   ends: List<(Second, Second)>,
 ) {
-  screened =
-    screen(seconds.map(second => record(second)), ends.map(((a, b)) => fault(min(a, b), max(a, b))))
+  screened = screen(
+    seconds.map(second => record(second)),
+    ends.map(((a, b)) => fault(min(a, b), max(a, b))),
+    any_time,
+  )
   kept = seconds.filter(second => not ends.any(((a, b)) => a <= second <= b or b <= second <= a))
   expect screened.sound.map(truck => truck.id) == kept.sorted().map(second => Int(second))
 }
@@ -49,5 +55,6 @@ test "any speed and weight in range come through exactly, each with its own reco
     weight_kg: F64(readings[i].1),
   })
 
-  expect screen(sent, []).sound.map(truck => (truck.speed, truck.weight)) == readings.reversed()
+  expect screen(sent, [], any_time).sound.map(truck => (truck.speed, truck.weight))
+    == readings.reversed()
 }

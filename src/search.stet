@@ -5,27 +5,56 @@ import ./crossings { Crossing }
 import ./effects
 import ./groups { Bridge, Group }
 import ./influence { Line }
-import ./periods { Run }
+import ./periods { Period, Run }
 import ./ranking { Ranking, Room }
 import ./trucks { Axle, Truck, Vehicle }
 import ./turning
 
-// `groups` has the highest bound first. The first `assessed` of them had their axles fetched, and
-// the rest were skipped.
+// `groups` has those with a truck inside the dates, highest bound first. The first `assessed` of
+// them had their axles fetched, and the rest were skipped.
 pub data Outcome { ranking: Ranking, groups: List<Group>, assessed: Size }
   where assessed <= groups.size
 
 // The list is right for this fleet, which is all the traffic with every truck's axles.
-pub spec fn is_right(ranking: Ranking, line: Line, fleet: [Vehicle]) -> Bool {
+pub spec fn is_right(ranking: Ranking, line: Line, fleet: [Vehicle], dates: Period) -> Bool {
   opaque
   crossings.are_apart(ranking.listed)
-    and (every crossing in ranking.listed { crossings.is_true(crossing, line, fleet) })
-    and every moment: Moment { not is_missed(ranking, line, fleet, moment) }
+    and (every crossing in ranking.listed {
+      crossings.is_true(crossing, line, fleet) and has_truck_in(dates, crossing.trucks)
+    })
+    and every moment: Moment { not is_missed(ranking, line, fleet, dates, moment) }
 }
 
-// Something was on the bridge, in no listed crossing, though the list has room or a milder one.
-spec fn is_missed(ranking: Ranking, line: Line, fleet: [Vehicle], moment: Moment) -> Bool {
-  (any vehicle in fleet { effects.stay(line, vehicle).has(moment) })
+spec fn has_truck_in(dates: Period, members: [Truck]) -> Bool {
+  any truck in members { dates.has(truck.time) }
+}
+
+// The bridge doesn't empty between these two moments, whichever of them comes first.
+spec fn is_one_crossing(line: Line, fleet: [Vehicle], one: Moment, other: Moment) -> Bool {
+  every moment: Moment {
+    if min(one, other) <= moment < max(one, other) { is_busy_after(line, fleet, moment) }
+  }
+}
+
+// Some vehicle is on the bridge at this moment, and still on at the next.
+spec fn is_busy_after(line: Line, fleet: [Vehicle], moment: Moment) -> Bool {
+  any vehicle in fleet {
+    vehicle.truck.time <= moment < effects.stay(line, vehicle).last
+  }
+}
+
+// The moment is in a crossing with a truck from inside the dates. It's in none that's listed,
+// though the list has room or a milder one.
+spec fn is_missed(
+  ranking: Ranking,
+  line: Line,
+  fleet: [Vehicle],
+  dates: Period,
+  moment: Moment,
+) -> Bool {
+  (any vehicle in fleet {
+    dates.has(vehicle.truck.time) and is_one_crossing(line, fleet, vehicle.truck.time, moment)
+  })
     and not (any crossing in ranking.listed { crossing.period.has(moment) })
     and (ranking.listed.size < ranking.room or any crossing in ranking.listed {
       not turning.is_topped(crossing.severity, line, fleet, moment)
@@ -45,13 +74,15 @@ spec fn has_axles(fleet: [Vehicle], members: [Truck], axles: [List<Axle>]) -> Bo
   }
 }
 
-// `fetch` returns the axles of each truck that it's given.
+// Lists the crossings that have a truck inside `dates`. The rest of the traffic only matters where
+// it joins one of those. `fetch` returns the axles of each truck that it's given.
 //
 // The groups are taken one at a time from the highest bound down, so the list is as hard to reach
 // as it can be before each fetch.
 pub fn run<E>(
   bridge: Bridge,
   traffic: [Truck],
+  dates: Period,
   room: Room,
   fetch: fn([Truck]) -> List<List<Axle>> fails E,
 ) -> Outcome {
@@ -61,13 +92,18 @@ pub fn run<E>(
   claim if succeeds {
     every fleet: List<Vehicle> {
       if groups.fit(fleet, bridge, traffic) and has_fetched_axles(fleet) {
-        is_right(result.ranking, bridge.line, fleet)
+        is_right(result.ranking, bridge.line, fleet, dates)
       }
     }
   }
 
   claim if succeeds {
-    result.ranking.room == room and is_permutation(result.groups, groups.find(bridge, traffic))
+    result.ranking.room == room
+      and is_permutation(
+        result.groups,
+        groups.find(bridge, traffic)
+          .filter(group => has_truck_in(dates, traffic[group.run.from..group.run.to])),
+      )
   }
 
   // A group is skipped only when its bound can't reach the list.
@@ -93,6 +129,7 @@ pub fn run<E>(
   claim if succeeds { ask never failed and assess never failed }
 
   var queue = groups.find(bridge, traffic)
+  queue.retain(group => trucks.count_in(dates, traffic[group.run.from..group.run.to]) > 0)
   queue.sort_by(group => -group.bound)
   prove are_all_groups(queue, bridge, traffic)
 
@@ -114,7 +151,8 @@ pub fn run<E>(
     group = queue[assessed]
     members = traffic[group.run.from..group.run.to]
     axles = ask(members, fetch)
-    found = assess(bridge, members, axles)
+    found =
+      assess(bridge, members, axles).filter(crossing => trucks.count_in(dates, crossing.trucks) > 0)
     prove every fleet: List<Vehicle> {
       if groups.fit(fleet, bridge, traffic) and has_fetched_axles(fleet) {
         accounts_for(earlier + found, queue, assessed + 1, bridge.line, fleet)
@@ -142,11 +180,11 @@ pub fn run<E>(
   prove every at in assessed..queue.size { worst.is_beyond(queue[at].bound) }
   prove every fleet: List<Vehicle> {
     if groups.fit(fleet, bridge, traffic) and has_fetched_axles(fleet) {
-      is_right(worst, bridge.line, fleet)
+      is_right(worst, bridge.line, fleet, dates)
     }
   } by {
     if groups.fit(fleet, bridge, traffic) and has_fetched_axles(fleet) {
-      list_is_right(worst, queue, assessed, bridge, traffic, fleet)
+      list_is_right(worst, queue, assessed, bridge, traffic, fleet, dates)
     }
   }
 

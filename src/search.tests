@@ -1,9 +1,14 @@
-import ./samples { line_of, simple_span, vehicle }
+import ./samples { any_time, line_of, morning, simple_span, vehicle }
 
 // Runs a search, and returns the list and the ids of the trucks whose axles were fetched.
-fn search(bridge: Bridge, vehicles: [Vehicle], room: Room) -> (List<Crossing>, List<Int>) {
+fn search(
+  bridge: Bridge,
+  vehicles: [Vehicle],
+  room: Room,
+  dates: Period = any_time,
+) -> (List<Crossing>, List<Int>) {
   var fetched = List<Int>()
-  outcome = run(bridge, vehicles.map(one => one.truck), room, members => {
+  outcome = run(bridge, vehicles.map(one => one.truck), dates, room, members => {
     fetched.extend(members.map(truck => truck.id))
     members.map(truck => vehicles[truck.id].axles)
   })
@@ -45,6 +50,25 @@ test "one group can put several crossings on the list" {
   expect ids(search(bridge(), vehicles, 5).0) == [1, 0]
 }
 
+const from_morning = Period { first: morning, last: morning + 1h }
+
+test "a crossing that's wholly outside the dates isn't listed, and doesn't get a group skipped" {
+  // The first two are one group, but the bridge empties between them.
+  vehicles = [
+    vehicle(0, -1500ms, [(0, 90_000)]),
+    vehicle(1, 0s, [(0, 10_000)]),
+    vehicle(2, 1m, [(0, 20_000)]),
+    vehicle(3, 2h, [(0, 99_000)]),
+  ]
+  (listed, fetched) = search(bridge(), vehicles, 1, from_morning)
+  expect ids(listed) == [2] and fetched == [0, 1, 2]
+}
+
+test "it isn't enough for a truck to be still on the bridge when the dates begin" {
+  vehicles = [vehicle(0, -1us, [(0, 90_000)])]
+  expect search(bridge(), vehicles, 1, from_morning) == ([], [])
+}
+
 type Small = Int where 0 <= it <= 5
 type Height = Int where -2 <= it <= 4
 type Few = Int where 1 <= it <= 4
@@ -54,6 +78,7 @@ test "it lists what fetching every truck would, and fetches only what could rank
   heights: [Height; 3],
   sketches: List<Sketch>,
   room: Few,
+  ends: (Small, Small)?,
 ) {
   if heights.all(height => height == 0) { return }
   line = line_of(List.filled_by(3, i => (i * 10_000, heights[i] * 1_000_000)))
@@ -65,12 +90,22 @@ test "it lists what fetching every truck would, and fetches only what could rank
   }
 
   site = Bridge { line, max_length: 20_000 }
-  (listed, fetched) = search(site, vehicles, room)
-  everything = crossings.find(line, vehicles).sorted_by(one => (-one.severity, one.moment))
+  dates = if ends is some((start, length)) {
+    Period { first: morning + 1200ms * start, last: morning + 1200ms * (start + length * length) }
+  } else {
+    any_time
+  }
+
+  is_inside = vehicles.map(one => dates.first <= one.truck.time <= dates.last)
+  (listed, fetched) = search(site, vehicles, room, dates)
+  everything = crossings.find(line, vehicles)
+    .filter(one => one.trucks.any(truck => is_inside[truck.id]))
+    .sorted_by(one => (-one.severity, one.moment))
   expect listed == everything.first_items(room)
 
   var needed = List<Int>()
   for group in groups.find(site, vehicles.map(one => one.truck)) {
+    if not is_inside[group.run.from..group.run.to].has(true) { continue }
     if listed.size == room and group.bound < listed[room - 1].severity { continue }
     for id in group.run.from..group.run.to { needed.push(id) }
   }

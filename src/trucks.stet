@@ -12,6 +12,11 @@ pub spec fn in_order(traffic: [Truck]) -> Bool {
   every i in 1..traffic.size { traffic[i - 1].time <= traffic[i].time }
 }
 
+// Returns how many of the trucks have their times in the period.
+pub fn count_in(period: Period, traffic: [Truck]) -> Int {
+  traffic.count(truck => period.has(truck.time))
+}
+
 // Returns how many whole millimeters the truck has come since its time, which is negative before
 // it.
 pub fn Truck.traveled(self, moment: Moment) -> Int {

@@ -137,15 +137,16 @@ proof fn list_is_right(
   bridge: Bridge,
   traffic: [Truck],
   fleet: [Vehicle],
+  dates: Period,
 ) {
   require 0 <= assessed <= queue.size and are_all_groups(queue, bridge, traffic)
   require groups.fit(fleet, bridge, traffic)
   require accounts_for(ranking.offered, queue, assessed, bridge.line, fleet)
   require every at in assessed..queue.size { ranking.is_beyond(queue[at].bound) }
-  claim is_right(ranking, bridge.line, fleet)
+  claim is_right(ranking, bridge.line, fleet, dates)
 
   line = bridge.line
-  prove every moment: Moment { not is_missed(ranking, line, fleet, moment) } by {
+  prove every moment: Moment { not is_missed(ranking, line, fleet, dates, moment) } by {
     if fleet.find_where(vehicle => effects.stay(line, vehicle).has(moment)) is some(member) {
       place = queue.find_where(group => has(group.run, member)) else queue.size
       prove place < queue.size
