@@ -20,9 +20,18 @@ fn truck(id: Int, after_midnight: Duration, tonnes: Int, kmh: F64? = 72.0) -> Re
   Record { id, time: midnight + after_midnight, speed_kmh: kmh, weight_kg: F64(tonnes * 1_000) }
 }
 
-// The station only sends what's in the times that it's asked for, one record to a page. Each truck
+// The servers only send what's in the times that they're asked for, one item to a page. Each truck
 // has two equal axles, 4 m apart.
-shared type Servers { records: List<Record> = [], fetched: List<Int> = [] }
+shared type Servers {
+  records: List<Record> = [],
+  faults: List<Fault> = [],
+  fetched: List<Int> = [],
+}
+
+data Fault { from: Moment, to: Moment? }
+
+// One that's still going on has a `to` of null.
+fn Fault.encoded(self) -> Text { "\{\"from\": \"{@from}\", \"to\": {json.encode(@to)}\}" }
 
 Servers is Peers {
   fn respond(edit self, request: PeerRequest) -> FakeResponse {
@@ -38,7 +47,11 @@ Servers is Peers {
         axles = [0, 4].map(meters => "\{\"spacing_m\": {meters}, \"weight_kg\": {kg}\}")
         FakeResponse { body: json.object().raw_list("axles", axles).finish() }
       }
-      ["GET", "faults"] => page_of([], request)
+      ["GET", "faults"] => {
+        (from, to) = (asked(request, "from"), asked(request, "to"))
+        touching = @faults.filter(fault => fault.from < to and from <= (fault.to else to))
+        page_of(touching.map(fault => fault.encoded()), request)
+      }
       else => FakeResponse { status: 404 }
     }
   }
@@ -83,6 +96,48 @@ test "two trucks that share the bridge across midnight are on both days' lists" 
   Peers.records = pair_at_midnight()
   expect report_for("{each(the_4th, the_5th)} --top 1")
     .contains("1. 3,824.6 kN·m at 2026-05-05T00:00:00.800Z, in a crossing of 2 trucks\n")
+}
+
+const faulty_warning = "   Warning: a truck from a faulty period may have been on the bridge too."
+
+const outside_warning =
+  "   Warning: a truck from outside these dates may have been on the bridge too."
+
+// Returns the lines after the heading, apart from the tables of axles.
+fn headlines(report: Str) -> List<Text> {
+  report.lines()
+    .filter(line => ["in a crossing of", "Warning", "Note"].any(words => line.contains(words)))
+    .map(line => copy line)
+}
+
+// Runs the 4th, on which truck 2 has to be ranked alone.
+fn expect_truck_2_alone(warnings: List<Text>) {
+  report = report_for("{the_4th} --top 10")
+  expect report.contains("Records: 2\nFrom faulty periods, and not ranked: 0\n")
+  expect Peers.fetched == [1, 2]
+    and headlines(report)
+      == [
+        "1. 2,549.7 kN·m at 2026-05-04T12:00:00.750Z, in a crossing of 1 truck",
+        "2. 1,912.3 kN·m at 2026-05-05T00:00:00.700Z, in a crossing of 1 truck",
+      ] + warnings
+}
+
+test "a faulty record in the extra hours is left out with a warning, and isn't counted" {
+  Peers.records = pair_at_midnight()
+  Peers.records[2].speed_kmh = each(some(72.0), none)
+  Peers.faults = [Fault { from: midnight + 10ms, to: each(some(midnight + 10m), none) }]
+  expect_truck_2_alone([faulty_warning])
+}
+
+test "an unusable record in the extra hours is left out with a warning, and the run goes on" {
+  Peers.records = pair_at_midnight()
+  Peers.records[2] = each(truck(3, 50ms, 30, kmh: none), truck(3, 50ms, 0))
+  expect_truck_2_alone([outside_warning])
+}
+
+test "a crossing at the end of the dates has no warning if nothing came to join it" {
+  Peers.records = pair_at_midnight().filter(record => record.id != 3)
+  expect_truck_2_alone([])
 }
 
 // ## Drawn traffic, at each end of the dates and of the extra hours

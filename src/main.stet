@@ -105,7 +105,7 @@ fn run(options: Options) -> Text {
       and room == options.top
   }
 
-  // The report is of that search, with those counts and faults.
+  // The report is of that search, with those records and faults.
   claim before report.write(searched, found) {
     (last search.run(site, _, _, _, _) returned ranked
         and identical(ranked, found)
@@ -113,9 +113,7 @@ fn run(options: Options) -> Text {
       and (last fault_log.faults(_, asked) returned logged
         and logged == searched.faults
         and asked == searched.window)
-      and (last screening.screen returned kept
-        and kept.sound == searched.sound
-        and kept.faulty_count == searched.faulty_count)
+      and (last screening.screen returned kept and kept == searched.screened)
       and are_asked_for(searched.dates, options)
   }
 
@@ -158,15 +156,7 @@ fn run(options: Options) -> Text {
     })
   }
 
-  survey = report.Survey {
-    bridge,
-    dates,
-    window,
-    faults,
-    sound: screened.sound,
-    faulty_count: screened.faulty_count,
-  }
-
+  survey = report.Survey { bridge, dates, window, faults, screened }
   report.write(survey, outcome)
 }
 

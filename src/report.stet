@@ -4,8 +4,9 @@ import ./crossings { Crossing }
 import ./effects { Load }
 import ./groups { Bridge, Group }
 import ./periods { Period }
+import ./screening { Screened }
 import ./search { Outcome }
-import ./trucks { Truck }
+import ./trucks
 import ./units { Effect }
 
 type Tenths = Decimal(1)
@@ -17,8 +18,7 @@ pub data Survey {
   dates: Period,
   window: Period,
   faults: List<Period>,
-  sound: List<Truck>,
-  faulty_count: Int,
+  screened: Screened,
 }
 
 pub fn write(survey: Survey, outcome: Outcome) -> Text {
@@ -35,7 +35,7 @@ pub fn write(survey: Survey, outcome: Outcome) -> Text {
 }
 
 fn summary(survey: Survey, outcome: Outcome) -> Text {
-  record_count = trucks.count_in(survey.dates, survey.sound) + survey.faulty_count
+  record_count = trucks.count_in(survey.dates, survey.screened.sound) + survey.screened.faulty_count
   (assessed, skipped) = (outcome.groups[..outcome.assessed], outcome.groups[outcome.assessed..])
   highest = if skipped.first() is some(group) {
     ", none above {kilonewton_meters(group.bound, :up)} kN·m"
@@ -46,7 +46,7 @@ fn summary(survey: Survey, outcome: Outcome) -> Text {
   """
     From {survey.dates.first} to {survey.dates.last + 1us}
     Records: {record_count.with_commas()}
-    From faulty periods, and not ranked: {survey.faulty_count.with_commas()}
+    From faulty periods, and not ranked: {survey.screened.faulty_count.with_commas()}
     Assessed by their axles: {trucks_in_groups(survey, assessed)}
     Skipped by their bounds: {trucks_in_groups(survey, skipped)}{highest}
     Longest truck allowed for: {thousandths(survey.bridge.max_length).without_trailing_zeros()} m
@@ -56,8 +56,9 @@ fn summary(survey: Survey, outcome: Outcome) -> Text {
 
 // Only the trucks inside the dates are counted, so that the heading adds up.
 fn trucks_in_groups(survey: Survey, counted: [Group]) -> Text {
-  truck_count =
-    counted.sum(group => trucks.count_in(survey.dates, survey.sound[group.run.from..group.run.to]))
+  truck_count = counted.sum(
+    group => trucks.count_in(survey.dates, survey.screened.sound[group.run.from..group.run.to])
+  )
   "{truck_count.with_noun("truck", "trucks")} in {counted.size.with_noun("group", "groups")}"
 }
 
@@ -79,7 +80,8 @@ fn warnings(survey: Survey, crossing: Crossing) -> List<Text> {
   claim every arrival: Moment {
     if could_join(survey.bridge, crossing, arrival) {
       (result.has(faulty_warning) or not survey.faults.any(fault => fault.has(arrival)))
-        and (result.has(outside_warning) or survey.window.has(arrival))
+        and (result.has(outside_warning)
+          or (survey.window.has(arrival) and not survey.screened.unusable.has(arrival)))
     }
   }
 
@@ -92,7 +94,8 @@ fn warnings(survey: Survey, crossing: Crossing) -> List<Text> {
   var found = List<Text>()
   if survey.faults.any(fault => fault.overlaps(arrivals)) { found.push(faulty_warning) }
 
-  if not survey.window.has(arrivals.first) or not survey.window.has(arrivals.last) {
+  is_all_read = survey.window.has(arrivals.first) and survey.window.has(arrivals.last)
+  if not is_all_read or survey.screened.unusable.any(time => arrivals.has(time)) {
     found.push(outside_warning)
   }
 

@@ -8,8 +8,7 @@ fn survey() -> Survey {
     dates: Period { first: morning - 1h, last: morning + 1h - 1us },
     window: Period { first: morning - 2h, last: morning + 2h - 1us },
     faults: [],
-    sound: [],
-    faulty_count: 1_200,
+    screened: Screened { sound: [], faulty_count: 1_200, unusable: [] },
   }
 }
 
@@ -26,7 +25,7 @@ fn report_on(searched: Survey, vehicles: [Vehicle], room: Int) -> Text {
     panic("{e}")
   }
 
-  write(Survey { ..searched, sound }, outcome)
+  write(Survey { ..searched, screened: Screened { ..searched.screened, sound } }, outcome)
 }
 
 test "a tonne on a meter's lever is 9.8 kN·m" {
@@ -117,6 +116,16 @@ test "a crossing has a warning if a truck from a faulty period could have joined
 test "a crossing has a warning if a truck from outside the window could have joined it" {
   expect warning_count(Survey { ..survey(), window: each(period(-2s, 1h), period(-1h, 1s)) }) == 1
   expect warning_count(Survey { ..survey(), window: period(-2001ms, 1001ms) }) == 0
+}
+
+fn with_unusable(times: [Duration]) -> Survey {
+  unusable = times.map(after => morning + after)
+  Survey { ..survey(), screened: Screened { ..survey().screened, unusable } }
+}
+
+test "a crossing has a warning if an unusable record could have joined it" {
+  expect warning_count(with_unusable([-1m, each(-2s, 1s), 1m])) == 1
+  expect warning_count(with_unusable([-2001ms, 1001ms])) == 0
 }
 
 // Two trucks are at the peak together. The longest truck would take 4 s to cross at the slow one's

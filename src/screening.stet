@@ -9,9 +9,11 @@ import ./units { Speed, Weight }
 pub data Record is Json { id: Int, time: Moment, speed_kmh: F64?, weight_kg: F64? }
 
 // `sound` has trucks from outside the dates too, but `faulty_count` is only of those inside them.
-pub data Screened { sound: List<Truck>, faulty_count: Int }
+// `unusable` has the times of the records outside them that had no usable speed or weight.
+pub data Screened { sound: List<Truck>, faulty_count: Int, unusable: List<Moment> }
 
-// A record from outside the faulty periods that can't be right. Each case has the truck's id.
+// A record inside the dates, and in no faulty period, that can't be right. Each case has the
+// truck's id.
 pub type BadRecord = bad_speed(Int) | bad_weight(Int)
 
 spec fn is_faulty(faults: [Period], moment: Moment) -> Bool {
@@ -28,6 +30,11 @@ pub spec fn describes(record: Record, truck: Truck) -> Bool {
 
 spec fn is_usable(record: Record) -> Bool {
   speed_of(record.speed_kmh) is not none and weight_of(record.weight_kg) is not none
+}
+
+// The record can't be used, and no fault accounts for that.
+spec fn is_spoiled(faults: [Period], record: Record) -> Bool {
+  not is_faulty(faults, record.time) and not is_usable(record)
 }
 
 // Neither list needs to be in order, and the faults may overlap.
@@ -59,21 +66,33 @@ pub fn screen(take records: List<Record>, faults: [Period], dates: Period) -> Sc
     }
   }
 
-  // What faulty scales report never stops the run.
-  claim succeeds
-    == every record in old records { is_faulty(faults, record.time) or is_usable(record) }
+  // What faulty scales report never stops the run, and nor does a record from outside the dates.
+  claim succeeds == every record in old records {
+    if dates.has(record.time) { not is_spoiled(faults, record) }
+  }
+
+  // One that's left out for its speed or weight isn't forgotten.
+  claim if succeeds {
+    every moment: Moment {
+      result.unusable.has(moment)
+        == any record in old records { record.time == moment and is_spoiled(faults, record) }
+    }
+  }
 
   records.sort_by(record => (record.time, record.id))
   by_start = faults.sorted_by(fault => fault.first)
 
-  var sound = List<Truck>(), faulty_count = 0, ended = 0
+  var sound = List<Truck>(), faulty_count = 0, unusable = List<Moment>(), ended = 0
   for at, record in records {
     invariant every i in 0..ended { at > 0 and by_start[i].last < records[at - 1].time }
     invariant every truck in sound {
       at > 0 and truck.time <= records[at - 1].time and not is_faulty(faults, truck.time)
     }
 
-    invariant every i in 0..at { is_faulty(faults, records[i].time) or is_usable(records[i]) }
+    invariant every i in 0..at {
+      if dates.has(records[i].time) { not is_spoiled(faults, records[i]) }
+    }
+
     invariant every truck: Truck {
       sound.count(other => other == truck)
         == records[..at].count(done => not is_faulty(faults, done.time) and describes(done, truck))
@@ -89,10 +108,16 @@ pub fn screen(take records: List<Record>, faults: [Period], dates: Period) -> Sc
       continue
     }
 
-    sound.push(record.truck())
+    truck = record.truck() catch problem {
+      if dates.has(record.time) { fail problem }
+      unusable.push(record.time)
+      continue
+    }
+
+    sound.push(truck)
   }
 
-  Screened { sound, faulty_count }
+  Screened { sound, faulty_count, unusable }
 }
 
 fn Record.truck(self) -> Truck {

@@ -22,13 +22,27 @@ test "faults include both of their ends, and may be nested or out of order" {
 test "an impossible speed is refused, unless the scales were faulty" {
   odd = Record { ..record(3), speed_kmh: each(some(0.0), some(-80.0), some(3600.001), none) }
   expect screen([odd], [], any_time) fails :bad_speed(3)
-  expect screen([odd], [fault(3, 3)], any_time) == Screened { sound: [], faulty_count: 1 }
+  expect screen([odd], [fault(3, 3)], any_time)
+    == Screened { sound: [], faulty_count: 1, unusable: [] }
 }
 
 test "an impossible weight is refused, unless the scales were faulty" {
   odd = Record { ..record(3), weight_kg: each(some(0.0), some(-1.0), some(10.5), some(1e30), none) }
   expect screen([odd], [], any_time) fails :bad_weight(3)
-  expect screen([odd], [fault(3, 3)], any_time) == Screened { sound: [], faulty_count: 1 }
+  expect screen([odd], [fault(3, 3)], any_time)
+    == Screened { sound: [], faulty_count: 1, unusable: [] }
+}
+
+test "outside the dates, an unusable record is left out, and a faulty one isn't counted" {
+  (speed_kmh, weight_kg) = each((some(0.0), some(9.0)), (none, some(9.0)), (some(80.0), none))
+  dates = Period { first: Moment.from_seconds(3), last: Moment.from_seconds(5) }
+  odd = [1, 2, 4, 6].map(second => Record { ..record(second), speed_kmh, weight_kg })
+  screened = screen(odd + [record(0), record(7)], [fault(1, 1), fault(4, 4), fault(7, 7)], dates)
+  expect screened.sound.map(truck => truck.id) == [0] and screened.faulty_count == 1
+  expect screened.unusable == [record(2).time, record(6).time]
+
+  second = each(3, 5)
+  expect screen([Record { ..record(second), speed_kmh, weight_kg }], [], dates) fails _
 }
 
 type Second = Int where 0 <= it <= 12
