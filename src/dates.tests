@@ -94,8 +94,25 @@ fn pair_at_midnight() -> List<Record> {
 
 test "two trucks that share the bridge across midnight are on both days' lists" {
   Peers.records = pair_at_midnight()
-  expect report_for("{each(the_4th, the_5th)} --top 1")
-    .contains("1. 3,824.6 kN·m at 2026-05-05T00:00:00.800Z, in a crossing of 2 trucks\n")
+  (options, first_day, next_day) = each((the_4th, "04", "05"), (the_5th, "05", "06"))
+  expect report_for("{options} --top 1") == """
+    From 2026-05-{first_day}T00:00:00.000Z to 2026-05-{next_day}T00:00:00.000Z
+    Records: 2
+    From faulty periods, and not ranked: 0
+    Assessed by their axles: 1 truck in 1 group
+    Skipped by their bounds: 1 truck in 1 group, none above 2,942.0 kN·m
+    Longest truck allowed for: 50 m
+
+    1. 3,824.6 kN·m at 2026-05-05T00:00:00.800Z, in a crossing of 2 trucks
+       Note: 1 of its trucks came from outside these dates.
+       truck  km/h  axle      kg    at m     kN·m
+           2    72     1  15,000  17.000    956.1
+           2    72     2  15,000  13.000    956.1
+           3    72     1  15,000  15.000  1,103.2
+           3    72     2  15,000  11.000    809.0
+
+    """
+  expect Peers.fetched.sorted() == [2, 3]
 }
 
 const faulty_warning = "   Warning: a truck from a faulty period may have been on the bridge too."
@@ -108,6 +125,54 @@ fn headlines(report: Str) -> List<Text> {
   report.lines()
     .filter(line => ["in a crossing of", "Warning", "Note"].any(words => line.contains(words)))
     .map(line => copy line)
+}
+
+fn chain() -> List<Record> {
+  [truck(1, -500ms, 10), truck(2, 1s, 10), truck(3, 2500ms, 60), truck(4, 10m, 90)]
+}
+
+fn expect_one_record(report: Str) {
+  expect report.contains("Records: 1\n") and report.contains("bounds: 0 trucks in 0 groups\n")
+}
+
+test "a crossing is listed whole, though its truck from inside the dates left before the worst" {
+  Peers.records = chain()
+  report = report_for(the_4th)
+  expect_one_record(report)
+  expect Peers.fetched.sorted() == [1, 2, 3]
+    and headlines(report) == [
+      "1. 3,824.6 kN·m at 2026-05-05T00:00:03.250Z, in a crossing of 3 trucks",
+      "   Note: 2 of its trucks came from outside these dates.",
+    ]
+}
+
+test "a heavy truck that comes after the dates, to an empty bridge, isn't listed" {
+  Peers.records = chain().filter(record => record.id != 2)
+  report = report_for(the_4th)
+  expect_one_record(report)
+  expect Peers.fetched.sorted() == [1, 3]
+    and headlines(report) == ["1. 637.4 kN·m at 2026-05-05T00:00:00.250Z, in a crossing of 1 truck"]
+}
+
+test "a crawling truck from the extra hour joins, with a warning that it might have come sooner" {
+  Peers.records = [truck(1, -25m, 30, kmh: 0.036), truck(2, 0s, 30)]
+  report = report_for(the_5th)
+  expect_one_record(report)
+  expect headlines(report) == [
+    "1. 3,824.6 kN·m at 2026-05-05T00:00:00.750Z, in a crossing of 2 trucks",
+    outside_warning,
+    "   Note: 1 of its trucks came from outside these dates.",
+  ]
+}
+
+test "the first instant of the extra hours is read, and the one that ends them isn't" {
+  // At this speed, a truck is on the bridge for nearly two hours.
+  times = [-1h - 1us, -1h, 0s, 1h + 1s - 1us, 1h + 1s]
+  Peers.records = List.filled_by(5, at => truck(at + 1, times[at], 30, kmh: 0.018))
+  report = report_for("--from 2026-05-05 --before 2026-05-05T00:00:01Z")
+  expect Peers.fetched.sorted() == [2, 3, 4]
+  expect headlines(report)[1..]
+    == [outside_warning, "   Note: 2 of its trucks came from outside these dates."]
 }
 
 // Runs the 4th, on which truck 2 has to be ranked alone.

@@ -184,6 +184,16 @@ test "a station with no trucks gives an empty list" {
   })
 }
 
+test "the extra hours don't make up for dates that are in the wrong order" {
+  dates = each(
+    "--from 2026-05-05 --before 2026-05-05",
+    "--from 2026-05-05T00:30:00Z --before 2026-05-05",
+    "--from 2026-05-05T01:00:00+01:00 --before 2026-05-05",
+    "--from 2026-05-05T00:59:59Z --before 2026-05-04T23:00:00Z",
+  )
+  with_servers(() => expect_failure("span.csv {dates}", 2, "earlier"))
+}
+
 test "a mistake in the command or the table exits with 2" {
   with_servers(() => {
     expect_failure("span.csv --from 2026-03-02 --before 2026-03-02", 2, "earlier than --before")

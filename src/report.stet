@@ -28,6 +28,14 @@ pub fn write(survey: Survey, outcome: Outcome) -> Text {
     text.add("\n{index + 1}. {kilonewton_meters(crossing.effect)} kN·m at {crossing.moment}, ")
     text.add("in a crossing of {crossing.trucks.size.with_noun("truck", "trucks")}\n")
     for warning in warnings(survey, crossing) { text.add("   Warning: {warning}.\n") }
+
+    outside_count = crossing.trucks.size - trucks.count_in(survey.dates, crossing.trucks)
+    if outside_count > 0 {
+      text.add(
+        "   Note: {outside_count.with_commas()} of its trucks came from outside these dates.\n"
+      )
+    }
+
     for line in load_table(crossing.loads).lines() { text.add("   {line}\n") }
   }
 
