@@ -210,31 +210,42 @@ test "a crossing at the end of the dates has no warning if nothing came to join 
 type Edge = first_hour | from | before | last_hour
 type Step = Int where -4 <= it <= 4
 type Few = Int where 1 <= it <= 4
-data Sketch { edge: Edge, step: Step, load: Few, speed: Few }
+data Place { edge: Edge, step: Step }
 
-// In order of arrival. A truck is on the bridge for 1.7 to 6.8 s, so many share it.
-fn records_around(dates: Period, sketches: [Sketch]) -> List<Record> {
-  var records = List<Record>()
+// At these speeds a truck is on the bridge for 1.7 to 6.8 s, so many share it.
+data Sketch { place: Place, load: Few, speed: Few }
+
+fn Place.moment(self, dates: Period) -> Moment {
+  700ms * @step + match @edge {
+    :first_hour => dates.first - 1h
+    :from => dates.first
+    :before => dates.last + 1us
+    :last_hour => dates.last + 1us + 1h
+  }
+}
+
+fn is_faulty(record: Record) -> Bool {
+  Peers.faults.any(fault => fault.from <= record.time <= (fault.to else record.time))
+}
+
+// The first `unusable` of the trucks have no speed, unless that would stop the run.
+fn set_records(dates: Period, sketches: [Sketch], unusable: Int) {
   for id, sketch in sketches {
-    edge = match sketch.edge {
-      :first_hour => dates.first - 1h
-      :from => dates.first
-      :before => dates.last + 1us
-      :last_hour => dates.last + 1us + 1h
+    after_midnight = sketch.place.moment(dates) - midnight
+    var record = truck(id, after_midnight, 10 * sketch.load, F64(18 * sketch.speed))
+    if id < unusable and (is_faulty(record) or not dates.has(record.time)) {
+      record.speed_kmh = none
     }
 
-    after_midnight = edge + 700ms * sketch.step - midnight
-    records.push(truck(id, after_midnight, 10 * sketch.load, F64(18 * sketch.speed)))
+    Peers.records.push(record)
   }
-
-  records.sorted_by(record => record.time)
 }
 
 fn whole(reading: F64?) -> Int { reading?.to_int() else panic("it isn't usable") }
 
 // Returns every crossing that these records make, worst first. It knows nothing of the dates.
 fn crossings_of(records: [Record]) -> List<Crossing> {
-  vehicles = records.map(record => {
+  vehicles = records.sorted_by(record => record.time).map(record => {
     (kg, kmh) = (whole(record.weight_kg) / 2, whole(record.speed_kmh))
     vehicle(record.id, record.time - morning, [(0, kg), (4_000, kg)], speed: kmh * 1_000)
   })
@@ -243,31 +254,59 @@ fn crossings_of(records: [Record]) -> List<Crossing> {
   crossings.find(line, vehicles).sorted_by(crossing => (-crossing.severity, crossing.moment))
 }
 
+// Returns the number after `label`.
+fn figure(text: Str, label: Str) -> F64 {
+  rest = text.cut_text(label).1 else panic("there's no {label}")
+  (rest.words().first() else "").replace(",", "").to_float() else panic("{label} has no number")
+}
+
 test "wherever the dates fall, the list has the worst whole crossings with a truck in them" (
   sketches: [Sketch; 12],
+  fault: Place?,
+  unusable: Few?,
   length: Few,
   top: Few,
 ) {
   // The shortest of these lets one crossing span both ends.
   before = midnight + [1s, 4s, 1m, 24h][length - 1]
   dates = Period { first: midnight, last: before - 1us }
-  Peers.records = records_around(dates, sketches)
-  entries = report_for("--from {midnight} --before {before} --top {top}")
-    .split_text("\n\n")
-    .filter(entry => entry.contains("in a crossing of"))
-    .map(entry => copy entry)
+  if fault is some(place) {
+    Peers.faults = [Fault { from: place.moment(dates), to: place.moment(dates) + 1400ms }]
+  }
 
-  read = Peers.records.filter(record => midnight - 1h <= record.time < before + 1h)
-  inside = read.filter(record => dates.has(record.time))
-  wanted = crossings_of(read).filter(crossing => inside.any(one => crossing.period.has(one.time)))
+  set_records(dates, sketches, unusable else 0)
+  report = report_for("--from {midnight} --before {before} --top {top}")
+
+  inside = Peers.records.filter(record => dates.has(record.time))
+  faulty_count = inside.count(is_faulty)
+  expect figure(report, "Records:") == F64(inside.size)
+  expect figure(report, "not ranked:") == F64(faulty_count)
+  expect figure(report, "their axles:") == F64(inside.count(one => Peers.fetched.has(one.id)))
+  expect figure(report, "their axles:") + figure(report, "their bounds:")
+    == F64(inside.size - faulty_count)
+
+  sound = Peers.records.filter(
+    record => midnight - 1h <= record.time < before + 1h
+      and not is_faulty(record)
+      and record.speed_kmh is not none
+  )
+  expect Peers.fetched.all(id => sound.any(record => record.id == id))
+
+  wanted = crossings_of(sound).filter(crossing => crossing.trucks.any(one => dates.has(one.time)))
+  entries = report.split_text("\n\n").filter(entry => entry.contains("in a crossing of"))
   expect entries.size == min(top, wanted.size)
   for at, entry in entries {
     crossing = wanted[at]
-    members = read.filter(record => crossing.period.has(record.time))
-    expect entry.contains(" at {crossing.moment}, in a crossing of {members.size} truck")
+    expect entry.contains(" at {crossing.moment}, in a crossing of {crossing.trucks.size} truck")
 
     // The report rounds to 0.1 kN·m.
-    printed = (entry.words().get(1) else "").replace(",", "").to_float() else panic("no effect")
-    expect (printed - F64(Int(crossing.effect)) * 9.80665e-9).abs() <= 0.0501
+    expect (figure(entry, "{at + 1}.") - F64(Int(crossing.effect)) * 9.80665e-9).abs() <= 0.0501
+
+    outside_count = crossing.trucks.count(one => not dates.has(one.time))
+    expect if outside_count == 0 {
+      not entry.contains("Note")
+    } else {
+      figure(entry, "Note:") == F64(outside_count)
+    }
   }
 }
