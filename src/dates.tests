@@ -175,6 +175,12 @@ test "the first instant of the extra hours is read, and the one that ends them i
     == [outside_warning, "   Note: 2 of its trucks came from outside these dates."]
 }
 
+test "the widest dates still ask the servers for times that they can read" {
+  Peers.records = pair_at_midnight()
+  expect report_for("--from 0000-01-01 --before 9999-12-31T23:59:59.999999Z")
+    .contains("Records: 4\n")
+}
+
 // Runs the 4th, on which truck 2 has to be ranked alone.
 fn expect_truck_2_alone(warnings: List<Text>) {
   report = report_for("{the_4th} --top 10")

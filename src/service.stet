@@ -10,6 +10,12 @@ pub fn client(url: Url) -> web.Client {
   web.Client { site: web.site(url), timeout: 30s, retry }
 }
 
+// RFC 3339 only has the years 0 to 9999, and the extra hours around the dates can go beyond them.
+const earliest = Moment.from_seconds(-62_167_219_200)
+const latest = Moment.from_seconds(253_402_300_800) - 1us
+
+expect "{earliest} {latest}" == "0000-01-01T00:00:00.000Z 9999-12-31T23:59:59.999999Z"
+
 data Page<T> { items: List<T>, next: Text? }
 Page<T: Json> is Json
 
@@ -26,7 +32,7 @@ pub fn each_item<T: Json + Owned, E>(
     any web.Client.get_json<Page<T>> returned final { (final.next else "").is_empty() }
   }
 
-  (from, to) = (window.first, window.last + 1us)
+  (from, to) = (max(window.first, earliest), min(window.last + 1us, latest))
   var page = api.get_json<Page<T>>("/{list}?from={from}&to={to}"), cursors = Set<Text>()
   loop {
     for item in page.items { visit(item) }
