@@ -53,7 +53,7 @@ pub fn screen(take records: List<Record>, faults: [Period], dates: Period) -> Sc
   }
 
   claim if succeeds {
-    trucks.count_in(dates, result.sound) + result.faulty_count
+    result.sound.count(truck => dates.has(truck.time)) + result.faulty_count
       == (old records).count(record => dates.has(record.time))
   }
 
@@ -91,6 +91,15 @@ pub fn screen(take records: List<Record>, faults: [Period], dates: Period) -> Sc
 
     invariant every i in 0..at {
       if dates.has(records[i].time) { not is_spoiled(faults, records[i]) }
+    }
+
+    invariant faulty_count
+      == records[..at].count(done => dates.has(done.time) and is_faulty(faults, done.time))
+    invariant sound.count(truck => dates.has(truck.time)) + faulty_count
+      == records[..at].count(done => dates.has(done.time))
+    invariant every moment: Moment {
+      unusable.has(moment)
+        == any i in 0..at { records[i].time == moment and is_spoiled(faults, records[i]) }
     }
 
     invariant every truck: Truck {

@@ -31,6 +31,11 @@ spec fn has_truck_in(dates: Period, members: [Truck]) -> Bool {
 
 // The bridge doesn't empty between these two moments, whichever of them comes first.
 spec fn is_one_crossing(line: Line, fleet: [Vehicle], one: Moment, other: Moment) -> Bool {
+  claim every vehicle in fleet {
+    stay = effects.stay(line, vehicle)
+    if stay.has(one) and stay.has(other) { result }
+  }
+
   every moment: Moment {
     if min(one, other) <= moment < max(one, other) { is_busy_after(line, fleet, moment) }
   }
@@ -128,10 +133,9 @@ pub fn run<E>(
 
   claim if succeeds { ask never failed and assess never failed }
 
-  var queue = groups.find(bridge, traffic)
-  queue.retain(group => trucks.count_in(dates, traffic[group.run.from..group.run.to]) > 0)
+  var queue = groups_in(dates, bridge, traffic)
   queue.sort_by(group => -group.bound)
-  prove are_all_groups(queue, bridge, traffic)
+  prove are_all_groups(queue, bridge, traffic, dates)
 
   var worst = Ranking(room), assessed = 0
   while assessed < queue.size and worst.can_be_reached(queue[assessed].bound) {
@@ -143,7 +147,7 @@ pub fn run<E>(
 
     invariant every fleet: List<Vehicle> {
       if groups.fit(fleet, bridge, traffic) and has_fetched_axles(fleet) {
-        accounts_for(worst.offered, queue, assessed, bridge.line, fleet)
+        accounts_for(worst.offered, queue, assessed, bridge.line, fleet, dates)
       }
     }
 
@@ -151,17 +155,16 @@ pub fn run<E>(
     group = queue[assessed]
     members = traffic[group.run.from..group.run.to]
     axles = ask(members, fetch)
-    found =
-      assess(bridge, members, axles).filter(crossing => trucks.count_in(dates, crossing.trucks) > 0)
+    found = crossings_in(dates, assess(bridge, members, axles))
     prove every fleet: List<Vehicle> {
       if groups.fit(fleet, bridge, traffic) and has_fetched_axles(fleet) {
-        accounts_for(earlier + found, queue, assessed + 1, bridge.line, fleet)
+        accounts_for(earlier + found, queue, assessed + 1, bridge.line, fleet, dates)
       }
     } by {
       if groups.fit(fleet, bridge, traffic) and has_fetched_axles(fleet) {
         prove has_axles(fleet, members, axles)
-        prove crossings.are_all(found, bridge.line, fleet[group.run.from..group.run.to])
-        one_more_group(earlier, found, queue, assessed, bridge, traffic, fleet)
+        prove are_all_crossings(found, bridge.line, fleet[group.run.from..group.run.to], dates)
+        one_more_group(earlier, found, queue, assessed, bridge, traffic, fleet, dates)
       }
     }
 
@@ -189,6 +192,32 @@ pub fn run<E>(
   }
 
   Outcome { ranking: worst, groups: queue, assessed }
+}
+
+// Returns the groups that have a truck inside the dates. Each is whole, and so is its bound.
+fn groups_in(dates: Period, bridge: Bridge, traffic: [Truck]) -> List<Group> {
+  proved require trucks.in_order(traffic)
+  claim are_all_groups(result, bridge, traffic, dates)
+  claim result == groups.find(bridge, traffic)
+    .filter(group => has_truck_in(dates, traffic[group.run.from..group.run.to]))
+
+  groups.find(bridge, traffic)
+    .filter(group => traffic[group.run.from..group.run.to].any(truck => dates.has(truck.time)))
+}
+
+// Returns the crossings that have a truck inside the dates. The others are never offered to the
+// list, where they could get a group skipped.
+fn crossings_in(dates: Period, found: [Crossing]) -> List<Crossing> {
+  claim every crossing in result { found.has(crossing) }
+  claim every line: Line {
+    every vehicles: List<Vehicle> {
+      if crossings.are_all(found, line, vehicles) {
+        are_all_crossings(result, line, vehicles, dates)
+      }
+    }
+  }
+
+  found.filter(crossing => crossing.trucks.any(truck => dates.has(truck.time)))
 }
 
 // A claim can't name a callback's calls, so they all go through here.

@@ -2,15 +2,18 @@
 // time.
 part of search
 
-// What `groups.find` promises, in a form that doesn't depend on the groups' order.
-spec fn are_all_groups(queue: [Group], bridge: Bridge, traffic: [Truck]) -> Bool {
+// What `groups.find` promises of the trucks inside the dates, in a form that doesn't depend on the
+// groups' order.
+spec fn are_all_groups(queue: [Group], bridge: Bridge, traffic: [Truck], dates: Period) -> Bool {
   (every group in queue {
     groups.is_clear(bridge, traffic, group.run.from)
       and groups.is_clear(bridge, traffic, group.run.to)
       and groups.is_bound(group.bound, bridge, traffic[group.run.from..group.run.to])
   })
     and (every at in 0..traffic.size {
-      any group in queue { group.run.from <= at < group.run.to }
+      if dates.has(traffic[at].time) {
+        any group in queue { group.run.from <= at < group.run.to }
+      }
     })
     and every j in 0..queue.size {
       every i in 0..j {
@@ -19,24 +22,47 @@ spec fn are_all_groups(queue: [Group], bridge: Bridge, traffic: [Truck]) -> Bool
     }
 }
 
+// These are the vehicles' crossings that have a truck inside the dates, each once.
+spec fn are_all_crossings(
+  found: [Crossing],
+  line: Line,
+  vehicles: [Vehicle],
+  dates: Period,
+) -> Bool {
+  crossings.are_apart(found)
+    and (every crossing in found {
+      crossings.is_true(crossing, line, vehicles) and has_truck_in(dates, crossing.trucks)
+    })
+    and every vehicle in vehicles {
+      if dates.has(vehicle.truck.time) {
+        any crossing in found { crossing.period.contains(effects.stay(line, vehicle)) }
+      }
+    }
+}
+
 spec fn has(run: Run, at: Int) -> Bool { run.from <= at < run.to }
 
-// `offered` has each crossing of the first `assessed` groups once, and nothing of the others.
+// `offered` has each crossing of the first `assessed` groups once, if it has a truck inside the
+// dates, and nothing else.
 spec fn accounts_for(
   offered: [Crossing],
   queue: [Group],
   assessed: Int,
   line: Line,
   fleet: [Vehicle],
+  dates: Period,
 ) -> Bool {
   crossings.are_apart(offered)
-    and (every crossing in offered { crossings.is_true(crossing, line, fleet) })
+    and (every crossing in offered {
+      crossings.is_true(crossing, line, fleet) and has_truck_in(dates, crossing.trucks)
+    })
     and every place, group in queue {
       every at, vehicle in fleet {
         if has(group.run, at) {
           stay = effects.stay(line, vehicle)
           if place < assessed {
-            any crossing in offered { crossing.period.contains(stay) }
+            not dates.has(vehicle.truck.time)
+              or any crossing in offered { crossing.period.contains(stay) }
           } else {
             every crossing in offered { not crossing.period.overlaps(stay) }
           }
@@ -99,16 +125,18 @@ proof fn one_more_group(
   bridge: Bridge,
   traffic: [Truck],
   fleet: [Vehicle],
+  dates: Period,
 ) {
-  require 0 <= assessed < queue.size and are_all_groups(queue, bridge, traffic)
+  require 0 <= assessed < queue.size and are_all_groups(queue, bridge, traffic, dates)
   require groups.fit(fleet, bridge, traffic)
-  require accounts_for(offered, queue, assessed, bridge.line, fleet)
-  require crossings.are_all(
+  require accounts_for(offered, queue, assessed, bridge.line, fleet, dates)
+  require are_all_crossings(
     found,
     bridge.line,
     fleet[queue[assessed].run.from..queue[assessed].run.to],
+    dates,
   )
-  claim accounts_for(offered + found, queue, assessed + 1, bridge.line, fleet)
+  claim accounts_for(offered + found, queue, assessed + 1, bridge.line, fleet, dates)
 
   (run, line) = (queue[assessed].run, bridge.line)
   prove every crossing in found {
@@ -139,20 +167,25 @@ proof fn list_is_right(
   fleet: [Vehicle],
   dates: Period,
 ) {
-  require 0 <= assessed <= queue.size and are_all_groups(queue, bridge, traffic)
-  require groups.fit(fleet, bridge, traffic)
-  require accounts_for(ranking.offered, queue, assessed, bridge.line, fleet)
+  require 0 <= assessed <= queue.size and are_all_groups(queue, bridge, traffic, dates)
+  require groups.fit(fleet, bridge, traffic) and trucks.in_order(traffic)
+  require accounts_for(ranking.offered, queue, assessed, bridge.line, fleet, dates)
   require every at in assessed..queue.size { ranking.is_beyond(queue[at].bound) }
   claim is_right(ranking, bridge.line, fleet, dates)
 
   line = bridge.line
   prove every moment: Moment { not is_missed(ranking, line, fleet, dates, moment) } by {
-    if fleet.find_where(vehicle => effects.stay(line, vehicle).has(moment)) is some(member) {
+    if fleet.find_where(
+      vehicle => dates.has(vehicle.truck.time)
+        and is_one_crossing(line, fleet, vehicle.truck.time, moment)
+    ) is some(member) {
       place = queue.find_where(group => has(group.run, member)) else queue.size
       prove place < queue.size
       if place < assessed {
-        prove any crossing in ranking.offered { crossing.period.has(moment) }
-        if ranking.offered.first_where(crossing => crossing.period.has(moment)) is some(crossing) {
+        arrival = fleet[member].truck.time
+        prove any crossing in ranking.offered { crossing.period.has(arrival) }
+        if ranking.offered.first_where(crossing => crossing.period.has(arrival)) is some(crossing) {
+          crossing_is_not_left(crossing, line, fleet, arrival, moment)
           prove turning.is_topped(crossing.severity, line, fleet, moment)
           prove ranking.listed.has(crossing)
             or (ranking.listed.size == ranking.room
@@ -166,6 +199,83 @@ proof fn list_is_right(
   }
 }
 
+// The bridge empties at each end of a true crossing.
+proof fn crossing_is_not_left(
+  crossing: Crossing,
+  line: Line,
+  fleet: [Vehicle],
+  arrival: Moment,
+  moment: Moment,
+) {
+  require crossings.is_whole(crossing, line, fleet) and crossing.period.has(arrival)
+  require is_one_crossing(line, fleet, arrival, moment)
+  claim crossing.period.has(moment)
+
+  prove not is_busy_after(line, fleet, crossing.period.last)
+
+  if moment < crossing.period.first {
+    prove not is_busy_after(line, fleet, crossing.period.first - 1us)
+  }
+}
+
+// And it empties between groups.
+proof fn gap_is_not_crossed(
+  at: Int,
+  one: Moment,
+  other: Moment,
+  bridge: Bridge,
+  traffic: [Truck],
+  fleet: [Vehicle],
+) {
+  require groups.fit(fleet, bridge, traffic) and trucks.in_order(traffic)
+  require 0 <= at < traffic.size and groups.is_clear(bridge, traffic, at)
+  require is_one_crossing(bridge.line, fleet, one, other)
+  claim (one < traffic[at].time) == (other < traffic[at].time)
+
+  if min(one, other) < traffic[at].time {
+    prove every i, vehicle in fleet {
+      if i < at {
+        effects.stay(bridge.line, vehicle).last < traffic[at].time
+      } else {
+        traffic[at].time <= vehicle.truck.time
+      }
+    }
+
+    prove not is_busy_after(bridge.line, fleet, traffic[at].time - 1us)
+  }
+}
+
+proof fn group_is_not_left(
+  run: Run,
+  member: Int,
+  moment: Moment,
+  bridge: Bridge,
+  traffic: [Truck],
+  fleet: [Vehicle],
+) {
+  require groups.fit(fleet, bridge, traffic) and trucks.in_order(traffic)
+  require groups.is_clear(bridge, traffic, run.from) and groups.is_clear(bridge, traffic, run.to)
+  require has(run, member) and is_one_crossing(bridge.line, fleet, fleet[member].truck.time, moment)
+  claim every at, vehicle in fleet {
+    has(run, at) or not effects.stay(bridge.line, vehicle).has(moment)
+  }
+
+  arrival = fleet[member].truck.time
+  gap_is_not_crossed(run.from, arrival, moment, bridge, traffic, fleet)
+  prove traffic[run.from].time <= moment
+  if run.to < traffic.size {
+    gap_is_not_crossed(run.to, arrival, moment, bridge, traffic, fleet)
+    prove moment < traffic[run.to].time
+    prove every at in run.to..traffic.size { moment < traffic[at].time }
+  }
+
+  prove every at, vehicle in fleet {
+    if effects.stay(bridge.line, vehicle).has(moment) {
+      bridge.longest_stay(traffic[at]).has(moment)
+    }
+  }
+}
+
 proof fn skipped_group_is_mild(
   group: Group,
   member: Int,
@@ -174,16 +284,17 @@ proof fn skipped_group_is_mild(
   traffic: [Truck],
   fleet: [Vehicle],
 ) {
-  require groups.fit(fleet, bridge, traffic)
+  require groups.fit(fleet, bridge, traffic) and trucks.in_order(traffic)
   require groups.is_clear(bridge, traffic, group.run.from)
     and groups.is_clear(bridge, traffic, group.run.to)
   require groups.is_bound(group.bound, bridge, traffic[group.run.from..group.run.to])
-  require has(group.run, member) and effects.stay(bridge.line, fleet[member]).has(moment)
+  require has(group.run, member)
+    and is_one_crossing(bridge.line, fleet, fleet[member].truck.time, moment)
   claim turning.size_at(bridge.line, fleet, moment) <= group.bound
   claim turning.is_topped(group.bound, bridge.line, fleet, moment)
 
   run = group.run
-  group_is_alone(run, member, moment, bridge, traffic, fleet)
+  group_is_not_left(run, member, moment, bridge, traffic, fleet)
   turning.only_those_on_count(bridge.line, fleet, run.from, run.to, moment)
   groups.bound_is_safe(
     bridge,
