@@ -180,10 +180,8 @@ proof fn list_is_right(
         and is_one_crossing(line, fleet, vehicle.truck.time, moment)
     ) is some(member) {
       place = queue.find_where(group => has(group.run, member)) else queue.size
-      prove place < queue.size
       if place < assessed {
         arrival = fleet[member].truck.time
-        prove any crossing in ranking.offered { crossing.period.has(arrival) }
         if ranking.offered.first_where(crossing => crossing.period.has(arrival)) is some(crossing) {
           crossing_is_not_left(crossing, line, fleet, arrival, moment)
           prove turning.is_topped(crossing.severity, line, fleet, moment)
@@ -193,7 +191,6 @@ proof fn list_is_right(
         }
       } else {
         skipped_group_is_mild(queue[place], member, moment, bridge, traffic, fleet)
-        prove ranking.is_beyond(queue[place].bound)
       }
     }
   }
@@ -211,6 +208,8 @@ proof fn crossing_is_not_left(
   require is_one_crossing(line, fleet, arrival, moment)
   claim crossing.period.has(moment)
 
+  // To get to a moment outside the crossing, some vehicle would have to be on across one of its
+  // ends.
   prove not is_busy_after(line, fleet, crossing.period.last)
 
   if moment < crossing.period.first {
@@ -265,14 +264,7 @@ proof fn group_is_not_left(
   prove traffic[run.from].time <= moment
   if run.to < traffic.size {
     gap_is_not_crossed(run.to, arrival, moment, bridge, traffic, fleet)
-    prove moment < traffic[run.to].time
     prove every at in run.to..traffic.size { moment < traffic[at].time }
-  }
-
-  prove every at, vehicle in fleet {
-    if effects.stay(bridge.line, vehicle).has(moment) {
-      bridge.longest_stay(traffic[at]).has(moment)
-    }
   }
 }
 
