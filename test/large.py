@@ -12,10 +12,10 @@ sys.path.insert(0, str(pathlib.Path(__file__).resolve().parent.parent / "demo"))
 import servers
 
 
-def run(traffic, span, port):
+def run(traffic, span, port, start="2026-03-02", end="2027-03-02"):
     line = f"position_m,knm_per_kn\n0,0\n{span / 2},{span / 4}\n{span},0\n"
     pathlib.Path("line.csv").write_text(line)
-    command = [os.environ["PROGRAM"], "line.csv", "--from", "2026-03-02", "--before", "2027-03-02"]
+    command = [os.environ["PROGRAM"], "line.csv", "--from", start, "--before", end]
     settings = servers.serve(traffic, port)
     return subprocess.check_output(command, env={**os.environ, **settings}, text=True, timeout=50)
 
@@ -52,9 +52,21 @@ stream = servers.Traffic(count=5_000, mean_gap_s=2)
 report = run(stream, 1000, port + 1)
 assert "in a crossing of 5,000 trucks\n" in report and "\n2. " not in report, report
 
+# A minute of that stream is joined by the trucks of an hour on each side, and has a warning of more.
+minute = 80 * 60_000
+report = run(stream, 1000, port + 2, servers.stamp(minute), servers.stamp(minute + 60_000))
+inside = sum(minute <= ms < minute + 60_000 for ms in stream.times)
+read = sum(minute - servers.HOUR_MS <= ms < minute + 60_000 + servers.HOUR_MS for ms in stream.times)
+assert f"Records: {inside}\n" in report and f"axles: {inside} trucks in 1 group\n" in report, report
+assert (
+    f"in a crossing of {read:,} trucks\n"
+    "   Warning: a truck from outside these dates may have been on the bridge too.\n"
+    f"   Note: {read - inside:,} of its trucks came from outside these dates.\n"
+) in report, report
+
 # One truck takes over a day to cross, and all the others pass it. Only a few are on at once.
 passing = servers.Traffic(count=40_000, mean_gap_s=3)
 passing.faults = []
 passing.trucks[0] = (passing.times[0], 0.001, [0, 5.2], [6500, 11000])
-report = run(passing, 40, port + 2)
+report = run(passing, 40, port + 3)
 assert "in a crossing of 40,000 trucks\n" in report, report
