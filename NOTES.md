@@ -1,23 +1,28 @@
 # Notes
 
 ## Open questions
-- **Should trucks just outside the dates be read?** They aren't, so rules 1 and 2 only hold among
-  the trucks inside them. Two trucks that share the bridge across midnight are parted, and both
-  days' lists can miss that crossing with no warning. The alternative is to read a margin on each
-  side, and list every crossing that touches the dates. That needs a slowest speed to size the
-  margin, and a crossing could then be on both days' lists.
+None.
 
 ## Rules that must always hold
 1. A crossing that belongs on the list is never missed: a group is skipped only when its upper
-   bound can't reach the list, and no crossing is worse than its group's bound.
-2. Trucks that were on the bridge together are assessed together, wherever the pages break.
-3. A record from a faulty period is counted separately and never ranked, and every other record is
-   considered once.
+   bound can't reach the list, and no crossing is worse than its group's bound. Only a crossing with
+   a sound truck inside the dates belongs there. Any other is never listed, and never causes a group
+   to be skipped.
+2. Trucks that were on the bridge together are assessed together, wherever the pages break. Moving
+   `--from` or `--before` never changes the trucks, effect or moment of a crossing that keeps a
+   truck inside the dates, so long as all its trucks came within the hours that are read.
+3. A record from a faulty period is never ranked, inside the dates or out. Inside them it's counted
+   separately, and every other record is considered once.
 4. A listed effect is the worst of its crossing, and the listed axle positions add up to it.
-5. Axles are fetched only for groups that could still make the list.
+5. Axles are fetched only for groups that could still make the list, and so never for one with no
+   truck inside the dates.
 6. If a server fails or its data can't be right, I get an error and never a partial list.
 
 ## Other rules
+- The hours that are read include the instant an hour before `--from`, and not the one an hour after
+  `--before`. The servers are never asked for a time outside the years 0 to 9999.
+- A group with a truck inside the dates is bounded, and fetched or skipped, whole. Its trucks from
+  the extra hours have their axles checked like any others.
 - The servers' replies are as README.md has them, and a fault with no `to` is refused.
 - There's one line and no lanes: every truck rolls the same way along it, and trucks may be side by
   side. Crossings are ranked by the size of the effect, whatever its sign.
@@ -29,12 +34,13 @@
   isn't trusted, so a truck that's slower than the listed ones may give no warning.
 - A faulty period includes both of its ends, and a record is faulty if its time is in one. Its speed
   and weight may then be any number that fits a 64-bit float, or null.
-- Any other record with no usable speed or weight stops the run, as do axles that don't add up
-  exactly to their truck's weight.
+- Any other record with no usable speed or weight stops the run if it's inside the dates, and is left
+  out if it isn't. Axles that don't add up exactly to their truck's weight stop the run.
 - A record that comes twice is counted once, and two different records with one id stop the run,
-  even in a faulty period or outside the window. Otherwise records from outside it are ignored.
-- A crossing carries a warning if a truck from a faulty period, or from outside the window, could
-  have joined it. That truck is taken to be as slow as the slowest that the crossing lists.
+  even in a faulty period or beyond the extra hours. Otherwise records from beyond them are ignored.
+- A crossing carries one warning if a truck from a faulty period could have joined it, and another
+  if an unusable record or a truck from beyond the extra hours could have. That truck is taken to be
+  as slow as the slowest that the crossing lists. The note on trucks from outside comes after them.
 - A crossing is listed once, at its worst moment, however many trucks it has. Only the axles that
   are on the bridge at that moment are shown.
 - Of two equally bad crossings, the earlier comes first. So a group whose bound ties with the last

@@ -41,8 +41,14 @@ It prints:
   in the direction of travel. It's straight between its rows, and 0 outside them. Each truck's front
   axle reaches the first position at its recorded time, and keeps its recorded speed.
 - **`--from` and `--before`** take a date in UTC or an RFC 3339 time. **`--top`** is 10 by default.
-  Trucks outside those times aren't read, so a crossing that spans either one is cut short and may
-  be missed. If you split a survey into several runs, let them overlap.
+  A crossing can be listed if one of its sound trucks has its time inside those dates. It's assessed
+  whole, with a note of how many trucks came from outside, so its worst moment may be outside the
+  dates, and it can be on two neighboring runs' lists. The heading only counts the records inside
+  the dates, and the groups that have a truck there.
+- **One extra hour** of trucks and faults is read on each side of the dates, and no more. A crossing
+  with a truck from beyond that is cut short, and may be missed. If it's listed, it has a warning,
+  unless that truck was slower than the listed ones. A record in the extra hours with no usable
+  speed or weight is left out, with the same warning.
 - **`--max-length`** is the furthest, in meters, that any truck's last axle is from its first, and
   is 50 by default. A lower one means fewer fetches. The list relies on it: a longer truck that's
   never fetched can't be checked, and can hide a crossing.
@@ -66,20 +72,22 @@ machine, and fetched the axles of 11% of them.
 
 A page's `next` is sent back as `&cursor=…`, until it's null, empty or missing. A spacing is from the
 axle in front, so the first is 0. Ids and weights are whole numbers, and a truck's axles add up to
-its weight. The faults have to include all that touch the window, and one that's still going on has
-a `to` of null. One with no `to` is refused.
+its weight. The faults have to include all that touch the times asked for, and one that's still
+going on has a `to` of null. One with no `to` is refused.
 
 ## What's proved
 These suppose that no truck is longer than `--max-length`, and that its axles add up to its weight.
 They're about the line, the records and the axles as they were read, and the list before it's
-printed. They say nothing of trucks from outside the window.
+printed. The *window* is the dates and their extra hours. The list's claims say nothing of trucks
+from outside it, or of the unusable records that are left out.
 
 **The list**
-- Nothing that belongs on it is missed, whatever axles the skipped trucks have. Any moment with a
-  sound truck on the bridge is in a listed crossing, or else the list is full and that moment is no
-  worse than the last on it.\*
+- Nothing that belongs on it is missed, whatever axles the skipped trucks have. If a crossing has a
+  sound truck from inside the dates, each of its moments is in a listed crossing, or else the list
+  is full and that moment is no worse than the last on it.\*
+- Each listed crossing has a truck from inside the dates.
 - A listed crossing runs from an empty bridge until it's empty again, and has every sound truck that
-  was on in that time. None is listed twice, and the worst comes first.
+  was on in that time, from inside the dates or out. None is listed twice, and the worst comes first.
 - A listed effect is what those trucks did at the listed moment, and no moment of the crossing is
   worse,\* however many axles and rows there are.
 - Each listed axle is one of theirs, where it was at that moment, and the axles add up to the effect.
@@ -97,15 +105,19 @@ tonnes on the bridge. Nothing is allowed for a jump, which is the line's end or 
   A truck only joins a group if an earlier one may still be on when it arrives.
 - Whatever a group's axles are, they never do more than its bound, and the bound is no more than the
   weight that can be on at once would do at the line's peak.
-- Axles are asked for if a group's bound reaches the final list, and only then.
+- A group's axles are asked for if it has a truck from inside the dates and its bound reaches the
+  final list, and only then.
 
 **Faults and warnings**
-- The faults are asked for after the last page of trucks, and for the same window.
-- The records that are screened are all from the window, and no two have one id. Just those in a
-  faulty period are counted as faulty, and none is refused for an unusable speed or weight. Each of
-  the others goes on to the search once, with its own id, time, speed and weight.
-- A crossing gets a warning if a truck from a faulty period, or from outside the window, could have
-  joined it at the speed of any truck that it lists.
+- The window runs from an hour before `--from` until an hour after `--before`. The faults are asked
+  for after the last page of trucks, and for the same window.
+- The records that are screened are all from the window, and no two have one id. None from a faulty
+  period goes on to the search, and just those inside the dates are counted as faulty. Each usable
+  one of the others goes on once, with its own id, time, speed and weight.
+- An unusable speed or weight is refused if it's inside the dates and in no faulty period, and only
+  then.
+- A crossing gets a warning if a truck from a faulty period, an unusable record or a truck from
+  outside the window could have joined it, at the speed of any truck that it lists.
 
 **Failures**
 - No report is printed unless both servers' pages were read up to one with no `next`, and every
@@ -125,5 +137,9 @@ truck that's never fetched can't be checked.
   shown once, and that no warning is given needlessly.
 - The definitions that the claims share with the code: how far a speed takes a truck, and how long
   it stays on the bridge.
+- That moving the dates leaves a crossing's trucks, effect and moment as they are, against a model
+  that finds the crossings without the dates.
+- Putting the window into the servers' URLs.
 - Retries, time limits, exit codes, and that good data gives a report at all.
-- The report's units, rounding and layout, and that it prints every crossing, axle and warning.
+- The report's units, rounding and layout, its counts of trucks and groups, its notes, and that it
+  prints every crossing, axle and warning.
