@@ -8,15 +8,19 @@ None.
    bound can't reach the list, and no crossing is worse than its group's bound. Only a crossing with
    a sound truck inside the dates belongs there. Any other is never listed, and never causes a group
    to be skipped.
-2. Trucks that were on the bridge together are assessed together, wherever the pages break. Moving
-   `--from` or `--before` never changes the trucks, effect or moment of a crossing that keeps a
-   truck inside the dates, so long as all its trucks came within the hours that are read.
+2. Trucks that were on the bridge together are assessed together, whatever their lanes and wherever
+   the pages break. Moving `--from` or `--before` never changes the trucks, effect or moment of a
+   crossing that keeps a truck inside the dates, so long as all its trucks came within the hours
+   that are read.
 3. A record from a faulty period is never ranked, inside the dates or out. Inside them it's counted
    separately, and every other record is considered once.
-4. A listed effect is the worst of its crossing, and the listed axle positions add up to it.
+4. A listed effect is the worst of its crossing, and the listed axles add up to it. Each axle bends
+   the beam by its own lane's line, where its own direction puts it.
 5. Axles are fetched only for groups that could still make the list, and so never for one with no
    truck inside the dates.
 6. If a server fails or its data can't be right, I get an error and never a partial list.
+7. A truck in an `off` lane is never fetched, and never changes the list, its warnings or what else
+   is fetched.
 
 ## Other rules
 - The hours that are read include the instant an hour before `--from`, and not the one an hour after
@@ -24,20 +28,31 @@ None.
 - A group with a truck inside the dates is bounded, and fetched or skipped, whole. Its trucks from
   the extra hours have their axles checked like any others.
 - The servers' replies are as README.md has them, and a fault with no `to` is refused.
-- There's one line and no lanes: every truck rolls the same way along it, and trucks may be side by
-  side. Crossings are ranked by the size of the effect, whatever its sign.
+- Without `--lanes`, every truck rolls the same way along one line, and a record's `lane` isn't read.
+- Trucks in all `up` and `down` lanes share one bridge, even where a line is 0, and may be side by
+  side in one lane. Their effects add with their signs, and crossings are ranked by the size of the
+  sum. A truck's travel is rounded down to whole millimeters in both directions.
+- `--lanes` takes digits, a colon and `up`, `down` or `off`, with commas between and no spaces. `07`
+  is lane 7, and its column is `lane_7`.
+- Each lane's column needs a number in every row. They may all be 0, unless every lane's are.
+- A record's `lane` goes by its exact value, so `2.0` is lane 2, and `"2"` and `2.5` are unusable.
 - Rules 1 and 2 suppose that no truck is longer than `--max-length`. A longer one stops the run if
   it's fetched, and can hide a crossing if it isn't.
 - Whole millimeters are close enough for rule 4.
 - The faults are read once, after the trucks. One that's logged later waits for the next run.
 - Sound trucks beside a faulty record are ranked by themselves, with a warning. That record's speed
   isn't trusted, so a truck that's slower than the listed ones may give no warning.
-- A faulty period includes both of its ends, and a record is faulty if its time is in one. Its speed
-  and weight may then be any number that fits a 64-bit float, or null.
-- Any other record with no usable speed or weight stops the run if it's inside the dates, and is left
-  out if it isn't. Axles that don't add up exactly to their truck's weight stop the run.
+- A faulty period includes both of its ends, and a record is faulty if its time is in one. Its lane
+  may then be anything, and its speed and weight any number that fits a 64-bit float, or null.
+- Any other record in an `off` lane is only counted, and only inside the dates. Its speed and weight
+  may be whatever a faulty record's may.
+- Any other record with no usable lane, speed or weight stops the run if it's inside the dates, with
+  a message about the first of those, and is left out if it isn't. Axles that don't add up exactly
+  to their truck's weight stop the run.
 - A record that comes twice is counted once, and two different records with one id stop the run,
   even in a faulty period or beyond the extra hours. Otherwise records from beyond them are ignored.
+  With `--lanes`, two records differ if their lanes do, even if neither is usable. A missing lane
+  is the same as a null one.
 - A crossing carries one warning if a truck from a faulty period could have joined it, and another
   if an unusable record or a truck from beyond the extra hours could have. That truck is taken to be
   as slow as the slowest that the crossing lists. The note on trucks from outside comes after them.
