@@ -1,0 +1,28 @@
+import ./samples { line_of }
+
+// It begins before 0, and its peak is a third of the way along.
+fn lopsided() -> Line {
+  line_of([(-2_000, 1_000_000), (8_000, 6_000_000), (28_000, -2_000_000)])
+}
+
+test "an up lane runs from the line's first position to its last" {
+  lane = Lane(lopsided(), :up)
+  expect lane.position(0) == -2_000 and lane.position(30_000) == 28_000
+  expect [-1, 0, 10_000, 20_000, 30_000, 30_001].map(distance => Int(lane.at(distance)))
+    == [0, 1_000_000, 6_000_000, 2_000_000, -2_000_000, 0]
+  expect lane.marks.map(mark => Int(mark.distance)) == [0, 10_000, 30_000]
+}
+
+test "a down lane runs from the line's last position to its first" {
+  lane = Lane(lopsided(), :down)
+  expect lane.position(0) == 28_000 and lane.position(30_000) == -2_000
+  expect [-1, 0, 10_000, 20_000, 30_000, 30_001].map(distance => Int(lane.at(distance)))
+    == [0, -2_000_000, 2_000_000, 6_000_000, 1_000_000, 0]
+  expect lane.marks.map(mark => Int(mark.distance)) == [0, 20_000, 30_000]
+}
+
+test "a position has the same value in both directions, however it's rounded" {
+  line = line_of([(0, 0), (3, 10), (10, -1)])
+  distance = each(0..=10)
+  expect Lane(line, :up).at(distance) == Lane(line, :down).at(10 - distance)
+}
