@@ -2,7 +2,7 @@
 part proofs/crossings
 
 import ./effects { Load }
-import ./influence { Line }
+import ./roads { Road }
 import ./periods { Period }
 import ./trucks { Truck, Vehicle }
 import ./turning
@@ -23,22 +23,22 @@ pub type Crossing {
 
 // What it takes to be a true crossing of these vehicles, of which any number may come at other
 // times.
-pub spec fn is_true(crossing: Crossing, line: Line, vehicles: [Vehicle]) -> Bool {
-  is_whole(crossing, line, vehicles)
-    and is_real(crossing, line, vehicles)
-    and is_worst(crossing, line, vehicles)
+pub spec fn is_true(crossing: Crossing, road: Road, vehicles: [Vehicle]) -> Bool {
+  is_whole(crossing, road, vehicles)
+    and is_real(crossing, road, vehicles)
+    and is_worst(crossing, road, vehicles)
 }
 
 // The bridge is never empty in its period, and it has all of each vehicle that's on in that time.
-pub spec fn is_whole(crossing: Crossing, line: Line, vehicles: [Vehicle]) -> Bool {
+pub spec fn is_whole(crossing: Crossing, road: Road, vehicles: [Vehicle]) -> Bool {
   period = crossing.period
   (every moment: Moment {
     if period.has(moment) {
-      any vehicle in vehicles { effects.stay(line, vehicle).has(moment) }
+      any vehicle in vehicles { effects.stay(road, vehicle).has(moment) }
     }
   })
     and (every vehicle in vehicles {
-      stay = effects.stay(line, vehicle)
+      stay = effects.stay(road, vehicle)
       period.contains(stay) or not period.overlaps(stay)
     })
     and crossing.trucks == trucks_in(period, vehicles)
@@ -49,17 +49,17 @@ pub spec fn trucks_in(period: Period, vehicles: [Vehicle]) -> [Truck] {
 }
 
 // Its effect is what all the vehicles did at its moment, and its loads are their axles.
-pub spec fn is_real(crossing: Crossing, line: Line, vehicles: [Vehicle]) -> Bool {
+pub spec fn is_real(crossing: Crossing, road: Road, vehicles: [Vehicle]) -> Bool {
   crossing.period.has(crossing.moment)
-    and crossing.effect == effects.total(line, vehicles, crossing.moment)
-    and effects.are_real(crossing.loads, line, vehicles, crossing.moment)
+    and crossing.effect == effects.total(road, vehicles, crossing.moment)
+    and effects.are_real(crossing.loads, road, vehicles, crossing.moment)
 }
 
 // No moment of it is worse: exactly so when an axle gets to a point of the line, and otherwise to
 // within 1 mm of travel.
-pub spec fn is_worst(crossing: Crossing, line: Line, vehicles: [Vehicle]) -> Bool {
+pub spec fn is_worst(crossing: Crossing, road: Road, vehicles: [Vehicle]) -> Bool {
   every moment: Moment {
-    if crossing.period.has(moment) { turning.is_topped(crossing.severity, line, vehicles, moment) }
+    if crossing.period.has(moment) { turning.is_topped(crossing.severity, road, vehicles, moment) }
   }
 }
 
@@ -70,27 +70,27 @@ pub spec fn are_apart(found: [Crossing]) -> Bool {
 }
 
 // These are true crossings, and each vehicle is in just one.
-pub spec fn are_all(found: [Crossing], line: Line, vehicles: [Vehicle]) -> Bool {
+pub spec fn are_all(found: [Crossing], road: Road, vehicles: [Vehicle]) -> Bool {
   are_apart(found)
-    and (every crossing in found { is_true(crossing, line, vehicles) })
+    and (every crossing in found { is_true(crossing, road, vehicles) })
     and every vehicle in vehicles {
-      any crossing in found { crossing.period.contains(effects.stay(line, vehicle)) }
+      any crossing in found { crossing.period.contains(effects.stay(road, vehicle)) }
     }
 }
 
 // Returns the crossings that these vehicles make. There may be several, since trucks that seemed
 // close enough to share the bridge may turn out too short to.
-pub fn find(line: Line, vehicles: [Vehicle]) -> List<Crossing> {
+pub fn find(road: Road, vehicles: [Vehicle]) -> List<Crossing> {
   proved require every i in 1..vehicles.size {
     vehicles[i - 1].truck.time <= vehicles[i].truck.time
   }
 
-  claim are_all(result, line, vehicles)
+  claim are_all(result, road, vehicles)
   claim every j in 0..result.size {
     every i in 0..j { result[i].period.last < result[j].period.first }
   }
 
-  stays = vehicles.map(vehicle => effects.stay(line, vehicle))
+  stays = vehicles.map(vehicle => effects.stay(road, vehicle))
   var found = List<Crossing>()
   runs = periods.runs(stays)
   for at, run in runs {
@@ -106,23 +106,23 @@ pub fn find(line: Line, vehicles: [Vehicle]) -> List<Crossing> {
 
     prove run.from == done and periods.is_gap(stays, run.from) and periods.is_gap(stays, run.to)
     proof run_is_unbroken(stays, run)
-    crossing = assess(line, vehicles[run.from..run.to], stays[run.from..run.to])
-    proof others_change_nothing(crossing, line, vehicles, run.from, run.to)
+    crossing = assess(road, vehicles[run.from..run.to], stays[run.from..run.to])
+    proof others_change_nothing(crossing, road, vehicles, run.from, run.to)
     found.push(crossing)
   }
 
   found
 }
 
-fn assess(line: Line, vehicles: [Vehicle], stays: [Period]) -> Crossing {
+fn assess(road: Road, vehicles: [Vehicle], stays: [Period]) -> Crossing {
   require vehicles.size == stays.size > 0
-  proved require effects.are_stays(stays, line, vehicles)
+  proved require effects.are_stays(stays, road, vehicles)
   proved require is_unbroken(stays)
   claim result.period == periods.span(stays)
-  claim is_true(result, line, vehicles)
+  claim is_true(result, road, vehicles)
 
-  moment = turning.worst_moment(line, vehicles, stays)
-  effect = effects.effect_at(line, vehicles, moment)
+  moment = turning.worst_moment(road, vehicles, stays)
+  effect = effects.effect_at(road, vehicles, moment)
   proof no_moment_is_empty(stays)
   Crossing {
     period: periods.span(stays),
@@ -130,6 +130,6 @@ fn assess(line: Line, vehicles: [Vehicle], stays: [Period]) -> Crossing {
     moment,
     effect,
     severity: effect.abs(),
-    loads: effects.loads_at(line, vehicles, moment),
+    loads: effects.loads_at(road, vehicles, moment),
   }
 }

@@ -1,5 +1,5 @@
 import random
-import ./samples { line_of, morning, simple_span, vehicle }
+import ./samples { road_of, morning, simple_span, two_way, vehicle }
 
 fn positions(crossing: Crossing) -> List<Int> { crossing.loads.map(load => Int(load.position)) }
 
@@ -25,41 +25,65 @@ test "trucks make one crossing only if they're on the bridge at once" {
 }
 
 test "bending the other way counts, and keeps its sign" {
-  line = line_of([(0, 0), (5_000, 1_000_000), (10_000, 0), (15_000, -2_000_000), (20_000, 0)])
-  [crossing] = find(line, [vehicle(1, 0s, [(0, 1_000)])]) else panic("one")
+  road = road_of([(0, 0), (5_000, 1_000_000), (10_000, 0), (15_000, -2_000_000), (20_000, 0)])
+  [crossing] = find(road, [vehicle(1, 0s, [(0, 1_000)])]) else panic("one")
   expect crossing.effect == -2_000_000_000 and crossing.severity == 2_000_000_000
 }
 
 test "the worst moment can be just before a relieving axle comes on, or just after it goes off" {
-  line = line_of([(0, -1_000_000), (10_000, 3_000_000), (20_000, -1_000_000)])
-  [before] = find(line, [vehicle(1, 0s, [(0, 1_001), (9_000, 1_000)])]) else panic("one")
+  road = road_of([(0, -1_000_000), (10_000, 3_000_000), (20_000, -1_000_000)])
+  [before] = find(road, [vehicle(1, 0s, [(0, 1_001), (9_000, 1_000)])]) else panic("one")
   expect positions(before) == [8_999] and before.moment == morning + 450ms - 1us
 
-  [after] = find(line, [vehicle(1, 0s, [(0, 1_000), (9_000, 1_001)])]) else panic("one")
+  [after] = find(road, [vehicle(1, 0s, [(0, 1_000), (9_000, 1_001)])]) else panic("one")
   expect positions(after) == [11_001]
 }
 
 test "the worst moment can be a slow axle's last at the top of a jump" {
   // The line drops to 0 after 20 m, at its end or at a row 1 mm on.
   ramp: List<(Int, Int)> = [(0, 0), (20_000, 20_000_000)]
-  line = line_of(each(ramp, ramp + [(20_001, 0), (30_000, 0)]))
+  road = road_of(each(ramp, ramp + [(20_001, 0), (30_000, 0)]))
 
   // The slow truck is at 20 m for 3.6 ms, in which the fast one climbs another 71 mm.
   pair = [vehicle(1, 0s, [(0, 40_000)], speed: 1_000), vehicle(2, 71_500ms, [(0, 30_000)])]
-  [crossing] = find(line, pair) else panic("one")
+  [crossing] = find(road, pair) else panic("one")
   expect positions(crossing) == [20_000, 10_071]
 }
 
+test "a down truck meets the jump from the other side" {
+  // Going down, the line drops to 0 after 10 m, at its end or at a row 1 mm on.
+  ramp: List<(Int, Int)> = [(10_000, 20_000_000), (30_000, 0)]
+  rows = each(ramp, [(0, 0), (9_999, 0)] + ramp)
+  road = two_way(rows.map(((position, _)) => (position, 0)), rows)
+  pair = [
+    vehicle(1, 0s, [(0, 40_000)], speed: 1_000, lane: 2),
+    vehicle(2, 71_500ms, [(0, 30_000)], lane: 2),
+  ]
+  [crossing] = find(road, pair) else panic("one")
+  expect positions(crossing) == [10_000, 19_929]
+}
+
+test "a truck whose line is 0 still keeps the bridge from emptying" {
+  road = two_way([(0, 1_000_000), (20_000, 0)], [(0, 0), (20_000, 0)])
+  (first, last) = (vehicle(1, 0s, [(0, 8_000)], lane: 1), vehicle(3, 1800ms, [(0, 9_000)], lane: 1))
+  between = vehicle(2, 900ms, [(0, 50_000)], lane: 2)
+  expect find(road, [first, last]).size == 2
+  expect find(road, [first, between, last]).map(one => Int(one.effect)) == [9_000 * 1_000_000]
+
+  [alone] = find(road, [between]) else panic("one")
+  expect alone.effect == 0 and alone.moment == morning + 900ms and positions(alone) == [20_000]
+}
+
 test "the earliest of equally bad moments is given" {
-  flat = line_of([(0, 0), (5_000, 1_000_000), (15_000, 1_000_000), (20_000, 0)])
+  flat = road_of([(0, 0), (5_000, 1_000_000), (15_000, 1_000_000), (20_000, 0)])
   expect find(flat, [vehicle(1, 0s, [(0, 1_000)])])[0].moment == morning + 250ms
 }
 
 test "the heavy axle of a long truck is found at the peak of a long line, wherever each comes" {
   (heavy, peak) = (each(0..13), each(1, 7, 8, 255, 256, 598))
-  line = line_of(List.filled_by(600, i => (i * 100, if i == peak { 1_000_000 } else { 0 })))
+  road = road_of(List.filled_by(600, i => (i * 100, if i == peak { 1_000_000 } else { 0 })))
   axles = List.filled_by(13, i => (i * 1_333, if i == heavy { 12_000 } else { 9_000 }))
-  [crossing] = find(line, [vehicle(1, 0s, axles)]) else panic("one")
+  [crossing] = find(road, [vehicle(1, 0s, axles)]) else panic("one")
   expect crossing.effect == 12_000 * 1_000_000
   expect crossing.moment == morning + 50us * (peak * 100 + heavy * 1_333)
 }
@@ -103,7 +127,7 @@ fn model_effect(heights: [Height], vehicles: [Vehicle], moment: Moment) -> F64 {
 
 test "no moment is worse than the one that's found" (heights: [Height; 4], sketches: [Sketch; 4]) {
   if heights.all(height => height == 0) { return }
-  line = line_of(List.filled_by(4, i => (i * point_spacing - 20, heights[i] * 1_000_000)))
+  road = road_of(List.filled_by(4, i => (i * point_spacing - 20, heights[i] * 1_000_000)))
   var vehicles = List<Vehicle>(), after = 0s
   for id, sketch in sketches {
     after += 41us * sketch.delay
@@ -111,7 +135,7 @@ test "no moment is worse than the one that's found" (heights: [Height; 4], sketc
     vehicles.push(vehicle(id, after, axles, speed: 3_600_000 - 400_000 * sketch.slowness))
   }
 
-  found = find(line, vehicles)
+  found = find(road, vehicles)
   expect found.sum(crossing => crossing.trucks.size) == 4
   for crossing in found {
     effect = F64(Int(crossing.effect)) / 1e6
@@ -139,7 +163,7 @@ test "no moment is worse for a lone truck of many axles, on a line of many rows"
   var rng = random.new(seed)
   heights = List.filled_by(row_count, _ => Height(rng.below(7) - 3))
   if heights.all(height => height == 0) { return }
-  line = line_of(List.filled_by(row_count, i => (i * point_spacing, heights[i] * 1_000_000)))
+  road = road_of(List.filled_by(row_count, i => (i * point_spacing, heights[i] * 1_000_000)))
 
   var axles = List<(Int, Int)>(), offset = 0
   for _ in 0..axle_count {
@@ -148,7 +172,7 @@ test "no moment is worse for a lone truck of many axles, on a line of many rows"
   }
 
   alone = [vehicle(1, 0s, axles, speed: 3_600_000)]
-  [crossing] = find(line, alone) else panic("one")
+  [crossing] = find(road, alone) else panic("one")
   expect F64(Int(crossing.effect)) / 1e6 == model_effect(heights, alone, crossing.moment)
 
   var worst = 0.0

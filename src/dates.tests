@@ -5,7 +5,7 @@ import server/scenarios { FakeResponse, PeerRequest, Peers, peer_address, run_co
 import ./main as command
 import ./crossings { Crossing }
 import ./periods { Period }
-import ./samples { line_of, morning, vehicle }
+import ./samples { road_of, morning, vehicle }
 import ./screening { Record }
 
 with scenarios
@@ -256,8 +256,8 @@ fn crossings_of(records: [Record]) -> List<Crossing> {
     vehicle(record.id, record.time - morning, [(0, kg), (4_000, kg)], speed: kmh * 1_000)
   })
 
-  line = line_of([(0, 0), (15_000, 7_500_000), (30_000, 0)])
-  crossings.find(line, vehicles).sorted_by(crossing => (-crossing.severity, crossing.moment))
+  road = road_of([(0, 0), (15_000, 7_500_000), (30_000, 0)])
+  crossings.find(road, vehicles).sorted_by(crossing => (-crossing.severity, crossing.moment))
 }
 
 // Returns the number after `label`.

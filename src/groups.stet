@@ -1,17 +1,15 @@
 // Finds the trucks that may have shared the bridge, and bounds their effect, without their axles.
 import ./effects
-import ./influence { Line }
+import ./roads { Road }
 import ./periods { Period, Run }
 import ./trucks { Truck, Vehicle }
 import ./units { Effect, Length }
 
 // `max_length` is the furthest that any truck's last axle may be from its first.
-pub data Bridge { line: Line, max_length: Length }
+pub data Bridge { road: Road, max_length: Length }
 
 // The period in which a truck may have had an axle on the bridge.
-pub fn Bridge.longest_stay(self, truck: Truck) -> Period {
-  truck.stay(@line.length() + @max_length)
-}
+pub fn Bridge.longest_stay(self, truck: Truck) -> Period { truck.stay(@road.length + @max_length) }
 
 // `run` says which of the trucks are in it.
 pub data Group { run: Run, bound: Effect }
@@ -66,52 +64,54 @@ spec fn may_meet_earlier(bridge: Bridge, traffic: [Truck], at: Int) -> Bool {
     and any i in 0..at { traffic[at].time <= bridge.longest_stay(traffic[i]).last }
 }
 
-// Returns the most weight that can be on the bridge at once, times the line's peak. In dense
-// traffic that's far less than the whole group's weight would give.
+// Returns the most that the trucks which can be on at once would do, each at its own lane's peak.
+// In dense traffic that's far less than the whole group would.
 fn upper_bound(bridge: Bridge, group: [Truck]) -> Effect {
   proved require trucks.in_order(group)
   claim is_bound(result, bridge, group)
   claim group.is_empty() or is_tight(result, bridge, group)
 
-  var present = List<Truck>(), heaviest = 0
+  var present = List<Truck>(), highest: Effect = 0
   for at, truck in group {
-    invariant every moment: Moment { weight_on(bridge, group[..at], moment) <= heaviest }
+    invariant every moment: Moment { limit_at(bridge, group[..at], moment) <= highest }
     invariant every moment: Moment {
       if at == 0 or moment >= group[at - 1].time {
-        weight_on(bridge, group[..at], moment) == weight_on(bridge, present, moment)
+        limit_at(bridge, group[..at], moment) == limit_at(bridge, present, moment)
       }
     }
 
     invariant every other in present { at > 0 and other.time <= group[at - 1].time }
-    invariant at > 0 or heaviest == 0
-    invariant at == 0
-      or any i in 0..at { heaviest <= weight_on(bridge, group[..at], group[i].time) }
+    invariant at > 0 or highest == 0
+    invariant at == 0 or any i in 0..at { highest <= limit_at(bridge, group[..at], group[i].time) }
 
     present.retain(other => bridge.longest_stay(other).last >= truck.time)
     present.push(truck)
     prove every other in present { bridge.longest_stay(other).has(truck.time) }
-    prove present.sum(other => other.weight) == weight_on(bridge, present, truck.time)
-    prove weight_on(bridge, present, truck.time) == weight_on(bridge, group[..at + 1], truck.time)
-    heaviest = max(heaviest, present.sum(other => Int(other.weight)))
+    prove present.sum(other => bridge.road.peak_effect(other))
+      == limit_at(bridge, present, truck.time)
+    prove limit_at(bridge, present, truck.time) == limit_at(bridge, group[..at + 1], truck.time)
+    highest = max(highest, present.sum(other => i128(bridge.road.peak_effect(other))))
   }
 
-  i128(heaviest) * bridge.line.peak
+  highest
 }
 
-spec fn weight_on(bridge: Bridge, group: [Truck], moment: Moment) -> Int {
-  group.sum(truck => if bridge.longest_stay(truck).has(moment) { truck.weight } else { 0 })
+spec fn limit_at(bridge: Bridge, group: [Truck], moment: Moment) -> Int {
+  group.sum(truck => if bridge.longest_stay(truck).has(moment) {
+    bridge.road.peak_effect(truck)
+  } else {
+    0
+  })
 }
 
 pub spec fn is_bound(bound: Int, bridge: Bridge, group: [Truck]) -> Bool {
-  every moment: Moment { bridge.line.peak * weight_on(bridge, group, moment) <= bound }
+  every moment: Moment { limit_at(bridge, group, moment) <= bound }
 }
 
-// The bound is no higher than it has to be: that much weight may be on as one of the trucks
+// The bound is no higher than it has to be: it takes only the trucks that may be on as one of them
 // arrives.
 spec fn is_tight(bound: Int, bridge: Bridge, group: [Truck]) -> Bool {
-  any truck in group {
-    bound <= bridge.line.peak * weight_on(bridge, group, truck.time)
-  }
+  any truck in group { bound <= limit_at(bridge, group, truck.time) }
 }
 
 // The vehicles are these trucks, with any axles that fit the longest truck allowed for.
@@ -130,18 +130,18 @@ pub proof fn bound_is_safe(
   moment: Moment,
 ) {
   require is_bound(bound, bridge, group) and fit(vehicles, bridge, group)
-  claim -bound <= effects.total(bridge.line, vehicles, moment) <= bound
+  claim -bound <= effects.total(bridge.road, vehicles, moment) <= bound
 
-  effects.effect_is_limited(bridge.line, vehicles, moment)
-  vehicles_weigh_less(bridge, group, vehicles, moment)
+  effects.effect_is_limited(bridge.road, vehicles, moment)
+  vehicles_do_less(bridge, group, vehicles, moment)
 }
 
-proof fn vehicles_weigh_less(bridge: Bridge, group: [Truck], vehicles: [Vehicle], moment: Moment) {
+proof fn vehicles_do_less(bridge: Bridge, group: [Truck], vehicles: [Vehicle], moment: Moment) {
   require fit(vehicles, bridge, group)
-  claim vehicles.sum(vehicle => effects.weight_on(bridge.line, vehicle, moment))
-    <= weight_on(bridge, group, moment)
+  claim vehicles.sum(vehicle => effects.limit_of(bridge.road, vehicle, moment))
+    <= limit_at(bridge, group, moment)
 
   if group.size > 0 {
-    vehicles_weigh_less(bridge, group[..group.size - 1], vehicles[..group.size - 1], moment)
+    vehicles_do_less(bridge, group[..group.size - 1], vehicles[..group.size - 1], moment)
   }
 }

@@ -8,7 +8,7 @@ pub data Point { position: Position, ordinate: Ordinate }
 // The line is straight between its points, and 0 outside them. `peak` is how far it gets from 0.
 pub type Line { pub readonly points: List<Point>, pub readonly peak: Ordinate }
   claim @points.size >= 2 and is_rising(@points)
-  claim @peak > 0 and every point in @points { -@peak <= point.ordinate <= @peak }
+  claim @peak >= 0 and every point in @points { -@peak <= point.ordinate <= @peak }
   claim any point in @points { point.ordinate == @peak or point.ordinate == -@peak }
 
 spec fn is_rising(points: [Point]) -> Bool {
@@ -27,7 +27,6 @@ pub fn Line.new(take points: List<Point>) -> Line {
 
   var peak: Ordinate = 0
   for point in points { peak = max(peak, point.ordinate.abs()) }
-  if peak == 0 { fail error.other("every value is 0") }
 
   Line { points, peak }
 }

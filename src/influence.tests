@@ -22,7 +22,6 @@ test "the largest table doesn't overflow" {
 test "a table that isn't a line is refused" {
   expect refusal(each("", "0,1\n")).contains("two rows")
   expect refusal(each("0,0\n5,1\n4,0\n", "0,0\n0.0004,1\n")).contains("past the one before")
-  expect refusal("0,0\n5,0\n").contains("every value is 0")
   expect refusal(each("0,0\n5,1001\n", "0,0\n1e300,1\n")).contains("out of range")
   expect refusal("0,0\n5,much\n").contains("line 3")
   expect refusal(each("0,0\n5,NaN\n", "0,0\ninf,1\n")) != "accepted"

@@ -14,6 +14,7 @@ import ./influence
 import ./periods { Period }
 import ./ranking { Room }
 import ./report
+import ./roads { Road }
 import ./screening
 import ./search
 import ./service
@@ -66,8 +67,8 @@ fn connect() -> (web.Client, web.Client) {
   (service.client(station_url), service.client(faults_url))
 }
 
-fn read_line(file: cli.File) -> influence.Line {
-  influence.parse(io.read_text(file.path())) catch e {
+fn read_road(file: cli.File) -> Road {
+  roads.one_lane(influence.parse(io.read_text(file.path()))) catch e {
     fail Failure.bad_setup("can't read the influence line: {e}")
   }
 }
@@ -99,7 +100,7 @@ fn run(options: Options) -> Text {
   // Just the sound trucks are searched, on the engineer's bridge and for their dates.
   claim before search.run(site, traffic, inside, room, _) {
     (last screening.screen returned kept and kept.sound == traffic)
-      and (last read_line returned line and line == site.line)
+      and (last read_road returned road and road == site.road)
       and site.max_length == options.max_length.units
       and are_asked_for(inside, options)
       and room == options.top
@@ -126,7 +127,7 @@ fn run(options: Options) -> Text {
   claim if succeeds { last report.write returned text and text == result }
   claim never uses Stdout
 
-  bridge = Bridge { line: read_line(options.line), max_length: options.max_length.units }
+  bridge = Bridge { road: read_road(options.line), max_length: options.max_length.units }
   dates = Period { first: options.from.moment, last: options.before.moment - 1us }
   window = window_around(dates)
   (station_api, faults_api) = connect() catch e { fail Failure.bad_setup("{e}") }

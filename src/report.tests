@@ -1,10 +1,10 @@
-import ./samples { line_of, morning, simple_span, vehicle }
+import ./samples { road_of, morning, simple_span, vehicle }
 import ./trucks { Vehicle }
 
 // At 20 m/s, the longest truck takes 2 s to cross.
 fn survey() -> Survey {
   Survey {
-    bridge: Bridge { line: simple_span(), max_length: 20_000 },
+    bridge: Bridge { road: simple_span(), max_length: 20_000 },
     dates: Period { first: morning - 1h, last: morning + 1h - 1us },
     window: Period { first: morning - 2h, last: morning + 2h - 1us },
     faults: [],
@@ -53,8 +53,8 @@ test "a report has the counts, and each crossing's axles" {
 }
 
 test "signs are kept, and an axle is shown even where the line is 0" {
-  line = line_of([(-10_000, 0), (-5_000, 1_000_000), (0, 0), (5_000, -3_000_000), (10_000, 0)])
-  searched = Survey { ..survey(), bridge: Bridge { line, max_length: 20_000 } }
+  road = road_of([(-10_000, 0), (-5_000, 1_000_000), (0, 0), (5_000, -3_000_000), (10_000, 0)])
+  searched = Survey { ..survey(), bridge: Bridge { road, max_length: 20_000 } }
   one = vehicle(0, 0s, [(0, 10_000), (5_000, 1_000), (10_000, 1_000)])
   expect report_on(searched, [one], 1).ends_with("""
     1. -284.4 kN·m at 2026-03-02T08:00:00.750Z, in a crossing of 1 truck

@@ -1,6 +1,8 @@
 // The lanes that cross the bridge. Each has its own influence line, and its own direction.
-import ./influence { Line }
-import ./units { Length, Ordinate, Position }
+import error
+import ./influence { Line, Point }
+import ./trucks { Truck }
+import ./units { LaneNumber, Length, Ordinate, Position }
 
 // A truck goes `up` from the line's first position to its last, and `down` from the last to the
 // first.
@@ -57,7 +59,54 @@ pub fn Lane.position(self, distance: Int) -> Position {
   }
 }
 
+// `value` is less than a millionth from the straight line through the two marks.
+pub spec fn is_straight(left: Mark, right: Mark, distance: Int, value: Int) -> Bool {
+  (rise, run) = (right.ordinate - left.ordinate, right.distance - left.distance)
+  -run < run * (value - left.ordinate) - rise * (distance - left.distance) < run
+}
+
 // Returns the line's value under an axle that has come this far.
 pub fn Lane.at(self, distance: Int) -> Ordinate {
+  claim -@line.peak <= result <= @line.peak
+  claim every i in 1..@marks.size {
+    if @marks[i - 1].distance <= distance <= @marks[i].distance {
+      is_straight(@marks[i - 1], @marks[i], distance, result)
+    }
+  }
+
   if @covers(distance) { @line.at(@position(distance)) } else { 0 }
 }
+
+const lane_count = 100
+
+// Each lane is at its own number. One that doesn't cross the bridge doesn't bend the beam, so its
+// line is 0 all along.
+pub type Road { lanes: List<Lane>, pub readonly length: Length }
+  claim @lanes.size == lane_count and every lane in @lanes { lane.length() == @length }
+
+// Takes the lanes that cross the bridge, whose lines have the same ends.
+pub fn Road.new(crossing: Map<LaneNumber, Lane>) -> Road {
+  claim if succeeds {
+    every number, lane in crossing { result.lane(number) == lane }
+  }
+
+  if crossing.all((_, lane) => lane.line.peak == 0) { fail error.other("every value is 0") }
+
+  ends = crossing.map((_, lane) => (lane.line.start(), lane.line.end()))
+  (start, end) = ends[0]
+  if ends.any(other => other != (start, end)) { panic("the lanes' lines share their positions") }
+
+  level = Line([Point { position: start, ordinate: 0 }, Point { position: end, ordinate: 0 }])
+  elsewhere = Lane(level, :up)
+  lanes = List.filled_by(lane_count, number => crossing.get(number) else elsewhere)
+  Road { lanes, length: end - start }
+}
+
+// Returns a road on which every truck goes up the same line.
+pub fn one_lane(line: Line) -> Road { Road(Map.of_pairs([(trucks.only_lane, Lane(line, :up))])) }
+
+pub fn Road.lane(self, number: LaneNumber) -> read Lane { @lanes[number] }
+
+// Returns how much the truck would bend the beam, either way, with all its weight at the peak of
+// its own lane's line.
+pub fn Road.peak_effect(self, truck: Truck) -> Int { truck.weight * @lane(truck.lane).line.peak }

@@ -1,4 +1,4 @@
-import ./samples { line_of }
+import ./samples { line_of, two_way }
 
 // It begins before 0, and its peak is a third of the way along.
 fn lopsided() -> Line {
@@ -25,4 +25,17 @@ test "a position has the same value in both directions, however it's rounded" {
   line = line_of([(0, 0), (3, 10), (10, -1)])
   distance = each(0..=10)
   expect Lane(line, :up).at(distance) == Lane(line, :down).at(10 - distance)
+}
+
+test "a lane's values may all be 0, unless every lane's are" {
+  level: List<(Int, Int)> = [(0, 0), (5_000, 0)]
+  road = two_way(level, [(0, 0), (5_000, -1)])
+  expect road.lane(1).line.peak == 0 and road.lane(2).line.peak == 1 and road.length == 5_000
+
+  _ = one_lane(line_of(level)) catch e {
+    expect "{e}".contains("every value is 0")
+    return
+  }
+
+  panic("it was accepted")
 }

@@ -1,7 +1,9 @@
 // Bridges and trucks that several modules' tests use.
 import ./influence { Line, Point }
 import ./periods { Period }
+import ./roads { Lane, Road }
 import ./trucks { Axle, Truck, Vehicle }
+import ./units { LaneNumber }
 
 // 2026-03-02 at 08:00 UTC.
 pub const morning = Moment.from_seconds(1_772_438_400)
@@ -14,12 +16,32 @@ pub fn line_of(points: [(Int, Int)]) -> Line {
   Line(points.map(((position, ordinate)) => Point { position, ordinate })) catch e { panic("{e}") }
 }
 
+// Returns a road of one lane, whose line has these points.
+pub fn road_of(points: [(Int, Int)]) -> Road {
+  roads.one_lane(line_of(points)) catch e { panic("{e}") }
+}
+
+// Lane 1 goes up the first of these lines, and lane 2 goes down the second.
+pub fn two_way(up: [(Int, Int)], down: [(Int, Int)]) -> Road {
+  lanes = Map.of_pairs([
+    (LaneNumber(1), Lane(line_of(up), :up)),
+    (LaneNumber(2), Lane(line_of(down), :down)),
+  ])
+  Road(lanes) catch e { panic("{e}") }
+}
+
 // Bending at the middle of a simple span of 20 m.
-pub fn simple_span() -> Line { line_of([(0, 0), (10_000, 5_000_000), (20_000, 0)]) }
+pub fn simple_span() -> Road { road_of([(0, 0), (10_000, 5_000_000), (20_000, 0)]) }
 
 // Takes (mm behind the front axle, kg) pairs. The default speed is 20 m/s.
-pub fn vehicle(id: Int, after: Duration, axles: [(Int, Int)], speed: Int = 72_000) -> Vehicle {
-  truck = Truck { id, time: morning + after, speed, weight: axles.sum(axle => axle.1) }
+pub fn vehicle(
+  id: Int,
+  after: Duration,
+  axles: [(Int, Int)],
+  speed: Int = 72_000,
+  lane: Int = trucks.only_lane,
+) -> Vehicle {
+  truck = Truck { id, time: morning + after, speed, weight: axles.sum(axle => axle.1), lane }
   Vehicle(truck, axles.map(((offset, weight)) => Axle { offset, weight }), 50_000) catch e {
     panic("{e}")
   }

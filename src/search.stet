@@ -4,7 +4,7 @@ part proofs/search
 import ./crossings { Crossing }
 import ./effects
 import ./groups { Bridge, Group }
-import ./influence { Line }
+import ./roads { Road }
 import ./periods { Period, Run }
 import ./ranking { Ranking, Room }
 import ./trucks { Axle, Truck, Vehicle }
@@ -16,13 +16,13 @@ pub data Outcome { ranking: Ranking, groups: List<Group>, assessed: Size }
   where assessed <= groups.size
 
 // The list is right for this fleet, which is all the traffic with every truck's axles.
-pub spec fn is_right(ranking: Ranking, line: Line, fleet: [Vehicle], dates: Period) -> Bool {
+pub spec fn is_right(ranking: Ranking, road: Road, fleet: [Vehicle], dates: Period) -> Bool {
   opaque
   crossings.are_apart(ranking.listed)
     and (every crossing in ranking.listed {
-      crossings.is_true(crossing, line, fleet) and has_truck_in(dates, crossing.trucks)
+      crossings.is_true(crossing, road, fleet) and has_truck_in(dates, crossing.trucks)
     })
-    and every moment: Moment { not is_missed(ranking, line, fleet, dates, moment) }
+    and every moment: Moment { not is_missed(ranking, road, fleet, dates, moment) }
 }
 
 spec fn has_truck_in(dates: Period, members: [Truck]) -> Bool {
@@ -30,21 +30,21 @@ spec fn has_truck_in(dates: Period, members: [Truck]) -> Bool {
 }
 
 // The bridge doesn't empty between these two moments, whichever of them comes first.
-spec fn is_one_crossing(line: Line, fleet: [Vehicle], one: Moment, other: Moment) -> Bool {
+spec fn is_one_crossing(road: Road, fleet: [Vehicle], one: Moment, other: Moment) -> Bool {
   claim every vehicle in fleet {
-    stay = effects.stay(line, vehicle)
+    stay = effects.stay(road, vehicle)
     if stay.has(one) and stay.has(other) { result }
   }
 
   every moment: Moment {
-    if min(one, other) <= moment < max(one, other) { is_busy_after(line, fleet, moment) }
+    if min(one, other) <= moment < max(one, other) { is_busy_after(road, fleet, moment) }
   }
 }
 
 // Some vehicle is on the bridge at this moment, and still on at the next.
-spec fn is_busy_after(line: Line, fleet: [Vehicle], moment: Moment) -> Bool {
+spec fn is_busy_after(road: Road, fleet: [Vehicle], moment: Moment) -> Bool {
   any vehicle in fleet {
-    vehicle.truck.time <= moment < effects.stay(line, vehicle).last
+    vehicle.truck.time <= moment < effects.stay(road, vehicle).last
   }
 }
 
@@ -52,17 +52,17 @@ spec fn is_busy_after(line: Line, fleet: [Vehicle], moment: Moment) -> Bool {
 // though the list has room or a milder one.
 spec fn is_missed(
   ranking: Ranking,
-  line: Line,
+  road: Road,
   fleet: [Vehicle],
   dates: Period,
   moment: Moment,
 ) -> Bool {
   (any vehicle in fleet {
-    dates.has(vehicle.truck.time) and is_one_crossing(line, fleet, vehicle.truck.time, moment)
+    dates.has(vehicle.truck.time) and is_one_crossing(road, fleet, vehicle.truck.time, moment)
   })
     and not (any crossing in ranking.listed { crossing.period.has(moment) })
     and (ranking.listed.size < ranking.room or any crossing in ranking.listed {
-      not turning.is_topped(crossing.severity, line, fleet, moment)
+      not turning.is_topped(crossing.severity, road, fleet, moment)
     })
 }
 
@@ -97,7 +97,7 @@ pub fn run<E>(
   claim if succeeds {
     every fleet: List<Vehicle> {
       if groups.fit(fleet, bridge, traffic) and has_fetched_axles(fleet) {
-        is_right(result.ranking, bridge.line, fleet, dates)
+        is_right(result.ranking, bridge.road, fleet, dates)
       }
     }
   }
@@ -147,7 +147,7 @@ pub fn run<E>(
 
     invariant every fleet: List<Vehicle> {
       if groups.fit(fleet, bridge, traffic) and has_fetched_axles(fleet) {
-        accounts_for(worst.offered, queue, assessed, bridge.line, fleet, dates)
+        accounts_for(worst.offered, queue, assessed, bridge.road, fleet, dates)
       }
     }
 
@@ -158,12 +158,12 @@ pub fn run<E>(
     found = crossings_in(dates, assess(bridge, members, axles))
     prove every fleet: List<Vehicle> {
       if groups.fit(fleet, bridge, traffic) and has_fetched_axles(fleet) {
-        accounts_for(earlier + found, queue, assessed + 1, bridge.line, fleet, dates)
+        accounts_for(earlier + found, queue, assessed + 1, bridge.road, fleet, dates)
       }
     } by {
       if groups.fit(fleet, bridge, traffic) and has_fetched_axles(fleet) {
         prove has_axles(fleet, members, axles)
-        prove are_all_crossings(found, bridge.line, fleet[group.run.from..group.run.to], dates)
+        prove are_all_crossings(found, bridge.road, fleet[group.run.from..group.run.to], dates)
         one_more_group(earlier, found, queue, assessed, bridge, traffic, fleet, dates)
       }
     }
@@ -183,7 +183,7 @@ pub fn run<E>(
   prove every at in assessed..queue.size { worst.is_beyond(queue[at].bound) }
   prove every fleet: List<Vehicle> {
     if groups.fit(fleet, bridge, traffic) and has_fetched_axles(fleet) {
-      is_right(worst, bridge.line, fleet, dates)
+      is_right(worst, bridge.road, fleet, dates)
     }
   } by {
     if groups.fit(fleet, bridge, traffic) and has_fetched_axles(fleet) {
@@ -209,10 +209,10 @@ fn groups_in(dates: Period, bridge: Bridge, traffic: [Truck]) -> List<Group> {
 // list, where they could get a group skipped.
 fn crossings_in(dates: Period, found: [Crossing]) -> List<Crossing> {
   claim every crossing in result { found.has(crossing) }
-  claim every line: Line {
+  claim every road: Road {
     every vehicles: List<Vehicle> {
-      if crossings.are_all(found, line, vehicles) {
-        are_all_crossings(result, line, vehicles, dates)
+      if crossings.are_all(found, road, vehicles) {
+        are_all_crossings(result, road, vehicles, dates)
       }
     }
   }
@@ -233,7 +233,7 @@ fn assess(bridge: Bridge, members: [Truck], axles: [List<Axle>]) -> List<Crossin
     every fleet: List<Vehicle> {
       if groups.fit(fleet, bridge, members)
           and every i, vehicle in fleet { vehicle.axles == axles[i] } {
-        crossings.are_all(result, bridge.line, fleet)
+        crossings.are_all(result, bridge.road, fleet)
       }
     }
   }
@@ -261,7 +261,7 @@ fn assess(bridge: Bridge, members: [Truck], axles: [List<Axle>]) -> List<Crossin
     }
   }
 
-  found = crossings.find(bridge.line, vehicles)
+  found = crossings.find(bridge.road, vehicles)
   prove every bound: i128 {
     if groups.is_bound(bound, bridge, members) {
       every crossing in found { crossing.severity <= bound }

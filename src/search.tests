@@ -1,4 +1,4 @@
-import ./samples { any_time, line_of, morning, simple_span, vehicle }
+import ./samples { any_time, road_of, morning, simple_span, vehicle }
 
 // Runs a search, and returns the list and the ids of the trucks whose axles were fetched.
 fn search(
@@ -18,7 +18,7 @@ fn search(
 
 fn ids(listed: [Crossing]) -> List<Int> { listed.map(crossing => crossing.loads[0].truck.id) }
 
-fn bridge() -> Bridge { Bridge { line: simple_span(), max_length: 20_000 } }
+fn bridge() -> Bridge { Bridge { road: simple_span(), max_length: 20_000 } }
 
 test "a short truck beats a heavier long one, and a light one isn't fetched" {
   vehicles = [
@@ -81,7 +81,7 @@ test "it lists what fetching every truck would, and fetches only what could rank
   ends: (Small, Small)?,
 ) {
   if heights.all(height => height == 0) { return }
-  line = line_of(List.filled_by(3, i => (i * 10_000, heights[i] * 1_000_000)))
+  road = road_of(List.filled_by(3, i => (i * 10_000, heights[i] * 1_000_000)))
   var vehicles = List<Vehicle>(), after = 0s
   for id, sketch in sketches {
     after += 300ms * sketch.delay * sketch.delay
@@ -89,7 +89,7 @@ test "it lists what fetching every truck would, and fetches only what could rank
     vehicles.push(vehicle(id, after, axles, speed: 25_000 * sketch.speed))
   }
 
-  site = Bridge { line, max_length: 20_000 }
+  site = Bridge { road, max_length: 20_000 }
   dates = if ends is some((start, length)) {
     Period { first: morning + 1200ms * start, last: morning + 1200ms * (start + length * length) }
   } else {
@@ -98,7 +98,7 @@ test "it lists what fetching every truck would, and fetches only what could rank
 
   is_inside = vehicles.map(one => dates.first <= one.truck.time <= dates.last)
   (listed, fetched) = search(site, vehicles, room, dates)
-  everything = crossings.find(line, vehicles)
+  everything = crossings.find(road, vehicles)
     .filter(one => one.trucks.any(truck => is_inside[truck.id]))
     .sorted_by(one => (-one.severity, one.moment))
   expect listed == everything.first_items(room)

@@ -1,12 +1,15 @@
 // A recorded truck, and how it moves. Its front axle reaches the bridge at its recorded time, and
 // it keeps its recorded speed.
 import ./periods { Period }
-import ./units { Distance, Length, Speed, Weight }
+import ./units { Distance, LaneNumber, Length, Speed, Weight }
 
 // A speed of 1 m an hour covers a millimeter in this many microseconds.
 pub const micros_per_mm = 3_600_000
 
-pub data Truck { id: Int, time: Moment, speed: Speed, weight: Weight }
+// Unless the lanes are told apart, every truck is taken to be in this one.
+pub const only_lane: LaneNumber = 0
+
+pub data Truck { id: Int, time: Moment, speed: Speed, weight: Weight, lane: LaneNumber = only_lane }
 
 pub spec fn in_order(traffic: [Truck]) -> Bool {
   every i in 1..traffic.size { traffic[i - 1].time <= traffic[i].time }

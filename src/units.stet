@@ -21,6 +21,9 @@ pub type Weight = Int where 1 <= it <= 1_000_000_000
 // it's at each position.
 pub type Speed = Int where 1 <= it <= 3_600_000
 
+// As the station numbers its lanes.
+pub type LaneNumber = Int where 0 <= it <= 99
+
 // A Weight times an Ordinate, or a sum of those.
 pub type Effect = i128
 

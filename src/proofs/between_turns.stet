@@ -4,24 +4,24 @@
 part of turning
 
 // If an axle is on the bridge, then it has a turning moment on each side of this one.
-proof fn turns_are_enough(limit: Int, line: Line, vehicles: [Vehicle], moment: Moment) {
-  require limit >= 0 and tops_every_turn(limit, line, vehicles)
-  claim is_within(limit, line, vehicles, moment)
+proof fn turns_are_enough(limit: Int, road: Road, vehicles: [Vehicle], moment: Moment) {
+  require limit >= 0 and tops_every_turn(limit, road, vehicles)
+  claim is_within(limit, road, vehicles, moment)
 
-  if size_at(line, vehicles, moment) > limit {
+  if size_at(road, vehicles, moment) > limit {
     prove every vehicle in vehicles {
-      if effects.effect_of(line, vehicle, moment) != 0 { is_within(limit, line, vehicles, moment) }
+      if effects.effect_of(road, vehicle, moment) != 0 { is_within(limit, road, vehicles, moment) }
     } by {
-      if effects.effect_of(line, vehicle, moment) != 0 {
-        front = line.start() + vehicle.truck.traveled(moment)
+      if effects.effect_of(road, vehicle, moment) != 0 {
+        (lane, front) = (road.lane(vehicle.truck.lane), vehicle.truck.traveled(moment))
         prove every axle in vehicle.axles {
-          if line.covers(front - axle.offset) { is_within(limit, line, vehicles, moment) }
+          if lane.covers(front - axle.offset) { is_within(limit, road, vehicles, moment) }
         } by {
-          if line.covers(front - axle.offset) {
-            first = reaches(line, vehicle.truck, axle, line.start())
-            last = reaches(line, vehicle.truck, axle, line.end() + 1)
-            prove is_turning(line, vehicle, first - 1us) and is_turning(line, vehicle, last)
-            close_in(limit, line, vehicles, first - 1us, moment, last)
+          if lane.covers(front - axle.offset) {
+            first = reaches(lane, vehicle.truck, axle, 0)
+            last = reaches(lane, vehicle.truck, axle, lane.length() + 1)
+            prove is_turning(road, vehicle, first - 1us) and is_turning(road, vehicle, last)
+            close_in(limit, road, vehicles, first - 1us, moment, last)
           }
         }
       }
@@ -32,49 +32,49 @@ proof fn turns_are_enough(limit: Int, line: Line, vehicles: [Vehicle], moment: M
 // Narrows two moments that are within the limit, until no turning moment is between them.
 proof fn close_in(
   limit: Int,
-  line: Line,
+  road: Road,
   vehicles: [Vehicle],
   from: Moment,
   moment: Moment,
   to: Moment,
 ) {
-  require tops_every_turn(limit, line, vehicles) and from < moment < to
-  require size_at(line, vehicles, moment) > limit
-  require size_at(line, vehicles, from) <= limit and size_at(line, vehicles, to) <= limit
+  require tops_every_turn(limit, road, vehicles) and from < moment < to
+  require size_at(road, vehicles, moment) > limit
+  require size_at(road, vehicles, from) <= limit and size_at(road, vehicles, to) <= limit
   decreases (to - from).micros()
-  claim is_within(limit, line, vehicles, moment)
+  claim is_within(limit, road, vehicles, moment)
 
-  if any turn: Moment { from < turn < to and size_at(line, vehicles, turn) <= limit } {
+  if any turn: Moment { from < turn < to and size_at(road, vehicles, turn) <= limit } {
     prove every turn: Moment {
-      if from < turn < to and size_at(line, vehicles, turn) <= limit {
-        is_within(limit, line, vehicles, moment)
+      if from < turn < to and size_at(road, vehicles, turn) <= limit {
+        is_within(limit, road, vehicles, moment)
       }
     } by {
-      if from < turn < to and size_at(line, vehicles, turn) <= limit {
+      if from < turn < to and size_at(road, vehicles, turn) <= limit {
         if turn < moment {
-          close_in(limit, line, vehicles, turn, moment, to)
+          close_in(limit, road, vehicles, turn, moment, to)
         } else {
-          close_in(limit, line, vehicles, from, moment, turn)
+          close_in(limit, road, vehicles, from, moment, turn)
         }
       }
     }
   } else {
-    vehicles_are_near_average(line, vehicles, from, moment, to)
+    vehicles_are_near_average(road, vehicles, from, moment, to)
     average_is_no_worse(
       limit,
       (moment - from).micros(),
       (to - moment).micros(),
-      effects.total(line, vehicles, from),
-      effects.total(line, vehicles, moment),
-      effects.total(line, vehicles, to),
-      vehicles.sum(vehicle => slack_of(line, vehicle, moment)),
+      effects.total(road, vehicles, from),
+      effects.total(road, vehicles, moment),
+      effects.total(road, vehicles, to),
+      vehicles.sum(vehicle => slack_of(road, vehicle, moment)),
     )
   }
 }
 
 // The axle has no turning moment between the two.
-spec fn is_steady(line: Line, truck: Truck, axle: Axle, from: Moment, to: Moment) -> Bool {
-  every turn: Moment { not (from < turn < to and turns(line, truck, axle, turn)) }
+spec fn is_steady(lane: Lane, truck: Truck, axle: Axle, from: Moment, to: Moment) -> Bool {
+  every turn: Moment { not (from < turn < to and turns(lane, truck, axle, turn)) }
 }
 
 // A quantity goes from `first` to `middle` in the time `since`, and on to `last` in the time
@@ -106,7 +106,7 @@ proof fn average_is_no_worse(
 }
 
 proof fn vehicles_are_near_average(
-  line: Line,
+  road: Road,
   vehicles: [Vehicle],
   from: Moment,
   moment: Moment,
@@ -114,32 +114,35 @@ proof fn vehicles_are_near_average(
 ) {
   require from < moment < to
   require every vehicle in vehicles {
-    every axle in vehicle.axles { is_steady(line, vehicle.truck, axle, from, to) }
+    every axle in vehicle.axles {
+      is_steady(road.lane(vehicle.truck.lane), vehicle.truck, axle, from, to)
+    }
   }
 
   claim is_near_average(
     (moment - from).micros(),
     (to - moment).micros(),
-    effects.total(line, vehicles, from),
-    effects.total(line, vehicles, moment),
-    effects.total(line, vehicles, to),
-    vehicles.sum(vehicle => slack_of(line, vehicle, moment)),
+    effects.total(road, vehicles, from),
+    effects.total(road, vehicles, moment),
+    effects.total(road, vehicles, to),
+    vehicles.sum(vehicle => slack_of(road, vehicle, moment)),
   )
 
   if vehicles.last() is some(last) {
-    vehicles_are_near_average(line, vehicles[..vehicles.size - 1], from, moment, to)
+    vehicles_are_near_average(road, vehicles[..vehicles.size - 1], from, moment, to)
+    lane = road.lane(last.truck.lane)
     prove every axle in last.axles {
-      is_axle_near_average(line, last.truck, axle, from, moment, to)
+      is_axle_near_average(lane, last.truck, axle, from, moment, to)
     } by {
-      axle_is_near_average(line, last.truck, axle, from, moment, to)
+      axle_is_near_average(lane, last.truck, axle, from, moment, to)
     }
 
-    axles_are_near_average(line, last.truck, last.axles, from, moment, to)
+    axles_are_near_average(lane, last.truck, last.axles, from, moment, to)
   }
 }
 
 spec fn is_axle_near_average(
-  line: Line,
+  lane: Lane,
   truck: Truck,
   axle: Axle,
   from: Moment,
@@ -149,15 +152,15 @@ spec fn is_axle_near_average(
   is_near_average(
     (moment - from).micros(),
     (to - moment).micros(),
-    line.at(line.start() + truck.traveled(from) - axle.offset),
-    line.at(line.start() + truck.traveled(moment) - axle.offset),
-    line.at(line.start() + truck.traveled(to) - axle.offset),
-    axle_slack(line, line.start() + truck.traveled(moment) - axle.offset),
+    lane.at(truck.traveled(from) - axle.offset),
+    lane.at(truck.traveled(moment) - axle.offset),
+    lane.at(truck.traveled(to) - axle.offset),
+    axle_slack(lane, truck.traveled(moment) - axle.offset),
   )
 }
 
 proof fn axles_are_near_average(
-  line: Line,
+  lane: Lane,
   truck: Truck,
   axles: [Axle],
   from: Moment,
@@ -165,30 +168,30 @@ proof fn axles_are_near_average(
   to: Moment,
 ) {
   require from < moment < to
-  require every axle in axles { is_axle_near_average(line, truck, axle, from, moment, to) }
+  require every axle in axles { is_axle_near_average(lane, truck, axle, from, moment, to) }
 
-  spec first = line.start() + truck.traveled(from)
-  spec middle = line.start() + truck.traveled(moment)
-  spec last = line.start() + truck.traveled(to)
+  spec first = truck.traveled(from)
+  spec middle = truck.traveled(moment)
+  spec last = truck.traveled(to)
   claim is_near_average(
     (moment - from).micros(),
     (to - moment).micros(),
-    axles.sum(axle => axle.weight * line.at(first - axle.offset)),
-    axles.sum(axle => axle.weight * line.at(middle - axle.offset)),
-    axles.sum(axle => axle.weight * line.at(last - axle.offset)),
-    axles.sum(axle => axle.weight * axle_slack(line, middle - axle.offset)),
+    axles.sum(axle => axle.weight * lane.at(first - axle.offset)),
+    axles.sum(axle => axle.weight * lane.at(middle - axle.offset)),
+    axles.sum(axle => axle.weight * lane.at(last - axle.offset)),
+    axles.sum(axle => axle.weight * axle_slack(lane, middle - axle.offset)),
   )
 
   if axles.last() is some(rear) {
-    axles_are_near_average(line, truck, axles[..axles.size - 1], from, moment, to)
+    axles_are_near_average(lane, truck, axles[..axles.size - 1], from, moment, to)
     average_scales(
       rear.weight,
       (moment - from).micros(),
       (to - moment).micros(),
-      line.at(first - rear.offset),
-      line.at(middle - rear.offset),
-      line.at(last - rear.offset),
-      axle_slack(line, middle - rear.offset),
+      lane.at(first - rear.offset),
+      lane.at(middle - rear.offset),
+      lane.at(last - rear.offset),
+      axle_slack(lane, middle - rear.offset),
     )
   }
 }
@@ -214,35 +217,35 @@ proof fn average_scales(
 }
 
 proof fn axle_is_near_average(
-  line: Line,
+  lane: Lane,
   truck: Truck,
   axle: Axle,
   from: Moment,
   moment: Moment,
   to: Moment,
 ) {
-  require from < moment < to and is_steady(line, truck, axle, from, to)
-  claim is_axle_near_average(line, truck, axle, from, moment, to)
+  require from < moment < to and is_steady(lane, truck, axle, from, to)
+  claim is_axle_near_average(lane, truck, axle, from, moment, to)
 
-  first = line.start() + truck.traveled(from) - axle.offset
-  middle = line.start() + truck.traveled(moment) - axle.offset
-  last = line.start() + truck.traveled(to) - axle.offset
+  first = truck.traveled(from) - axle.offset
+  middle = truck.traveled(moment) - axle.offset
+  last = truck.traveled(to) - axle.offset
   travel_is_near_average(truck, from, moment, to)
-  if middle < line.start() {
-    prove turns(line, truck, axle, reaches(line, truck, axle, line.start()) - 1us)
-  } else if middle > line.end() {
-    prove turns(line, truck, axle, reaches(line, truck, axle, line.end() + 1))
-  } else if is_jump(line, middle) {
-    prove turns(line, truck, axle, reaches(line, truck, axle, middle))
-    prove turns(line, truck, axle, reaches(line, truck, axle, middle + 1) - 1us)
+  if middle < 0 {
+    prove turns(lane, truck, axle, reaches(lane, truck, axle, 0) - 1us)
+  } else if middle > lane.length() {
+    prove turns(lane, truck, axle, reaches(lane, truck, axle, lane.length() + 1))
+  } else if is_jump(lane, middle) {
+    prove turns(lane, truck, axle, reaches(lane, truck, axle, middle))
+    prove turns(lane, truck, axle, reaches(lane, truck, axle, middle + 1) - 1us)
     prove first == middle and middle == last  // So the axle stays put, and needs no slack.
   } else {
-    next = line.points.find_where(point => point.position > middle) else 0
-    (left, right) = (line.points[next - 1], line.points[next])
-    prove turns(line, truck, axle, reaches(line, truck, axle, left.position))
-    prove turns(line, truck, axle, reaches(line, truck, axle, right.position))
+    next = lane.marks.find_where(mark => mark.distance > middle) else 0
+    (left, right) = (lane.marks[next - 1], lane.marks[next])
+    prove turns(lane, truck, axle, reaches(lane, truck, axle, left.distance))
+    prove turns(lane, truck, axle, reaches(lane, truck, axle, right.distance))
     piece_is_near_average(
-      line,
+      lane,
       next,
       (moment - from).micros(),
       (to - moment).micros(),
@@ -279,7 +282,7 @@ proof fn travel_is_near_average(truck: Truck, from: Moment, moment: Moment, to: 
 }
 
 proof fn piece_is_near_average(
-  line: Line,
+  lane: Lane,
   next: Int,
   since: Int,
   until: Int,
@@ -287,23 +290,23 @@ proof fn piece_is_near_average(
   middle: Int,
   last: Int,
 ) {
-  require 1 <= next < line.points.size and since > 0 and until > 0
-  require line.points[next - 1].position <= first <= middle <= last <= line.points[next].position
-  require middle < line.points[next].position and not is_jump(line, middle)
+  require 1 <= next < lane.marks.size and since > 0 and until > 0
+  require lane.marks[next - 1].distance <= first <= middle <= last <= lane.marks[next].distance
+  require middle < lane.marks[next].distance and not is_jump(lane, middle)
   require is_near_average(since, until, first, middle, last, 1)
   claim is_near_average(
     since,
     until,
-    line.at(first),
-    line.at(middle),
-    line.at(last),
-    axle_slack(line, middle),
+    lane.at(first),
+    lane.at(middle),
+    lane.at(last),
+    axle_slack(lane, middle),
   )
 
-  (left, right) = (line.points[next - 1], line.points[next])
-  prove influence.is_straight(left, right, middle, line.at(middle))
-  prove influence.is_straight(left, right, middle + 1, line.at(middle + 1))
-  slope = axle_slack(line, middle) - 2
+  (left, right) = (lane.marks[next - 1], lane.marks[next])
+  prove roads.is_straight(left, right, middle, lane.at(middle))
+  prove roads.is_straight(left, right, middle + 1, lane.at(middle + 1))
+  slope = axle_slack(lane, middle) - 2
   straight_is_near_average(
     left,
     right,
@@ -313,15 +316,15 @@ proof fn piece_is_near_average(
     first,
     middle,
     last,
-    line.at(first),
-    line.at(middle),
-    line.at(last),
+    lane.at(first),
+    lane.at(middle),
+    lane.at(last),
   )
 }
 
 proof fn straight_is_near_average(
-  left: influence.Point,
-  right: influence.Point,
+  left: Mark,
+  right: Mark,
   slope: Int,
   since: Int,
   until: Int,
@@ -333,20 +336,20 @@ proof fn straight_is_near_average(
   at_last: Int,
 ) {
   require since > 0 and until > 0 and is_near_average(since, until, first, middle, last, 1)
-  require influence.is_straight(left, right, first, at_first)
-  require influence.is_straight(left, right, middle, at_middle)
-  require influence.is_straight(left, right, last, at_last)
-  require -(right.position - left.position) * slope
+  require roads.is_straight(left, right, first, at_first)
+  require roads.is_straight(left, right, middle, at_middle)
+  require roads.is_straight(left, right, last, at_last)
+  require -(right.distance - left.distance) * slope
     <= right.ordinate - left.ordinate
-    <= (right.position - left.position) * slope
+    <= (right.distance - left.distance) * slope
   claim is_near_average(since, until, at_first, at_middle, at_last, slope + 2)
 
-  (rise, run) = (right.ordinate - left.ordinate, right.position - left.position)
+  (rise, run) = (right.ordinate - left.ordinate, right.distance - left.distance)
   whole = since + until
   drift = whole * middle - until * first - since * last
-  first_error = run * (at_first - left.ordinate) - rise * (first - left.position)
-  middle_error = run * (at_middle - left.ordinate) - rise * (middle - left.position)
-  last_error = run * (at_last - left.ordinate) - rise * (last - left.position)
+  first_error = run * (at_first - left.ordinate) - rise * (first - left.distance)
+  middle_error = run * (at_middle - left.ordinate) - rise * (middle - left.distance)
+  last_error = run * (at_last - left.ordinate) - rise * (last - left.distance)
 
   // The value is off by the position's drift up the slope, and by the three roundings.
   prove run * (whole * at_middle - until * at_first - since * at_last)

@@ -24,29 +24,29 @@ proof fn no_moment_is_empty(stays: [Period]) {
 // Vehicles that come and go at other times make no difference to a crossing.
 pub proof fn others_change_nothing(
   crossing: Crossing,
-  line: Line,
+  road: Road,
   vehicles: [Vehicle],
   from: Int,
   to: Int,
 ) {
-  require 0 <= from <= to <= vehicles.size and is_true(crossing, line, vehicles[from..to])
+  require 0 <= from <= to <= vehicles.size and is_true(crossing, road, vehicles[from..to])
   require every i, vehicle in vehicles {
-    from <= i < to or not crossing.period.overlaps(effects.stay(line, vehicle))
+    from <= i < to or not crossing.period.overlaps(effects.stay(road, vehicle))
   }
 
-  claim is_true(crossing, line, vehicles)
+  claim is_true(crossing, road, vehicles)
 
   prove vehicles[..from].count(vehicle => crossing.period.has(vehicle.truck.time)) == 0
   prove vehicles[to..].count(vehicle => crossing.period.has(vehicle.truck.time)) == 0
-  prove is_real(crossing, line, vehicles) by {
-    turning.only_those_on_count(line, vehicles, from, to, crossing.moment)
+  prove is_real(crossing, road, vehicles) by {
+    turning.only_those_on_count(road, vehicles, from, to, crossing.moment)
   }
 
   prove every moment: Moment {
-    if crossing.period.has(moment) { turning.is_topped(crossing.severity, line, vehicles, moment) }
+    if crossing.period.has(moment) { turning.is_topped(crossing.severity, road, vehicles, moment) }
   } by {
     if crossing.period.has(moment) {
-      turning.only_those_on_count(line, vehicles, from, to, moment)
+      turning.only_those_on_count(road, vehicles, from, to, moment)
     }
   }
 }

@@ -25,17 +25,17 @@ spec fn are_all_groups(queue: [Group], bridge: Bridge, traffic: [Truck], dates: 
 // These are the vehicles' crossings that have a truck inside the dates, each once.
 spec fn are_all_crossings(
   found: [Crossing],
-  line: Line,
+  road: Road,
   vehicles: [Vehicle],
   dates: Period,
 ) -> Bool {
   crossings.are_apart(found)
     and (every crossing in found {
-      crossings.is_true(crossing, line, vehicles) and has_truck_in(dates, crossing.trucks)
+      crossings.is_true(crossing, road, vehicles) and has_truck_in(dates, crossing.trucks)
     })
     and every vehicle in vehicles {
       if dates.has(vehicle.truck.time) {
-        any crossing in found { crossing.period.contains(effects.stay(line, vehicle)) }
+        any crossing in found { crossing.period.contains(effects.stay(road, vehicle)) }
       }
     }
 }
@@ -48,18 +48,18 @@ spec fn accounts_for(
   offered: [Crossing],
   queue: [Group],
   assessed: Int,
-  line: Line,
+  road: Road,
   fleet: [Vehicle],
   dates: Period,
 ) -> Bool {
   crossings.are_apart(offered)
     and (every crossing in offered {
-      crossings.is_true(crossing, line, fleet) and has_truck_in(dates, crossing.trucks)
+      crossings.is_true(crossing, road, fleet) and has_truck_in(dates, crossing.trucks)
     })
     and every place, group in queue {
       every at, vehicle in fleet {
         if has(group.run, at) {
-          stay = effects.stay(line, vehicle)
+          stay = effects.stay(road, vehicle)
           if place < assessed {
             not dates.has(vehicle.truck.time)
               or any crossing in offered { crossing.period.contains(stay) }
@@ -82,13 +82,13 @@ proof fn group_is_alone(
 ) {
   require groups.fit(fleet, bridge, traffic)
   require groups.is_clear(bridge, traffic, run.from) and groups.is_clear(bridge, traffic, run.to)
-  require has(run, member) and effects.stay(bridge.line, fleet[member]).has(moment)
+  require has(run, member) and effects.stay(bridge.road, fleet[member]).has(moment)
   claim every at, vehicle in fleet {
-    has(run, at) or not effects.stay(bridge.line, vehicle).has(moment)
+    has(run, at) or not effects.stay(bridge.road, vehicle).has(moment)
   }
 
   prove every at, vehicle in fleet {
-    if effects.stay(bridge.line, vehicle).has(moment) {
+    if effects.stay(bridge.road, vehicle).has(moment) {
       bridge.longest_stay(traffic[at]).has(moment)
     }
   }
@@ -103,13 +103,13 @@ proof fn crossing_is_alone(
 ) {
   require groups.fit(fleet, bridge, traffic)
   require groups.is_clear(bridge, traffic, run.from) and groups.is_clear(bridge, traffic, run.to)
-  require crossings.is_true(crossing, bridge.line, fleet[run.from..run.to])
+  require crossings.is_true(crossing, bridge.road, fleet[run.from..run.to])
   claim every at, vehicle in fleet {
-    has(run, at) or not crossing.period.overlaps(effects.stay(bridge.line, vehicle))
+    has(run, at) or not crossing.period.overlaps(effects.stay(bridge.road, vehicle))
   } by {
     moment = max(crossing.period.first, vehicle.truck.time)
     if crossing.period.has(moment) {
-      if fleet[run.from..run.to].find_where(other => effects.stay(bridge.line, other).has(moment))
+      if fleet[run.from..run.to].find_where(other => effects.stay(bridge.road, other).has(moment))
           is some(member) {
         group_is_alone(run, run.from + member, moment, bridge, traffic, fleet)
       }
@@ -129,23 +129,23 @@ proof fn one_more_group(
 ) {
   require 0 <= assessed < queue.size and are_all_groups(queue, bridge, traffic, dates)
   require groups.fit(fleet, bridge, traffic)
-  require accounts_for(offered, queue, assessed, bridge.line, fleet, dates)
+  require accounts_for(offered, queue, assessed, bridge.road, fleet, dates)
   require are_all_crossings(
     found,
-    bridge.line,
+    bridge.road,
     fleet[queue[assessed].run.from..queue[assessed].run.to],
     dates,
   )
-  claim accounts_for(offered + found, queue, assessed + 1, bridge.line, fleet, dates)
+  claim accounts_for(offered + found, queue, assessed + 1, bridge.road, fleet, dates)
 
-  (run, line) = (queue[assessed].run, bridge.line)
+  (run, road) = (queue[assessed].run, bridge.road)
   prove every crossing in found {
-    crossings.is_true(crossing, line, fleet) and every at, vehicle in fleet {
-      has(run, at) or not crossing.period.overlaps(effects.stay(line, vehicle))
+    crossings.is_true(crossing, road, fleet) and every at, vehicle in fleet {
+      has(run, at) or not crossing.period.overlaps(effects.stay(road, vehicle))
     }
   } by {
     crossing_is_alone(crossing, run, bridge, traffic, fleet)
-    crossings.others_change_nothing(crossing, line, fleet, run.from, run.to)
+    crossings.others_change_nothing(crossing, road, fleet, run.from, run.to)
   }
 
   prove every earlier in offered {
@@ -153,7 +153,7 @@ proof fn one_more_group(
   } by {
     moment = max(earlier.period.first, crossing.period.first)
     if crossing.period.has(moment) {
-      prove any vehicle in fleet[run.from..run.to] { effects.stay(line, vehicle).has(moment) }
+      prove any vehicle in fleet[run.from..run.to] { effects.stay(road, vehicle).has(moment) }
     }
   }
 }
@@ -169,22 +169,22 @@ proof fn list_is_right(
 ) {
   require 0 <= assessed <= queue.size and are_all_groups(queue, bridge, traffic, dates)
   require groups.fit(fleet, bridge, traffic) and trucks.in_order(traffic)
-  require accounts_for(ranking.offered, queue, assessed, bridge.line, fleet, dates)
+  require accounts_for(ranking.offered, queue, assessed, bridge.road, fleet, dates)
   require every at in assessed..queue.size { ranking.is_beyond(queue[at].bound) }
-  claim is_right(ranking, bridge.line, fleet, dates)
+  claim is_right(ranking, bridge.road, fleet, dates)
 
-  line = bridge.line
-  prove every moment: Moment { not is_missed(ranking, line, fleet, dates, moment) } by {
+  road = bridge.road
+  prove every moment: Moment { not is_missed(ranking, road, fleet, dates, moment) } by {
     if fleet.find_where(
       vehicle => dates.has(vehicle.truck.time)
-        and is_one_crossing(line, fleet, vehicle.truck.time, moment)
+        and is_one_crossing(road, fleet, vehicle.truck.time, moment)
     ) is some(member) {
       place = queue.find_where(group => has(group.run, member)) else queue.size
       if place < assessed {
         arrival = fleet[member].truck.time
         if ranking.offered.first_where(crossing => crossing.period.has(arrival)) is some(crossing) {
-          crossing_is_not_left(crossing, line, fleet, arrival, moment)
-          prove turning.is_topped(crossing.severity, line, fleet, moment)
+          crossing_is_not_left(crossing, road, fleet, arrival, moment)
+          prove turning.is_topped(crossing.severity, road, fleet, moment)
           prove ranking.listed.has(crossing)
             or (ranking.listed.size == ranking.room
               and every other in ranking.listed { other.severity >= crossing.severity })
@@ -199,21 +199,21 @@ proof fn list_is_right(
 // The bridge empties at each end of a true crossing.
 proof fn crossing_is_not_left(
   crossing: Crossing,
-  line: Line,
+  road: Road,
   fleet: [Vehicle],
   arrival: Moment,
   moment: Moment,
 ) {
-  require crossings.is_whole(crossing, line, fleet) and crossing.period.has(arrival)
-  require is_one_crossing(line, fleet, arrival, moment)
+  require crossings.is_whole(crossing, road, fleet) and crossing.period.has(arrival)
+  require is_one_crossing(road, fleet, arrival, moment)
   claim crossing.period.has(moment)
 
   // To get to a moment outside the crossing, some vehicle would have to be on across one of its
   // ends.
-  prove not is_busy_after(line, fleet, crossing.period.last)
+  prove not is_busy_after(road, fleet, crossing.period.last)
 
   if moment < crossing.period.first {
-    prove not is_busy_after(line, fleet, crossing.period.first - 1us)
+    prove not is_busy_after(road, fleet, crossing.period.first - 1us)
   }
 }
 
@@ -228,19 +228,19 @@ proof fn gap_is_not_crossed(
 ) {
   require groups.fit(fleet, bridge, traffic) and trucks.in_order(traffic)
   require 0 <= at < traffic.size and groups.is_clear(bridge, traffic, at)
-  require is_one_crossing(bridge.line, fleet, one, other)
+  require is_one_crossing(bridge.road, fleet, one, other)
   claim (one < traffic[at].time) == (other < traffic[at].time)
 
   if min(one, other) < traffic[at].time {
     prove every i, vehicle in fleet {
       if i < at {
-        effects.stay(bridge.line, vehicle).last < traffic[at].time
+        effects.stay(bridge.road, vehicle).last < traffic[at].time
       } else {
         traffic[at].time <= vehicle.truck.time
       }
     }
 
-    prove not is_busy_after(bridge.line, fleet, traffic[at].time - 1us)
+    prove not is_busy_after(bridge.road, fleet, traffic[at].time - 1us)
   }
 }
 
@@ -254,9 +254,9 @@ proof fn group_is_not_left(
 ) {
   require groups.fit(fleet, bridge, traffic) and trucks.in_order(traffic)
   require groups.is_clear(bridge, traffic, run.from) and groups.is_clear(bridge, traffic, run.to)
-  require has(run, member) and is_one_crossing(bridge.line, fleet, fleet[member].truck.time, moment)
+  require has(run, member) and is_one_crossing(bridge.road, fleet, fleet[member].truck.time, moment)
   claim every at, vehicle in fleet {
-    has(run, at) or not effects.stay(bridge.line, vehicle).has(moment)
+    has(run, at) or not effects.stay(bridge.road, vehicle).has(moment)
   }
 
   arrival = fleet[member].truck.time
@@ -281,13 +281,13 @@ proof fn skipped_group_is_mild(
     and groups.is_clear(bridge, traffic, group.run.to)
   require groups.is_bound(group.bound, bridge, traffic[group.run.from..group.run.to])
   require has(group.run, member)
-    and is_one_crossing(bridge.line, fleet, fleet[member].truck.time, moment)
-  claim turning.size_at(bridge.line, fleet, moment) <= group.bound
-  claim turning.is_topped(group.bound, bridge.line, fleet, moment)
+    and is_one_crossing(bridge.road, fleet, fleet[member].truck.time, moment)
+  claim turning.size_at(bridge.road, fleet, moment) <= group.bound
+  claim turning.is_topped(group.bound, bridge.road, fleet, moment)
 
   run = group.run
   group_is_not_left(run, member, moment, bridge, traffic, fleet)
-  turning.only_those_on_count(bridge.line, fleet, run.from, run.to, moment)
+  turning.only_those_on_count(bridge.road, fleet, run.from, run.to, moment)
   groups.bound_is_safe(
     bridge,
     traffic[run.from..run.to],
@@ -295,5 +295,5 @@ proof fn skipped_group_is_mild(
     fleet[run.from..run.to],
     moment,
   )
-  prove every vehicle in fleet { turning.slack_of(bridge.line, vehicle, moment) >= 0 }
+  prove every vehicle in fleet { turning.slack_of(bridge.road, vehicle, moment) >= 0 }
 }
