@@ -102,18 +102,42 @@ test "the heavy truck of a long convoy is found, wherever it comes" {
 
 type Small = Int where 0 <= it <= 7
 type Height = Int where -3 <= it <= 3
-data Sketch { delay: Small, slowness: Small, front: Small, spacing: Small, rear: Small }
+
+data Sketch {
+  delay: Small,
+  slowness: Small,
+  front: Small,
+  spacing: Small,
+  rear: Small,
+  is_down: Bool,
+}
 
 const point_spacing = 64
 
+// The heights of lane 1, which goes up, and of lane 2, which goes down.
+data Heights { up: List<Height>, down: List<Height> }
+
+// Returns none if every height is 0.
+fn Heights.road(self, start: Int) -> Road? {
+  if (@up + @down).all(height => height == 0) { return none }
+  two_way(rows_of(@up, start), rows_of(@down, start))
+}
+
+fn rows_of(heights: [Height], start: Int) -> List<(Int, Int)> {
+  List.filled_by(heights.size, i => (start + i * point_spacing, heights[i] * 1_000_000))
+}
+
 // These numbers are exact in floats, since the spacing is a power of 2.
-fn model_effect(heights: [Height], vehicles: [Vehicle], moment: Moment) -> F64 {
+fn model_effect(lanes: Heights, vehicles: [Vehicle], moment: Moment) -> F64 {
   var total = 0.0
   for each_vehicle in vehicles {
     micros = F64((moment - each_vehicle.truck.time).micros())
+    is_down = each_vehicle.truck.lane == 2
+    heights = if is_down { lanes.down[..] } else { lanes.up[..] }
     for axle in each_vehicle.axles {
-      x = (micros * F64(each_vehicle.truck.speed) / 3.6e6 - F64(axle.offset)).floor()
+      come = (micros * F64(each_vehicle.truck.speed) / 3.6e6 - F64(axle.offset)).floor()
         / F64(point_spacing)
+      x = if is_down { F64(heights.size - 1) - come } else { come }
       if x < 0.0 or x > F64(heights.size - 1) { continue }
       left = x.floor().to_int() else panic("it's on the bridge")
       for i in left..min(left + 2, heights.size) {
@@ -125,14 +149,19 @@ fn model_effect(heights: [Height], vehicles: [Vehicle], moment: Moment) -> F64 {
   total
 }
 
-test "no moment is worse than the one that's found" (heights: [Height; 4], sketches: [Sketch; 4]) {
-  if heights.all(height => height == 0) { return }
-  road = road_of(List.filled_by(4, i => (i * point_spacing - 20, heights[i] * 1_000_000)))
+test "no moment is worse than the one that's found" (
+  up: [Height; 4],
+  down: [Height; 4],
+  sketches: [Sketch; 4],
+) {
+  heights = Heights { up: copy up[..], down: copy down[..] }
+  road = heights.road(-20) else return
   var vehicles = List<Vehicle>(), after = 0s
   for id, sketch in sketches {
     after += 41us * sketch.delay
     axles = [(0, 1 + sketch.front), (1 + 13 * sketch.spacing, 1 + sketch.rear)]
-    vehicles.push(vehicle(id, after, axles, speed: 3_600_000 - 400_000 * sketch.slowness))
+    (speed, lane) = (3_600_000 - 400_000 * sketch.slowness, if sketch.is_down { 2 } else { 1 })
+    vehicles.push(vehicle(id, after, axles, speed, lane))
   }
 
   found = find(road, vehicles)
@@ -159,11 +188,12 @@ test "no moment is worse for a lone truck of many axles, on a line of many rows"
   seed: u64,
   axle_count: AxleCount,
   row_count: RowCount,
+  is_down: Bool,
 ) {
   var rng = random.new(seed)
-  heights = List.filled_by(row_count, _ => Height(rng.below(7) - 3))
-  if heights.all(height => height == 0) { return }
-  road = road_of(List.filled_by(row_count, i => (i * point_spacing, heights[i] * 1_000_000)))
+  up = List.filled_by(row_count, _ => Height(rng.below(7) - 3))
+  heights = Heights { up, down: List.filled_by(row_count, _ => Height(rng.below(7) - 3)) }
+  road = heights.road(0) else return
 
   var axles = List<(Int, Int)>(), offset = 0
   for _ in 0..axle_count {
@@ -171,7 +201,7 @@ test "no moment is worse for a lone truck of many axles, on a line of many rows"
     offset += rng.below(300)
   }
 
-  alone = [vehicle(1, 0s, axles, speed: 3_600_000)]
+  alone = [vehicle(1, 0s, axles, speed: 3_600_000, lane: if is_down { 2 } else { 1 })]
   [crossing] = find(road, alone) else panic("one")
   expect F64(Int(crossing.effect)) / 1e6 == model_effect(heights, alone, crossing.moment)
 

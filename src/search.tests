@@ -1,4 +1,4 @@
-import ./samples { any_time, road_of, morning, simple_span, vehicle }
+import ./samples { any_time, morning, simple_span, two_way, vehicle }
 
 // Runs a search, and returns the list and the ids of the trucks whose axles were fetched.
 fn search(
@@ -72,21 +72,27 @@ test "it isn't enough for a truck to be still on the bridge when the dates begin
 type Small = Int where 0 <= it <= 5
 type Height = Int where -2 <= it <= 4
 type Few = Int where 1 <= it <= 4
-data Sketch { delay: Small, speed: Few, front: Few, spacing: Small, rear: Few }
+data Sketch { delay: Small, speed: Few, front: Few, spacing: Small, rear: Few, is_down: Bool }
+
+fn rows_of(heights: [Height]) -> List<(Int, Int)> {
+  List.filled_by(heights.size, i => (i * 10_000, heights[i] * 1_000_000))
+}
 
 test "it lists what fetching every truck would, and fetches only what could rank" (
-  heights: [Height; 3],
+  up: [Height; 3],
+  down: [Height; 3],
   sketches: List<Sketch>,
   room: Few,
   ends: (Small, Small)?,
 ) {
-  if heights.all(height => height == 0) { return }
-  road = road_of(List.filled_by(3, i => (i * 10_000, heights[i] * 1_000_000)))
+  if up == [0, 0, 0] and down == [0, 0, 0] { return }
+  road = two_way(rows_of(up), rows_of(down))
   var vehicles = List<Vehicle>(), after = 0s
   for id, sketch in sketches {
     after += 300ms * sketch.delay * sketch.delay
     axles = [(0, sketch.front * 1_000), (sketch.spacing * 4_000, sketch.rear * 1_000)]
-    vehicles.push(vehicle(id, after, axles, speed: 25_000 * sketch.speed))
+    lane = if sketch.is_down { 2 } else { 1 }
+    vehicles.push(vehicle(id, after, axles, 25_000 * sketch.speed, lane))
   }
 
   site = Bridge { road, max_length: 20_000 }
