@@ -1,0 +1,15 @@
+test "lanes may be named in any order, and are kept in rising order" {
+  expect Plan.read("99:down,3:off,0:up,10:up")?.text() == "0:up,3:off,10:up,99:down"
+  expect Plan.read("07:down")?.text() == "7:down"
+}
+
+test "each lane is named once, and at least one isn't off" {
+  text = each("1:up,2:down,1:down", "1:up,1:up", "1:off,01:up", "1:off", "1:off,2:off", "")
+  expect Plan.read(text) is none
+}
+
+test "anything but a number from 0 to 99, a colon and a course is refused" {
+  number = each("100", "-1", "-0", "+1", "1.0", "", " 1", "one", "18446744073709551617")
+  expect Plan.read("5:up,{number}:up") is none
+  expect Plan.read(each("1", "1:", "1:UP", "1:left", "1:up:up", "1:up ", "1:up,", ",1:up")) is none
+}
