@@ -1,7 +1,8 @@
 // The influence line: how much a load at each position bends the beam.
 import csv
 import error
-import ./units { Length, Ordinate, Position }
+import system
+import ./units { LaneNumber, Length, Ordinate, Position }
 
 pub data Point { position: Position, ordinate: Ordinate }
 
@@ -74,18 +75,62 @@ data Row is csv.Csv { position_m: F64, knm_per_kn: F64 }
 
 pub fn parse(text: Str) -> Line {
   rows = csv.decode<Row>(text, ',', csv.RecordOptions { trim_cells: true })
-  Line(
-    rows.map(
-      row => row.point() else fail error.other(
-        "the row at {row.position_m} m is out of range: a position may be up to 100,000 m from 0, and a value up to 1,000"
-      )
-    )
+  Line(rows.map(row => point_of(row.position_m, row.knm_per_kn)))
+}
+
+// Returns the line of each of these lanes, from a column such as `lane_2`.
+pub fn parse_lanes(text: Str, numbers: [LaneNumber]) -> Map<LaneNumber, Line> {
+  var reader = csv.named_reader(text, ',')
+  columns = find_columns(reader.names, ["position_m"] + numbers.map(number => "lane_{number}"))
+  var points = List.filled(numbers.size, List<Point>())
+  while reader.next() {
+    // A spreadsheet saves a blank row as commas.
+    if reader.row.all(cell => cell.is_empty()) { continue }
+
+    position_m = number_in(reader, columns[0])
+    for at, column in columns[1..] {
+      points[at].push(point_of(position_m, number_in(reader, column)))
+    }
+  }
+
+  var lines = Map<LaneNumber, Line>()
+  for at, number in numbers { lines[number] = Line(points[at]) }
+  lines
+}
+
+// Returns where each of the wanted columns is in the header.
+fn find_columns(header: [Text], wanted: [Text]) -> List<Int> {
+  names = header.map(name => copy name.trim())
+  missing = wanted.filter(name => not names.has(name))
+  if not missing.is_empty() {
+    fail error.other("it has no column named {system.unquoted_line(missing.join(" or "))}")
+  }
+
+  wanted.map(name => {
+    if names.count(other => other == name) > 1 {
+      fail error.other("it has two columns named {system.unquoted_line(name)}")
+    }
+
+    names.find(name) else panic("none is missing")
+  })
+}
+
+fn number_in(reader: csv.Reader, column: Int) -> F64 {
+  reader.row[column].trim().to_float() else {
+    name = system.unquoted_line(reader.names[column].trim())
+    fail error.other("{name}: must be a number, on line {reader.line}")
+  }
+}
+
+fn point_of(position_m: F64, knm_per_kn: F64) -> Point {
+  point_in_range(position_m, knm_per_kn) else fail error.other(
+    "the row at {position_m} m is out of range: a position may be up to 100,000 m from 0, and a value up to 1,000"
   )
 }
 
-fn Row.point(self) -> Point? {
+fn point_in_range(position_m: F64, knm_per_kn: F64) -> Point? {
   Point {
-    position: try Position.of(try units.scaled(@position_m, 1e3)),
-    ordinate: try Ordinate.of(try units.scaled(@knm_per_kn, 1e6)),
+    position: try Position.of(try units.scaled(position_m, 1e3)),
+    ordinate: try Ordinate.of(try units.scaled(knm_per_kn, 1e6)),
   }
 }

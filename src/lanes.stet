@@ -1,5 +1,6 @@
 // What the engineer says of the station's lanes, as in `1:up,2:down,3:off`.
-import ./roads { Direction }
+import ./influence { Line }
+import ./roads { Direction, Lane, Road }
 import ./units { LaneNumber }
 
 // A lane that's `off` doesn't cross this bridge.
@@ -32,4 +33,29 @@ pub Plan is Shown, FromText {
     if courses.size < named.size or courses.all((_, course) => course is :off) { return none }
     Plan { courses }
   }
+}
+
+// Returns the lanes that cross the bridge, each of which needs a line.
+pub fn Plan.on_bridge(self) -> List<LaneNumber> {
+  @courses.filter_map((number, course) => if course is :off { none } else { number })
+}
+
+pub fn Plan.road(self, lines: Map<LaneNumber, Line>) -> Road {
+  // Each lane on the bridge has its own line, and the direction that was named for it.
+  claim if succeeds {
+    every number, course in @courses {
+      lane = result.lane(number)
+      course is :off
+        or (lines.get(number) == lane.line and (lane.direction is :up) == (course is :up))
+    }
+  }
+
+  var crossing = Map<LaneNumber, Lane>()
+  for number, course in @courses {
+    direction = course.direction else continue
+    line = lines.get(number) else panic("each lane on the bridge has a line")
+    crossing[number] = Lane(line, direction)
+  }
+
+  Road(crossing)
 }
