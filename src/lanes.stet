@@ -35,6 +35,8 @@ pub Plan is Shown, FromText {
   }
 }
 
+pub fn Plan.is_off(self, number: LaneNumber) -> Bool { @courses.get(number) is some(:off) }
+
 // Returns the lanes that cross the bridge, each of which needs a line.
 pub fn Plan.on_bridge(self) -> List<LaneNumber> {
   @courses.filter_map((number, course) => if course is :off { none } else { number })

@@ -163,6 +163,7 @@ fn run(options: Options) -> Text {
 
 fn describe_record(problem: screening.BadRecord) -> Text {
   match problem {
+    :bad_lane(id) => "truck {id} has no usable lane, and isn't in a faulty period"
     :bad_speed(id) => "truck {id} has no usable speed, and isn't in a faulty period"
     :bad_weight(id) => "truck {id} has no usable weight, and isn't in a faulty period"
   }

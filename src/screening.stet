@@ -1,44 +1,78 @@
-// Sets aside the records from faulty periods, and checks the rest.
+// Sets aside the records from faulty periods and from lanes off the bridge, and checks the rest.
 import json { Json }
+import ./lanes { Plan }
 import ./periods { Period }
 import ./trucks { Truck }
-import ./units { Speed, Weight }
+import ./units { LaneNumber, Speed, Weight }
 
 // A truck as the station reports it. Faulty scales may report any number or none, so these are only
-// checked once the record is known to be sound.
-pub data Record is Json { id: Int, time: Moment, speed_kmh: F64?, weight_kg: F64? }
+// checked once the record is known to be sound. `lane` is only read if there's a plan of the lanes,
+// and is none unless it's a number that a plan could name.
+pub data Record {
+  id: Int,
+  time: Moment,
+  speed_kmh: F64?,
+  weight_kg: F64?,
+  lane: LaneNumber? = none,
+}
 
-// `sound` has trucks from outside the dates too, but `faulty_count` is only of those inside them.
-// `unusable` has the times of the records outside them that had no usable speed or weight.
-pub data Screened { sound: List<Truck>, faulty_count: Int, unusable: List<Moment> }
+pub Record is Json { skip lane }
+
+// `sound` has trucks from outside the dates too, but the counts are only of those inside them.
+// `unusable` has the times of the records outside them that had no usable lane, speed or weight.
+pub data Screened {
+  sound: List<Truck>,
+  faulty_count: Int,
+  off_count: Int = 0,
+  unusable: List<Moment>,
+}
 
 // A record inside the dates, and in no faulty period, that can't be right. Each case has the
 // truck's id.
-pub type BadRecord = bad_speed(Int) | bad_weight(Int)
+pub type BadRecord = bad_lane(Int) | bad_speed(Int) | bad_weight(Int)
 
 spec fn is_faulty(faults: [Period], moment: Moment) -> Bool {
   any fault in faults { fault.first <= moment <= fault.last }
 }
 
-// The truck has the record's id and time, its speed in meters an hour and its weight.
-pub spec fn describes(record: Record, truck: Truck) -> Bool {
+spec fn is_off(plan: Plan?, record: Record) -> Bool {
+  plan is some(named) and record.lane is some(number) and named.courses.get(number) is some(:off)
+}
+
+// The lane goes up or down the bridge. With no plan, there's just one.
+pub spec fn is_on_bridge(plan: Plan?, number: LaneNumber) -> Bool {
+  named = plan else return number == trucks.only_lane
+  named.courses.get(number) is some(:up | :down)
+}
+
+// The truck has the record's id, time and lane, its speed in meters an hour and its weight.
+pub spec fn describes(plan: Plan?, record: Record, truck: Truck) -> Bool {
   truck.id == record.id
     and truck.time == record.time
+    and is_on_bridge(plan, truck.lane)
+    and (plan is none or record.lane == truck.lane)
     and (record.speed_kmh is some(kmh) and units.scaled(kmh, 1e3) == Int(truck.speed))
     and (record.weight_kg is some(kg) and units.weight_of(kg) == truck.weight)
 }
 
-spec fn is_usable(record: Record) -> Bool {
-  speed_of(record.speed_kmh) is not none and weight_of(record.weight_kg) is not none
+spec fn is_usable(plan: Plan?, record: Record) -> Bool {
+  (plan is none or (record.lane is some(number) and is_on_bridge(plan, number)))
+    and speed_of(record.speed_kmh) is not none
+    and weight_of(record.weight_kg) is not none
 }
 
-// The record can't be used, and no fault accounts for that.
-spec fn is_spoiled(faults: [Period], record: Record) -> Bool {
-  not is_faulty(faults, record.time) and not is_usable(record)
+// The record can't be used, and neither a fault nor a lane off the bridge accounts for that.
+spec fn is_spoiled(faults: [Period], plan: Plan?, record: Record) -> Bool {
+  not is_faulty(faults, record.time) and not is_off(plan, record) and not is_usable(plan, record)
 }
 
 // Neither list needs to be in order, and the faults may overlap.
-pub fn screen(take records: List<Record>, faults: [Period], dates: Period) -> Screened {
+pub fn screen(
+  take records: List<Record>,
+  faults: [Period],
+  dates: Period,
+  plan: Plan? = none,
+) -> Screened {
   claim if succeeds { trucks.in_order(result.sound) }
 
   // No record from a faulty period goes on to be ranked. Those inside the dates are counted, and
@@ -52,37 +86,53 @@ pub fn screen(take records: List<Record>, faults: [Period], dates: Period) -> Sc
       == (old records).count(record => dates.has(record.time) and is_faulty(faults, record.time))
   }
 
+  // Nor does one from a lane off the bridge. Of those that aren't faulty, just the ones inside the
+  // dates are counted.
   claim if succeeds {
-    result.sound.count(truck => dates.has(truck.time)) + result.faulty_count
+    every truck in result.sound { is_on_bridge(plan, truck.lane) }
+  }
+
+  claim if succeeds {
+    result.off_count == (old records).count(
+      record => dates.has(record.time)
+        and not is_faulty(faults, record.time)
+        and is_off(plan, record)
+    )
+  }
+
+  claim if succeeds {
+    result.sound.count(truck => dates.has(truck.time)) + result.faulty_count + result.off_count
       == (old records).count(record => dates.has(record.time))
   }
 
-  // Each of the others goes on once, with its own id, time, speed and weight.
+  // Each of the others goes on once, with its own id, time, lane, speed and weight.
   claim if succeeds {
     every truck: Truck {
       result.sound.count(other => other == truck) == (old records).count(
-        record => not is_faulty(faults, record.time) and describes(record, truck)
+        record => not is_faulty(faults, record.time) and describes(plan, record, truck)
       )
     }
   }
 
-  // What faulty scales report never stops the run, and nor does a record from outside the dates.
+  // What faulty scales report never stops the run, and nor does a record from a lane off the bridge
+  // or from outside the dates.
   claim succeeds == every record in old records {
-    if dates.has(record.time) { not is_spoiled(faults, record) }
+    if dates.has(record.time) { not is_spoiled(faults, plan, record) }
   }
 
-  // One that's left out for its speed or weight isn't forgotten.
+  // One that's left out for its lane, speed or weight isn't forgotten.
   claim if succeeds {
     every moment: Moment {
       result.unusable.has(moment)
-        == any record in old records { record.time == moment and is_spoiled(faults, record) }
+        == any record in old records { record.time == moment and is_spoiled(faults, plan, record) }
     }
   }
 
   records.sort_by(record => (record.time, record.id))
   by_start = faults.sorted_by(fault => fault.first)
 
-  var sound = List<Truck>(), faulty_count = 0, unusable = List<Moment>(), ended = 0
+  var sound = List<Truck>(), unusable = List<Moment>()
+  var faulty_count = 0, off_count = 0, ended = 0
   for at, record in records {
     invariant every i in 0..ended { at > 0 and by_start[i].last < records[at - 1].time }
     invariant every truck in sound {
@@ -90,21 +140,26 @@ pub fn screen(take records: List<Record>, faults: [Period], dates: Period) -> Sc
     }
 
     invariant every i in 0..at {
-      if dates.has(records[i].time) { not is_spoiled(faults, records[i]) }
+      if dates.has(records[i].time) { not is_spoiled(faults, plan, records[i]) }
     }
 
     invariant faulty_count
       == records[..at].count(done => dates.has(done.time) and is_faulty(faults, done.time))
-    invariant sound.count(truck => dates.has(truck.time)) + faulty_count
+    invariant off_count == records[..at].count(
+      done => dates.has(done.time) and not is_faulty(faults, done.time) and is_off(plan, done)
+    )
+    invariant sound.count(truck => dates.has(truck.time)) + faulty_count + off_count
       == records[..at].count(done => dates.has(done.time))
     invariant every moment: Moment {
-      unusable.has(moment)
-        == any i in 0..at { records[i].time == moment and is_spoiled(faults, records[i]) }
+      unusable.has(moment) == any i in 0..at {
+        records[i].time == moment and is_spoiled(faults, plan, records[i])
+      }
     }
 
     invariant every truck: Truck {
-      sound.count(other => other == truck)
-        == records[..at].count(done => not is_faulty(faults, done.time) and describes(done, truck))
+      sound.count(other => other == truck) == records[..at].count(
+        done => not is_faulty(faults, done.time) and describes(plan, done, truck)
+      )
     }
 
     // If any fault has this record, then so does the first to start of those that haven't ended.
@@ -117,7 +172,12 @@ pub fn screen(take records: List<Record>, faults: [Period], dates: Period) -> Sc
       continue
     }
 
-    truck = record.truck() catch problem {
+    if plan is some(named) and record.lane is some(number) and named.is_off(number) {
+      if dates.has(record.time) { off_count += 1 }
+      continue
+    }
+
+    truck = record.truck(plan) catch problem {
       if dates.has(record.time) { fail problem }
       unusable.push(record.time)
       continue
@@ -126,18 +186,25 @@ pub fn screen(take records: List<Record>, faults: [Period], dates: Period) -> Sc
     sound.push(truck)
   }
 
-  Screened { sound, faulty_count, unusable }
+  Screened { sound, faulty_count, off_count, unusable }
 }
 
-fn Record.truck(self) -> Truck {
-  claim succeeds == is_usable(self)
+fn Record.truck(self, plan: Plan?) -> Truck {
+  claim succeeds == is_usable(plan, self)
   claim if succeeds {
-    every truck: Truck { describes(self, truck) == (truck == result) }
+    every truck: Truck { describes(plan, self, truck) == (truck == result) }
   }
 
+  lane = lane_of(@lane, plan) else fail BadRecord.bad_lane(@id)
   speed = speed_of(@speed_kmh) else fail BadRecord.bad_speed(@id)
   weight = weight_of(@weight_kg) else fail BadRecord.bad_weight(@id)
-  Truck { id: @id, time: @time, speed, weight }
+  Truck { id: @id, time: @time, speed, weight, lane }
+}
+
+// Returns none unless the lane crosses the bridge.
+fn lane_of(recorded: LaneNumber?, plan: Plan?) -> LaneNumber? {
+  named = plan else return trucks.only_lane
+  if (try named.courses.get(try recorded)) is :off { none } else { recorded }
 }
 
 fn speed_of(kmh: F64?) -> Speed? { Speed.of(try units.scaled(try kmh, 1e3)) }

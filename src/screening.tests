@@ -45,6 +45,34 @@ test "outside the dates, an unusable record is left out, and a faulty one isn't 
   expect screen([Record { ..record(second), speed_kmh, weight_kg }], [], dates) fails _
 }
 
+fn plan() -> Plan { Plan.read("1:up,2:down,3:off") else panic("it's a plan") }
+
+test "a truck keeps its lane if there's a plan, and is in the only lane if there's none" {
+  sent = [Record { ..record(1), lane: 2 }, Record { ..record(2), lane: 1 }]
+  expect screen(sent, [], any_time, plan()).sound.map(truck => Int(truck.lane)) == [2, 1]
+  expect screen(sent, [], any_time).sound == screen([record(1), record(2)], [], any_time).sound
+}
+
+test "the first rule that fits a record applies: a fault, an unusable lane, then an off lane" {
+  lane: LaneNumber? = each(some(0), some(2), some(3), some(7), none)
+  odd = [Record { id: 3, time: record(3).time, speed_kmh: none, weight_kg: none, lane }]
+  (nothing, later) = (Screened { sound: [], faulty_count: 0, unusable: [] }, fault(4, 9))
+  expect screen(odd, [fault(3, 3)], any_time, plan()) == Screened { ..nothing, faulty_count: 1 }
+
+  if lane == 3 {
+    expect screen(odd, [], any_time, plan()) == Screened { ..nothing, off_count: 1 }
+    expect screen(odd, [], later, plan()) == nothing
+    return
+  }
+
+  expect screen(odd, [], later, plan()) == Screened { ..nothing, unusable: [record(3).time] }
+  if lane == 2 {
+    expect screen(odd, [], any_time, plan()) fails :bad_speed(3)
+  } else {
+    expect screen(odd, [], any_time, plan()) fails :bad_lane(3)
+  }
+}
+
 type Second = Int where 0 <= it <= 12
 
 test "it keeps just the records that are in no fault" (
