@@ -39,6 +39,61 @@ test "two records of one truck are refused if they differ in speed or weight" {
   with Http = edit http { expect records(api(), day) fails error.Error { .. } }
 }
 
+// Sends truck 1 once for each of these lanes, where "" leaves the field out, and returns its lane.
+fn lane_from(sent: [Str], with_lanes: Bool = true) -> LaneNumber? {
+  items = sent.map(lane => {
+    field = if lane.is_empty() { "" } else { "\"lane\": {lane}, " }
+    "\{{field}\"id\": 1, \"time\": \"{day.first}\", \"speed_kmh\": 80, \"other\": []\}"
+  })
+
+  var http = web.FakeHttp {
+    replies: [web.reply(200, json.object().raw_list("items", items).finish())],
+  }
+
+  [record] = (with Http = edit http { records(api(), day, with_lanes) }) else panic("one")
+  expect record
+    == Record { id: 1, time: day.first, speed_kmh: 80.0, weight_kg: none, lane: record.lane }
+  record.lane
+}
+
+fn odd_lanes() -> List<Text> {
+  deep = "[".repeat(500) + "]".repeat(500)
+  [
+    "",
+    "-1",
+    "100",
+    "2.5",
+    "2.000000000000000000001",
+    "1e-400",
+    "1e999",
+    `"2"`,
+    `"\ud800"`,
+    "true",
+    "[2]",
+    `{"a": 1, "a": 2}`,
+    deep,
+  ]
+}
+
+test "a lane is read if it's exactly a whole number from 0 to 99, and may be anything else" {
+  expect lane_from(["2", "2.0", "20e-1"]) == 2 and lane_from(["0"]) == 0 and lane_from(["99"]) == 99
+  expect lane_from(["", "null"]) is none
+  for lane in odd_lanes() { expect lane_from([lane, lane]) is none }
+}
+
+test "two records of one truck are refused if their lanes differ, usable or not" {
+  choices = odd_lanes() + ["1", "2"]
+  (one, other) = (each(0..15), each(0..15))
+  if one != other {
+    expect lane_from([choices[one], choices[other]]) fails error.Error { .. }
+  }
+}
+
+test "without a plan of the lanes, it doesn't matter what a record's lane holds" {
+  choices = odd_lanes() + ["1", `1, "lane": 2`]
+  expect lane_from(choices.map(lane => lane[..]), with_lanes: false) is none
+}
+
 test "records from outside the window are left out" {
   expect ids_from([[(1, -1), (2, 0), (3, 23), (4, 24)]]) == [2, 3]
 }
