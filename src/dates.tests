@@ -1,9 +1,9 @@
 // These tests run the real main on traffic at the ends of the dates.
 import json
-import time
 import server/scenarios { FakeResponse, PeerRequest, Peers, peer_address, run_command }
 import ./main as command
 import ./crossings { Crossing }
+import ./end_to_end { asked, faulty_warning, figure, headlines, outside_warning, page_of }
 import ./periods { Period }
 import ./samples { road_of, morning, vehicle }
 import ./screening { Record }
@@ -59,18 +59,6 @@ Servers is Peers {
 
 with Peers = Servers {}
 
-fn asked(request: PeerRequest, name: Str) -> Moment {
-  time.parse(request.query.get(name) else "") else panic("{name} isn't an RFC 3339 time")
-}
-
-fn page_of(items: [Text], request: PeerRequest) -> FakeResponse {
-  at = (request.query.get("cursor") else "0").to_int() else panic("the cursor was changed")
-  next = if at + 1 < items.size { "{at + 1}" } else { "" }
-  FakeResponse {
-    body: json.object().raw_list("items", items[at..].first_items(1)).put("next", next).finish(),
-  }
-}
-
 // Returns the report for a span of 30 m.
 fn report_for(options: Str) -> Text {
   variables: [Str] = [
@@ -113,18 +101,6 @@ test "two trucks that share the bridge across midnight are on both days' lists" 
 
     """
   expect Peers.fetched.sorted() == [2, 3]
-}
-
-const faulty_warning = "   Warning: a truck from a faulty period may have been on the bridge too."
-
-const outside_warning =
-  "   Warning: a truck from outside these dates may have been on the bridge too."
-
-// Returns the lines after the heading, apart from the tables of axles.
-fn headlines(report: Str) -> List<Text> {
-  report.lines()
-    .filter(line => ["in a crossing of", "Warning", "Note"].any(words => line.contains(words)))
-    .map(line => copy line)
 }
 
 fn chain() -> List<Record> {
@@ -258,12 +234,6 @@ fn crossings_of(records: [Record]) -> List<Crossing> {
 
   road = road_of([(0, 0), (15_000, 7_500_000), (30_000, 0)])
   crossings.find(road, vehicles).sorted_by(crossing => (-crossing.severity, crossing.moment))
-}
-
-// Returns the number after `label`.
-fn figure(text: Str, label: Str) -> F64 {
-  rest = text.cut_text(label).1 else panic("there's no {label}")
-  (rest.words().first() else "").replace(",", "").to_float() else panic("{label} has no number")
 }
 
 test "wherever the dates fall, the list has the worst whole crossings with a truck in them" (
