@@ -33,7 +33,7 @@ None.
   side in one lane. Their effects add with their signs, and crossings are ranked by the size of the
   sum. A truck's travel is rounded down to whole millimeters in both directions.
 - `--lanes` takes digits, a colon and `up`, `down` or `off`, with commas between and no spaces. `07`
-  is lane 7, and its column is `lane_7`.
+  is lane 7, and its column is `lane_7`. Like any option, if it's given twice the last one counts.
 - Each lane's column needs a number in every row. They may all be 0, unless every lane's are.
 - A record's `lane` goes by its exact value, so `2.0` is lane 2, and `"2"` and `2.5` are unusable.
 - Rules 1 and 2 suppose that no truck is longer than `--max-length`. A longer one stops the run if

@@ -1,4 +1,4 @@
-// heaviest-crossings LINE --from TIME --before TIME [--top N] [--max-length METERS]
+// heaviest-crossings LINE --from TIME --before TIME [--top N] [--max-length METERS] [--lanes LANES]
 //
 // STATION_URL and FAULTS_URL say where the two servers are. README.md describes what they send.
 import cli
@@ -11,6 +11,7 @@ import web
 import ./fault_log
 import ./groups { Bridge }
 import ./influence
+import ./lanes { Plan }
 import ./periods { Period }
 import ./ranking { Room }
 import ./report
@@ -29,13 +30,15 @@ data Options {
   before: Time,             // and from before this one
   top: Room = 10,           // how many crossings to list
   max_length: Meters = 50,  // the furthest that any truck's last axle is from its first
+  lanes: Plan?,             // as in 1:up,2:down,3:off, for which LINE has lane_1 and lane_2
 } where from.moment < before.moment, "--from has to be earlier than --before"
 
 Options is cli.Cli {
   line as "LINE",
   from as "--from TIME",
   before as "--before TIME",
-  max_length as "--max-length METERS"
+  max_length as "--max-length METERS",
+  lanes as "--lanes LANES"
 }
 
 type Thousandths = Decimal(3)
@@ -67,8 +70,14 @@ fn connect() -> (web.Client, web.Client) {
   (service.client(station_url), service.client(faults_url))
 }
 
-fn read_road(file: cli.File) -> Road {
-  roads.one_lane(influence.parse(io.read_text(file.path()))) catch e {
+fn read_road(file: cli.File, plan: Plan?) -> Road {
+  {
+    text = io.read_text(file.path())
+    match plan {
+      some(named) => named.road(influence.parse_lanes(text, named.on_bridge()))
+      none => roads.one_lane(influence.parse(text))
+    }
+  } catch e {
     fail Failure.bad_setup("can't read the influence line: {e}")
   }
 }
@@ -81,19 +90,24 @@ fn window_around(dates: Period) -> Period {
 
 fn run(options: Options) -> Text {
   // The trucks are read from an hour before the dates until an hour after them.
-  claim before station.records(_, asked) {
+  claim before station.records(_, asked, _) {
     asked.first == options.from.moment - 1h and asked.last + 1us == options.before.moment + 1h
   }
+
+  // Their lanes are read just if the engineer named any, and those names give the road too.
+  claim before station.records(_, _, with_lanes) { with_lanes == (options.lanes is not none) }
+  claim before read_road(_, plan) { identical(plan, options.lanes) }
 
   // The faults are asked for once all the trucks are in, and for the same window, so they include
   // one that was logged while the pages were read.
   claim before fault_log.faults(_, asked) { last station.records(window: asked) returned _ }
   claim station.records.calls.size <= 1
 
-  // Just those records are screened, against just those faults.
-  claim before screening.screen(given, against, inside) {
+  // Just those records are screened, against just those faults and those lanes.
+  claim before screening.screen(given, against, inside, plan) {
     (last station.records returned all_read and identical(all_read, given))
       and (last fault_log.faults returned logged and logged == against)
+      and identical(plan, options.lanes)
       and are_asked_for(inside, options)
   }
 
@@ -127,12 +141,16 @@ fn run(options: Options) -> Text {
   claim if succeeds { last report.write returned text and text == result }
   claim never uses Stdout
 
-  bridge = Bridge { road: read_road(options.line), max_length: options.max_length.units }
+  bridge = Bridge {
+    road: read_road(options.line, options.lanes),
+    max_length: options.max_length.units,
+  }
+
   dates = Period { first: options.from.moment, last: options.before.moment - 1us }
   window = window_around(dates)
   (station_api, faults_api) = connect() catch e { fail Failure.bad_setup("{e}") }
 
-  records = station.records(station_api, window) catch e {
+  records = station.records(station_api, window, with_lanes: options.lanes is not none) catch e {
     fail Failure.bad_source("can't get the trucks: {e.operator_message()}")
   }
 
@@ -140,7 +158,7 @@ fn run(options: Options) -> Text {
     fail Failure.bad_source("can't get the faulty periods: {e.operator_message()}")
   }
 
-  screened = screening.screen(records, faults, dates) catch e {
+  screened = screening.screen(records, faults, dates, options.lanes) catch e {
     fail Failure.bad_source(describe_record(e))
   }
 
@@ -157,7 +175,7 @@ fn run(options: Options) -> Text {
     })
   }
 
-  survey = report.Survey { bridge, dates, window, faults, screened }
+  survey = report.Survey { bridge, dates, window, faults, screened, plan: options.lanes }
   report.write(survey, outcome)
 }
 

@@ -3,6 +3,7 @@ import unicode
 import ./crossings { Crossing }
 import ./effects { Load }
 import ./groups { Bridge, Group }
+import ./lanes { Plan }
 import ./periods { Period }
 import ./screening { Screened }
 import ./search { Outcome }
@@ -19,6 +20,7 @@ pub data Survey {
   window: Period,
   faults: List<Period>,
   screened: Screened,
+  plan: Plan? = none,
 }
 
 pub fn write(survey: Survey, outcome: Outcome) -> Text {
@@ -36,14 +38,17 @@ pub fn write(survey: Survey, outcome: Outcome) -> Text {
       )
     }
 
-    for line in load_table(crossing.loads).lines() { text.add("   {line}\n") }
+    for line in load_table(crossing.loads, with_lanes: survey.plan is not none).lines() {
+      text.add("   {line}\n")
+    }
   }
 
   text
 }
 
 fn summary(survey: Survey, outcome: Outcome) -> Text {
-  record_count = trucks.count_in(survey.dates, survey.screened.sound) + survey.screened.faulty_count
+  Screened { sound, faulty_count, off_count, .. } = survey.screened
+  record_count = trucks.count_in(survey.dates, sound) + faulty_count + off_count
   (assessed, skipped) = (outcome.groups[..outcome.assessed], outcome.groups[outcome.assessed..])
   highest = if skipped.first() is some(group) {
     ", none above {kilonewton_meters(group.bound, :up)} kN·m"
@@ -51,15 +56,23 @@ fn summary(survey: Survey, outcome: Outcome) -> Text {
     ""
   }
 
-  """
-    From {survey.dates.first} to {survey.dates.last + 1us}
-    Records: {record_count.with_commas()}
-    From faulty periods, and not ranked: {survey.screened.faulty_count.with_commas()}
-    Assessed by their axles: {trucks_in_groups(survey, assessed)}
-    Skipped by their bounds: {trucks_in_groups(survey, skipped)}{highest}
-    Longest truck allowed for: {thousandths(survey.bridge.max_length).without_trailing_zeros()} m
+  var text = "From {survey.dates.first} to {survey.dates.last + 1us}\n"
+  text.add("Records: {record_count.with_commas()}\n")
+  text.add("From faulty periods, and not ranked: {faulty_count.with_commas()}\n")
+  if survey.plan is not none {
+    text.add("In lanes off the bridge: {off_count.with_commas()}\n")
+  }
 
-    """
+  text.add("Assessed by their axles: {trucks_in_groups(survey, assessed)}\n")
+  text.add("Skipped by their bounds: {trucks_in_groups(survey, skipped)}{highest}\n")
+  max_length = thousandths(survey.bridge.max_length).without_trailing_zeros()
+  text.add("Longest truck allowed for: {max_length} m\n")
+  if survey.plan is some(plan) {
+    named = plan.courses.map((number, course) => "{number} {course.name}")
+    text.add("Lanes: {named.join(", ")}\n")
+  }
+
+  text
 }
 
 // Only the trucks inside the dates are counted, so that the heading adds up.
@@ -110,11 +123,12 @@ fn warnings(survey: Survey, crossing: Crossing) -> List<Text> {
   found
 }
 
-fn load_table(loads: [Load]) -> Text {
-  var rows: List<List<Text>> = [["truck", "km/h", "axle", "kg", "at m", "kN·m"]]
+fn load_table(loads: [Load], with_lanes: Bool) -> Text {
+  var rows: List<List<Text>> = [["truck", "lane", "km/h", "axle", "kg", "at m", "kN·m"]]
   for load in loads {
     rows.push([
       "{load.truck.id}",
+      "{load.truck.lane}",
       thousandths(load.truck.speed).without_trailing_zeros(),
       "{load.number}",
       load.weight.with_commas(),
@@ -123,7 +137,11 @@ fn load_table(loads: [Load]) -> Text {
     ])
   }
 
-  unicode.format_table(rows, List.filled(6, unicode.Align.right))
+  if not with_lanes {
+    for edit row in rows { _ = row.remove(1) }
+  }
+
+  unicode.format_table(rows, List.filled(rows[0].size, unicode.Align.right))
 }
 
 fn thousandths(count: Int) -> Text { Thousandths.units(count).text() }

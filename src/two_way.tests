@@ -1,0 +1,219 @@
+// These tests run the real main on traffic in several lanes.
+import json { Json }
+import server/scenarios {
+  CommandResult, FakeResponse, PeerRequest, Peers, peer_address, run_command,
+}
+import ./main as command
+import ./end_to_end { asked, headlines, outside_warning, page_of }
+import ./periods { Period }
+
+with scenarios
+
+// The start of 2026-05-04, in UTC.
+const day = Moment.from_seconds(1_777_852_800)
+
+const the_4th = "--from 2026-05-04 --before 2026-05-05"
+const usual = "{the_4th} --lanes 1:up,2:down,3:off"
+
+const usual_line = "position_m,lane_1,lane_2\n0,0,0\n10,6,3\n30,0,0\n"
+
+// A none is sent as null for the speed, which has a default, and is left out for the lane.
+data Pass is Json { id: Int, time: Moment, speed_kmh: Int? = 72, weight_kg: Int, lane: Int? }
+
+fn truck(id: Int, tonnes: Int, lane: Int?, after: Duration) -> Pass {
+  Pass { id, time: day + after, weight_kg: tonnes * 1_000, lane }
+}
+
+// The station sends one truck to a page. Each has two axles 4 m apart, with a quarter of its weight
+// on the front one.
+shared type Servers { passes: List<Pass> = [], faults: List<Period> = [], fetched: List<Int> = [] }
+
+Servers is Peers {
+  fn respond(edit self, request: PeerRequest) -> FakeResponse {
+    match request.route {
+      ["GET", "trucks"] => {
+        (from, to) = (asked(request, "from"), asked(request, "to"))
+        page_of(@passes.filter(pass => from <= pass.time < to).map(json.encode), request)
+      }
+      ["GET", "trucks", digits, "axles"] => {
+        pass = @passes.first_where(one => one.id == digits.to_int()) else panic("no such truck")
+        @fetched.push(pass.id)
+        axles = [(0, 1), (4, 3)].map(
+          ((
+            meters,
+            quarters,
+          )) => "\{\"spacing_m\": {meters}, \"weight_kg\": {pass.weight_kg / 4 * quarters}\}"
+        )
+        FakeResponse { body: json.object().raw_list("axles", axles).finish() }
+      }
+      ["GET", "faults"] => page_of(
+        @faults.map(fault => "\{\"from\": \"{fault.first}\", \"to\": \"{fault.last}\"\}"),
+        request,
+      )
+      else => FakeResponse { status: 404 }
+    }
+  }
+}
+
+with Peers = Servers {}
+
+fn run(options: Str, line: Str = usual_line) -> CommandResult {
+  variables: [Str] = [
+    "STATION_URL={peer_address("station")}",
+    "FAULTS_URL={peer_address("faults")}",
+  ]
+  run_with(variables, options, line)
+}
+
+fn run_with(variables: [Str], options: Str, line: Str) -> CommandResult {
+  files: [(Str, [u8])] = [("line.csv", line)]
+  var result = CommandResult {}
+  scenarios.run(command.main, autostart: false, settings: variables, files: files, () => {
+    result = run_command("line.csv {options}")
+  })
+
+  result
+}
+
+fn report_for(options: Str, line: Str = usual_line) -> Text {
+  result = run(options, line)
+  expect result.exit_code == 0 and result.stderr == ""
+  result.stdout
+}
+
+test "the lanes and their columns are checked before the settings" {
+  (named, line, message) = each(
+    ("1:up,2:down,1:down", usual_line, "--lanes"),
+    ("1:off,2:off", usual_line, "--lanes"),
+    ("-1:up", usual_line, "--lanes"),
+    ("", usual_line, "--lanes"),
+    ("1:up,2:down", "position_m,knm_per_kn,lane_1\n0,0,0\n10,6,6\n30,0,0\n", "lane_2"),
+    ("1:up,2:off", "position_m,lane_1,lane_2\n0,0,0\n10,0,3\n", "every value is 0"),
+    (
+      "99:down,3:off,0:up",
+      "lane_99,position_m,lane_0,lane_5\n0,0,0,a\n-3,10,0,b\n0,30,0,c\n",
+      "STATION_URL",
+    ),
+  )
+  result = run_with([], "{the_4th} --lanes {named}", line)
+  expect result.exit_code == 2 and result.stdout == "" and result.stderr.contains(message)
+}
+
+fn meeting() -> List<Pass> { [truck(1, 40, 2, 12h), truck(2, 40, 1, 12h + 500ms)] }
+
+test "trucks that meet on the bridge each count by their own lane's line and direction" {
+  Peers.passes = meeting()
+  expect report_for(usual) == """
+    From 2026-05-04T00:00:00.000Z to 2026-05-05T00:00:00.000Z
+    Records: 2
+    From faulty periods, and not ranked: 0
+    In lanes off the bridge: 0
+    Assessed by their axles: 2 trucks in 1 group
+    Skipped by their bounds: 0 trucks in 0 groups
+    Longest truck allowed for: 50 m
+    Lanes: 1 up, 2 down, 3 off
+
+    1. 3,295.0 kN·m at 2026-05-04T12:00:01.200Z, in a crossing of 2 trucks
+       truck  lane  km/h  axle      kg    at m     kN·m
+           1     2    72     1  10,000   6.000    176.5
+           1     2    72     2  30,000  10.000    882.6
+           2     1    72     1  10,000  14.000    470.7
+           2     1    72     2  30,000  10.000  1,765.2
+
+    """
+}
+
+test "two lanes may go the same way" {
+  Peers.passes = meeting()
+  expect report_for("{the_4th} --lanes 2:up,1:up").contains("""
+    Lanes: 1 up, 2 up
+
+    1. 2,765.5 kN·m at 2026-05-04T12:00:01.200Z, in a crossing of 2 trucks
+       truck  lane  km/h  axle      kg    at m     kN·m
+           1     2    72     1  10,000  24.000     88.3
+           1     2    72     2  30,000  20.000    441.3
+    """)
+}
+
+test "trucks in lanes of opposite signs relieve each other" {
+  Peers.passes = meeting()
+  expect headlines(report_for(usual, usual_line.replace(",3\n", ",-3\n")))
+    == ["1. 1,176.8 kN·m at 2026-05-04T12:00:01.200Z, in a crossing of 2 trucks"]
+}
+
+test "a heavier group in a milder lane isn't fetched" {
+  Peers.passes = [
+    truck(1, 60, 2, 12h),
+    truck(2, 40, 1, 13h),
+    truck(3, 20, 1, 14h),
+    truck(4, 28, 2, 14h),
+  ]
+  report = report_for("{usual} --top 1")
+  expect Peers.fetched == [2] and report.contains("3 trucks in 2 groups, none above 2,000.6 kN·m\n")
+  expect headlines(report)
+    == ["1. 2,235.9 kN·m at 2026-05-04T13:00:00.700Z, in a crossing of 1 truck"]
+}
+
+fn with_bypass() -> List<Pass> {
+  [
+    truck(1, 20, 1, 12h),
+    truck(2, 80, 3, 12h + 1500ms),
+    truck(3, 24, 1, 12h + 3s),
+    truck(4, 40, 3, 13h),
+    truck(5, 40, none, 13h),
+  ]
+}
+
+test "a truck in an off lane is only counted, and a fault covers every lane" {
+  Peers.passes = with_bypass()
+  Peers.passes[1].speed_kmh = each(some(72), none)
+  Peers.faults = [Period { first: day + 13h, last: day + 13h + 1m }]
+  report = report_for(usual)
+  expect report.contains("""
+    Records: 5
+    From faulty periods, and not ranked: 2
+    In lanes off the bridge: 1
+    Assessed by their axles: 2 trucks in 1 group
+    """)
+  expect Peers.fetched.sorted() == [1, 3]
+    and headlines(report) == [
+      "1. 1,341.5 kN·m at 2026-05-04T12:00:03.700Z, in a crossing of 1 truck",
+      "2. 1,118.0 kN·m at 2026-05-04T12:00:00.700Z, in a crossing of 1 truck",
+    ]
+}
+
+test "a record with no usable lane stops the run, if the scales weren't faulty" {
+  Peers.passes = with_bypass()
+  expect run(usual) == CommandResult {
+    exit_code: 1,
+    stderr: "heaviest-crossings: truck 5 has no usable lane, and isn't in a faulty period\n",
+  }
+}
+
+test "a truck from the extra hour joins, gives a warning or is ignored, as its lane says" {
+  alone = "1. 1,059.1 kN·m at 2026-05-05T00:00:00.950Z, in a crossing of 1 truck"
+  together = "1. 3,295.0 kN·m at 2026-05-05T00:00:00.950Z, in a crossing of 2 trucks"
+  (lane, speed_kmh, expected) = each(
+    (1, some(72), "{together}\n   Note: 1 of its trucks came from outside these dates."),
+    (7, some(72), "{alone}\n{outside_warning}"),
+    (3, none, "{alone}"),
+  )
+  Peers.passes = [
+    truck(1, 40, 2, 24h - 250ms),
+    Pass { ..truck(2, 40, lane, 24h + 250ms), speed_kmh },
+  ]
+  report = report_for(usual)
+  expect report.contains("Records: 1\n") and report.contains("off the bridge: 0\n")
+  expect headlines(report).join("\n") == expected
+}
+
+test "two records with one id and different lanes stop the run, but only with --lanes" {
+  Peers.passes = [truck(1, 40, 1, 12h), truck(1, 40, each(some(2), some(3), some(700), none), 12h)]
+  if each(true, false) {
+    result = run(usual)
+    expect result.exit_code == 1 and result.stderr.contains("two different records of truck 1")
+  } else {
+    report = report_for(the_4th, usual_line.replace("lane_1", "knm_per_kn"))
+    expect report.contains("Records: 1\n") and not report.lower_ascii().contains("lane")
+  }
+}
