@@ -4,7 +4,7 @@ import server/scenarios {
   CommandResult, FakeResponse, PeerRequest, Peers, peer_address, run_command,
 }
 import ./main as command
-import ./end_to_end { asked, headlines, outside_warning, page_of }
+import ./end_to_end { asked, figure, headlines, outside_warning, page_of }
 import ./periods { Period }
 
 with scenarios
@@ -216,4 +216,62 @@ test "two records with one id and different lanes stop the run, but only with --
     report = report_for(the_4th, usual_line.replace("lane_1", "knm_per_kn"))
     expect report.contains("Records: 1\n") and not report.lower_ascii().contains("lane")
   }
+}
+
+// ## Drawn traffic, at the end of the dates
+
+type Few = Int where 1 <= it <= 4
+type Step = Int where -8 <= it <= 4
+type StationLane = Int where 1 <= it <= 3
+data Sketch { step: Step, load: Few, speed: Few?, lane: StationLane }
+
+fn Step.time(self) -> Moment { day + 24h + 900ms * self }
+
+// Only a truck in the off lane may have no speed.
+fn Sketch.pass(self, id: Int) -> Pass {
+  speed_kmh = if @speed is none and @lane == 3 { none } else { some(18 * (@speed else 4)) }
+  Pass { id, time: @step.time(), speed_kmh, weight_kg: 12_000 * @load, lane: @lane }
+}
+
+// Leaves out the counts that a truck in an off lane is part of.
+fn findings(report: Str) -> Str {
+  report.cut_text("Assessed by").1 else panic("there's no heading")
+}
+
+test "trucks in an off lane change nothing but the counts, which add up" (
+  sketches: [Sketch; 10],
+  fault: Step?,
+  top: Few,
+) {
+  if fault is some(step) {
+    Peers.faults = [Period { first: step.time(), last: step.time() + 1s }]
+  }
+
+  passes = List.filled_by(sketches.size, id => sketches[id].pass(id))
+  Peers.passes = passes.filter(pass => pass.lane != 3)
+  without = report_for("{usual} --top {top}")
+  fetched_without = Peers.fetched.sorted()
+
+  Peers.passes = passes
+  Peers.fetched = []
+  report = report_for("{usual} --top {top}")
+  expect findings(report) == findings(without) and Peers.fetched.sorted() == fetched_without
+
+  inside = passes.filter(pass => pass.time < day + 24h)
+  sound = inside.filter(pass => not Peers.faults.any(period => period.has(pass.time)))
+  expect figure(report, "Records:") == F64(inside.size)
+  expect figure(report, "not ranked:") == F64(inside.size - sound.size)
+  expect figure(report, "off the bridge:") == F64(sound.count(pass => pass.lane == 3))
+  expect figure(report, "their axles:") + figure(report, "their bounds:")
+    == F64(sound.count(pass => pass.lane != 3))
+}
+
+test "it's the same bridge if the line is written from its other end, and the lanes turned around" (
+  sketches: [Sketch; 10],
+  top: Few,
+) {
+  Peers.passes = List.filled_by(sketches.size, id => sketches[id].pass(id))
+  turned = "position_m,lane_1,lane_2\n0,0,0\n20,6,3\n30,0,0\n"
+  expect headlines(report_for("{usual} --top {top}"))
+    == headlines(report_for("{the_4th} --lanes 1:down,2:up,3:off --top {top}", turned))
 }
