@@ -2,6 +2,7 @@
 
     python3 demo/servers.py [PORT]
 
+Lane 1 goes up the bridge, lane 2 comes down it, and lane 3 is a slip road that doesn't cross it.
 The station is at /station and the fault log at /log. It stops by itself after ten minutes.
 """
 import bisect
@@ -36,7 +37,10 @@ def ms_of(text):
 
 
 class Traffic:
-    """Each truck is (ms after START, km/h, spacings, axle weights), and its id is its index."""
+    """Each truck is (ms after START, km/h, spacings, axle weights), and its id is its index.
+
+    `lanes` has each one's lane.
+    """
 
     def __init__(self, count, mean_gap_s, page_size=1000, layouts=LAYOUTS):
         rng = random.Random(1)
@@ -52,6 +56,7 @@ class Traffic:
             weights = [round(kg * load) for kg in full]
             self.trucks.append((ms, round(rng.uniform(70, 90), 1), spacings, weights))
         self.times = [truck[0] for truck in self.trucks]
+        self.lanes = rng.choices([1, 2, 3], weights=[9, 9, 2], k=count)
 
     def is_faulty(self, ms):
         return any(first <= ms <= last for first, last in self.faults)
@@ -65,7 +70,7 @@ class Traffic:
                 end = bisect.bisect_left(self.times, ms_of(query["to"]))
                 stop = min(start + self.page_size, end)
                 items = [
-                    {"id": id, "time": stamp(ms), "speed_kmh": kmh, "weight_kg": sum(weights)}
+                    {"id": id, "time": stamp(ms), "lane": self.lanes[id], "speed_kmh": kmh, "weight_kg": sum(weights)}
                     for id, (ms, kmh, _, weights) in enumerate(self.trucks[start:stop], start)
                 ]
                 return {"items": items, "next": str(stop) if stop < end else None}

@@ -1,6 +1,6 @@
 #!/usr/bin/env python3
-# Runs the built program on a busy month, on a bridge so long that it's never empty, and on one
-# where a truck has all but stopped.
+# Runs the built program on a busy month in one lane and in a hundred, on a bridge so long that it's
+# never empty, and on one where a truck has all but stopped.
 import os
 import pathlib
 import re
@@ -12,40 +12,58 @@ sys.path.insert(0, str(pathlib.Path(__file__).resolve().parent.parent / "demo"))
 import servers
 
 
-def run(traffic, span, port, start="2026-03-02", end="2027-03-02"):
+def run(traffic, span, port, start="2026-03-02", end="2027-03-02", shares=None):
+    """`shares` has the part of its load that each lane gives the beam. Any other lane is off."""
     line = f"position_m,knm_per_kn\n0,0\n{span / 2},{span / 4}\n{span},0\n"
-    pathlib.Path("line.csv").write_text(line)
     command = [os.environ["PROGRAM"], "line.csv", "--from", start, "--before", end]
+    if shares:
+        courses = (f"{lane}:{['up', 'down'][lane % 2] if lane in shares else 'off'}" for lane in range(100))
+        command += ["--lanes", ",".join(courses)]
+        line = "position_m," + ",".join(f"lane_{lane}" for lane in shares) + "\n"
+        for x in range(span + 1):
+            line += f"{x}," + ",".join(f"{share * min(x, span - x) / 2:.6f}" for share in shares.values()) + "\n"
+    pathlib.Path("line.csv").write_text(line)
     settings = servers.serve(traffic, port)
     return subprocess.check_output(command, env={**os.environ, **settings}, text=True, timeout=50)
 
 
-def bounded_groups(traffic, span):
+def bounded_groups(traffic, span, shares):
     """Returns each group's bound in kN·m and its trucks, for trucks of up to 50 m."""
     groups, present = [], []
     for id, (ms, kmh, _, weights) in enumerate(traffic.trucks):
-        if traffic.is_faulty(ms):
+        if traffic.is_faulty(ms) or traffic.lanes[id] not in shares:
             continue
         present = [(leaves, kg) for leaves, kg in present if leaves > ms]
         if not present:
             groups.append([0, set()])
-        present.append((ms + (span + 50.001) * 3600 / kmh, sum(weights)))
+        present.append((ms + (span + 50.001) * 3600 / kmh, sum(weights) * abs(shares[traffic.lanes[id]])))
         groups[-1][0] = max(groups[-1][0], sum(kg for _, kg in present) * 0.00980665 * span / 4)
         groups[-1][1].add(id)
     return groups
+
+
+def check_fetches(traffic, report, shares):
+    """Just the groups that reach the list are fetched. Its last effect is printed to the nearest 0.1."""
+    last = float(re.search(r"^10\. -?([\d,.]+)", report, re.M)[1].replace(",", ""))
+    fetched = set(traffic.fetched)
+    for bound, ids in bounded_groups(traffic, 30, shares):
+        if abs(bound - last) > 0.05:
+            assert ids & fetched == (ids if bound > last else set()), (bound, last, ids)
 
 
 port = int(os.environ["PORT"])
 month = servers.Traffic(count=150_000, mean_gap_s=18)
 report = run(month, 30, port)
 assert "Records: 150,000\n" in report, report
+check_fetches(month, report, {lane: 1 for lane in month.lanes})
 
-# Just the groups that reach the list are fetched. Its last effect is printed to the nearest 0.1.
-last = float(re.search(r"^10\. ([\d,.]+)", report, re.M)[1].replace(",", ""))
-fetched = set(month.fetched)
-for bound, ids in bounded_groups(month, 30):
-    if abs(bound - last) > 0.05:
-        assert ids & fetched == (ids if bound > last else set()), (bound, last, ids)
+# The same month in every lane that there can be, of which ten are off.
+month.fetched, month.lanes = [], [id * 37 % 100 for id in range(150_000)]
+shares = {lane: (lane - 30) / 100 for lane in range(10, 100)}
+report = run(month, 30, port + 4, shares=shares)
+assert "Records: 150,000\n" in report, report
+check_fetches(month, report, shares)
+assert all(month.lanes[id] in shares for id in month.fetched)
 
 # One crossing goes over five pages.
 stream = servers.Traffic(count=5_000, mean_gap_s=2)

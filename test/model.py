@@ -37,16 +37,22 @@ def ordinate(line, x):
     return y0 + (y1 - y0) * (x - x0) / (x1 - x0)
 
 
-def model(line, traffic):
-    """Returns each crossing's worst effect in kN·m and its number of trucks, worst first."""
+def model(ways, traffic):
+    """Returns each crossing's worst effect in kN·m and its number of trucks, worst first.
+
+    `ways` has the line and the direction of each lane that crosses the bridge.
+    """
     effects, present = {}, {}
     for id, (start, kmh, spacings, weights) in enumerate(traffic.trucks):
-        if traffic.is_faulty(start):
+        if traffic.is_faulty(start) or traffic.lanes[id] not in ways:
             continue
+        line, direction = ways[traffic.lanes[id]]
+        entry, sign = (line[0][0], 1) if direction == "up" else (line[-1][0], -1)
         axles = [(sum(spacings[: i + 1]), kg * 0.00980665) for i, kg in enumerate(weights)]
         ms = start
         while (front := (ms - start) * kmh / 3600) <= line[-1][0] + sum(spacings):
-            effects[ms] = effects.get(ms, 0) + sum(kn * ordinate(line, front - back) for back, kn in axles)
+            effect = sum(kn * ordinate(line, entry + sign * (front - back)) for back, kn in axles)
+            effects[ms] = effects.get(ms, 0) + effect
             present.setdefault(ms, []).append(id)
             ms += 1
 
@@ -59,24 +65,34 @@ def model(line, traffic):
     return sorted(((effect, len(ids)) for effect, ids in crossings), reverse=True)
 
 
-def compare(line, traffic, max_length, port):
+def compare(line, traffic, max_length, port, down_line=None):
+    """With a `down_line`, lane 1 goes up `line`, lane 2 goes down that one, and lane 3 is off."""
     traffic.faults = [(600_000, 1_500_000)]
     settings = servers.serve(traffic, port)
-    pathlib.Path("line.csv").write_text("position_m,knm_per_kn\n" + "".join(f"{x},{y}\n" for x, y in line))
     arguments = f"line.csv --from 2026-03-02 --before 2026-03-03 --top {TOP} --max-length {max_length}".split()
+    if down_line:
+        ways = {1: (line, "up"), 2: (down_line, "down")}
+        arguments += ["--lanes", "1:up,2:down,3:off"]
+        rows = ["position_m,lane_1,lane_2"] + [f"{x},{y},{z}" for (x, y), (_, z) in zip(line, down_line)]
+    else:
+        ways = {lane: (line, "up") for lane in traffic.lanes}
+        rows = ["position_m,knm_per_kn"] + [f"{x},{y}" for x, y in line]
+    pathlib.Path("line.csv").write_text("\n".join(rows))
     report = subprocess.check_output([os.environ["PROGRAM"], *arguments], env={**os.environ, **settings}, text=True)
 
     listed = re.findall(r"^\d+\. ([\d,.]+) kN·m at .* of (\d+) truck", report, re.M)
     assert len(listed) == TOP, report
-    for (effect, count), (model_effect, model_count) in zip(listed, model(line, traffic)):
+    for (effect, count), (model_effect, model_count) in zip(listed, model(ways, traffic)):
         # The report rounds to 0.1, and the model can miss a peak by half a millisecond's travel.
         assert -0.1 <= float(effect.replace(",", "")) - model_effect <= 1.5, (effect, model_effect)
         assert int(count) == model_count, (effect, count, model_count)
 
     faulty = {id for id, ms in enumerate(traffic.times) if traffic.is_faulty(ms)}
     assert f"not ranked: {len(faulty)}\n" in report and faulty.isdisjoint(traffic.fetched)
+    off = {id for id, lane in enumerate(traffic.lanes) if lane not in ways} - faulty
+    assert (f"off the bridge: {len(off)}\n" in report) == bool(down_line) and off.isdisjoint(traffic.fetched)
     assert f"Assessed by their axles: {len(set(traffic.fetched))} trucks" in report
-    assert len(set(traffic.fetched)) == len(traffic.fetched) < len(traffic.trucks) - len(faulty)
+    assert len(set(traffic.fetched)) == len(traffic.fetched) < len(traffic.trucks) - len(faulty) - len(off)
 
 
 port = int(os.environ["PORT"])
@@ -84,3 +100,7 @@ compare(SHORT_LINE, servers.Traffic(count=400, mean_gap_s=12, page_size=7), 13, 
 
 mixed = servers.Traffic(count=250, mean_gap_s=12, page_size=7, layouts=servers.LAYOUTS + LONG_LAYOUTS)
 compare(LONG_LINE, mixed, 26, port + 1)
+
+# The two lanes' lines have different shapes, and opposite signs on the second span.
+FAR_LINE = [(0, 0), (5, 0.4), (10, 1.2), (15, 2.9), (20, 0), (28, 0.7), (40, 0)]
+compare(SHORT_LINE, servers.Traffic(count=500, mean_gap_s=8, page_size=7), 13, port + 2, FAR_LINE)
