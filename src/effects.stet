@@ -48,7 +48,10 @@ pub fn effect_at(road: Road, vehicles: [Vehicle], moment: Moment) -> Effect {
   var effect: Effect = 0
   for vehicle in vehicles {
     (lane, front) = (road.lane(vehicle.truck.lane), vehicle.truck.traveled(moment))
-    effect += vehicle.axles.sum(axle => i128(axle.weight * lane.at(front - axle.offset)))
+
+    // One truck's effect fits an Int, since its axles add up to a Weight.
+    own = vehicle.axles.sum(axle => axle.weight * lane.at(front - axle.offset))
+    effect += own
   }
 
   effect

@@ -49,8 +49,7 @@ pub fn Lane.new(take line: Line, direction: Direction) -> Lane {
 pub fn Lane.length(self) -> Length { @line.length() }
 pub fn Lane.covers(self, distance: Int) -> Bool { 0 <= distance <= @length() }
 
-pub fn Lane.position(self, distance: Int) -> Position {
-  require @covers(distance)
+pub fn Lane.position(self, distance: Int) -> Int {
   claim result == place(@line, @direction, distance)
 
   match @direction {
@@ -74,7 +73,7 @@ pub fn Lane.at(self, distance: Int) -> Ordinate {
     }
   }
 
-  if @covers(distance) { @line.at(@position(distance)) } else { 0 }
+  @line.at(@position(distance))
 }
 
 const lane_count = 100
