@@ -35,6 +35,7 @@ pub fn Deck.advance(edit self, road: Road, vehicles: [Vehicle], to: Moment) {
     @arrived += 1
   }
 
+  proof effects.no_total_when_off(road, vehicles[@arrived..], to)
   drop_departed(edit @on, road, to)
 }
 

@@ -27,7 +27,15 @@ pub fn Line.new(take points: List<Point>) -> Line {
   }
 
   var peak: Ordinate = 0
-  for point in points { peak = max(peak, point.ordinate.abs()) }
+  for at, point in points {
+    invariant if at == 0 {
+      peak == 0
+    } else {
+      any i in 0..at { points[i].ordinate.abs() == peak }
+    }
+
+    peak = max(peak, point.ordinate.abs())
+  }
 
   Line { points, peak }
 }

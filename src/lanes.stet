@@ -54,6 +54,14 @@ pub fn Plan.road(self, lines: Map<LaneNumber, Line>) -> Road {
 
   var crossing = Map<LaneNumber, Lane>()
   for number, course in @courses {
+    invariant every done, its_course in @courses {
+      _rest.has(done)
+        or its_course is :off
+        or (crossing.get(done) is some(lane)
+          and lines.get(done) == lane.line
+          and its_course.direction == lane.direction)
+    }
+
     direction = course.direction else continue
     line = lines.get(number) else panic("each lane on the bridge has a line")
     crossing[number] = Lane(line, direction)

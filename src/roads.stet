@@ -2,7 +2,7 @@
 import error
 import ./influence { Line, Point }
 import ./trucks { Truck }
-import ./units { LaneNumber, Length, Ordinate, Position }
+import ./units { LaneNumber, Length, Ordinate }
 
 // A truck goes `up` from the line's first position to its last, and `down` from the last to the
 // first.
@@ -49,7 +49,7 @@ pub fn Lane.new(take line: Line, direction: Direction) -> Lane {
 pub fn Lane.length(self) -> Length { @line.length() }
 pub fn Lane.covers(self, distance: Int) -> Bool { 0 <= distance <= @length() }
 
-pub fn Lane.position(self, distance: Int) -> Int {
+pub fn Lane.position(self, distance: Length) -> Int {
   claim result == place(@line, @direction, distance)
 
   match @direction {
@@ -71,9 +71,28 @@ pub fn Lane.at(self, distance: Int) -> Ordinate {
     if @marks[i - 1].distance <= distance <= @marks[i].distance {
       is_straight(@marks[i - 1], @marks[i], distance, result)
     }
+  } by {
+    piece_is_straight(self, i, distance)
   }
 
-  @line.at(@position(distance))
+  // The line is 0 past its end, so it's enough to rule out what's beyond any bridge.
+  @line.at(@position(Length.of(distance) else return 0))
+}
+
+// A straight line is the same from either of its ends.
+proof fn piece_is_straight(lane: Lane, next: Int, distance: Int) {
+  require 1 <= next < lane.marks.size
+
+  spec (left, right) = (lane.marks[next - 1], lane.marks[next])
+  claim if left.distance <= distance <= right.distance {
+    is_straight(left, right, distance, lane.line.at(place(lane.line, lane.direction, distance)))
+  }
+
+  if left.distance <= distance <= right.distance {
+    (points, position) = (lane.line.points, place(lane.line, lane.direction, distance))
+    at = if lane.direction is :up { next } else { points.size - next }
+    prove influence.is_straight(points[at - 1], points[at], position, lane.line.at(position))
+  }
 }
 
 const lane_count = 100
