@@ -42,15 +42,17 @@ pub fn Plan.on_bridge(self) -> List<LaneNumber> {
   @courses.filter_map((number, course) => if course is :off { none } else { number })
 }
 
-pub fn Plan.road(self, lines: Map<LaneNumber, Line>) -> Road {
-  // Each lane on the bridge has its own line, and the direction that was named for it.
-  claim if succeeds {
-    every number, course in @courses {
-      lane = result.lane(number)
-      course is :off
-        or (lines.get(number) == lane.line and (lane.direction is :up) == (course is :up))
-    }
+// Each lane on the bridge has its own line, and the direction that was named for it.
+pub spec fn Plan.is_followed(self, road: Road, lines: Map<LaneNumber, Line>) -> Bool {
+  every number, course in @courses {
+    lane = road.lane(number)
+    course is :off
+      or (lines.get(number) == lane.line and (lane.direction is :up) == (course is :up))
   }
+}
+
+pub fn Plan.road(self, lines: Map<LaneNumber, Line>) -> Road {
+  claim if succeeds { @is_followed(result, lines) }
 
   var crossing = Map<LaneNumber, Lane>()
   for number, course in @courses {

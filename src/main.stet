@@ -71,6 +71,14 @@ fn connect() -> (web.Client, web.Client) {
 }
 
 fn read_road(file: cli.File, plan: Plan?) -> Road {
+  claim if succeeds {
+    match plan {
+      some(named) => last influence.parse_lanes returned lines and named.is_followed(result, lines)
+      none => last influence.parse returned line
+        and result.lane(trucks.only_lane) == roads.Lane(line, :up)
+    }
+  }
+
   {
     text = io.read_text(file.path())
     match plan {
@@ -120,6 +128,11 @@ fn run(options: Options) -> Text {
       and room == options.top
   }
 
+  // So no truck is searched, or fetched, unless its lane crosses the bridge.
+  claim before search.run(_, traffic, _, _, _) {
+    every truck in traffic { screening.is_on_bridge(options.lanes, truck.lane) }
+  }
+
   // The report is of that search, with those records and faults.
   claim before report.write(searched, found) {
     (last search.run(site, _, _, _, _) returned ranked
@@ -130,6 +143,7 @@ fn run(options: Options) -> Text {
         and asked == searched.window)
       and (last screening.screen returned kept and kept == searched.screened)
       and are_asked_for(searched.dates, options)
+      and identical(searched.plan, options.lanes)
   }
 
   // Nothing is printed until all of it has worked.

@@ -66,6 +66,12 @@ pub spec fn is_straight(left: Mark, right: Mark, distance: Int, value: Int) -> B
 
 // Returns the line's value under an axle that has come this far.
 pub fn Lane.at(self, distance: Int) -> Ordinate {
+  claim if @covers(distance) {
+    result == @line.at(place(@line, @direction, distance))
+  } else {
+    result == 0
+  }
+
   claim -@line.peak <= result <= @line.peak
   claim every i in 1..@marks.size {
     if @marks[i - 1].distance <= distance <= @marks[i].distance {
@@ -121,10 +127,19 @@ pub fn Road.new(crossing: Map<LaneNumber, Lane>) -> Road {
 }
 
 // Returns a road on which every truck goes up the same line.
-pub fn one_lane(line: Line) -> Road { Road(Map.of_pairs([(trucks.only_lane, Lane(line, :up))])) }
+pub fn one_lane(line: Line) -> Road {
+  claim if succeeds { result.lane(trucks.only_lane) == Lane(line, :up) }
+
+  Road(Map.of_pairs([(trucks.only_lane, Lane(line, :up))]))
+}
 
 pub fn Road.lane(self, number: LaneNumber) -> read Lane { @lanes[number] }
 
 // Returns how much the truck would bend the beam, either way, with all its weight at the peak of
 // its own lane's line.
-pub fn Road.peak_effect(self, truck: Truck) -> Int { truck.weight * @lane(truck.lane).line.peak }
+pub fn Road.peak_effect(self, truck: Truck) -> Int {
+  // It's what the truck does at one of that line's rows, so it owes nothing to another lane.
+  claim any point in @lane(truck.lane).line.points { result == truck.weight * point.ordinate.abs() }
+
+  truck.weight * @lane(truck.lane).line.peak
+}
