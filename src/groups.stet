@@ -90,6 +90,13 @@ fn upper_bound(bridge: Bridge, group: [Truck]) -> Effect {
     prove present.sum(other => bridge.road.peak_effect(other))
       == limit_at(bridge, present, truck.time)
     prove limit_at(bridge, present, truck.time) == limit_at(bridge, group[..at + 1], truck.time)
+
+    // Until the next truck arrives, trucks can only leave.
+    prove every moment: Moment {
+      limit_at(bridge, group[..at + 1], moment)
+        <= if moment < truck.time { highest } else { limit_at(bridge, present, truck.time) }
+    }
+
     highest = max(highest, present.sum(other => i128(bridge.road.peak_effect(other))))
   }
 
