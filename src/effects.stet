@@ -37,8 +37,6 @@ pub spec fn total(road: Road, vehicles: [Vehicle], moment: Moment) -> Int {
 pub proof fn no_total_when_off(road: Road, vehicles: [Vehicle], moment: Moment) {
   claim total(road, vehicles, moment) == 0
     or any vehicle in vehicles { stay(road, vehicle).has(moment) }
-
-  effect_is_limited(road, vehicles, moment)
 }
 
 // Returns the sum of each axle's weight times the value of its lane's line under it.

@@ -171,6 +171,8 @@ pub fn run<E>(
     prove every crossing in found { crossing.severity <= group.bound }
     for at, crossing in found {
       invariant worst.offered == earlier + found[..at]
+
+      // A group's own crossings can't put the list out of its bound's reach.
       invariant worst.room == room and not worst.is_beyond(group.bound)
 
       worst.offer(crossing)

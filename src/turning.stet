@@ -165,7 +165,6 @@ fn axle_turns(lane: Lane, truck: Truck, axle: Axle) -> List<Moment> {
 
   var moments: List<Moment> = [truck.time + truck.time_to_travel(axle.offset) - 1us]
   for passed, mark in lane.marks {
-    invariant moments.has(reaches(lane, truck, axle, 0) - 1us)
     invariant every i in 0..passed {
       distance = lane.marks[i].distance
       moments.has(reaches(lane, truck, axle, distance))

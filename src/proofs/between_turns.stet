@@ -20,6 +20,8 @@ proof fn turns_are_enough(limit: Int, road: Road, vehicles: [Vehicle], moment: M
           if lane.covers(front - axle.offset) {
             first = reaches(lane, vehicle.truck, axle, 0)
             last = reaches(lane, vehicle.truck, axle, lane.length() + 1)
+
+            // Both are turning moments, so they're within the limit.
             prove is_turning(road, vehicle, first - 1us) and is_turning(road, vehicle, last)
             close_in(limit, road, vehicles, first - 1us, moment, last)
           }
