@@ -2,44 +2,55 @@
 Rolls the trucks that a roadside weighing station recorded across a bridge's influence line, and
 lists the crossings that bent the beam most, with the axle positions that did it.
 
-Trucks that may have shared the bridge make a *group*. A group's *bound* is the most weight that can
-be on at once, times the line's peak. Axles are fetched from the highest bound down, until no bound
-can reach the list. A *crossing* lasts from an empty bridge until it's empty again.
+Trucks that may have shared the bridge make a *group*. A group's *bound* is the most that the trucks
+which can be on at once would do, each with all its weight at its own lane's peak, whatever that
+peak's sign. Axles are fetched from the highest bound down, until no bound can reach the list. A
+*crossing* lasts from an empty bridge until it's empty again.
 
 ## Running it
-Build it with `stet build`. This tries it on a week of made-up traffic:
+Build it with `stet build`. This tries it on a day of made-up two-way traffic:
 
     python3 demo/servers.py 8040 &
     sleep 2
     export STATION_URL=http://127.0.0.1:8040/station FAULTS_URL=http://127.0.0.1:8040/log
-    tmp/main demo/midspan.csv --from 2026-03-02 --before 2026-03-09 --top 1
+    tmp/main demo/midspan.csv --lanes 1:up,2:down,3:off --from 2026-03-04 --before 2026-03-05 --top 1
     kill $!
 
 It prints:
 
-    From 2026-03-02T00:00:00.000Z to 2026-03-09T00:00:00.000Z
-    Records: 20,058
-    From faulty periods, and not ranked: 123
-    Assessed by their axles: 1,201 trucks in 535 groups
-    Skipped by their bounds: 18,734 trucks in 17,303 groups, none above 4,390.4 kN·m
+    From 2026-03-04T00:00:00.000Z to 2026-03-05T00:00:00.000Z
+    Records: 2,919
+    From faulty periods, and not ranked: 0
+    In lanes off the bridge: 283
+    Assessed by their axles: 172 trucks in 79 groups
+    Skipped by their bounds: 2,464 trucks in 2,311 groups, none above 1,854.1 kN·m
     Longest truck allowed for: 50 m
+    Lanes: 1 up, 2 down, 3 off
 
-    1. 4,391.1 kN·m at 2026-03-03T07:31:12.896732Z, in a crossing of 2 trucks
-       truck  km/h  axle     kg    at m   kN·m
-        3777  76.1     1  6,525  24.600  172.8
-        3777  76.1     2  6,023  22.000  236.3
-        3777  76.1     3  9,537  20.600  439.6
-        3777  76.1     4  7,529  15.000  553.8
-        3777  76.1     5  7,529  13.700  505.8
-        3777  76.1     6  7,529  12.400  457.8
-        3778  82.6     1  7,102  17.752  426.5
-        3778  82.6     2  7,102  15.852  492.7
-        3778  82.6     3  9,131  13.052  584.4
-        3778  82.6     4  9,131  11.652  521.7
+    1. 1,856.9 kN·m at 2026-03-04T21:57:22.058210Z, in a crossing of 2 trucks
+       truck  lane  km/h  axle      kg    at m   kN·m
+        8389     2  73.5     1   6,619   4.271   55.4
+        8389     2  73.5     2  10,401   7.971  162.6
+        8389     2  73.5     3   7,092  13.771  191.6
+        8389     2  73.5     4   7,092  15.071  207.7
+        8389     2  73.5     5   7,092  16.371  189.6
+        8390     1  81.7     1   5,826  19.000  157.1
+        8390     1  81.7     2   5,378  16.400  179.3
+        8390     1  81.7     3   8,515  15.000  313.1
+        8390     1  81.7     4   6,722   9.400  154.9
+        8390     1  81.7     5   6,722   8.100  133.5
+        8390     1  81.7     6   6,722   6.800  112.1
 
-- **The influence line** is CSV with the columns `position_m` and `knm_per_kn`, with positions rising
-  in the direction of travel. It's straight between its rows, and 0 outside them. Each truck's front
-  axle reaches the first position at its recorded time, and keeps its recorded speed.
+- **The influence line** is CSV with the columns `position_m`, which rises, and `knm_per_kn`. It's
+  straight between its rows, and 0 outside them. Without `--lanes`, every truck goes up that line.
+- **`--lanes`** names each of the station's lanes once, by a number from 0 to 99, as `up`, `down` or
+  `off`. Each `up` or `down` lane then has a column of its own, such as `lane_2`, in place of
+  `knm_per_kn`. Those lanes share the bridge, and their effects add with their signs. A truck in an
+  `off` lane doesn't cross this bridge, and is only counted. A record in any other lane, or in none,
+  is unusable, and stops the run if it's inside the dates and in no faulty period.
+- **Each direction's time is taken where it comes onto the bridge.** At its recorded time, an `up`
+  truck's front axle reaches the line's first position, and a `down` truck's reaches the last. Each
+  rolls toward the other end at its recorded speed. `at m` is the line's own position for both.
 - **`--from` and `--before`** take a date in UTC or an RFC 3339 time. **`--top`** is 10 by default.
   A crossing can be listed if one of its sound trucks has its time inside those dates. It's assessed
   whole, with a note of how many trucks came from outside, so its worst moment may be outside the
@@ -48,7 +59,8 @@ It prints:
 - **One extra hour** of trucks and faults is read on each side of the dates, and no more. A crossing
   with a truck from beyond that is cut short, and may be missed. If it's listed, it has a warning,
   unless that truck was slower than the listed ones. A record in the extra hours with no usable
-  speed or weight is left out, with the same warning.
+  lane, speed or weight is left out, with the same warning. A run made within an hour after
+  `--before` sees only what's recorded so far, and doesn't warn of that.
 - **`--max-length`** is the furthest, in meters, that any truck's last axle is from its first, and
   is 50 by default. A lower one means fewer fetches. The list relies on it: a longer truck that's
   never fetched can't be checked, and can hide a crossing.
@@ -60,26 +72,28 @@ It exits with 1 if a server fails or sends what can't be right, 2 for a mistake 
 settings or line, and 3 if the output can't be written. With 1 or 2, nothing is listed. A closed
 pipe ends it quietly with 141.
 
-A made-up year of 3 million trucks took a minute and a half and 1.2 GB, with servers on the same
-machine, and fetched the axles of 11% of them.
+A made-up year of 3 million trucks in the demo's lanes took about half a minute and 1.3 GB, with
+servers on the same machine, and fetched the axles of 6% of them.
 
 ## The servers
 | Call | Reply |
 |-|-|
-| `GET $STATION_URL/trucks?from=…&to=…` | `{"items": [{"id": 7, "time": "2026-03-02T08:00:00.120Z", "speed_kmh": 80.5, "weight_kg": 17000}], "next": "…"}` |
+| `GET $STATION_URL/trucks?from=…&to=…` | `{"items": [{"id": 7, "time": "2026-03-02T08:00:00.120Z", "lane": 2, "speed_kmh": 80.5, "weight_kg": 17000}], "next": "…"}` |
 | `GET $STATION_URL/trucks/7/axles` | `{"axles": [{"spacing_m": 0, "weight_kg": 6000}, {"spacing_m": 5.2, "weight_kg": 11000}]}` |
 | `GET $FAULTS_URL/faults?from=…&to=…` | `{"items": [{"from": "2026-03-02T09:00:00Z", "to": "2026-03-02T10:00:00Z"}], "next": null}` |
 
 A page's `next` is sent back as `&cursor=…`, until it's null, empty or missing. A spacing is from the
 axle in front, so the first is 0. Ids and weights are whole numbers, and a truck's axles add up to
-its weight. The faults have to include all that touch the times asked for, and one that's still
-going on has a `to` of null. One with no `to` is refused.
+its weight. `lane` is only read with `--lanes`. The faults cover every lane, and have to include all
+that touch the times asked for. One that's still going on has a `to` of null, and one with no `to`
+is refused.
 
 ## What's proved
 These suppose that no truck is longer than `--max-length`, and that its axles add up to its weight.
-They're about the line, the records and the axles as they were read, and the list before it's
-printed. The *window* is the dates and their extra hours. The list's claims say nothing of trucks
-from outside it, or of the unusable records that are left out.
+They hold with `--lanes` and without. They're about the lanes, the lines, the records and the axles
+as they were read, and the list before it's printed. The *window* is the dates and their extra
+hours. The list's claims say nothing of trucks from outside it, or of the unusable records that are
+left out. A *sound* truck is a usable one, in no faulty period, whose lane crosses the bridge.
 
 **The list**
 - Nothing that belongs on it is missed, whatever axles the skipped trucks have. If a crossing has a
@@ -87,16 +101,19 @@ from outside it, or of the unusable records that are left out.
   is full and that moment is no worse than the last on it.\*
 - Each listed crossing has a truck from inside the dates.
 - A listed crossing runs from an empty bridge until it's empty again, and has every sound truck that
-  was on in that time, from inside the dates or out. None is listed twice, and the worst comes first.
+  was on in that time, in any lane, from inside the dates or out. None is listed twice, and the
+  worst comes first.
 - A listed effect is what those trucks did at the listed moment, and no moment of the crossing is
   worse,\* however many axles and rows there are.
-- Each listed axle is one of theirs, where it was at that moment, and the axles add up to the effect.
-- The line has each row's value at that row, is straight between rows to within a millionth, and is
+- Each listed axle is one of theirs, where its lane's direction put it at that moment. It counts by
+  its own lane's line, and the axles add up to the effect.
+- Each `up` or `down` lane has the direction that `--lanes` gave it, and the line that was read for it.
+- A line has each row's value at that row, is straight between rows to within a millionth, and is
   0 outside them.
 
 \* That's exact for the moment at which any axle gets to any row. Positions are whole millimeters,
 so another moment can be worse by what each axle's next 1 mm of travel would change, plus 4
-millionths of a kN·m per kN for rounding. On the demo's line that's about 0.5 kN·m for each 100
+millionths of a kN·m per kN for rounding. On the demo's lanes that's under 0.3 kN·m for each 100
 tonnes on the bridge. Nothing is allowed for a jump, which is the line's end or a step between rows
 1 mm apart. A step that's spread over a few millimeters is a steep slope, and is allowed for.
 
@@ -104,18 +121,20 @@ tonnes on the bridge. Nothing is allowed for a jump, which is the line's end or 
 - Each sound truck is in one group, and trucks in different groups are never on the bridge at once.
   A truck only joins a group if an earlier one may still be on when it arrives.
 - Whatever a group's axles are, they never do more than its bound, and the bound is no more than the
-  weight that can be on at once would do at the line's peak.
+  trucks that can be on at once would do, each at its own lane's peak.
 - A group's axles are asked for if it has a truck from inside the dates and its bound reaches the
   final list, and only then.
 
-**Faults and warnings**
+**Faults, lanes and warnings**
 - The window runs from an hour before `--from` until an hour after `--before`. The faults are asked
   for after the last page of trucks, and for the same window.
 - The records that are screened are all from the window, and no two have one id. None from a faulty
-  period goes on to the search, and just those inside the dates are counted as faulty. Each usable
-  one of the others goes on once, with its own id, time, speed and weight.
-- An unusable speed or weight is refused if it's inside the dates and in no faulty period, and only
-  then.
+  period goes on to the search, and just those inside the dates are counted as faulty.
+- No other record in an `off` lane goes on either, so it's never fetched, and it's never taken for an
+  unusable one, which could give a warning. Just those inside the dates are counted as off the bridge.
+- Each usable one of the rest goes on once, with its own id, time, lane, speed and weight.
+- An unusable lane, speed or weight is refused if it's inside the dates, in no faulty period and in
+  no `off` lane, and only then.
 - A crossing gets a warning if a truck from a faulty period, an unusable record or a truck from
   outside the window could have joined it, at the speed of any truck that it lists.
 
@@ -128,7 +147,8 @@ That a fetched truck is no longer than `--max-length`, and that its axles add up
 truck that's never fetched can't be checked.
 
 ## What's only tested
-- Reading the line's CSV, the options and the servers' JSON, and rounding their numbers.
+- Reading the line's CSV, the options and the servers' JSON, and rounding their numbers. That
+  includes finding each lane's column, and each record's lane.
 - That every record and fault on every page is kept, wherever the pages break, that two different
   records with one id are refused, and that each truck gets the reply that was meant for it.
 - That a lone truck's worst moment needs no allowance, against a model that tries every millimeter,
@@ -139,6 +159,7 @@ truck that's never fetched can't be checked.
   it stays on the bridge.
 - That moving the dates leaves a crossing's trucks, effect and moment as they are, against a model
   that finds the crossings without the dates.
+- That the whole report is the same without the trucks in `off` lanes, apart from its counts.
 - Putting the window into the servers' URLs.
 - Retries, time limits, exit codes, and that good data gives a report at all.
 - The report's units, rounding and layout, its counts of trucks and groups, its notes, and that it
