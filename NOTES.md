@@ -15,7 +15,8 @@ None.
 3. A record from a faulty period is never ranked, inside the dates or out. Inside them it's counted
    separately, and every other record is considered once.
 4. A listed effect is the worst of its crossing, and the listed axles add up to it. Each axle bends
-   the beam by its own lane's line, where its own direction puts it.
+   the beam by its own lane's line, where its truck's recorded time, speed and direction put it,
+   starting from the scales if `--scales-at` says where they are.
 5. Axles are fetched only for groups that could still make the list, and so never for one with no
    truck inside the dates.
 6. If a server fails or its data can't be right, I get an error and never a partial list.
@@ -23,6 +24,12 @@ None.
    is fetched.
 
 ## Other rules
+- The dates, the extra hours, the faulty periods and the heading's counts go by a truck's recorded
+  time, wherever the scales are. Groups and crossings go by when it's on the bridge.
+- With `--scales-at`, the time when a truck comes onto the bridge is rounded up to the microsecond,
+  and its travel is counted from then. A crossing's trucks are shown in that order, and then by id.
+- `--scales-at` goes by its exact value, as `--max-length` does, so `1.5000` and `15e-1` are 1.5. Its
+  range is checked once the line has been read.
 - The hours that are read include the instant an hour before `--from`, and not the one an hour after
   `--before`. The servers are never asked for a time outside the years 0 to 9999.
 - A group with a truck inside the dates is bounded, and fetched or skipped, whole. Its trucks from
@@ -54,8 +61,9 @@ None.
   With `--lanes`, two records differ if their lanes do, even if neither is usable. A missing lane
   is the same as a null one.
 - A crossing carries one warning if a truck from a faulty period could have joined it, and another
-  if an unusable record or a truck from beyond the extra hours could have. That truck is taken to be
-  as slow as the slowest that the crossing lists. The note on trucks from outside comes after them.
+  if an unusable record or a truck from beyond the extra hours could have. That truck may be in any
+  lane on the bridge, and as slow as the slowest that the crossing lists, or faster by any amount.
+  The note on trucks from outside comes after the warnings.
 - A crossing is listed once, at its worst moment, however many trucks it has. Only the axles that
   are on the bridge at that moment are shown.
 - Of two equally bad crossings, the earlier comes first. So a group whose bound ties with the last
