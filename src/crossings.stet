@@ -45,7 +45,7 @@ pub spec fn is_whole(crossing: Crossing, road: Road, vehicles: [Vehicle]) -> Boo
 }
 
 pub spec fn trucks_in(period: Period, vehicles: [Vehicle]) -> [Truck] {
-  vehicles.filter(vehicle => period.has(vehicle.truck.time)).map(vehicle => vehicle.truck)
+  vehicles.filter(vehicle => period.has(vehicle.truck.arrival)).map(vehicle => vehicle.truck)
 }
 
 // Its effect is what all the vehicles did at its moment, and its loads are their axles.
@@ -82,7 +82,7 @@ pub spec fn are_all(found: [Crossing], road: Road, vehicles: [Vehicle]) -> Bool 
 // close enough to share the bridge may turn out too short to.
 pub fn find(road: Road, vehicles: [Vehicle]) -> List<Crossing> {
   proved require every i in 1..vehicles.size {
-    vehicles[i - 1].truck.time <= vehicles[i].truck.time
+    vehicles[i - 1].truck.arrival <= vehicles[i].truck.arrival
   }
 
   claim are_all(result, road, vehicles)

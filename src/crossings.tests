@@ -131,7 +131,7 @@ fn rows_of(heights: [Height], start: Int) -> List<(Int, Int)> {
 fn model_effect(lanes: Heights, vehicles: [Vehicle], moment: Moment) -> F64 {
   var total = 0.0
   for each_vehicle in vehicles {
-    micros = F64((moment - each_vehicle.truck.time).micros())
+    micros = F64((moment - each_vehicle.truck.arrival).micros())
     is_down = each_vehicle.truck.lane == 2
     heights = if is_down { lanes.down[..] } else { lanes.up[..] }
     for axle in each_vehicle.axles {

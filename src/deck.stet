@@ -9,7 +9,7 @@ pub data Deck { moment: Moment, arrived: Size = 0, on: List<Vehicle> = [] }
 // From its moment on, the vehicles that are on do all that those which have arrived do.
 pub spec fn Deck.follows(self, road: Road, vehicles: [Vehicle]) -> Bool {
   @arrived <= vehicles.size
-    and (every vehicle in @on { vehicle.truck.time <= @moment })
+    and (every vehicle in @on { vehicle.truck.arrival <= @moment })
     and every later: Moment {
       if later >= @moment {
         effects.total(road, @on, later) == effects.total(road, vehicles[..@arrived], later)
@@ -20,7 +20,7 @@ pub spec fn Deck.follows(self, road: Road, vehicles: [Vehicle]) -> Bool {
 pub fn Deck.advance(edit self, road: Road, vehicles: [Vehicle], to: Moment) {
   proved require @follows(road, vehicles) and @moment <= to
   proved require every j in 0..vehicles.size {
-    every i in 0..j { vehicles[i].truck.time <= vehicles[j].truck.time }
+    every i in 0..j { vehicles[i].truck.arrival <= vehicles[j].truck.arrival }
   }
 
   claim @follows(road, vehicles) and @moment == to
@@ -28,7 +28,7 @@ pub fn Deck.advance(edit self, road: Road, vehicles: [Vehicle], to: Moment) {
   claim effects.total(road, @on, to) == effects.total(road, vehicles, to)
 
   @moment = to
-  while @arrived < vehicles.size and vehicles[@arrived].truck.time <= to {
+  while @arrived < vehicles.size and vehicles[@arrived].truck.arrival <= to {
     invariant @follows(road, vehicles) and @moment == to
 
     @on.push(vehicles[@arrived])

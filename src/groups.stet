@@ -55,13 +55,13 @@ pub fn find(bridge: Bridge, traffic: [Truck]) -> List<Group> {
 
 pub spec fn is_clear(bridge: Bridge, traffic: [Truck], at: Int) -> Bool {
   0 <= at <= traffic.size and every i in 0..at {
-    every j in at..traffic.size { bridge.longest_stay(traffic[i]).last < traffic[j].time }
+    every j in at..traffic.size { bridge.longest_stay(traffic[i]).last < traffic[j].arrival }
   }
 }
 
 spec fn may_meet_earlier(bridge: Bridge, traffic: [Truck], at: Int) -> Bool {
   0 <= at < traffic.size
-    and any i in 0..at { traffic[at].time <= bridge.longest_stay(traffic[i]).last }
+    and any i in 0..at { traffic[at].arrival <= bridge.longest_stay(traffic[i]).last }
 }
 
 // Returns the most that the trucks which can be on at once would do, each at its own lane's peak.
@@ -75,26 +75,28 @@ fn upper_bound(bridge: Bridge, group: [Truck]) -> Effect {
   for at, truck in group {
     invariant every moment: Moment { limit_at(bridge, group[..at], moment) <= highest }
     invariant every moment: Moment {
-      if at == 0 or moment >= group[at - 1].time {
+      if at == 0 or moment >= group[at - 1].arrival {
         limit_at(bridge, group[..at], moment) == limit_at(bridge, present, moment)
       }
     }
 
-    invariant every other in present { at > 0 and other.time <= group[at - 1].time }
+    invariant every other in present { at > 0 and other.arrival <= group[at - 1].arrival }
     invariant at > 0 or highest == 0
-    invariant at == 0 or any i in 0..at { highest <= limit_at(bridge, group[..at], group[i].time) }
+    invariant at == 0
+      or any i in 0..at { highest <= limit_at(bridge, group[..at], group[i].arrival) }
 
-    present.retain(other => bridge.longest_stay(other).last >= truck.time)
+    present.retain(other => bridge.longest_stay(other).last >= truck.arrival)
     present.push(truck)
-    prove every other in present { bridge.longest_stay(other).has(truck.time) }
+    prove every other in present { bridge.longest_stay(other).has(truck.arrival) }
     prove present.sum(other => bridge.road.peak_effect(other))
-      == limit_at(bridge, present, truck.time)
-    prove limit_at(bridge, present, truck.time) == limit_at(bridge, group[..at + 1], truck.time)
+      == limit_at(bridge, present, truck.arrival)
+    prove limit_at(bridge, present, truck.arrival)
+      == limit_at(bridge, group[..at + 1], truck.arrival)
 
     // Until the next truck arrives, trucks can only leave.
     prove every moment: Moment {
       limit_at(bridge, group[..at + 1], moment)
-        <= if moment < truck.time { highest } else { limit_at(bridge, present, truck.time) }
+        <= if moment < truck.arrival { highest } else { limit_at(bridge, present, truck.arrival) }
     }
 
     highest = max(highest, present.sum(other => i128(bridge.road.peak_effect(other))))
@@ -118,7 +120,7 @@ pub spec fn is_bound(bound: Int, bridge: Bridge, group: [Truck]) -> Bool {
 // The bound is no higher than it has to be: it takes only the trucks that may be on as one of them
 // arrives.
 spec fn is_tight(bound: Int, bridge: Bridge, group: [Truck]) -> Bool {
-  any truck in group { bound <= limit_at(bridge, group, truck.time) }
+  any truck in group { bound <= limit_at(bridge, group, truck.arrival) }
 }
 
 // The vehicles are these trucks, with any axles that fit the longest truck allowed for.

@@ -8,6 +8,7 @@ fn grouped(passes: [(Int, Int)]) -> List<(Int, Int)> {
   traffic = passes.map(((ms, tonnes)) => Truck {
     id: ms,
     time: morning + 1ms * ms,
+    arrival: morning + 1ms * ms,
     speed: 72_000,
     weight: tonnes * 1000,
   })
@@ -28,7 +29,7 @@ test "a bound only counts trucks that can be on at once" {
 
 test "a bound allows for bending the other way" {
   road = road_of([(0, 1_000_000), (20_000, -3_000_000)])
-  truck = Truck { id: 1, time: morning, speed: 72_000, weight: 1_000 }
+  truck = Truck { id: 1, time: morning, arrival: morning, speed: 72_000, weight: 1_000 }
   expect find(Bridge { ..bridge(), road }, [truck])[0].bound == 3_000_000_000
 }
 
@@ -39,6 +40,7 @@ test "a bound has each truck at its own lane's peak, whatever that peak's sign" 
   traffic = [(0, 50, 2), (1_500, 10, 2), (3_000, 30, 1)].map(((ms, tonnes, lane)) => Truck {
     id: ms,
     time: morning + 1ms * ms,
+    arrival: morning + 1ms * ms,
     speed: 72_000,
     weight: tonnes * 1_000,
     lane,
@@ -50,12 +52,18 @@ test "a bound has each truck at its own lane's peak, whatever that peak's sign" 
 
 test "the heaviest trucks on the highest line don't overflow a bound" {
   road = road_of([(0, 0), (20_000, 1_000_000_000)])
-  traffic =
-    List.filled_by(20, id => Truck { id, time: morning, speed: 72_000, weight: 1_000_000_000 })
+  traffic = List.filled_by(20, id => Truck {
+    id,
+    time: morning,
+    arrival: morning,
+    speed: 72_000,
+    weight: 1_000_000_000,
+  })
+
   expect find(Bridge { ..bridge(), road }, traffic)[0].bound / 1_000_000_000 == 20_000_000_000
 }
 
 test "the longest truck stays until its last axle is past the end of the line" {
-  truck = Truck { id: 1, time: morning, speed: 72_000, weight: 1_000 }
+  truck = Truck { id: 1, time: morning, arrival: morning, speed: 72_000, weight: 1_000 }
   expect bridge().longest_stay(truck) == Period { first: morning, last: morning + 2s + 49us }
 }

@@ -107,7 +107,7 @@ fn warnings(survey: Survey, crossing: Crossing) -> List<Text> {
   }
 
   longest = crossing.loads
-      .map(load => survey.bridge.longest_stay(load.truck).last - load.truck.time)
+      .map(load => survey.bridge.longest_stay(load.truck).last - load.truck.arrival)
       .max()
     else 0s
   arrivals = Period { ..crossing.period, first: crossing.period.first - longest }

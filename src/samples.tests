@@ -33,15 +33,18 @@ pub fn two_way(up: [(Int, Int)], down: [(Int, Int)]) -> Road {
 // Bending at the middle of a simple span of 20 m.
 pub fn simple_span() -> Road { road_of([(0, 0), (10_000, 5_000_000), (20_000, 0)]) }
 
-// Takes (mm behind the front axle, kg) pairs. The default speed is 20 m/s.
+// Takes (mm behind the front axle, kg) pairs. The default speed is 20 m/s. It comes onto the bridge
+// `after` the morning's start, which is `lead` after its recorded time.
 pub fn vehicle(
   id: Int,
   after: Duration,
   axles: [(Int, Int)],
   speed: Int = 72_000,
   lane: Int = trucks.only_lane,
+  lead: Duration = 0s,
 ) -> Vehicle {
-  truck = Truck { id, time: morning + after, speed, weight: axles.sum(axle => axle.1), lane }
+  (arrival, total) = (morning + after, axles.sum(axle => axle.1))
+  truck = Truck { id, time: arrival - lead, arrival, speed, weight: total, lane }
   Vehicle(truck, axles.map(((offset, weight)) => Axle { offset, weight }), 50_000) catch e {
     panic("{e}")
   }

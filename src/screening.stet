@@ -49,6 +49,7 @@ pub spec fn is_on_bridge(plan: Plan?, number: LaneNumber) -> Bool {
 pub spec fn describes(plan: Plan?, record: Record, truck: Truck) -> Bool {
   truck.id == record.id
     and truck.time == record.time
+    and truck.arrival == record.time
     and is_on_bridge(plan, truck.lane)
     and (plan is none or record.lane == truck.lane)
     and (record.speed_kmh is some(kmh) and units.scaled(kmh, 1e3) == Int(truck.speed))
@@ -198,7 +199,7 @@ fn Record.truck(self, plan: Plan?) -> Truck {
   lane = lane_of(@lane, plan) else fail BadRecord.bad_lane(@id)
   speed = speed_of(@speed_kmh) else fail BadRecord.bad_speed(@id)
   weight = weight_of(@weight_kg) else fail BadRecord.bad_weight(@id)
-  Truck { id: @id, time: @time, speed, weight, lane }
+  Truck { id: @id, time: @time, arrival: @time, speed, weight, lane }
 }
 
 // Returns none unless the lane crosses the bridge.

@@ -9,8 +9,9 @@ fn fault(first: Int, last: Int) -> Period {
 }
 
 test "a sound record becomes a truck" {
+  time = Moment.from_seconds(7)
   expect screen([record(7)], [], any_time).sound
-    == [Truck { id: 7, time: Moment.from_seconds(7), speed: 80_500, weight: 40_000 }]
+    == [Truck { id: 7, time, arrival: time, speed: 80_500, weight: 40_000 }]
 }
 
 test "faults include both of their ends, and may be nested or out of order" {

@@ -44,7 +44,7 @@ spec fn is_one_crossing(road: Road, fleet: [Vehicle], one: Moment, other: Moment
 // Some vehicle is on the bridge at this moment, and still on at the next.
 spec fn is_busy_after(road: Road, fleet: [Vehicle], moment: Moment) -> Bool {
   any vehicle in fleet {
-    vehicle.truck.time <= moment < effects.stay(road, vehicle).last
+    vehicle.truck.arrival <= moment < effects.stay(road, vehicle).last
   }
 }
 
@@ -58,7 +58,7 @@ spec fn is_missed(
   moment: Moment,
 ) -> Bool {
   (any vehicle in fleet {
-    dates.has(vehicle.truck.time) and is_one_crossing(road, fleet, vehicle.truck.time, moment)
+    dates.has(vehicle.truck.time) and is_one_crossing(road, fleet, vehicle.truck.arrival, moment)
   })
     and not (any crossing in ranking.listed { crossing.period.has(moment) })
     and (ranking.listed.size < ranking.room or any crossing in ranking.listed {

@@ -69,10 +69,31 @@ test "it isn't enough for a truck to be still on the bridge when the dates begin
   expect search(bridge(), vehicles, 1, from_morning) == ([], [])
 }
 
+test "the dates go by a truck's recorded time, and its crossing by its arrival" {
+  vehicles = [
+    vehicle(0, -30s, [(0, 10_000)], lead: -50s),
+    vehicle(1, 20s, [(0, 90_000)], lead: 50s),
+    vehicle(2, 1m, [(0, 8_000)], lead: -50s),
+    vehicle(3, 1m, [(0, 9_000)], lead: 2m),
+  ]
+  (listed, fetched) = search(bridge(), vehicles, 5, from_morning)
+  expect ids(listed) == [2, 0] and fetched == [2, 3, 0]
+  expect listed.map(crossing => crossing.moment - morning) == [1m + 500ms, -30s + 500ms]
+}
+
 type Small = Int where 0 <= it <= 5
 type Height = Int where -2 <= it <= 4
 type Few = Int where 1 <= it <= 4
-data Sketch { delay: Small, speed: Few, front: Few, spacing: Small, rear: Few, is_down: Bool }
+
+data Sketch {
+  delay: Small,
+  speed: Few,
+  front: Few,
+  spacing: Small,
+  rear: Few,
+  is_down: Bool,
+  lead: Height,
+}
 
 fn rows_of(heights: [Height]) -> List<(Int, Int)> {
   List.filled_by(heights.size, i => (i * 10_000, heights[i] * 1_000_000))
@@ -92,7 +113,7 @@ test "it lists what fetching every truck would, and fetches only what could rank
     after += 300ms * sketch.delay * sketch.delay
     axles = [(0, sketch.front * 1_000), (sketch.spacing * 4_000, sketch.rear * 1_000)]
     lane = if sketch.is_down { 2 } else { 1 }
-    vehicles.push(vehicle(id, after, axles, 25_000 * sketch.speed, lane))
+    vehicles.push(vehicle(id, after, axles, 25_000 * sketch.speed, lane, 1200ms * sketch.lead))
   }
 
   site = Bridge { road, max_length: 20_000 }

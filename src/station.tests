@@ -122,7 +122,7 @@ test "a thousand pages are all read" {
 test "spacings add up to each axle's offset" {
   body = `{"axles": [{"spacing_m": 0, "weight_kg": 6000}, {"spacing_m": 3.6, "weight_kg": 9000}, {"spacing_m": 1.31, "weight_kg": 8000}]}`
   var http = web.FakeHttp { replies: [web.reply(200, body)] }
-  truck = Truck { id: 7, time: day.first, speed: 80_000, weight: 23_000 }
+  truck = Truck { id: 7, time: day.first, arrival: day.first, speed: 80_000, weight: 23_000 }
   found = with Http = edit http { axles(api(), [truck]) }
   expect found[0].map(axle => (Int(axle.offset), Int(axle.weight)))
     == [(0, 6_000), (3_600, 9_000), (4_910, 8_000)]
@@ -135,7 +135,7 @@ test "every axle of a very long truck is read" {
   })
 
   var http = web.FakeHttp { replies: [web.reply(200, json.encode(AxleReply { axles: reported }))] }
-  truck = Truck { id: 7, time: day.first, speed: 10_000, weight: 360_780 }
+  truck = Truck { id: 7, time: day.first, arrival: day.first, speed: 10_000, weight: 360_780 }
   found = with Http = edit http { axles(api(), [truck]) }
   expect found == [List.filled_by(40, i => Axle { offset: i * 1_200, weight: 9_000 + i })]
 }

@@ -1,5 +1,4 @@
-// A recorded truck, and how it moves. Its front axle reaches the bridge at its recorded time, and
-// it keeps its recorded speed.
+// A recorded truck, and how it moves. It keeps its recorded speed all the way.
 import ./periods { Period }
 import ./units { Distance, LaneNumber, Length, Speed, Weight }
 
@@ -9,23 +8,32 @@ pub const micros_per_mm = 3_600_000
 // Unless the lanes are told apart, every truck is taken to be in this one.
 pub const only_lane: LaneNumber = 0
 
-pub data Truck { id: Int, time: Moment, speed: Speed, weight: Weight, lane: LaneNumber = only_lane }
-
-pub spec fn in_order(traffic: [Truck]) -> Bool {
-  every i in 1..traffic.size { traffic[i - 1].time <= traffic[i].time }
+pub data Truck {
+  id: Int,
+  time: Moment,     // as it was recorded, which is what the dates and the faults go by
+  arrival: Moment,  // when its front axle comes onto the bridge
+  speed: Speed,
+  weight: Weight,
+  lane: LaneNumber = only_lane,
 }
 
-// Returns how many of the trucks have their times in the period.
+pub spec fn in_order(traffic: [Truck]) -> Bool {
+  every i in 1..traffic.size { traffic[i - 1].arrival <= traffic[i].arrival }
+}
+
+// Returns how many of the trucks have their recorded times in the period.
 pub fn count_in(period: Period, traffic: [Truck]) -> Int {
   traffic.count(truck => period.has(truck.time))
 }
 
-// Returns how many whole millimeters the truck has come since its time, which is negative before
+// Returns how many whole millimeters the truck has come since its arrival, which is negative before
 // it.
 pub fn Truck.traveled(self, moment: Moment) -> Int {
-  claim result * micros_per_mm <= (moment - @time).micros() * @speed < (result + 1) * micros_per_mm
+  claim result * micros_per_mm
+    <= (moment - @arrival).micros() * @speed
+    < (result + 1) * micros_per_mm
 
-  (moment - @time).micros().mul_div(@speed, micros_per_mm, :floor)
+  (moment - @arrival).micros().mul_div(@speed, micros_per_mm, :floor)
     else panic("a truck moves at most 1 mm in a microsecond")
 }
 
@@ -33,8 +41,8 @@ pub fn Truck.traveled(self, moment: Moment) -> Int {
 pub fn Truck.time_to_travel(self, distance: Distance) -> Duration {
   claim result >= 0s
   claim every moment: Moment {
-    (@traveled(moment) >= distance) == (moment - @time >= result)
-      and (moment - @time > result or @traveled(moment) <= distance)
+    (@traveled(moment) >= distance) == (moment - @arrival >= result)
+      and (moment - @arrival > result or @traveled(moment) <= distance)
   }
 
   (distance * micros_per_mm).ceil_div(@speed) * 1us
@@ -43,11 +51,11 @@ pub fn Truck.time_to_travel(self, distance: Distance) -> Duration {
 // Returns the period in which the truck has traveled from 0 to `distance`. With the bridge's length
 // plus the truck's, that's its stay on the bridge.
 pub fn Truck.stay(self, distance: Distance) -> Period {
-  claim result.first == @time
+  claim result.first == @arrival
   claim every moment: Moment { result.has(moment) == (0 <= @traveled(moment) <= distance) }
 
   micros = ((distance + 1) * micros_per_mm - 1) / @speed
-  Period { first: @time, last: @time + micros * 1us }
+  Period { first: @arrival, last: @arrival + micros * 1us }
 }
 
 // `offset` is how far it is behind the front axle.

@@ -11,8 +11,8 @@ import ./units { Effect }
 
 // When the axle gets this far along its lane, which is on the bridge or just past it.
 spec fn reaches(lane: Lane, truck: Truck, axle: Axle, distance: Int) -> Moment {
-  if not (0 <= distance <= lane.length() + 1) { return truck.time }
-  truck.time + truck.time_to_travel(axle.offset + distance)
+  if not (0 <= distance <= lane.length() + 1) { return truck.arrival }
+  truck.arrival + truck.time_to_travel(axle.offset + distance)
 }
 
 // The line jumps after this distance: it ends here, or has rows both here and 1 mm on.
@@ -163,7 +163,7 @@ fn axle_turns(lane: Lane, truck: Truck, axle: Axle) -> List<Moment> {
   spec stay = truck.stay(lane.length() + axle.offset)
   claim every moment in result { stay.first - 1us <= moment <= stay.last + 1us }
 
-  var moments: List<Moment> = [truck.time + truck.time_to_travel(axle.offset) - 1us]
+  var moments: List<Moment> = [truck.arrival + truck.time_to_travel(axle.offset) - 1us]
   for passed, mark in lane.marks {
     invariant every i in 0..passed {
       distance = lane.marks[i].distance
@@ -173,13 +173,13 @@ fn axle_turns(lane: Lane, truck: Truck, axle: Axle) -> List<Moment> {
     }
 
     front = axle.offset + mark.distance
-    moments.push(truck.time + truck.time_to_travel(front))
+    moments.push(truck.arrival + truck.time_to_travel(front))
     if passed + 1 == lane.marks.size or lane.marks[passed + 1].distance == mark.distance + 1 {
-      moments.push(truck.time + truck.time_to_travel(front + 1) - 1us)
+      moments.push(truck.arrival + truck.time_to_travel(front + 1) - 1us)
     }
   }
 
-  moments.push(truck.time + truck.time_to_travel(axle.offset + lane.length() + 1))
+  moments.push(truck.arrival + truck.time_to_travel(axle.offset + lane.length() + 1))
   moments
 }
 

@@ -272,10 +272,11 @@ proof fn travel_is_near_average(truck: Truck, from: Moment, moment: Moment, to: 
 
   // Each distance is rounded down by less than 1 mm.
   (since, until) = ((moment - from).micros(), (to - moment).micros())
-  first = (from - truck.time).micros() * truck.speed - truck.traveled(from) * trucks.micros_per_mm
+  first =
+    (from - truck.arrival).micros() * truck.speed - truck.traveled(from) * trucks.micros_per_mm
   middle =
-    (moment - truck.time).micros() * truck.speed - truck.traveled(moment) * trucks.micros_per_mm
-  last = (to - truck.time).micros() * truck.speed - truck.traveled(to) * trucks.micros_per_mm
+    (moment - truck.arrival).micros() * truck.speed - truck.traveled(moment) * trucks.micros_per_mm
+  last = (to - truck.arrival).micros() * truck.speed - truck.traveled(to) * trucks.micros_per_mm
   prove 0 <= (since + until) * middle <= (since + until) * trucks.micros_per_mm
   drift = (since + until) * truck.traveled(moment)
     - until * truck.traveled(from)

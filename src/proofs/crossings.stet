@@ -36,8 +36,8 @@ pub proof fn others_change_nothing(
 
   claim is_true(crossing, road, vehicles)
 
-  prove vehicles[..from].count(vehicle => crossing.period.has(vehicle.truck.time)) == 0
-  prove vehicles[to..].count(vehicle => crossing.period.has(vehicle.truck.time)) == 0
+  prove vehicles[..from].count(vehicle => crossing.period.has(vehicle.truck.arrival)) == 0
+  prove vehicles[to..].count(vehicle => crossing.period.has(vehicle.truck.arrival)) == 0
   prove is_real(crossing, road, vehicles) by {
     turning.only_those_on_count(road, vehicles, from, to, crossing.moment)
   }

@@ -107,7 +107,7 @@ proof fn crossing_is_alone(
   claim every at, vehicle in fleet {
     has(run, at) or not crossing.period.overlaps(effects.stay(bridge.road, vehicle))
   } by {
-    moment = max(crossing.period.first, vehicle.truck.time)
+    moment = max(crossing.period.first, vehicle.truck.arrival)
     if crossing.period.has(moment) {
       if fleet[run.from..run.to].find_where(other => effects.stay(bridge.road, other).has(moment))
           is some(member) {
@@ -177,11 +177,11 @@ proof fn list_is_right(
   prove every moment: Moment { not is_missed(ranking, road, fleet, dates, moment) } by {
     if fleet.find_where(
       vehicle => dates.has(vehicle.truck.time)
-        and is_one_crossing(road, fleet, vehicle.truck.time, moment)
+        and is_one_crossing(road, fleet, vehicle.truck.arrival, moment)
     ) is some(member) {
       place = queue.find_where(group => has(group.run, member)) else queue.size
       if place < assessed {
-        arrival = fleet[member].truck.time
+        arrival = fleet[member].truck.arrival
         if ranking.offered.first_where(crossing => crossing.period.has(arrival)) is some(crossing) {
           crossing_is_not_left(crossing, road, fleet, arrival, moment)
           prove turning.is_topped(crossing.severity, road, fleet, moment)
@@ -229,18 +229,18 @@ proof fn gap_is_not_crossed(
   require groups.fit(fleet, bridge, traffic) and trucks.in_order(traffic)
   require 0 <= at < traffic.size and groups.is_clear(bridge, traffic, at)
   require is_one_crossing(bridge.road, fleet, one, other)
-  claim (one < traffic[at].time) == (other < traffic[at].time)
+  claim (one < traffic[at].arrival) == (other < traffic[at].arrival)
 
-  if min(one, other) < traffic[at].time {
+  if min(one, other) < traffic[at].arrival {
     prove every i, vehicle in fleet {
       if i < at {
-        effects.stay(bridge.road, vehicle).last < traffic[at].time
+        effects.stay(bridge.road, vehicle).last < traffic[at].arrival
       } else {
-        traffic[at].time <= vehicle.truck.time
+        traffic[at].arrival <= vehicle.truck.arrival
       }
     }
 
-    prove not is_busy_after(bridge.road, fleet, traffic[at].time - 1us)
+    prove not is_busy_after(bridge.road, fleet, traffic[at].arrival - 1us)
   }
 }
 
@@ -254,17 +254,18 @@ proof fn group_is_not_left(
 ) {
   require groups.fit(fleet, bridge, traffic) and trucks.in_order(traffic)
   require groups.is_clear(bridge, traffic, run.from) and groups.is_clear(bridge, traffic, run.to)
-  require has(run, member) and is_one_crossing(bridge.road, fleet, fleet[member].truck.time, moment)
+  require has(run, member)
+    and is_one_crossing(bridge.road, fleet, fleet[member].truck.arrival, moment)
   claim every at, vehicle in fleet {
     has(run, at) or not effects.stay(bridge.road, vehicle).has(moment)
   }
 
-  arrival = fleet[member].truck.time
+  arrival = fleet[member].truck.arrival
   gap_is_not_crossed(run.from, arrival, moment, bridge, traffic, fleet)
-  prove traffic[run.from].time <= moment
+  prove traffic[run.from].arrival <= moment
   if run.to < traffic.size {
     gap_is_not_crossed(run.to, arrival, moment, bridge, traffic, fleet)
-    prove every at in run.to..traffic.size { moment < traffic[at].time }
+    prove every at in run.to..traffic.size { moment < traffic[at].arrival }
   }
 }
 
@@ -281,7 +282,7 @@ proof fn skipped_group_is_mild(
     and groups.is_clear(bridge, traffic, group.run.to)
   require groups.is_bound(group.bound, bridge, traffic[group.run.from..group.run.to])
   require has(group.run, member)
-    and is_one_crossing(bridge.road, fleet, fleet[member].truck.time, moment)
+    and is_one_crossing(bridge.road, fleet, fleet[member].truck.arrival, moment)
   claim turning.size_at(bridge.road, fleet, moment) <= group.bound
   claim turning.is_topped(group.bound, bridge.road, fleet, moment)
 
