@@ -101,7 +101,7 @@ proof fn piece_is_straight(lane: Lane, next: Int, distance: Int) {
   }
 }
 
-const lane_count = 100
+pub const lane_count = 100
 
 // Each lane is at its own number. One that doesn't cross the bridge doesn't bend the beam, so its
 // line is 0 all along.

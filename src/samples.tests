@@ -2,6 +2,7 @@
 import ./influence { Line, Point }
 import ./periods { Period }
 import ./roads { Lane, Road }
+import ./scales { Scales }
 import ./trucks { Axle, Truck, Vehicle }
 import ./units { LaneNumber }
 
@@ -32,6 +33,10 @@ pub fn two_way(up: [(Int, Int)], down: [(Int, Int)]) -> Road {
 
 // Bending at the middle of a simple span of 20 m.
 pub fn simple_span() -> Road { road_of([(0, 0), (10_000, 5_000_000), (20_000, 0)]) }
+
+pub fn scales_at(road: Road, position: Int) -> Scales {
+  Scales(road, position) catch _ { panic("they're too far away") }
+}
 
 // Takes (mm behind the front axle, kg) pairs. The default speed is 20 m/s. It comes onto the bridge
 // `after` the morning's start, which is `lead` after its recorded time.

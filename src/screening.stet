@@ -2,6 +2,7 @@
 import json { Json }
 import ./lanes { Plan }
 import ./periods { Period }
+import ./scales { Scales, approach_of, arrival_after }
 import ./trucks { Truck }
 import ./units { LaneNumber, Speed, Weight }
 
@@ -18,8 +19,9 @@ pub data Record {
 
 pub Record is Json { skip lane }
 
-// `sound` has trucks from outside the dates too, but the counts are only of those inside them.
-// `unusable` has the times of the records outside them that had no usable lane, speed or weight.
+// `sound` is in order of arrival. It has trucks from outside the dates too, but the counts are only
+// of those inside them. `unusable` has the times of the records outside them that had no usable
+// lane, speed or weight.
 pub data Screened {
   sound: List<Truck>,
   faulty_count: Int,
@@ -45,11 +47,12 @@ pub spec fn is_on_bridge(plan: Plan?, number: LaneNumber) -> Bool {
   named.courses.get(number) is some(:up | :down)
 }
 
-// The truck has the record's id, time and lane, its speed in meters an hour and its weight.
-pub spec fn describes(plan: Plan?, record: Record, truck: Truck) -> Bool {
+// The truck has the record's id, time and lane, its speed in meters an hour and its weight. It
+// gets to the bridge from the scales.
+pub spec fn describes(plan: Plan?, scales: Scales?, record: Record, truck: Truck) -> Bool {
   truck.id == record.id
     and truck.time == record.time
-    and truck.arrival == record.time
+    and truck.arrival == arrival_after(record.time, approach_of(scales, truck.lane), truck.speed)
     and is_on_bridge(plan, truck.lane)
     and (plan is none or record.lane == truck.lane)
     and (record.speed_kmh is some(kmh) and units.scaled(kmh, 1e3) == Int(truck.speed))
@@ -73,6 +76,7 @@ pub fn screen(
   faults: [Period],
   dates: Period,
   plan: Plan? = none,
+  scales: Scales? = none,
 ) -> Screened {
   claim if succeeds { trucks.in_order(result.sound) }
 
@@ -110,7 +114,7 @@ pub fn screen(
   claim if succeeds {
     every truck: Truck {
       result.sound.count(other => other == truck) == (old records).count(
-        record => not is_faulty(faults, record.time) and describes(plan, record, truck)
+        record => not is_faulty(faults, record.time) and describes(plan, scales, record, truck)
       )
     }
   }
@@ -159,7 +163,7 @@ pub fn screen(
 
     invariant every truck: Truck {
       sound.count(other => other == truck) == records[..at].count(
-        done => not is_faulty(faults, done.time) and describes(plan, done, truck)
+        done => not is_faulty(faults, done.time) and describes(plan, scales, done, truck)
       )
     }
 
@@ -178,7 +182,7 @@ pub fn screen(
       continue
     }
 
-    truck = record.truck(plan) catch problem {
+    truck = record.truck(plan, scales) catch problem {
       if dates.has(record.time) { fail problem }
       unusable.push(record.time)
       continue
@@ -187,19 +191,23 @@ pub fn screen(
     sound.push(truck)
   }
 
+  // Trucks needn't get to the bridge in the order that they pass the scales.
+  if scales is not none { sound.sort_by(truck => (truck.arrival, truck.id)) }
+
   Screened { sound, faulty_count, off_count, unusable }
 }
 
-fn Record.truck(self, plan: Plan?) -> Truck {
+fn Record.truck(self, plan: Plan?, scales: Scales?) -> Truck {
   claim succeeds == is_usable(plan, self)
   claim if succeeds {
-    every truck: Truck { describes(plan, self, truck) == (truck == result) }
+    every truck: Truck { describes(plan, scales, self, truck) == (truck == result) }
   }
 
   lane = lane_of(@lane, plan) else fail BadRecord.bad_lane(@id)
   speed = speed_of(@speed_kmh) else fail BadRecord.bad_speed(@id)
   weight = weight_of(@weight_kg) else fail BadRecord.bad_weight(@id)
-  Truck { id: @id, time: @time, arrival: @time, speed, weight, lane }
+  arrival = arrival_after(@time, approach_of(scales, lane), speed)
+  Truck { id: @id, time: @time, arrival, speed, weight, lane }
 }
 
 // Returns none unless the lane crosses the bridge.

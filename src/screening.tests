@@ -1,4 +1,4 @@
-import ./samples { any_time }
+import ./samples { any_time, scales_at, two_way }
 
 fn record(second: Int) -> Record {
   Record { id: second, time: Moment.from_seconds(second), speed_kmh: 80.5, weight_kg: 40_000.0 }
@@ -72,6 +72,35 @@ test "the first rule that fits a record applies: a fault, an unusable lane, then
   } else {
     expect screen(odd, [], any_time, plan()) fails :bad_lane(3)
   }
+}
+
+// They're 100 m before a bridge of 30 m.
+fn far_scales() -> Scales {
+  rows: List<(Int, Int)> = [(0, 0), (30_000, 1)]
+  scales_at(two_way(rows, rows), -100_000)
+}
+
+fn passing(second: Int, lane: LaneNumber, kmh: F64) -> Record {
+  Record { ..record(second), lane, speed_kmh: kmh }
+}
+
+test "trucks go on in the order that they get to the bridge, and then by id" {
+  sent = [
+    passing(10, 1, 36.0),
+    passing(11, 1, 72.0),
+    Record { ..passing(15, 1, 72.0), id: 1 },
+    passing(22, 2, 36.0),
+  ]
+  sound = screen(sent, [], any_time, plan(), far_scales()).sound
+  expect sound.map(truck => (truck.id, truck.time.seconds(), truck.arrival.seconds()))
+    == [(22, 22, 9), (11, 11, 16), (1, 15, 20), (10, 10, 20)]
+}
+
+test "the faults and the dates go by the time at the scales, and not on the bridge" {
+  // They get to the bridge 5 s later.
+  sent = [passing(10, 1, 72.0), passing(20, 1, 72.0)]
+  screened = screen(sent, [fault(14, 20)], fault(19, 21), plan(), far_scales())
+  expect screened.sound.map(truck => truck.id) == [10] and screened.faulty_count == 1
 }
 
 type Second = Int where 0 <= it <= 12

@@ -14,6 +14,10 @@ pub type Length = Int where 0 <= it <= 200_000_000
 // How far a truck has come, in millimeters.
 pub type Distance = Int where 0 <= it <= 1_000_000_000
 
+// How far a truck goes from the scales to where it comes onto the bridge, in millimeters. It's
+// negative if the truck gets to the bridge first.
+pub type Approach = Int where -1_000_000_000 <= it <= 1_000_000_000
+
 // In kilograms.
 pub type Weight = Int where 1 <= it <= 1_000_000_000
 

@@ -1,0 +1,42 @@
+// Where the scales are, and so how long before or after its recorded time a truck gets to the
+// bridge.
+import ./roads { Road }
+import ./trucks { micros_per_mm }
+import ./units { Approach, LaneNumber, Speed }
+
+// The scales may be this many millimeters beyond either end of the line.
+const furthest = 1_000_000
+
+// `position` is in millimeters, as the line's are. Each lane's approach is at its own number.
+pub type Scales { pub readonly position: Int, approaches: List<Approach> }
+  claim @approaches.size == roads.lane_count
+
+// Has the lowest and the highest position that's allowed.
+pub data TooFar { lowest: Int, highest: Int }
+
+pub fn Scales.new(road: Road, position: Int) -> Scales {
+  // Every lane's line has the same ends.
+  line = road.lane(trucks.only_lane).line
+  (lowest, highest) = (line.start() - furthest, line.end() + furthest)
+  if not (lowest <= position <= highest) { fail TooFar { lowest, highest } }
+
+  approaches = List.filled_by(roads.lane_count, number => {
+    lane = road.lane(number)
+    Approach(match lane.direction {
+      :up => lane.line.start() - position
+      :down => position - lane.line.end()
+    })
+  })
+
+  Scales { position, approaches }
+}
+
+// Unless the engineer says where the scales are, each truck is timed as it comes onto the bridge.
+pub fn approach_of(scales: Scales?, lane: LaneNumber) -> Approach {
+  if scales is some(placed) { placed.approaches[lane] } else { 0 }
+}
+
+// Returns the first moment at which a truck that was recorded at `time` has got to the bridge.
+pub fn arrival_after(time: Moment, approach: Approach, speed: Speed) -> Moment {
+  time + (approach * micros_per_mm).ceil_div(speed) * 1us
+}
