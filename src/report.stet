@@ -5,10 +5,11 @@ import ./effects { Load }
 import ./groups { Bridge, Group }
 import ./lanes { Plan }
 import ./periods { Period }
+import ./scales { Scales, approach_of }
 import ./screening { Screened }
 import ./search { Outcome }
 import ./trucks
-import ./units { Effect }
+import ./units { Effect, LaneNumber, Speed }
 
 type Tenths = Decimal(1)
 type Thousandths = Decimal(3)
@@ -21,6 +22,7 @@ pub data Survey {
   faults: List<Period>,
   screened: Screened,
   plan: Plan? = none,
+  scales: Scales? = none,
 }
 
 pub fn write(survey: Survey, outcome: Outcome) -> Text {
@@ -86,41 +88,64 @@ fn trucks_in_groups(survey: Survey, counted: [Group]) -> Text {
 const faulty_warning = "a truck from a faulty period may have been on the bridge too"
 const outside_warning = "a truck from outside these dates may have been on the bridge too"
 
-// A truck that came at `arrival` could have joined the crossing, if it was as slow as one of those
-// that are listed.
-spec fn could_join(bridge: Bridge, crossing: Crossing, arrival: Moment) -> Bool {
-  crossing.period.has(arrival) or any load in crossing.loads {
-    stay = bridge.longest_stay(load.truck)
-    arrival <= crossing.period.first <= arrival + (stay.last - stay.first)
+// A truck that was recorded at `time` could have joined the crossing, in some lane on the bridge,
+// if it was at least as fast as one of those that are listed.
+spec fn could_join(survey: Survey, crossing: Crossing, time: Moment) -> Bool {
+  crossing.period.has(time) or any lane: LaneNumber {
+    screening.is_on_bridge(survey.plan, lane) and any speed: Speed {
+      (any load in crossing.loads { load.truck.speed <= speed }) and any moment: Moment {
+        crossing.period.has(moment) and may_be_on(survey, lane, speed, moment - time)
+      }
+    }
   }
 }
 
-// Says why a crossing may have had more trucks in it than were assessed. A truck that wasn't seen
-// has no speed to go by, so it's taken to be as slow as the slowest that's listed.
+// The longest truck is on the bridge this long after it was recorded.
+spec fn may_be_on(survey: Survey, lane: LaneNumber, speed: Speed, elapsed: Duration) -> Bool {
+  front = scales.travel_in(elapsed, speed) - approach_of(survey.scales, lane)
+  0 <= front <= survey.bridge.road.length + survey.bridge.max_length
+}
+
+// Says why a crossing may have had more trucks in it than were assessed.
 fn warnings(survey: Survey, crossing: Crossing) -> List<Text> {
-  claim every arrival: Moment {
-    if could_join(survey.bridge, crossing, arrival) {
-      (result.has(faulty_warning) or not survey.faults.any(fault => fault.has(arrival)))
+  claim every time: Moment {
+    if could_join(survey, crossing, time) {
+      (result.has(faulty_warning) or not survey.faults.any(fault => fault.has(time)))
         and (result.has(outside_warning)
-          or (survey.window.has(arrival) and not survey.screened.unusable.has(arrival)))
+          or (survey.window.has(time) and not survey.screened.unusable.has(time)))
     }
   }
 
-  longest = crossing.loads
-      .map(load => survey.bridge.longest_stay(load.truck).last - load.truck.arrival)
-      .max()
-    else 0s
-  arrivals = Period { ..crossing.period, first: crossing.period.first - longest }
+  times = times_to_join(survey, crossing)
 
   var found = List<Text>()
-  if survey.faults.any(fault => fault.overlaps(arrivals)) { found.push(faulty_warning) }
+  if survey.faults.any(fault => fault.overlaps(times)) { found.push(faulty_warning) }
 
-  is_all_read = survey.window.has(arrivals.first) and survey.window.has(arrivals.last)
-  if not is_all_read or survey.screened.unusable.any(time => arrivals.has(time)) {
+  is_all_read = survey.window.has(times.first) and survey.window.has(times.last)
+  if not is_all_read or survey.screened.unusable.any(time => times.has(time)) {
     found.push(outside_warning)
   }
 
   found
+}
+
+// Returns the recorded times from which another truck could have joined the crossing. It has no
+// lane or speed to go by, so it may be in any lane, and as slow as the slowest that's listed or
+// faster.
+fn times_to_join(survey: Survey, crossing: Crossing) -> Period {
+  slowest = crossing.loads.map(load => load.truck.speed).min() else return crossing.period
+  distance = survey.bridge.road.length + survey.bridge.max_length
+  lanes_on_bridge = survey.plan?.on_bridge() else [trucks.only_lane]
+  periods.span(
+    lanes_on_bridge.map(
+      lane => scales.times_to_be_on(
+        crossing.period,
+        approach_of(survey.scales, lane),
+        distance,
+        slowest,
+      )
+    )
+  )
 }
 
 fn load_table(loads: [Load], with_lanes: Bool) -> Text {

@@ -1,4 +1,5 @@
-import ./samples { road_of, morning, simple_span, vehicle }
+import ./influence { Line }
+import ./samples { road_of, morning, scales_at, simple_span, vehicle }
 import ./trucks { Vehicle }
 
 // At 20 m/s, the longest truck takes 2 s to cross.
@@ -167,4 +168,57 @@ test "each crossing is printed with its own warnings, and may have both" {
        Warning: a truck from a faulty period may have been on the bridge too.
        Warning: a truck from outside these dates may have been on the bridge too.
     """)
+}
+
+// ## Warnings, with the scales somewhere else
+
+// Each lane on the bridge has the simple span's line, which is from 0 to 20 m.
+fn with_scales(meters: Int, named: Str) -> Survey {
+  plan = Plan.read(named) else panic("it's a plan")
+  line = simple_span().lane(trucks.only_lane).line
+  road = plan.road(Map<LaneNumber, Line>.of(plan.on_bridge(), lane => (lane, line))) catch e {
+    panic("{e}")
+  }
+
+  Survey {
+    ..survey(),
+    bridge: Bridge { ..survey().bridge, road },
+    plan,
+    scales: scales_at(road, meters * 1_000),
+  }
+}
+
+test "the warnings go by when a truck that could have joined would have passed the scales" {
+  // The crossing is from 0 to 1 s, at 20 m/s, and the longest truck is 20 m.
+  (meters, named, first, last) = each(
+    (0, "0:up", -2s, 1s),
+    (-100, "0:up,1:off", -7s, 1s),
+    (10, "0:up", -1500ms, 1500ms),
+    (120, "0:up", 0s, 7s),
+    (120, "0:down,1:off", -7s, 1s),
+    (-100, "0:down", 0s, 7s),
+    (-100, "0:up,1:down", -7s, 7s),
+    (0, "0:up,1:down", -2s, 2s),
+  )
+  searched = with_scales(meters, named)
+
+  // A truck stays in its last millimeter for another 49 µs.
+  times = period(if first < 0s { first - 49us } else { first }, last + 49us)
+  (edge, beyond) = each((times.first, times.first - 1us), (times.last, times.last + 1us))
+  (time, count) = each((edge, 1), (beyond, 0))
+  faults = [Period { first: time, last: time }]
+  expect warning_count(Survey { ..searched, faults }) == count
+  expect warning_count(Survey { ..searched, screened: with_unusable([time - morning]).screened })
+    == count
+
+  shorter =
+    each(Period { ..times, first: times.first + 1us }, Period { ..times, last: times.last - 1us })
+  expect warning_count(Survey { ..searched, window: shorter }) == 1
+  expect warning_count(Survey { ..searched, window: times }) == 0
+}
+
+test "a faster truck could have caught up after the scales, or got to them first" {
+  // The listed truck takes 50 s between the scales and the bridge, and the other takes 30 s.
+  (meters, time) = each((-1_000, -30s), (1_000, 30s))
+  expect warning_count(Survey { ..with_scales(meters, "0:up"), faults: [period(time, time)] }) == 1
 }

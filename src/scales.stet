@@ -1,8 +1,9 @@
 // Where the scales are, and so how long before or after its recorded time a truck gets to the
 // bridge.
+import ./periods { Period }
 import ./roads { Road }
 import ./trucks { micros_per_mm }
-import ./units { Approach, LaneNumber, Speed }
+import ./units { Approach, Distance, LaneNumber, Speed }
 
 // The scales may be this many millimeters beyond either end of the line.
 const furthest = 1_000_000
@@ -39,4 +40,26 @@ pub fn approach_of(scales: Scales?, lane: LaneNumber) -> Approach {
 // Returns the first moment at which a truck that was recorded at `time` has got to the bridge.
 pub fn arrival_after(time: Moment, approach: Approach, speed: Speed) -> Moment {
   time + (approach * micros_per_mm).ceil_div(speed) * 1us
+}
+
+// How many whole millimeters a truck covers in this time, which may be negative.
+pub spec fn travel_in(elapsed: Duration, speed: Speed) -> Int {
+  (elapsed.micros() * speed).floor_div(micros_per_mm)
+}
+
+// Returns the recorded times of the trucks that, at some moment of `period`, can be from 0 to
+// `distance` past the end where they come on. They may have any speed from `slowest` up, so some
+// take next to no time between the scales and the bridge.
+pub fn times_to_be_on(
+  period: Period,
+  approach: Approach,
+  distance: Distance,
+  slowest: Speed,
+) -> Period {
+  until_off = ((approach + distance + 1) * micros_per_mm - 1) / slowest
+  since_on = -approach * micros_per_mm / slowest
+  Period {
+    first: period.first - max(until_off, 0) * 1us,
+    last: period.last + max(since_on, 0) * 1us,
+  }
 }
