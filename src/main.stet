@@ -1,4 +1,5 @@
 // heaviest-crossings LINE --from TIME --before TIME [--top N] [--max-length METERS] [--lanes LANES]
+//   [--scales-at METERS]
 //
 // STATION_URL and FAULTS_URL say where the two servers are. README.md describes what they send.
 import cli
@@ -16,6 +17,7 @@ import ./periods { Period }
 import ./ranking { Room }
 import ./report
 import ./roads { Road }
+import ./scales { Scales }
 import ./screening
 import ./search
 import ./service
@@ -31,6 +33,10 @@ data Options {
   top: Room = 10,           // how many crossings to list
   max_length: Meters = 50,  // the furthest that any truck's last axle is from its first
   lanes: Plan?,             // as in 1:up,2:down,3:off, for which LINE has lane_1 and lane_2
+
+  // where a truck's front axle is at its recorded time, measured as position_m is
+  // (up to 1,000 m beyond either end of LINE) (where the truck comes on, by default)
+  scales_at: Thousandths?,
 } where from.moment < before.moment, "--from has to be earlier than --before"
 
 Options is cli.Cli {
@@ -38,7 +44,8 @@ Options is cli.Cli {
   from as "--from TIME",
   before as "--before TIME",
   max_length as "--max-length METERS",
-  lanes as "--lanes LANES"
+  lanes as "--lanes LANES",
+  scales_at as "--scales-at METERS"
 }
 
 type Thousandths = Decimal(3)
@@ -90,6 +97,13 @@ fn read_road(file: cli.File, plan: Plan?) -> Road {
   }
 }
 
+fn place_scales(road: Road, meters: Thousandths?) -> Scales? {
+  Scales(road, (try meters).units) catch allowed {
+    (lowest, highest) = (Thousandths.units(allowed.lowest), Thousandths.units(allowed.highest))
+    fail Failure.bad_setup("--scales-at has to be from {lowest} to {highest} for this line")
+  }
+}
+
 // Returns the times to read: the dates, and an hour on each side for the trucks that join a
 // crossing there.
 fn window_around(dates: Period) -> Period {
@@ -112,7 +126,7 @@ fn run(options: Options) -> Text {
   claim station.records.calls.size <= 1
 
   // Just those records are screened, against just those faults and those lanes.
-  claim before screening.screen(given, against, inside, plan) {
+  claim before screening.screen(given, against, inside, plan, _) {
     (last station.records returned all_read and identical(all_read, given))
       and (last fault_log.faults returned logged and logged == against)
       and identical(plan, options.lanes)
@@ -160,6 +174,7 @@ fn run(options: Options) -> Text {
     max_length: options.max_length.units,
   }
 
+  scales = place_scales(bridge.road, options.scales_at)
   dates = Period { first: options.from.moment, last: options.before.moment - 1us }
   window = window_around(dates)
   (station_api, faults_api) = connect() catch e { fail Failure.bad_setup("{e}") }
@@ -172,7 +187,7 @@ fn run(options: Options) -> Text {
     fail Failure.bad_source("can't get the faulty periods: {e.operator_message()}")
   }
 
-  screened = screening.screen(records, faults, dates, options.lanes) catch e {
+  screened = screening.screen(records, faults, dates, options.lanes, scales) catch e {
     fail Failure.bad_source(describe_record(e))
   }
 
@@ -189,7 +204,7 @@ fn run(options: Options) -> Text {
     })
   }
 
-  survey = report.Survey { bridge, dates, window, faults, screened, plan: options.lanes }
+  survey = report.Survey { bridge, dates, window, faults, screened, plan: options.lanes, scales }
   report.write(survey, outcome)
 }
 

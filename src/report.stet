@@ -74,6 +74,10 @@ fn summary(survey: Survey, outcome: Outcome) -> Text {
     text.add("Lanes: {named.join(", ")}\n")
   }
 
+  if survey.scales is some(placed) {
+    text.add("Scales at: {thousandths(placed.position).without_trailing_zeros()} m\n")
+  }
+
   text
 }
 

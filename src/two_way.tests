@@ -1,10 +1,10 @@
-// These tests run the real main on traffic in several lanes.
+// These tests run the real main on traffic in several lanes, and with the scales in several places.
 import json { Json }
 import server/scenarios {
   CommandResult, FakeResponse, PeerRequest, Peers, peer_address, run_command,
 }
 import ./main as command
-import ./end_to_end { asked, figure, headlines, outside_warning, page_of }
+import ./end_to_end { asked, faulty_warning, figure, headlines, outside_warning, page_of }
 import ./periods { Period }
 
 with scenarios
@@ -216,6 +216,125 @@ test "two records with one id and different lanes stop the run, but only with --
     report = report_for(the_4th, usual_line.replace("lane_1", "knm_per_kn"))
     expect report.contains("Records: 1\n") and not report.lower_ascii().contains("lane")
   }
+}
+
+// ## Saying where the scales are
+
+const shared_line = "position_m,knm_per_kn,lane_1,lane_2\n0,0,0,0\n10,6,6,3\n30,0,0,0\n"
+const both_ways = "{the_4th} --lanes 1:up,2:down"
+
+test "where the scales are is checked against the line, before the settings" {
+  near = "position_m,knm_per_kn\n0,0\n10,6\n30,0\n"
+  far = "position_m,knm_per_kn\n5000,0\n5010,6\n5030,0\n"
+  (meters, line, message) = each(
+    ("-1000", near, "STATION_URL"),
+    ("1030.001", near, "--scales-at has to be from -1000.000 to 1030.000"),
+    ("6030", far, "STATION_URL"),
+    ("3999.999", far, "--scales-at has to be from 4000.000 to 6030.000"),
+    ("15e-1", near, "STATION_URL"),
+    ("1.5000", near, "STATION_URL"),
+  )
+  result = run_with([], "{the_4th} --scales-at {meters}", line)
+  expect result.exit_code == 2 and result.stdout == "" and result.stderr.contains(message)
+}
+
+test "anything but a number of meters with up to three places is refused" {
+  meters = each("", "1.0005", "-0.0001", "ten", "10m", "1,000", "nan", "inf", "-9e15", "1e99")
+  result = run_with([], "{the_4th} --scales-at {meters}", shared_line)
+  expect result.exit_code == 2 and result.stdout == "" and result.stderr.contains("--scales-at")
+}
+
+test "one truck rolls from the scales to the bridge, and another has already crossed it" {
+  Peers.passes = [truck(1, 40, 1, 12h), truck(2, 40, 2, 13h)]
+  expect report_for("{both_ways} --scales-at -100", shared_line) == """
+    From 2026-05-04T00:00:00.000Z to 2026-05-05T00:00:00.000Z
+    Records: 2
+    From faulty periods, and not ranked: 0
+    In lanes off the bridge: 0
+    Assessed by their axles: 2 trucks in 2 groups
+    Skipped by their bounds: 0 trucks in 0 groups
+    Longest truck allowed for: 50 m
+    Lanes: 1 up, 2 down
+    Scales at: -100 m
+
+    1. 2,235.9 kN·m at 2026-05-04T12:00:05.700Z, in a crossing of 1 truck
+       truck  lane  km/h  axle      kg    at m     kN·m
+           1     1    72     1  10,000  14.000    470.7
+           1     1    72     2  30,000  10.000  1,765.2
+
+    2. 1,059.1 kN·m at 2026-05-04T12:59:54.700Z, in a crossing of 1 truck
+       truck  lane  km/h  axle      kg    at m   kN·m
+           2     2    72     1  10,000   6.000  176.5
+           2     2    72     2  30,000  10.000  882.6
+
+    """
+}
+
+test "trucks meet on a bridge that has the scales in its middle" {
+  Peers.passes = [truck(1, 40, 2, 12h + 750ms), truck(2, 40, 1, 12h + 1250ms)]
+  expect report_for("{both_ways} --scales-at 15", shared_line).ends_with("""
+    Scales at: 15 m
+
+    1. 3,295.0 kN·m at 2026-05-04T12:00:01.200Z, in a crossing of 2 trucks
+       truck  lane  km/h  axle      kg    at m     kN·m
+           1     2    72     1  10,000   6.000    176.5
+           1     2    72     2  30,000  10.000    882.6
+           2     1    72     1  10,000  14.000    470.7
+           2     1    72     2  30,000  10.000  1,765.2
+
+    """)
+}
+
+test "the scales may be past the bridge, without --lanes" {
+  Peers.passes = [truck(1, 40, none, 12h)]
+  expect report_for("{the_4th} --scales-at 130.500", shared_line).ends_with("""
+    Longest truck allowed for: 50 m
+    Scales at: 130.5 m
+
+    1. 2,235.9 kN·m at 2026-05-04T11:59:54.175Z, in a crossing of 1 truck
+       truck  km/h  axle      kg    at m     kN·m
+           1    72     1  10,000  14.000    470.7
+           1    72     2  30,000  10.000  1,765.2
+
+    """)
+}
+
+test "scales where the trucks come on only add a line to the heading" {
+  Peers.passes = [truck(1, 40, none, 12h)]
+  report = report_for("{the_4th} --scales-at {each("0", "-0.000")}", shared_line)
+  expect report.contains(" at 2026-05-04T12:00:00.700Z")
+  expect report == report_for(the_4th, shared_line).replace("50 m\n", "50 m\nScales at: 0 m\n")
+}
+
+test "the scales' position is printed with no commas" {
+  meters = each("-1000", "1029.999", "-0.05")
+  expect report_for("{usual} --scales-at {meters}").contains("\nScales at: {meters} m\n\n")
+}
+
+test "trucks that pass the scales on different days can meet on the bridge" {
+  // The one from the 5th has crossed by midnight, and the last of the 4th crosses after it.
+  Peers.passes = [
+    truck(1, 40, 1, 24h - 100s),
+    truck(2, 40, 2, 24h + 1s),
+    truck(3, 20, 1, 24h - 1s),
+    truck(4, 90, 2, 24h + 20s),
+  ]
+  report = report_for("{both_ways} --scales-at -1000")
+  expect report.contains("Records: 2\n") and Peers.fetched.sorted() == [1, 2, 3]
+  expect headlines(report) == [
+    "1. 3,295.0 kN·m at 2026-05-04T23:59:10.700Z, in a crossing of 2 trucks",
+    "   Note: 1 of its trucks came from outside these dates.",
+    "2. 1,118.0 kN·m at 2026-05-05T00:00:49.700Z, in a crossing of 1 truck",
+  ]
+}
+
+test "a faulty record that would have met a truck gives a warning, though it came long after" {
+  Peers.passes = [truck(1, 40, 1, 12h), truck(2, 40, 2, 12h + 101s)]
+  Peers.faults = [Period { first: day + 12h + 100s, last: day + 13h }]
+  report = report_for("{both_ways} --scales-at -1000")
+  expect Peers.fetched == [1]
+    and headlines(report)
+      == ["1. 2,235.9 kN·m at 2026-05-04T12:00:50.700Z, in a crossing of 1 truck", faulty_warning]
 }
 
 // ## Drawn traffic, at the end of the dates

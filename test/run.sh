@@ -3,6 +3,7 @@
 set -eu
 
 "$PROGRAM" --help | grep -q -- --max-length
+"$PROGRAM" --help | grep -q -- --scales-at
 
 printf 'position_m,knm_per_kn\n0,0\n10,5\n20,0\n' > span.csv
 code=0
