@@ -226,14 +226,22 @@ fn set_records(dates: Period, sketches: [Sketch], unusable: Int) {
 fn whole(reading: F64?) -> Int { reading?.to_int() else panic("it isn't usable") }
 
 // Returns every crossing that these records make, worst first. It knows nothing of the dates.
-fn crossings_of(records: [Record]) -> List<Crossing> {
-  vehicles = records.sorted_by(record => record.time).map(record => {
+fn crossings_of(records: [Record], scales_m: Int) -> List<Crossing> {
+  vehicles = records.map(record => {
     (kg, kmh) = (whole(record.weight_kg) / 2, whole(record.speed_kmh))
-    vehicle(record.id, record.time - morning, [(0, kg), (4_000, kg)], speed: kmh * 1_000)
+    lead = 3600ms * -scales_m / kmh
+    vehicle(
+      record.id,
+      record.time + lead - morning,
+      [(0, kg), (4_000, kg)],
+      speed: kmh * 1_000,
+      lead: lead,
+    )
   })
 
   road = road_of([(0, 0), (15_000, 7_500_000), (30_000, 0)])
-  crossings.find(road, vehicles).sorted_by(crossing => (-crossing.severity, crossing.moment))
+  crossings.find(road, vehicles.sorted_by(one => one.truck.arrival))
+    .sorted_by(crossing => (-crossing.severity, crossing.moment))
 }
 
 test "wherever the dates fall, the list has the worst whole crossings with a truck in them" (
@@ -242,6 +250,7 @@ test "wherever the dates fall, the list has the worst whole crossings with a tru
   unusable: Few?,
   length: Few,
   top: Few,
+  scales: Step?,
 ) {
   // The shortest of these lets one crossing span both ends.
   before = midnight + [1s, 4s, 1m, 24h][length - 1]
@@ -251,7 +260,11 @@ test "wherever the dates fall, the list has the worst whole crossings with a tru
   }
 
   set_records(dates, sketches, unusable else 0)
-  report = report_for("--from {midnight} --before {before} --top {top}")
+
+  // These are whole microseconds from the bridge at every speed.
+  scales_m = 15 * (scales else 0)
+  placed = if scales is none { "" } else { " --scales-at {scales_m}" }
+  report = report_for("--from {midnight} --before {before} --top {top}{placed}")
 
   inside = Peers.records.filter(record => dates.has(record.time))
   faulty_count = inside.count(is_faulty)
@@ -268,7 +281,8 @@ test "wherever the dates fall, the list has the worst whole crossings with a tru
   )
   expect Peers.fetched.all(id => sound.any(record => record.id == id))
 
-  wanted = crossings_of(sound).filter(crossing => crossing.trucks.any(one => dates.has(one.time)))
+  wanted = crossings_of(sound, scales_m)
+    .filter(crossing => crossing.trucks.any(one => dates.has(one.time)))
   entries = report.split_text("\n\n").filter(entry => entry.contains("in a crossing of"))
   expect entries.size == min(top, wanted.size)
   for at, entry in entries {

@@ -1,5 +1,6 @@
 // These tests run the real main on traffic in several lanes, and with the scales in several places.
 import json { Json }
+import time
 import server/scenarios {
   CommandResult, FakeResponse, PeerRequest, Peers, peer_address, run_command,
 }
@@ -361,19 +362,21 @@ test "trucks in an off lane change nothing but the counts, which add up" (
   sketches: [Sketch; 10],
   fault: Step?,
   top: Few,
+  scales: Step?,
 ) {
+  placed = if scales is some(step) { " --scales-at {-9 * step}" } else { "" }
   if fault is some(step) {
     Peers.faults = [Period { first: step.time(), last: step.time() + 1s }]
   }
 
   passes = List.filled_by(sketches.size, id => sketches[id].pass(id))
   Peers.passes = passes.filter(pass => pass.lane != 3)
-  without = report_for("{usual} --top {top}")
+  without = report_for("{usual} --top {top}{placed}")
   fetched_without = Peers.fetched.sorted()
 
   Peers.passes = passes
   Peers.fetched = []
-  report = report_for("{usual} --top {top}")
+  report = report_for("{usual} --top {top}{placed}")
   expect findings(report) == findings(without) and Peers.fetched.sorted() == fetched_without
 
   inside = passes.filter(pass => pass.time < day + 24h)
@@ -393,4 +396,46 @@ test "it's the same bridge if the line is written from its other end, and the la
   turned = "position_m,lane_1,lane_2\n0,0,0\n20,6,3\n30,0,0\n"
   expect headlines(report_for("{usual} --top {top}"))
     == headlines(report_for("{the_4th} --lanes 1:down,2:up,3:off --top {top}", turned))
+}
+
+// ## Drawn traffic, with the scales anywhere
+
+type Millimeters = Int where -1_000_000 <= it <= 1_030_000
+type Kmh = Int where 5 <= it <= 130
+type Delay = Int where 0 <= it <= 5_000_000
+type Meters = Decimal(3)
+
+// It gets to the middle of the bridge about `micros` after noon, so many meet there.
+data Meeting { micros: Delay, kmh: Kmh, load: Few, is_down: Bool }
+
+fn Meeting.pass(self, id: Int, scales: Millimeters) -> Pass {
+  to_middle = 3600us * (15_000 - scales) / @kmh
+  after = 12h + 1us * @micros + if @is_down { to_middle } else { -to_middle }
+  Pass { ..truck(id, 12 * @load, if @is_down { 2 } else { 1 }, after), speed_kmh: @kmh }
+}
+
+test "each listed axle is where its truck's time, speed and direction put it, from the scales" (
+  meetings: [Meeting; 6],
+  scales: Millimeters,
+) {
+  Peers.passes = List.filled_by(meetings.size, id => meetings[id].pass(id, scales))
+  report = report_for("{usual} --scales-at {Meters.units(scales)}")
+  entries = report.split_text("\n\n").list()[1..]
+  expect entries.sum(entry => figure(entry, "in a crossing of")) == 6.0
+
+  for entry in entries {
+    lines = entry.lines().map(line => line.words().list())
+    moment = time.parse(lines[0][4].trim_suffix(",")) else panic("it has no time")
+    expect lines.size > 2
+    for row in lines[2..] {
+      pass = Peers.passes[row[0].to_int() else panic("it has no id")]
+      position = (Meters.read(row[5]) else panic("it has no position")).units
+      behind = if row[3] == "1" { 0 } else { 4_000 }
+      listed = behind + if pass.lane == 2 { scales - position } else { position - scales }
+
+      // Travel is in whole millimeters, and may begin up to a microsecond late.
+      (micros, kmh) = ((moment - pass.time).micros(), pass.speed_kmh else panic("it has no speed"))
+      expect ((micros - 1) * kmh).floor_div(3_600) <= listed <= (micros * kmh).floor_div(3_600)
+    }
+  }
 }
