@@ -1,6 +1,6 @@
 #!/usr/bin/env python3
-# Runs the built program on a busy month in one lane and in a hundred, on a bridge so long that it's
-# never empty, and on one where a truck has all but stopped.
+# Runs the built program on a busy month in one lane, in a hundred and from distant scales, on a
+# bridge so long that it's never empty, and on one where a truck has all but stopped.
 import os
 import pathlib
 import re
@@ -12,10 +12,12 @@ sys.path.insert(0, str(pathlib.Path(__file__).resolve().parent.parent / "demo"))
 import servers
 
 
-def run(traffic, span, port, start="2026-03-02", end="2027-03-02", shares=None):
+def run(traffic, span, port, start="2026-03-02", end="2027-03-02", shares=None, scales=None):
     """`shares` has the part of its load that each lane gives the beam. Any other lane is off."""
     line = f"position_m,knm_per_kn\n0,0\n{span / 2},{span / 4}\n{span},0\n"
     command = [os.environ["PROGRAM"], "line.csv", "--from", start, "--before", end]
+    if scales is not None:
+        command += ["--scales-at", str(scales)]
     if shares:
         courses = (f"{lane}:{['up', 'down'][lane % 2] if lane in shares else 'off'}" for lane in range(100))
         command += ["--lanes", ",".join(courses)]
@@ -27,11 +29,20 @@ def run(traffic, span, port, start="2026-03-02", end="2027-03-02", shares=None):
     return subprocess.check_output(command, env={**os.environ, **settings}, text=True, timeout=50)
 
 
-def bounded_groups(traffic, span, shares):
+def arrival(traffic, id, span, scales):
+    """Returns when the truck comes onto the bridge, in ms. With `scales`, odd lanes go down it."""
+    ms, kmh, _, _ = traffic.trucks[id]
+    if scales is None:
+        return ms
+    return ms + (scales - span if traffic.lanes[id] % 2 else -scales) * 3600 / kmh
+
+
+def bounded_groups(traffic, span, shares, scales):
     """Returns each group's bound in kN·m and its trucks, for trucks of up to 50 m."""
     groups, present = [], []
-    for id, (ms, kmh, _, weights) in enumerate(traffic.trucks):
-        if traffic.is_faulty(ms) or traffic.lanes[id] not in shares:
+    for ms, id in sorted((arrival(traffic, id, span, scales), id) for id in range(len(traffic.trucks))):
+        recorded, kmh, _, weights = traffic.trucks[id]
+        if traffic.is_faulty(recorded) or traffic.lanes[id] not in shares:
             continue
         present = [(leaves, kg) for leaves, kg in present if leaves > ms]
         if not present:
@@ -42,11 +53,11 @@ def bounded_groups(traffic, span, shares):
     return groups
 
 
-def check_fetches(traffic, report, shares):
+def check_fetches(traffic, report, shares, scales=None):
     """Just the groups that reach the list are fetched. Its last effect is printed to the nearest 0.1."""
     last = float(re.search(r"^10\. -?([\d,.]+)", report, re.M)[1].replace(",", ""))
     fetched = set(traffic.fetched)
-    for bound, ids in bounded_groups(traffic, 30, shares):
+    for bound, ids in bounded_groups(traffic, 30, shares, scales):
         if abs(bound - last) > 0.05:
             assert ids & fetched == (ids if bound > last else set()), (bound, last, ids)
 
@@ -64,6 +75,12 @@ report = run(month, 30, port + 4, shares=shares)
 assert "Records: 150,000\n" in report, report
 check_fetches(month, report, shares)
 assert all(month.lanes[id] in shares for id in month.fetched)
+
+# And with the scales as far away as they can be, so that the trucks change their order.
+month.fetched = []
+report = run(month, 30, port + 5, shares=shares, scales=1030)
+assert "Records: 150,000\n" in report, report
+check_fetches(month, report, shares, scales=1030)
 
 # One crossing goes over five pages.
 stream = servers.Traffic(count=5_000, mean_gap_s=2)
