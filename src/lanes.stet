@@ -39,6 +39,10 @@ pub fn Plan.is_off(self, number: LaneNumber) -> Bool { @courses.get(number) is s
 
 // Returns the lanes that cross the bridge, each of which needs a line.
 pub fn Plan.on_bridge(self) -> List<LaneNumber> {
+  claim every number: LaneNumber {
+    result.has(number) == (@courses.get(number) is some(:up | :down))
+  }
+
   @courses.filter_map((number, course) => if course is :off { none } else { number })
 }
 

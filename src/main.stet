@@ -17,7 +17,7 @@ import ./periods { Period }
 import ./ranking { Room }
 import ./report
 import ./roads { Road }
-import ./scales { Scales }
+import ./scales { Scales, arrival_is_right, is_ordinary, rolls_from }
 import ./screening
 import ./search
 import ./service
@@ -98,6 +98,13 @@ fn read_road(file: cli.File, plan: Plan?) -> Road {
 }
 
 fn place_scales(road: Road, meters: Thousandths?) -> Scales? {
+  claim if succeeds {
+    match result {
+      some(placed) => meters?.units == placed.position and placed.are_on(road)
+      none => meters is none
+    }
+  }
+
   Scales(road, (try meters).units) catch allowed {
     (lowest, highest) = (Thousandths.units(allowed.lowest), Thousandths.units(allowed.highest))
     fail Failure.bad_setup("--scales-at has to be from {lowest} to {highest} for this line")
@@ -147,7 +154,17 @@ fn run(options: Options) -> Text {
     every truck in traffic { screening.is_on_bridge(options.lanes, truck.lane) }
   }
 
-  // The report is of that search, with those records and faults.
+  // Each one rolls from where the engineer says the scales are, or else is timed as it comes on.
+  claim before search.run(site, traffic, _, _, _) {
+    every truck in traffic {
+      match options.scales_at {
+        some(meters) => not is_ordinary(truck.time) or rolls_from(meters.units, site.road, truck)
+        none => truck.arrival == truck.time
+      }
+    }
+  }
+
+  // The report is of that search, with those records, faults and scales.
   claim before report.write(searched, found) {
     (last search.run(site, _, _, _, _) returned ranked
         and identical(ranked, found)
@@ -158,6 +175,8 @@ fn run(options: Options) -> Text {
       and (last screening.screen returned kept and kept == searched.screened)
       and are_asked_for(searched.dates, options)
       and identical(searched.plan, options.lanes)
+      and searched.scales?.position == options.scales_at?.units
+      and (searched.scales is not some(placed) or placed.are_on(searched.bridge.road))
   }
 
   // Nothing is printed until all of it has worked.
@@ -189,6 +208,14 @@ fn run(options: Options) -> Text {
 
   screened = screening.screen(records, faults, dates, options.lanes, scales) catch e {
     fail Failure.bad_source(describe_record(e))
+  }
+
+  prove every truck in screened.sound {
+    if scales is some(placed) and is_ordinary(truck.time) {
+      rolls_from(placed.position, bridge.road, truck)
+    }
+  } by {
+    if scales is some(placed) { arrival_is_right(placed, bridge.road, truck) }
   }
 
   outcome = search.run(

@@ -9,7 +9,7 @@ import ./scales { Scales, approach_of }
 import ./screening { Screened }
 import ./search { Outcome }
 import ./trucks
-import ./units { Effect, LaneNumber, Speed }
+import ./units { Effect, LaneNumber }
 
 type Tenths = Decimal(1)
 type Thousandths = Decimal(3)
@@ -95,19 +95,13 @@ const outside_warning = "a truck from outside these dates may have been on the b
 // A truck that was recorded at `time` could have joined the crossing, in some lane on the bridge,
 // if it was at least as fast as one of those that are listed.
 spec fn could_join(survey: Survey, crossing: Crossing, time: Moment) -> Bool {
+  distance = survey.bridge.road.length + survey.bridge.max_length
   crossing.period.has(time) or any lane: LaneNumber {
-    screening.is_on_bridge(survey.plan, lane) and any speed: Speed {
-      (any load in crossing.loads { load.truck.speed <= speed }) and any moment: Moment {
-        crossing.period.has(moment) and may_be_on(survey, lane, speed, moment - time)
-      }
+    approach = approach_of(survey.scales, lane)
+    screening.is_on_bridge(survey.plan, lane) and any load in crossing.loads {
+      scales.can_be_on(crossing.period, approach, distance, load.truck.speed, time)
     }
   }
-}
-
-// The longest truck is on the bridge this long after it was recorded.
-spec fn may_be_on(survey: Survey, lane: LaneNumber, speed: Speed, elapsed: Duration) -> Bool {
-  front = scales.travel_in(elapsed, speed) - approach_of(survey.scales, lane)
-  0 <= front <= survey.bridge.road.length + survey.bridge.max_length
 }
 
 // Says why a crossing may have had more trucks in it than were assessed.
@@ -137,19 +131,39 @@ fn warnings(survey: Survey, crossing: Crossing) -> List<Text> {
 // lane or speed to go by, so it may be in any lane, and as slow as the slowest that's listed or
 // faster.
 fn times_to_join(survey: Survey, crossing: Crossing) -> Period {
+  claim every time: Moment {
+    if could_join(survey, crossing, time) { result.has(time) }
+  }
+
   slowest = crossing.loads.map(load => load.truck.speed).min() else return crossing.period
   distance = survey.bridge.road.length + survey.bridge.max_length
-  lanes_on_bridge = survey.plan?.on_bridge() else [trucks.only_lane]
-  periods.span(
-    lanes_on_bridge.map(
-      lane => scales.times_to_be_on(
+  on_bridge = survey.plan?.on_bridge() else [trucks.only_lane]
+  prove every lane: LaneNumber {
+    if screening.is_on_bridge(survey.plan, lane) { on_bridge.has(lane) }
+  }
+
+  prove every load in crossing.loads { slowest <= load.truck.speed }
+
+  approaches = on_bridge.map(lane => approach_of(survey.scales, lane))
+  times = periods.span(
+    approaches.map(approach => scales.times_to_be_on(crossing.period, approach, distance, slowest))
+  )
+  prove times.contains(crossing.period)
+  prove every lane in on_bridge {
+    every time: Moment {
+      if scales.can_be_on(
         crossing.period,
         approach_of(survey.scales, lane),
         distance,
         slowest,
-      )
-    )
-  )
+        time,
+      ) {
+        times.has(time)
+      }
+    }
+  }
+
+  times
 }
 
 fn load_table(loads: [Load], with_lanes: Bool) -> Text {

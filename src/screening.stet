@@ -110,6 +110,13 @@ pub fn screen(
       == (old records).count(record => dates.has(record.time))
   }
 
+  // Each truck gets to the bridge from the scales, by its own time, lane and speed.
+  claim if succeeds {
+    every truck in result.sound {
+      truck.arrival == arrival_after(truck.time, approach_of(scales, truck.lane), truck.speed)
+    }
+  }
+
   // Each of the others goes on once, with its own id, time, lane, speed and weight.
   claim if succeeds {
     every truck: Truck {
@@ -143,6 +150,9 @@ pub fn screen(
     invariant every truck in sound {
       at > 0 and truck.time <= records[at - 1].time and not is_faulty(faults, truck.time)
     }
+
+    invariant scales is not none
+      or (trucks.in_order(sound) and every truck in sound { truck.arrival == truck.time })
 
     invariant every i in 0..at {
       if dates.has(records[i].time) { not is_spoiled(faults, plan, records[i]) }
