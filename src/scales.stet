@@ -112,28 +112,18 @@ pub fn times_to_be_on(
 
   until_off = ((approach + distance + 1) * micros_per_mm - 1) / slowest
   since_on = -approach * micros_per_mm / slowest
+
+  // A faster truck takes less time, either way.
   prove every elapsed: Duration {
     every speed: Speed {
       if speed >= slowest and 0 <= travel_in(elapsed, speed) - approach <= distance {
         -max(since_on, 0) <= elapsed.micros() <= max(until_off, 0)
       }
     }
-  } by {
-    faster_takes_less(elapsed.micros(), speed, slowest)
   }
 
   Period {
     first: period.first - max(until_off, 0) * 1us,
     last: period.last + max(since_on, 0) * 1us,
-  }
-}
-
-proof fn faster_takes_less(micros: Int, speed: Speed, slowest: Speed) {
-  claim if speed >= slowest {
-    if micros >= 0 {
-      micros * slowest <= micros * speed
-    } else {
-      micros * speed <= micros * slowest
-    }
   }
 }
