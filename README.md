@@ -48,14 +48,22 @@ It prints:
   `knm_per_kn`. Those lanes share the bridge, and their effects add with their signs. A truck in an
   `off` lane doesn't cross this bridge, and is only counted. A record in any other lane, or in none,
   is unusable, and stops the run if it's inside the dates and in no faulty period.
-- **Each direction's time is taken where it comes onto the bridge.** At its recorded time, an `up`
-  truck's front axle reaches the line's first position, and a `down` truck's reaches the last. Each
-  rolls toward the other end at its recorded speed. `at m` is the line's own position for both.
+- **`--scales-at`** says where the scales are, in meters, measured as `position_m` is. So
+  `--scales-at -100` is 100 m before a line that starts at 0. It takes up to three decimal places,
+  from 1,000 m before the line's first position to 1,000 m after its last. At its recorded time, a
+  truck's front axle is there, in every lane and both directions. It keeps its recorded speed all the
+  way, so one that's rolling away from the bridge has already crossed it. **The further away the
+  scales are, the more the list relies on trucks keeping their speed.** Over 1,000 m, a truck that
+  averages 1 km/h less than its recorded 80 km/h is 12.5 m from where the list has it.
+- **Without `--scales-at`, each direction's time is taken where it comes onto the bridge.** At its
+  recorded time, an `up` truck's front axle reaches the line's first position, and a `down` truck's
+  reaches the last. Each rolls toward the other end at its recorded speed. With the option or
+  without, a crossing's time is its worst moment, and `at m` is the line's own position.
 - **`--from` and `--before`** take a date in UTC or an RFC 3339 time. **`--top`** is 10 by default.
-  A crossing can be listed if one of its sound trucks has its time inside those dates. It's assessed
-  whole, with a note of how many trucks came from outside, so its worst moment may be outside the
-  dates, and it can be on two neighboring runs' lists. The heading only counts the records inside
-  the dates, and the groups that have a truck there.
+  A crossing can be listed if one of its sound trucks has its recorded time inside those dates,
+  wherever the scales are. It's assessed whole, with a note of how many trucks came from outside, so
+  its worst moment may be outside the dates, and it can be on two neighboring runs' lists. The
+  heading only counts the records inside the dates, and the groups that have a truck there.
 - **One extra hour** of trucks and faults is read on each side of the dates, and no more. A crossing
   with a truck from beyond that is cut short, and may be missed. If it's listed, it has a warning,
   unless that truck was slower than the listed ones. A record in the extra hours with no usable
@@ -66,7 +74,9 @@ It prints:
   never fetched can't be checked, and can hide a crossing.
 - **Faulty periods** are read once, after the trucks, so one that's logged later waits for the next
   run. Sound trucks beside a faulty record are ranked by themselves, with a warning. That record's
-  speed isn't trusted, so a truck that's slower than the listed ones may give no warning.
+  speed isn't trusted, so a truck that's slower than the listed ones may give no warning. Faults go
+  by the time at the scales. A record's truck may have been in any lane, and faster by any amount,
+  so the further away the scales are, the more crossings near a fault have the warning.
 
 It exits with 1 if a server fails or sends what can't be right, 2 for a mistake in the options,
 settings or line, and 3 if the output can't be written. With 1 or 2, nothing is listed. A closed
@@ -90,10 +100,11 @@ is refused.
 
 ## What's proved
 These suppose that no truck is longer than `--max-length`, and that its axles add up to its weight.
-They hold with `--lanes` and without. They're about the lanes, the lines, the records and the axles
-as they were read, and the list before it's printed. The *window* is the dates and their extra
-hours. The list's claims say nothing of trucks from outside it, or of the unusable records that are
-left out. A *sound* truck is a usable one, in no faulty period, whose lane crosses the bridge.
+They hold with `--lanes` and `--scales-at`, and without. They're about the options, the lines, the
+records and the axles as they were read, and the list before it's printed. The *window* is the dates
+and their extra hours, in recorded time. The list's claims say nothing of trucks from outside it, or
+of the unusable records that are left out. A *sound* truck is a usable one, in no faulty period,
+whose lane crosses the bridge.
 
 **The list**
 - Nothing that belongs on it is missed, whatever axles the skipped trucks have. If a crossing has a
@@ -107,6 +118,9 @@ left out. A *sound* truck is a usable one, in no faulty period, whose lane cross
   worse,\* however many axles and rows there are.
 - Each listed axle is one of theirs, where its lane's direction put it at that moment. It counts by
   its own lane's line, and the axles add up to the effect.
+- With `--scales-at`, each sound truck is always where its recorded time, speed and direction put it,
+  starting from the scales, or where they put it a microsecond before, which is at most 1 mm back.
+  That's for any time that RFC 3339 can give. Without it, each comes on at its recorded time.
 - Each `up` or `down` lane has the direction that `--lanes` gave it, and the line that was read for it.
 - A line has each row's value at that row, is straight between rows to within a millionth, and is
   0 outside them.
@@ -136,7 +150,8 @@ tonnes on the bridge. Nothing is allowed for a jump, which is the line's end or 
 - An unusable lane, speed or weight is refused if it's inside the dates, in no faulty period and in
   no `off` lane, and only then.
 - A crossing gets a warning if a truck from a faulty period, an unusable record or a truck from
-  outside the window could have joined it, at the speed of any truck that it lists.
+  outside the window could have joined it from the scales, in any lane on the bridge, at the speed
+  of any truck that it lists or faster.
 
 **Failures**
 - No report is printed unless both servers' pages were read up to one with no `next`, and every
@@ -148,7 +163,7 @@ truck that's never fetched can't be checked.
 
 ## What's only tested
 - Reading the line's CSV, the options and the servers' JSON, and rounding their numbers. That
-  includes finding each lane's column, and each record's lane.
+  includes finding each lane's column and each record's lane, and the range of `--scales-at`.
 - That every record and fault on every page is kept, wherever the pages break, that two different
   records with one id are refused, and that each truck gets the reply that was meant for it.
 - That a lone truck's worst moment needs no allowance, against a model that tries every millimeter,
