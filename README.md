@@ -99,17 +99,23 @@ that touch the times asked for. One that's still going on has a `to` of null, an
 is refused.
 
 ## What's proved
-These suppose that no truck is longer than `--max-length`, and that its axles add up to its weight.
-They hold with `--lanes` and `--scales-at`, and without. They're about the options, the lines, the
-records and the axles as they were read, and the list before it's printed. The *window* is the dates
-and their extra hours, in recorded time. The list's claims say nothing of trucks from outside it, or
-of the unusable records that are left out. A *sound* truck is a usable one, in no faulty period,
-whose lane crosses the bridge.
+These hold with `--lanes` and `--scales-at`, and without. They have three limits:
+- They suppose that each truck keeps its recorded speed, is no longer than `--max-length`, and has
+  axles that add up to its weight.
+- They start once the options, the line and the servers' replies have been read, and stop before the
+  report is laid out. Reading and printing are only tested.
+- The list and the groups only take account of *sound* trucks. A faulty or unusable record, or a
+  truck from outside the window, can make a real crossing worse than it's listed, or keep it off the
+  list.
+
+The *window* is the dates and their extra hours, in recorded time. A *sound* truck is a usable record
+from the window, in no faulty period, whose lane crosses the bridge. *Worse* means a larger effect,
+whatever its sign, so -900 kN·m is worse than 800.
 
 **The list**
-- Nothing that belongs on it is missed, whatever axles the skipped trucks have. If a crossing has a
-  sound truck from inside the dates, each of its moments is in a listed crossing, or else the list
-  is full and that moment is no worse than the last on it.\*
+- Nothing that belongs on it is missed, whatever axles the skipped trucks have. A crossing with a
+  truck from inside the dates is only left off if the list is full, and it's no worse than the last
+  one there.\*
 - Each listed crossing has a truck from inside the dates.
 - A listed crossing runs from an empty bridge until it's empty again, and has every sound truck that
   was on in that time, in any lane, from inside the dates or out. None is listed twice, and the
@@ -118,18 +124,18 @@ whose lane crosses the bridge.
   worse,\* however many axles and rows there are.
 - Each listed axle is one of theirs, where its lane's direction put it at that moment. It counts by
   its own lane's line, and the axles add up to the effect.
-- With `--scales-at`, each sound truck is always where its recorded time, speed and direction put it,
-  starting from the scales, or where they put it a microsecond before, which is at most 1 mm back.
-  That's for any time that RFC 3339 can give. Without it, each comes on at its recorded time.
+- With `--scales-at`, each truck is always where its recorded time, speed and direction put it,
+  starting from the scales and in whole millimeters, or at most 1 mm behind that. Without the option,
+  each comes onto the bridge at its recorded time.
 - Each `up` or `down` lane has the direction that `--lanes` gave it, and the line that was read for it.
 - A line has each row's value at that row, is straight between rows to within a millionth, and is
   0 outside them.
 
-\* That's exact for the moment at which any axle gets to any row. Positions are whole millimeters,
-so another moment can be worse by what each axle's next 1 mm of travel would change, plus 4
+\* That's exact whenever an axle gets to a row of the line. Positions are whole millimeters, so a
+moment in between can be slightly worse: by what 1 mm more of each axle's travel would change, plus 4
 millionths of a kN·m per kN for rounding. On the demo's lanes that's under 0.3 kN·m for each 100
-tonnes on the bridge. Nothing is allowed for a jump, which is the line's end or a step between rows
-1 mm apart. A step that's spread over a few millimeters is a steep slope, and is allowed for.
+tonnes on the bridge. A steeper line has a wider margin, but a jump at the line's end, or between
+rows 1 mm apart, adds nothing to it.
 
 **What's fetched**
 - Each sound truck is in one group, and trucks in different groups are never on the bridge at once.
@@ -142,16 +148,19 @@ tonnes on the bridge. Nothing is allowed for a jump, which is the line's end or 
 **Faults, lanes and warnings**
 - The window runs from an hour before `--from` until an hour after `--before`. The faults are asked
   for after the last page of trucks, and for the same window.
-- The records that are screened are all from the window, and no two have one id. None from a faulty
-  period goes on to the search, and just those inside the dates are counted as faulty.
-- No other record in an `off` lane goes on either, so it's never fetched, and it's never taken for an
-  unusable one, which could give a warning. Just those inside the dates are counted as off the bridge.
-- Each usable one of the rest goes on once, with its own id, time, lane, speed and weight.
-- An unusable lane, speed or weight is refused if it's inside the dates, in no faulty period and in
-  no `off` lane, and only then.
-- A crossing gets a warning if a truck from a faulty period, an unusable record or a truck from
-  outside the window could have joined it from the scales, in any lane on the bridge, at the speed
-  of any truck that it lists or faster.
+- Only records from the window are used, and no two of them have one id.
+- A record from a faulty period is never ranked or fetched. Just those inside the dates are counted
+  as faulty.
+- Any other record in an `off` lane is never ranked or fetched either, and gives no warning. Just
+  those inside the dates are counted as off the bridge.
+- Each sound truck is considered once, with its own id, time, lane, speed and weight.
+- An unusable lane, speed or weight stops the run if its record is inside the dates, in no faulty
+  period and in no `off` lane, and only then. But a reply that can't be read always stops it, as
+  when a speed or weight is text, even in a faulty period.
+- A listed crossing gets a warning if a truck from a faulty period, an unusable record or a truck
+  from outside the window could have joined it, in any lane on the bridge. That only covers a truck
+  that's at least as fast as the slowest in the crossing's table of axles. With distant scales, one
+  that's just a little slower can join with no warning.
 
 **Failures**
 - No report is printed unless both servers' pages were read up to one with no `next`, and every
@@ -163,10 +172,11 @@ truck that's never fetched can't be checked.
 
 ## What's only tested
 - Reading the line's CSV, the options and the servers' JSON, and rounding their numbers. That
-  includes finding each lane's column and each record's lane, and the range of `--scales-at`.
+  includes finding each lane's column and each record's lane, the range of `--scales-at`, and that a
+  fault with a `to` of null lasts to the end of the window.
 - That every record and fault on every page is kept, wherever the pages break, that two different
   records with one id are refused, and that each truck gets the reply that was meant for it.
-- That a lone truck's worst moment needs no allowance, against a model that tries every millimeter,
+- That a lone truck's worst moment needs no margin, against a model that tries every millimeter,
   on up to 14 axles and 400 rows. Other models try every microsecond or millisecond of several trucks.
 - That the earliest of a crossing's equally bad moments is given, that each axle on the bridge is
   shown once, and that no warning is given needlessly.
