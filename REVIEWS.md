@@ -58,3 +58,65 @@ with 10,000 kg on its front axle and 30,000 kg 4 m behind.
 7. **A very slow truck from beyond the extra hour is left out with no warning.** Take
    `--scales-at -1000`, a truck at 22:59:59 on the 3rd and 1 km/h, and one at midnight. The 4th's
    list has 2,235.9 kN·m, and with `--from 2026-05-03` it's 4,429.3. Real traffic is unlikely to do this.
+
+## 2027-01-09, of 764a5f9
+The code is as it was for the review above, whose bug and gaps are still open. I looked where that
+one didn't, and found one more bug about speed, a minor one, and no wrong answer.
+
+### What I tried
+All of it was through the built program, with stand-in servers.
+- Replies that were gzipped, chunked, HTTP/1.0 or began with a byte-order mark, ten statuses, fields
+  that were repeated, extra or renamed, and 20 forms of a record's time and a fault's end.
+- 31 forms of a number in the line, with `--lanes` and without. Both read them alike.
+- Signals during each kind of call, few file descriptors, `Retry-After`, and keys in the URLs. No run
+  printed part of a list, and no message showed a key.
+- A year of 3 million trucks, 60,000 faults, ids spread up to 2^62, and two hours of queues a day.
+- Servers that take 50 ms to answer, and whether the listed trucks could really be where they're shown.
+
+### Bug: a very long list takes half an hour where five minutes would do
+- **Input:** `Traffic(count=3_000_000, mean_gap_s=10.3)` from demo/servers.py, which is a year as large
+  as README.md's, with `demo/midspan.csv --from 2026-03-02 --before 2027-03-02` and
+  `--lanes 1:up,2:down,3:off --top 1000000`. An engineer might ask for that many to study fatigue.
+- **Right answer:** the list in about five minutes, nearly all of it for the 2.1 million calls. With
+  `--top 100000`, 1.4 million calls take 195 s, of which 56 s is the program's CPU time. Putting the
+  crossings in order should add only seconds: Python sorts 2.5 million pairs in 4 s.
+- **What it did:** it listed a million crossings, in order, after 1,892 s, of which 1,467 s was CPU
+  time. Each of these is one timing. `--top 10` takes 34 s, so ordinary lists aren't affected.
+
+### For the owner to decide
+These are allowed by README.md or NOTES.md, but could hurt a user. The numbers go on from the review
+above, and the line, dates and truck are as they are there unless it says otherwise.
+
+8. **With distant scales, the top of the list is trucks that drive through each other.** Take
+   `--lanes 1:up,2:down --scales-at -240`, and two trucks in lane 1, at 12:00:00 and 72 km/h and at
+   12:00:02.5 and 90 km/h. They're listed at 4,354.2 kN·m with their front axles 0.8 m apart in one
+   lane, and no warning. Each alone does 2,235.9. The ranking seeks such pairs out. I took March from
+   `Traffic(count=150_000, mean_gap_s=18)` on the demo's lanes, without any truck that was less than
+   1 s behind another's tail in its lane. With the scales at -100, none of the top ten had trucks
+   overlapping in one lane. At -300, five did. At -1000, all ten did, and the worst was 2,528.6 kN·m,
+   while the first with no overlap was 13th, at 2,188.6. Should such a crossing carry a warning?
+9. **A truck that's recorded twice, under two ids, counts twice.** Two records with the same time, lane,
+   speed and axles give 4,471.8 kN·m, with both trucks in the very same place and no warning.
+10. **A line with both signs may never show its worst effect of one sign.** With `0,0`, `15,6`, `30,0`,
+    `42,-1.5` and `60,0`, a truck is listed at 2,196.7 kN·m. Its -555.7 on the second span isn't shown
+    at any `--top`, though a beam may be much weaker that way. Should there be a list for each sign?
+11. **Trucks can go missing with exit code 0 and no warning.** Take a truck at 12:00, and one at 13:00
+    with 60,000 kg on its second axle, which does 4,001.1 kN·m. In each of these, the worst that's
+    listed is 2,235.9:
+    - The second is on page two, and the station calls its cursor `next_cursor`. A missing `next` ends
+      the list, though a missing `to` in a fault is refused.
+    - The station sends the second with a time in 1970, as after its clock is reset. It isn't counted.
+    - Its total is given as 7,000 kg for 70,000, with `--top 1`. With `--top 2`, that stops the run.
+
+    Nor does the report say when the first and last records were, so a station that has one day of the
+    two years that were asked for gives a report headed with both years.
+12. **A distant station makes a month take minutes.** Groups are fetched one after another, and most
+    have two or three trucks. March of `Traffic(count=150_000, mean_gap_s=18)` on the demo's lanes takes
+    2 s with servers on the same machine, and 226 s if each reply takes 50 ms. At that rate README.md's
+    year would take about 50 minutes, with nothing printed meanwhile. Is it worth fetching several groups
+    at once, even if a few turn out not to be needed?
+13. **A station with a quota may never give a report.** If it allows 600 calls a minute, and then sends
+    429 with no `Retry-After`, a week of the demo's traffic exits with 1 after 3 s. No option slows the
+    calls, and another run starts from the beginning. `Retry-After: 60` is obeyed, but 150 ends the run.
+14. **A station that always sends a new cursor keeps the run going for good,** as a live feed with
+    empty pages would. I stopped it after 15 s and 220,000 pages, and it had printed nothing.
