@@ -21,6 +21,9 @@ pub const faulty_warning =
 pub const outside_warning =
   "   Warning: a truck from outside these dates may have been on the bridge too."
 
+pub const overlap_warning =
+  "   Warning: two trucks overlap in one lane, so this may not have happened."
+
 // Returns the lines after the heading, apart from the tables of axles.
 pub fn headlines(report: Str) -> List<Text> {
   report.lines()

@@ -1,0 +1,168 @@
+// These tests run the real main on records that can't be taken at their word.
+import json
+import server/scenarios {
+  CommandResult, FakeResponse, PeerRequest, Peers, peer_address, run_command,
+}
+import ./main as command
+import ./end_to_end { asked, faulty_warning, headlines, outside_warning, overlap_warning, page_of }
+import ./periods { Period }
+
+with scenarios
+
+// The start of 2026-05-04, in UTC.
+const day = Moment.from_seconds(1_777_852_800)
+
+const the_4th = "--from 2026-05-04 --before 2026-05-05"
+const usual = "{the_4th} --lanes 1:up,2:down,3:off"
+
+// `speed` and `weight` are JSON. `axles` has (meters behind the axle in front, kg) pairs.
+data Pass {
+  id: Int,
+  after: Duration,
+  lane: Int = 1,
+  speed: Text = "72",
+  weight: Text = "40000",
+  axles: List<(Int, Int)> = [(0, 10_000), (4, 30_000)],
+}
+
+fn Pass.encoded(self) -> Text {
+  json.object()
+    .put("id", @id)
+    .put("time", day + @after)
+    .put("lane", @lane)
+    .raw("speed_kmh", @speed)
+    .raw("weight_kg", @weight)
+    .finish()
+}
+
+shared type Servers { passes: List<Pass> = [], faults: List<Period> = [], fetched: List<Int> = [] }
+
+Servers is Peers {
+  fn respond(edit self, request: PeerRequest) -> FakeResponse {
+    match request.route {
+      ["GET", "trucks"] => {
+        (from, to) = (asked(request, "from"), asked(request, "to"))
+        sent = @passes.filter(pass => from <= day + pass.after < to)
+        page_of(sent.map(pass => pass.encoded()), request)
+      }
+      ["GET", "trucks", digits, "axles"] => {
+        pass = @passes.first_where(one => one.id == digits.to_int()) else panic("no such truck")
+        @fetched.push(pass.id)
+        axles = pass.axles.map(((meters, kg)) => "\{\"spacing_m\": {meters}, \"weight_kg\": {kg}\}")
+        FakeResponse { body: json.object().raw_list("axles", axles).finish() }
+      }
+      ["GET", "faults"] => page_of(
+        @faults.map(fault => "\{\"from\": \"{fault.first}\", \"to\": \"{fault.last}\"\}"),
+        request,
+      )
+      else => FakeResponse { status: 404 }
+    }
+  }
+}
+
+with Peers = Servers {}
+
+fn fault(first: Duration, last: Duration) -> Period {
+  Period { first: day + first, last: day + last }
+}
+
+fn run(options: Str) -> CommandResult {
+  variables: [Str] = [
+    "STATION_URL={peer_address("station")}",
+    "FAULTS_URL={peer_address("faults")}",
+  ]
+  files: [(Str, [u8])] = [
+    ("line.csv", "position_m,knm_per_kn,lane_1,lane_2\n0,0,0,0\n10,6,6,3\n30,0,0,0\n"),
+  ]
+  var result = CommandResult {}
+  scenarios.run(command.main, autostart: false, settings: variables, files: files, () => {
+    result = run_command("line.csv {options}")
+  })
+
+  result
+}
+
+fn report_for(options: Str) -> Text {
+  result = run(options)
+  expect result.exit_code == 0 and result.stderr == ""
+  result.stdout
+}
+
+// ## Trucks that overlap in one lane
+
+fn expect_one_crossing(options: Str, effect: Str, notices: [Str]) {
+  lines = headlines(report_for(options))
+  expect lines[0].starts_with("1. {effect} kN·m") and lines[1..].join("\n") == notices.join("\n")
+}
+
+test "a truck that drives through another is listed with a warning, but only with --lanes" {
+  Peers.passes = [Pass { id: 1, after: 12h }, Pass { id: 2, after: 12h + 2500ms, speed: "90" }]
+  if each(true, false) {
+    expect report_for("{usual} --scales-at -240") == """
+      From 2026-05-04T00:00:00.000Z to 2026-05-05T00:00:00.000Z
+      Records: 2
+      From faulty periods, and not ranked: 0
+      In lanes off the bridge: 0
+      Assessed by their axles: 2 trucks in 1 group
+      Skipped by their bounds: 0 trucks in 0 groups
+      Longest truck allowed for: 50 m
+      Lanes: 1 up, 2 down, 3 off
+      Scales at: -240 m
+
+      1. 4,354.2 kN·m at 2026-05-04T12:00:12.660Z, in a crossing of 2 trucks
+         Warning: two trucks overlap in one lane, so this may not have happened.
+         truck  lane  km/h  axle      kg    at m     kN·m
+             1     1    72     1  10,000  13.200    494.3
+             1     1    72     2  30,000   9.200  1,624.0
+             2     1    90     1  10,000  14.000    470.7
+             2     1    90     2  30,000  10.000  1,765.2
+
+      """
+  } else {
+    expect_one_crossing("{the_4th} --scales-at -240", "4,354.2", [])
+  }
+}
+
+test "a truck that's recorded under two ids has the warning" {
+  Peers.passes = [Pass { id: 1, after: 12h }, Pass { id: 2, after: 12h }]
+  expect_one_crossing(usual, "4,471.8", [overlap_warning])
+}
+
+test "trucks may be side by side in two lanes" {
+  Peers.passes = [Pass { id: 1, after: 12h }, Pass { id: 2, after: 12h, lane: 2 }]
+  expect_one_crossing("{the_4th} --lanes 1:up,2:up", "3,353.9", [])
+}
+
+test "trucks that touch have the warning" {
+  Peers.passes = [Pass { id: 1, after: 12h }, Pass { id: 2, after: 12h + 200ms }]
+  expect_one_crossing(usual, "4,001.1", [overlap_warning])
+}
+
+test "trucks that are 1 mm apart have none" {
+  Peers.passes = [Pass { id: 1, after: 12h }, Pass { id: 2, after: 12h + 200_050us }]
+  expect_one_crossing(usual, "4,001.0", [])
+}
+
+test "a truck reaches to its last axle, even if that's not yet on the bridge" {
+  Peers.passes = [
+    Pass { id: 1, after: 12h, axles: [(0, 30_000), (40, 10_000)] },
+    Pass { id: 2, after: 12h + 500ms },
+  ]
+  expect_one_crossing(usual, "2,765.5", [overlap_warning])
+}
+
+test "the warning comes once, after the others and before the note" {
+  Peers.passes = [
+    Pass { id: 1, after: 24h - 1us },
+    Pass { id: 2, after: 24h - 1us },
+    Pass { id: 3, after: 24h },
+    Pass { id: 4, after: 24h + 100ms, speed: "null" },
+  ]
+  Peers.faults = [fault(24h + 1s, 25h)]
+  expect headlines(report_for(usual))[1..] == [
+    faulty_warning,
+    outside_warning,
+    overlap_warning,
+    "   Note: 1 of its trucks came from outside these dates.",
+  ]
+}
