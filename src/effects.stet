@@ -2,7 +2,7 @@
 import ./roads { Lane, Road }
 import ./periods { Period }
 import ./trucks { Axle, Truck, Vehicle }
-import ./units { Effect, Position, Weight }
+import ./units { Effect, Length, Position, Weight }
 
 // From when the front axle reaches the bridge until the last axle leaves it.
 pub fn stay(road: Road, vehicle: Vehicle) -> Period {
@@ -92,12 +92,20 @@ proof fn axles_are_limited(lane: Lane, axles: [Axle], front: Int, peak: Int) {
 }
 
 // An axle that's on the bridge. `number` counts from 1 at the front of its truck.
-pub data Load { truck: Truck, number: Int, weight: Weight, position: Position, effect: Effect }
+pub data Load {
+  truck: Truck,
+  truck_length: Length,
+  number: Int,
+  weight: Weight,
+  position: Position,
+  effect: Effect,
+}
 
 // The load is one of the vehicle's axles, where its lane's direction puts that at this moment.
 pub spec fn is_axle_of(load: Load, road: Road, vehicle: Vehicle, moment: Moment) -> Bool {
   (lane, front) = (road.lane(vehicle.truck.lane), vehicle.truck.traveled(moment))
   load.truck == vehicle.truck
+    and load.truck_length == vehicle.length
     and vehicle.axles.get(load.number - 1) is some(axle)
     and load.weight == axle.weight
     and load.position == roads.place(lane.line, lane.direction, front - axle.offset)
@@ -113,6 +121,25 @@ spec fn is_weighed(load: Load, road: Road) -> Bool {
 pub spec fn are_real(loads: [Load], road: Road, vehicles: [Vehicle], moment: Moment) -> Bool {
   every load in loads {
     is_weighed(load, road) and any vehicle in vehicles { is_axle_of(load, road, vehicle, moment) }
+  }
+}
+
+// The load's truck takes up this point of its lane: it's from its first axle to its last, on the
+// bridge or off it.
+spec fn takes_up(load: Load, moment: Moment, distance: Int) -> Bool {
+  0 <= load.truck.traveled(moment) - distance <= load.truck_length
+}
+
+// Two of the loads' trucks take up the same point of one lane.
+pub spec fn share_a_point(loads: [Load], moment: Moment) -> Bool {
+  any one in loads {
+    any other in loads {
+      one.truck.id != other.truck.id
+        and one.truck.lane == other.truck.lane
+        and any distance: Int {
+          takes_up(one, moment, distance) and takes_up(other, moment, distance)
+        }
+    }
   }
 }
 
@@ -139,6 +166,7 @@ fn loads_of(road: Road, vehicle: Vehicle, moment: Moment) -> List<Load> {
     effect = axle.weight * lane.at(distance)
     loads.push(Load {
       truck: vehicle.truck,
+      truck_length: vehicle.length,
       number: index + 1,
       weight: axle.weight,
       position: lane.position(distance),

@@ -166,3 +166,50 @@ test "the warning comes once, after the others and before the note" {
     "   Note: 1 of its trucks came from outside these dates.",
   ]
 }
+
+type Few = Int where 1 <= it <= 4
+type Step = Int where 0 <= it <= 15
+
+// In whole meters at 20 m/s, trucks often just touch. Some are longer than the bridge.
+data Sketch { step: Step, is_down: Bool, is_slow: Bool, front: Few, spacing: Few }
+
+fn Sketch.length(self) -> Int { [0, 4, 12, 40][@spacing - 1] }
+
+fn Sketch.pass(self, id: Int) -> Pass {
+  Pass {
+    id,
+    after: 12h + 200ms * @step,
+    lane: if @is_down { 2 } else { 1 },
+    speed: if @is_slow { "36" } else { "72" },
+    axles: [(0, 8_000 * @front), (@length(), 40_000 - 8_000 * @front)],
+  }
+}
+
+// A truck as a row of its table shows it, with its ends as positions in millimeters.
+data Shape { id: Int, lane: Text, low: Int, high: Int }
+
+fn shape_in(line: Str, sketches: [Sketch]) -> Shape? {
+  [id_word, lane, _, axle, _, meters, _] = line.words().list() else return none
+  (id, at) = (try id_word.to_int(), try meters.replace(".", "").to_int())
+
+  // Going up, the first axle is at the truck's high end.
+  length = sketches[id].length() * 1_000
+  low = if (axle == "1") == (lane == "1") { at - length } else { at }
+  Shape { id, lane, low, high: low + length }
+}
+
+test "a crossing has the warning just if its table puts two trucks in one place" (
+  sketches: [Sketch; 5],
+  scales: Step?,
+) {
+  Peers.passes = List.filled_by(sketches.size, id => sketches[id].pass(id))
+  placed = if scales is some(step) { " --scales-at {30 - 10 * step}" } else { "" }
+  for entry in report_for("{usual}{placed}").split_text("\n\n").list()[1..] {
+    shapes = entry.lines().filter_map(line => shape_in(line, sketches))
+    is_impossible = shapes.any(one => shapes.any(other => {
+      one.id != other.id and one.lane == other.lane and one.low <= other.low <= one.high
+    }))
+
+    expect shapes.size > 0 and entry.count(overlap_warning) == if is_impossible { 1 } else { 0 }
+  }
+}

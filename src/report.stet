@@ -91,6 +91,7 @@ fn trucks_in_groups(survey: Survey, counted: [Group]) -> Text {
 
 const faulty_warning = "a truck from a faulty period may have been on the bridge too"
 const outside_warning = "a truck from outside these dates may have been on the bridge too"
+const overlap_warning = "two trucks overlap in one lane, so this may not have happened"
 
 // A truck that was recorded at `time` could have joined the crossing, in some lane on the bridge,
 // if it was at least as fast as one of those that are listed.
@@ -113,6 +114,10 @@ fn warnings(survey: Survey, crossing: Crossing) -> List<Text> {
           or (survey.window.has(time) and not survey.screened.unusable.has(time)))
     }
   }
+
+  // Unless the lanes are told apart, trucks in one place may simply be side by side.
+  claim result.has(overlap_warning)
+    == (survey.plan is not none and effects.share_a_point(crossing.loads, crossing.moment))
 
   times = times_to_join(survey, crossing)
 
