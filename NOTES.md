@@ -22,6 +22,8 @@ None.
 6. If a server fails or its data can't be right, I get an error and never a partial list.
 7. A truck in an `off` lane is never fetched, and never changes the list, its warnings or what else
    is fetched.
+8. With `--lanes`, no crossing is listed with two trucks of its table overlapping in a lane, at its
+   listed moment, and no warning.
 
 ## Other rules
 - The dates, the extra hours, the faulty periods and the heading's counts go by a truck's recorded
@@ -36,8 +38,8 @@ None.
   the extra hours have their axles checked like any others.
 - The servers' replies are as README.md has them, and a fault with no `to` is refused.
 - Without `--lanes`, every truck rolls the same way along one line, and a record's `lane` isn't read.
-- Trucks in all `up` and `down` lanes share one bridge, even where a line is 0, and may be side by
-  side in one lane. Their effects add with their signs, and crossings are ranked by the size of the
+- Trucks in all `up` and `down` lanes share one bridge, even where a line is 0, and may overlap in
+  one lane. Their effects add with their signs, and crossings are ranked by the size of the
   sum. A truck's travel is rounded down to whole millimeters in both directions.
 - `--lanes` takes digits, a colon and `up`, `down` or `off`, with commas between and no spaces. `07`
   is lane 7, and its column is `lane_7`. Like any option, if it's given twice the last one counts.
@@ -63,7 +65,7 @@ None.
 - A crossing carries one warning if a truck from a faulty period could have joined it, and another
   if an unusable record or a truck from beyond the extra hours could have. That truck may be in any
   lane on the bridge, and as slow as the slowest that the crossing lists, or faster by any amount.
-  The note on trucks from outside comes after the warnings.
+  The warning of an overlap comes after those, once, and then the note on trucks from outside.
 - A crossing is listed once, at its worst moment, however many trucks it has. Only the axles that
   are on the bridge at that moment are shown.
 - Of two equally bad crossings, the earlier comes first. So a group whose bound ties with the last

@@ -48,6 +48,12 @@ It prints:
   `knm_per_kn`. Those lanes share the bridge, and their effects add with their signs. A truck in an
   `off` lane doesn't cross this bridge, and is only counted. A record in any other lane, or in none,
   is unusable, and stops the run if it's inside the dates and in no faulty period.
+- **Trucks that overlap in one lane** can't have done so, but distant scales or a truck that's
+  recorded under two ids can put them there. With `--lanes`, a crossing has a warning if two trucks in
+  its table of axles are in one lane, and touch or overlap at the listed moment. A truck reaches from
+  its first axle to its last, on the bridge or off it. The crossing keeps its effect and its place.
+  There's no such warning without `--lanes`, for trucks that are only very close, for an overlap at
+  another moment, or for a truck that has no axle on the bridge at that one.
 - **`--scales-at`** says where the scales are, in meters, measured as `position_m` is. So
   `--scales-at -100` is 100 m before a line that starts at 0. It takes up to three decimal places,
   from 1,000 m before the line's first position to 1,000 m after its last. At its recorded time, a
@@ -161,6 +167,8 @@ rows 1 mm apart, adds nothing to it.
   from outside the window could have joined it, in any lane on the bridge. That only covers a truck
   that's at least as fast as the slowest in the crossing's table of axles. With distant scales, one
   that's just a little slower can join with no warning.
+- A listed crossing gets the warning of an overlap just if there's `--lanes`, and two trucks in its
+  table of axles take up the same point of one lane at the listed moment.
 
 **Failures**
 - No report is printed unless both servers' pages were read up to one with no `next`, and every
@@ -179,7 +187,7 @@ truck that's never fetched can't be checked.
 - That a lone truck's worst moment needs no margin, against a model that tries every millimeter,
   on up to 14 axles and 400 rows. Other models try every microsecond or millisecond of several trucks.
 - That the earliest of a crossing's equally bad moments is given, that each axle on the bridge is
-  shown once, and that no warning is given needlessly.
+  shown once, and that the other two warnings aren't given needlessly.
 - The definitions that the claims share with the code: how far a speed takes a truck, and how long
   it stays on the bridge.
 - That moving the dates leaves a crossing's trucks, effect and moment as they are, against a model

@@ -2,7 +2,7 @@
 import ./roads { Lane, Road }
 import ./periods { Period }
 import ./trucks { Axle, Truck, Vehicle }
-import ./units { Effect, Length, Position, Weight }
+import ./units { Effect, LaneNumber, Length, Position, Weight }
 
 // From when the front axle reaches the bridge until the last axle leaves it.
 pub fn stay(road: Road, vehicle: Vehicle) -> Period {
@@ -134,13 +134,40 @@ spec fn takes_up(load: Load, moment: Moment, distance: Int) -> Bool {
 pub spec fn share_a_point(loads: [Load], moment: Moment) -> Bool {
   any one in loads {
     any other in loads {
-      one.truck.id != other.truck.id
-        and one.truck.lane == other.truck.lane
-        and any distance: Int {
-          takes_up(one, moment, distance) and takes_up(other, moment, distance)
-        }
+      one.truck.id != other.truck.id and one.truck.lane == other.truck.lane and any distance: Int {
+        takes_up(one, moment, distance) and takes_up(other, moment, distance)
+      }
     }
   }
+}
+
+// The stretch of a lane that a truck takes up, measured from the end where it came on.
+data Reach { id: Int, lane: LaneNumber, front: Int, length: Length }
+
+fn Load.reach(self, moment: Moment) -> Reach {
+  Reach { id: @truck.id, lane: @truck.lane, front: @truck.traveled(moment), length: @truck_length }
+}
+
+fn Reach.runs_into(self, other: Reach) -> Bool {
+  @id != other.id and @lane == other.lane and other.front - other.length <= @front <= other.front
+}
+
+// Returns whether two of the loads' trucks touch or overlap in one lane.
+pub fn has_overlap(loads: [Load], moment: Moment) -> Bool {
+  claim result == share_a_point(loads, moment)
+
+  var reaches = loads.map(load => load.reach(moment))
+  reaches.dedup()  // A truck's axles come together.
+  prove every one in loads {
+    every other in loads {
+      if one.reach(moment).runs_into(other.reach(moment)) {
+        front = one.truck.traveled(moment)
+        takes_up(one, moment, front) and takes_up(other, moment, front)
+      }
+    }
+  }
+
+  reaches.any(one => reaches.any(other => one.runs_into(other)))
 }
 
 // Returns the axles that are on the bridge at this moment.

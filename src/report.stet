@@ -105,7 +105,7 @@ spec fn could_join(survey: Survey, crossing: Crossing, time: Moment) -> Bool {
   }
 }
 
-// Says why a crossing may have had more trucks in it than were assessed.
+// Says why a crossing may have had more trucks in it than were assessed, or may not have happened.
 fn warnings(survey: Survey, crossing: Crossing) -> List<Text> {
   claim every time: Moment {
     if could_join(survey, crossing, time) {
@@ -127,6 +127,10 @@ fn warnings(survey: Survey, crossing: Crossing) -> List<Text> {
   is_all_read = survey.window.has(times.first) and survey.window.has(times.last)
   if not is_all_read or survey.screened.unusable.any(time => times.has(time)) {
     found.push(outside_warning)
+  }
+
+  if survey.plan is not none and effects.has_overlap(crossing.loads, crossing.moment) {
+    found.push(overlap_warning)
   }
 
   found

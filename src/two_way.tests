@@ -5,7 +5,9 @@ import server/scenarios {
   CommandResult, FakeResponse, PeerRequest, Peers, peer_address, run_command,
 }
 import ./main as command
-import ./end_to_end { asked, faulty_warning, figure, headlines, outside_warning, page_of }
+import ./end_to_end {
+  asked, faulty_warning, figure, headlines, outside_warning, overlap_warning, page_of,
+}
 import ./periods { Period }
 
 with scenarios
@@ -424,7 +426,7 @@ test "each listed axle is where its truck's time, speed and direction put it, fr
   expect entries.sum(entry => figure(entry, "in a crossing of")) == 6.0
 
   for entry in entries {
-    lines = entry.lines().map(line => line.words().list())
+    lines = entry.lines().filter(line => line != overlap_warning).map(line => line.words().list())
     moment = time.parse(lines[0][4].trim_suffix(",")) else panic("it has no time")
     expect lines.size > 2
     for row in lines[2..] {
