@@ -100,6 +100,7 @@ test "a truck that drives through another is listed with a warning, but only wit
   if each(true, false) {
     expect report_for("{usual} --scales-at -240") == """
       From 2026-05-04T00:00:00.000Z to 2026-05-05T00:00:00.000Z
+      Sound trucks recorded: 2026-05-04T12:00:00.000Z to 2026-05-04T12:00:02.500Z
       Records: 2
       From faulty periods, and not ranked: 0
       In lanes off the bridge: 0
@@ -212,4 +213,57 @@ test "a crossing has the warning just if its table puts two trucks in one place"
 
     expect shapes.size > 0 and entry.count(overlap_warning) == if is_impossible { 1 } else { 0 }
   }
+}
+
+// ## Dates that the records don't cover
+
+fn expect_recorded(options: Str, times: Str) {
+  expect report_for(options).lines()[1] == "Sound trucks recorded: {times}"
+}
+
+// Only trucks 3 and 4 are sound and inside the dates.
+fn set_sparse_day() {
+  Peers.faults = [fault(9h + 59m, 10h + 1m)]
+  Peers.passes = [
+    Pass { id: 1, after: 9h, lane: 3 },
+    Pass { id: 2, after: 10h },
+    Pass { id: 3, after: 12h },
+    Pass { id: 4, after: 12h + 30s, lane: 2 },
+    Pass { id: 5, after: 24h + 30m },
+  ]
+}
+
+test "the heading has the first and last recorded times, whatever crosses first or is skipped" {
+  set_sparse_day()
+  (top, fetched) = each((10, 2), (1, 1))
+  expect report_for("{usual} --scales-at -1000 --top {top}").starts_with("""
+    From 2026-05-04T00:00:00.000Z to 2026-05-05T00:00:00.000Z
+    Sound trucks recorded: 2026-05-04T12:00:00.000Z to 2026-05-04T12:00:30.000Z
+    Records: 4
+
+    """)
+  expect Peers.fetched.size == fetched
+}
+
+test "a station with one day of the years that were asked for says so" {
+  Peers.passes = [Pass { id: 1, after: 12h }, Pass { id: 2, after: 12h + 30s + 1us }]
+  expect_recorded(
+    "--from 2026-05-04 --before 2030-01-01",
+    "2026-05-04T12:00:00.000Z to 2026-05-04T12:00:30.000001Z",
+  )
+}
+
+test "one sound truck gives both times" {
+  set_sparse_day()
+  Peers.passes.retain(pass => pass.id != 4)
+  expect_recorded(
+    "{usual} --scales-at -1000",
+    "2026-05-04T12:00:00.000Z to 2026-05-04T12:00:00.000Z",
+  )
+}
+
+test "with no sound truck inside the dates, there are no times" {
+  set_sparse_day()
+  Peers.passes.retain(pass => pass.id != 3 and pass.id != 4)
+  expect_recorded("{usual} --scales-at -1000", "none")
 }
