@@ -267,3 +267,36 @@ test "with no sound truck inside the dates, there are no times" {
   Peers.passes.retain(pass => pass.id != 3 and pass.id != 4)
   expect_recorded("{usual} --scales-at -1000", "none")
 }
+
+type StationLane = Int where 1 <= it <= 3
+
+// The steps are 20 s apart, on both sides of each end of the dates.
+data Sighting { step: Step, is_late: Bool, lane: StationLane }
+
+fn Sighting.after(self) -> Duration {
+  20s * (@step - 8) + if @is_late { 24h } else { 0s }
+}
+
+test "the heading's times are those of the first and last sound trucks inside the dates" (
+  sightings: [Sighting; 6],
+  faulty: Sighting,
+  scales: Step?,
+  top: Few,
+) {
+  Peers.faults = [fault(faulty.after(), faulty.after() + 1m)]
+  Peers.passes = List.filled_by(sightings.size, id => Pass {
+    id,
+    after: sightings[id].after(),
+    lane: sightings[id].lane,
+  })
+
+  times = sightings
+    .filter(one => one.lane != 3 and 0s <= one.after() < 24h)
+    .filter(one => not (0s <= one.after() - faulty.after() <= 1m))
+    .map(one => day + one.after())
+    .sorted()
+
+  placed = if scales is some(step) { " --scales-at {130 * step - 1_000}" } else { "" }
+  expected = if times.is_empty() { "none" } else { "{times[0]} to {times[times.size - 1]}" }
+  expect_recorded("{usual} --top {top}{placed}", expected)
+}
