@@ -19,6 +19,7 @@ Build it with `stet build`. This tries it on a day of made-up two-way traffic:
 It prints:
 
     From 2026-03-04T00:00:00.000Z to 2026-03-05T00:00:00.000Z
+    Sound trucks recorded: 2026-03-04T00:00:21.628Z to 2026-03-04T23:59:39.576Z
     Records: 2,919
     From faulty periods, and not ranked: 0
     In lanes off the bridge: 283
@@ -70,6 +71,9 @@ It prints:
   wherever the scales are. It's assessed whole, with a note of how many trucks came from outside, so
   its worst moment may be outside the dates, and it can be on two neighboring runs' lists. The
   heading only counts the records inside the dates, and the groups that have a truck there.
+- **`Sound trucks recorded`** has the earliest and latest recorded times of the sound trucks inside
+  the dates, assessed or skipped, or `none`. Compare it with the dates above it, since a station may
+  have records for only part of them. A gap between those times isn't shown.
 - **One extra hour** of trucks and faults is read on each side of the dates, and no more. A crossing
   with a truck from beyond that is cut short, and may be missed. If it's listed, it has a warning,
   unless that truck was slower than the listed ones. A record in the extra hours with no usable
@@ -160,6 +164,8 @@ rows 1 mm apart, adds nothing to it.
 - Any other record in an `off` lane is never ranked or fetched either, and gives no warning. Just
   those inside the dates are counted as off the bridge.
 - Each sound truck is considered once, with its own id, time, lane, speed and weight.
+- The heading's two times are the earliest and the latest of the sound trucks inside the dates, and
+  there are none just if there's no such truck.
 - An unusable lane, speed or weight stops the run if its record is inside the dates, in no faulty
   period and in no `off` lane, and only then. But a reply that can't be read always stops it, as
   when a speed or weight is text, even in a faulty period.

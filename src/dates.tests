@@ -82,9 +82,13 @@ fn pair_at_midnight() -> List<Record> {
 
 test "two trucks that share the bridge across midnight are on both days' lists" {
   Peers.records = pair_at_midnight()
-  (options, first_day, next_day) = each((the_4th, "04", "05"), (the_5th, "05", "06"))
+  (options, first_day, next_day, first_time, last_time) = each(
+    (the_4th, "04", "05", "2026-05-04T12:00:00.000Z", "2026-05-04T23:59:59.950Z"),
+    (the_5th, "05", "06", "2026-05-05T00:00:00.050Z", "2026-05-05T12:00:00.000Z"),
+  )
   expect report_for("{options} --top 1") == """
     From 2026-05-{first_day}T00:00:00.000Z to 2026-05-{next_day}T00:00:00.000Z
+    Sound trucks recorded: {first_time} to {last_time}
     Records: 2
     From faulty periods, and not ranked: 0
     Assessed by their axles: 1 truck in 1 group

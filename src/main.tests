@@ -119,6 +119,7 @@ const top_two = "span.csv --from 2026-03-02 --before 2026-03-03 --top 2"
 
 const expected = """
   From 2026-03-02T00:00:00.000Z to 2026-03-03T00:00:00.000Z
+  Sound trucks recorded: 2026-03-02T08:00:00.000Z to 2026-03-02T08:30:00.000Z
   Records: 7
   From faulty periods, and not ranked: 2
   Assessed by their axles: 3 trucks in 2 groups

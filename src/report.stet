@@ -58,7 +58,10 @@ fn summary(survey: Survey, outcome: Outcome) -> Text {
     ""
   }
 
+  recorded = trucks.times_in(survey.dates, sound).map(times => "{times.first} to {times.last}")
+
   var text = "From {survey.dates.first} to {survey.dates.last + 1us}\n"
+  text.add("Sound trucks recorded: {recorded else "none"}\n")
   text.add("Records: {record_count.with_commas()}\n")
   text.add("From faulty periods, and not ranked: {faulty_count.with_commas()}\n")
   if survey.plan is not none {

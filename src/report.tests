@@ -39,6 +39,7 @@ test "a report has the counts, and each crossing's axles" {
   vehicles = [vehicle(0, 0s, [(0, 6_000), (4_000, 20_000)]), vehicle(1, 1m, [(0, 5_000)])]
   expect report_on(survey(), vehicles, 1) == """
     From 2026-03-02T07:00:00.000Z to 2026-03-02T09:00:00.000Z
+    Sound trucks recorded: 2026-03-02T08:00:00.000Z to 2026-03-02T08:01:00.000Z
     Records: 1,202
     From faulty periods, and not ranked: 1,200
     Assessed by their axles: 1 truck in 1 group

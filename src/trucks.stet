@@ -26,6 +26,22 @@ pub fn count_in(period: Period, traffic: [Truck]) -> Int {
   traffic.count(truck => period.has(truck.time))
 }
 
+// Returns the earliest and the latest of the recorded times that are in the period, if any are.
+pub fn times_in(period: Period, traffic: [Truck]) -> Period? {
+  claim every truck in traffic {
+    if period.has(truck.time) { result is some(times) and times.has(truck.time) }
+  }
+
+  claim if result is some(times) {
+    period.contains(times)
+      and (any truck in traffic { truck.time == times.first })
+      and any truck in traffic { truck.time == times.last }
+  }
+
+  times = traffic.filter_map(truck => if period.has(truck.time) { truck.time } else { none })
+  Period { first: try times.min(), last: try times.max() }
+}
+
 // Returns how many whole millimeters the truck has come since its arrival, which is negative before
 // it.
 pub fn Truck.traveled(self, moment: Moment) -> Int {

@@ -108,6 +108,7 @@ test "trucks that meet on the bridge each count by their own lane's line and dir
   Peers.passes = meeting()
   expect report_for(usual) == """
     From 2026-05-04T00:00:00.000Z to 2026-05-05T00:00:00.000Z
+    Sound trucks recorded: 2026-05-04T12:00:00.000Z to 2026-05-04T12:00:00.500Z
     Records: 2
     From faulty periods, and not ranked: 0
     In lanes off the bridge: 0
@@ -251,6 +252,7 @@ test "one truck rolls from the scales to the bridge, and another has already cro
   Peers.passes = [truck(1, 40, 1, 12h), truck(2, 40, 2, 13h)]
   expect report_for("{both_ways} --scales-at -100", shared_line) == """
     From 2026-05-04T00:00:00.000Z to 2026-05-05T00:00:00.000Z
+    Sound trucks recorded: 2026-05-04T12:00:00.000Z to 2026-05-04T13:00:00.000Z
     Records: 2
     From faulty periods, and not ranked: 0
     In lanes off the bridge: 0
