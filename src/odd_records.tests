@@ -300,3 +300,43 @@ test "the heading's times are those of the first and last sound trucks inside th
   expected = if times.is_empty() { "none" } else { "{times[0]} to {times[times.size - 1]}" }
   expect_recorded("{usual} --top {top}{placed}", expected)
 }
+
+// ## Junk for a speed or a weight
+
+// Returns truck 2 with each kind of junk in turn, and the field that has it.
+fn spoiled(after: Duration, lane: Int = 1) -> (Pass, Text) {
+  (pass, junk) = (Pass { id: 2, after, lane }, each(`"ERR"`, `"72"`, "true", `{}`, "[1]", "1e999"))
+  each((Pass { ..pass, speed: junk }, "speed"), (Pass { ..pass, weight: junk }, "weight"))
+}
+
+const truck_1_alone = "1. 2,235.9 kN·m at 2026-05-04T12:00:00.700Z, in a crossing of 1 truck"
+
+test "junk from a faulty period is counted as faulty" {
+  Peers.passes = [Pass { id: 1, after: 12h }, spoiled(13h).0]
+  Peers.faults = [fault(12h + 59m, 13h + 1m)]
+  report = report_for(each(usual, the_4th))
+  expect report.contains("Records: 2\nFrom faulty periods, and not ranked: 1\n")
+  expect headlines(report) == [truck_1_alone] and Peers.fetched == [1]
+}
+
+test "junk from an off lane is counted as off the bridge" {
+  Peers.passes = [Pass { id: 1, after: 12h }, spoiled(13h, lane: 3).0]
+  report = report_for(usual)
+  expect report.contains("Records: 2\n") and report.contains("off the bridge: 1\n")
+  expect headlines(report) == [truck_1_alone] and Peers.fetched == [1]
+}
+
+test "junk from sound scales stops the run, with a message that names the truck" {
+  (pass, field) = spoiled(13h)
+  Peers.passes = [Pass { id: 1, after: 12h }, pass]
+  expect run(usual) == CommandResult {
+    exit_code: 1,
+    stderr: "heaviest-crossings: truck 2 has no usable {field}, and isn't in a faulty period\n",
+  }
+}
+
+test "junk from the extra hours is left out, with a warning" {
+  Peers.passes = [Pass { id: 1, after: 24h - 1s }, spoiled(24h).0]
+  expect report_for(usual).contains("Records: 1\n")
+  expect_one_crossing(usual, "2,235.9", [outside_warning])
+}
