@@ -340,3 +340,56 @@ test "junk from the extra hours is left out, with a warning" {
   expect report_for(usual).contains("Records: 1\n")
   expect_one_crossing(usual, "2,235.9", [outside_warning])
 }
+
+// Any JSON value at all, or a number that may be too large for a float.
+type Value = sample(json.Sample) | number(digits: Int, exponent: i16)
+
+fn Value.text(self) -> Text {
+  match self {
+    :sample(sample) => json.encode(sample.tree())
+    :number(digits, exponent) => "{digits}e{exponent}"
+  }
+}
+
+test "no speed or weight from a faulty period or an off lane changes the report" (
+  values: [Value; 4],
+  is_late: Bool,
+) {
+  after = if is_late { 24h } else { 12h }
+  Peers.faults = [fault(after, after)]
+  Peers.passes = [
+    Pass { id: 1, after: after - 1s },
+    Pass { id: 2, after },
+    Pass { id: 3, after: after + 1ms, lane: 3 },
+  ]
+  expected = report_for(usual)
+
+  // Each comes twice, since a record never contradicts itself.
+  for at in 0..2 {
+    (speed, weight) = (values[2 * at].text(), values[2 * at + 1].text())
+    Peers.passes[at + 1] = Pass { ..Peers.passes[at + 1], speed, weight }
+  }
+
+  Peers.passes = Peers.passes + Peers.passes
+  expect report_for(usual) == expected
+}
+
+test "anything but a number does what null does, wherever its record is" (
+  sample: json.Sample,
+  is_speed: Bool,
+  is_late: Bool,
+  with_lanes: Bool,
+) {
+  // A number is put in quotes.
+  text = json.encode(sample.tree())
+  junk = if text[0] is '-' | '0'..='9' { json.quote(text) } else { text }
+
+  pass = Pass { id: 2, after: if is_late { 24h } else { 24h - 1ms } }
+  results = [junk, "null"].map(value => {
+    odd = if is_speed { Pass { ..pass, speed: value } } else { Pass { ..pass, weight: value } }
+    Peers.passes = [Pass { id: 1, after: 24h - 1s }, odd]
+    run(if with_lanes { usual } else { the_4th })
+  })
+
+  expect results[0] == results[1] and results[0].exit_code == if is_late { 0 } else { 1 }
+}

@@ -94,6 +94,62 @@ test "without a plan of the lanes, it doesn't matter what a record's lane holds"
   expect lane_from(choices.map(lane => lane[..]), with_lanes: false) is none
 }
 
+// Sends truck 1 once for each of these values of `field`, where "" leaves the field out.
+fn record_from(field: Str, sent: [Str], with_lanes: Bool) -> Record {
+  items = sent.map(value => {
+    member = if value.is_empty() { "" } else { "\"{field}\": {value}, " }
+    "\{{member}\"id\": 1, \"time\": \"{day.first}\", \"lane\": 2\}"
+  })
+
+  var http = web.FakeHttp {
+    replies: [web.reply(200, json.object().raw_list("items", items).finish())],
+  }
+
+  [record] = (with Http = edit http { records(api(), day, with_lanes) }) else panic("one")
+  record
+}
+
+// Each list has ways to write one value.
+fn readings() -> List<List<Text>> {
+  [
+    ["72", "72.0", "7.2e1", "72.000000000000000000001"],
+    ["0", "-0", "1e-999"],
+    ["-1"],
+    ["", "null"],
+    ["1e999", "10E+998"],
+    ["-1e999"],
+    ["1e99999999999999999999999"],
+    [`"72"`],
+    [`"ERR"`, `"\u0045RR"`],
+    [`"NaN"`],
+    [`"Infinity"`],
+    [`"\ud800"`],
+    ["true"],
+    [`{"a": 1, "b": 2}`, `{"b":2,"a":1}`],
+    [`{"a": 1, "a": 2}`],
+    ["[".repeat(5_000) + "]".repeat(5_000)],
+  ]
+}
+
+test "a speed or weight is read if it's a number that fits a float, and may be anything else" {
+  (field, with_lanes) = (each("speed_kmh", "weight_kg"), each(true, false))
+  for at, spellings in readings() {
+    record = record_from(field, spellings.map(one => one[..]), with_lanes)
+    found = if field == "speed_kmh" { record.speed_kmh } else { record.weight_kg }
+    expect found == [72.0, 0.0, -1.0].get(at)
+  }
+}
+
+test "two records of one truck are refused if their speeds or weights differ, usable or not" {
+  (field, with_lanes) = (each("speed_kmh", "weight_kg"), each(true, false))
+  values = readings().map(spellings => spellings[0])
+  for at, one in values {
+    for other in values[..at] {
+      expect record_from(field, [one, other], with_lanes) fails error.Error { .. }
+    }
+  }
+}
+
 test "records from outside the window are left out" {
   expect ids_from([[(1, -1), (2, 0), (3, 23), (4, 24)]]) == [2, 3]
 }
