@@ -24,6 +24,8 @@ None.
    is fetched.
 8. With `--lanes`, no crossing is listed with two trucks of its table overlapping in a lane, at its
    listed moment, and no warning.
+9. No speed or weight in a record from a faulty period or an `off` lane stops the run, unless it
+   contradicts another record with that id.
 
 ## Other rules
 - The dates, the extra hours, the faulty periods and the heading's counts go by a truck's recorded
@@ -52,16 +54,16 @@ None.
 - Sound trucks beside a faulty record are ranked by themselves, with a warning. That record's speed
   isn't trusted, so a truck that's slower than the listed ones may give no warning.
 - A faulty period includes both of its ends, and a record is faulty if its time is in one. Its lane
-  may then be anything, and its speed and weight any number that fits a 64-bit float, or null.
-- Any other record in an `off` lane is only counted, and only inside the dates. Its speed and weight
-  may be whatever a faulty record's may.
+  may then be anything.
+- Any other record in an `off` lane is only counted, and only inside the dates.
 - Any other record with no usable lane, speed or weight stops the run if it's inside the dates, with
   a message about the first of those, and is left out if it isn't. Axles that don't add up exactly
   to their truck's weight stop the run.
 - A record that comes twice is counted once, and two different records with one id stop the run,
   even in a faulty period or beyond the extra hours. Otherwise records from beyond them are ignored.
-  With `--lanes`, two records differ if their lanes do, even if neither is usable. A missing lane
-  is the same as a null one.
+  Two records differ if their speeds, their weights or, with `--lanes`, their lanes do, even if
+  neither value is usable. So `"ERR"` differs from null. A missing value is the same as null, and a
+  speed or weight that fits a 64-bit float is compared as one.
 - A crossing carries one warning if a truck from a faulty period could have joined it, and another
   if an unusable record or a truck from beyond the extra hours could have. That truck may be in any
   lane on the bridge, and as slow as the slowest that the crossing lists, or faster by any amount.

@@ -108,6 +108,10 @@ its weight. `lane` is only read with `--lanes`. The faults cover every lane, and
 that touch the times asked for. One that's still going on has a `to` of null, and one with no `to`
 is refused.
 
+A record's speed or weight may be any JSON value. One that isn't a usable number, such as null,
+`"ERR"`, `"72"` or `1e999`, only stops the run inside the dates, in no faulty period and no `off`
+lane. Two different records with one id always stop it.
+
 ## What's proved
 These hold with `--lanes` and `--scales-at`, and without. They have three limits:
 - They suppose that each truck keeps its recorded speed, is no longer than `--max-length`, and has
@@ -168,7 +172,7 @@ rows 1 mm apart, adds nothing to it.
   there are none just if there's no such truck.
 - An unusable lane, speed or weight stops the run if its record is inside the dates, in no faulty
   period and in no `off` lane, and only then. But a reply that can't be read always stops it, as
-  when a speed or weight is text, even in a faulty period.
+  when a record has no time, and so do two different records with one id.
 - A listed crossing gets a warning if a truck from a faulty period, an unusable record or a truck
   from outside the window could have joined it, in any lane on the bridge. That only covers a truck
   that's at least as fast as the slowest in the crossing's table of axles. With distant scales, one
@@ -188,6 +192,7 @@ truck that's never fetched can't be checked.
 - Reading the line's CSV, the options and the servers' JSON, and rounding their numbers. That
   includes finding each lane's column and each record's lane, the range of `--scales-at`, and that a
   fault with a `to` of null lasts to the end of the window.
+- That a speed or weight of any JSON value is read, and counts as null if it isn't a number.
 - That every record and fault on every page is kept, wherever the pages break, that two different
   records with one id are refused, and that each truck gets the reply that was meant for it.
 - That a lone truck's worst moment needs no margin, against a model that tries every millimeter,

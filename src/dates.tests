@@ -5,7 +5,7 @@ import ./main as command
 import ./crossings { Crossing }
 import ./end_to_end { asked, faulty_warning, figure, headlines, outside_warning, page_of }
 import ./periods { Period }
-import ./samples { road_of, morning, vehicle }
+import ./samples { json_of, road_of, morning, vehicle }
 import ./screening { Record }
 
 with scenarios
@@ -38,7 +38,7 @@ Servers is Peers {
     match request.route {
       ["GET", "trucks"] => {
         (from, to) = (asked(request, "from"), asked(request, "to"))
-        page_of(@records.filter(record => from <= record.time < to).map(json.encode), request)
+        page_of(@records.filter(record => from <= record.time < to).map(json_of), request)
       }
       ["GET", "trucks", digits, "axles"] => {
         record = @records.first_where(one => one.id == digits.to_int()) else panic("no such truck")

@@ -4,7 +4,7 @@ import server/scenarios {
   Behavior, FakeResponse, PeerRequest, Peers, peer_address, run_command, set_peer,
   set_peer_behavior,
 }
-import ./samples { morning }
+import ./samples { json_of, morning }
 
 with scenarios
 
@@ -91,7 +91,7 @@ fn truck_page(passes: [Pass], page_size: Int, request: PeerRequest) -> Text {
   end = min(start + page_size, passes.size)
   items = List.filled_by(end - start, i => {
     pass = passes[start + i]
-    json.encode(screening.Record {
+    json_of(screening.Record {
       id: start + i,
       time: morning + pass.after,
       speed_kmh: F64(pass.kmh),

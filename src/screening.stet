@@ -1,14 +1,13 @@
 // Sets aside the records from faulty periods and from lanes off the bridge, and checks the rest.
-import json { Json }
 import ./lanes { Plan }
 import ./periods { Period }
 import ./scales { Scales, approach_of, arrival_after }
 import ./trucks { Truck }
 import ./units { LaneNumber, Speed, Weight }
 
-// A truck as the station reports it. Faulty scales may report any number or none, so these are only
-// checked once the record is known to be sound. `lane` is only read if there's a plan of the lanes,
-// and is none unless it's a number that a plan could name.
+// A truck as the station reports it. Faulty scales may report any number, or something that's none,
+// so these are only checked once the record is known to be sound. `lane` is only read if there's a
+// plan of the lanes, and is none unless it's a number that a plan could name.
 pub data Record {
   id: Int,
   time: Moment,
@@ -16,8 +15,6 @@ pub data Record {
   weight_kg: F64?,
   lane: LaneNumber? = none,
 }
-
-pub Record is Json { skip lane }
 
 // `sound` is in order of arrival. It has trucks from outside the dates too, but the counts are only
 // of those inside them. `unusable` has the times of the records outside them that had no usable

@@ -12,8 +12,10 @@ import ./units { LaneNumber, Length, Weight }
 
 const calls_at_once = 8
 
-// A lane may hold any JSON at all, since it only has to be usable if the record is sound.
-data RecordWithLane is Json { record: format.Flat<Record>, lane: json.RawJson? }
+// A speed, a weight or a lane may hold any JSON at all, since it only has to be usable if the
+// record is sound.
+data Sent is Json { id: Int, time: Moment, speed_kmh: json.RawJson?, weight_kg: json.RawJson? }
+data SentWithLane is Json { rest: format.Flat<Sent>, lane: json.RawJson? }
 
 // Returns each record in the window once. Nothing is grouped until all of them are here, so it
 // doesn't matter where the pages break, or whether they overlap or are out of order.
@@ -32,29 +34,43 @@ pub fn records(api: web.Client, window: Period, with_lanes: Bool = false) -> Lis
     }
   }
 
-  var by_id = Map<Int, Record>()
+  var known = Known {}
   if with_lanes {
-    // A Record has none for all of these, so they're kept here to tell one from another.
-    var odd_lanes = Map<Int, Text>()
-    service.each_item<RecordWithLane>(api, "trucks", window, sent => {
-      invariant every id, known in by_id { known.id == id }
-
-      spelling = spelling_of(sent.lane)
-      record = Record { ..sent.record.value, lane: lane_number(spelling) }
-      keep(edit by_id, record.id, record)
-      if record.lane is none { keep(edit odd_lanes, record.id, spelling) }
+    service.each_item<SentWithLane>(api, "trucks", window, sent => {
+      known.add(sent.rest.value, spelling_of(sent.lane))
     })
   } else {
-    service.each_item<Record>(api, "trucks", window, record => {
-      invariant every id, known in by_id { known.id == id }
-
-      keep(edit by_id, record.id, record)
-    })
+    service.each_item<Sent>(api, "trucks", window, sent => known.add(sent, none))
   }
 
   // The faults are only known for the window, so a record from outside it can't be trusted.
+  var by_id = take known.by_id
   by_id.retain((_, record) => window.has(record.time))
   by_id.values()
+}
+
+// The records that have come so far. A Record has none for any value that it can't hold, so `odd`
+// has their spellings, to tell one from another.
+type Known { by_id: Map<Int, Record> = Map(), odd: Map<Int, List<Text>> = Map() }
+  claim every id, record in @by_id { record.id == id }
+
+// `lane` is its spelling, if the lanes are read.
+fn Known.add(edit self, sent: Sent, lane: Str?) {
+  record = Record {
+    id: sent.id,
+    time: sent.time,
+    speed_kmh: number_in(sent.speed_kmh),
+    weight_kg: number_in(sent.weight_kg),
+    lane: lane_number(lane),
+  }
+
+  var odd = List<Text>()
+  if record.speed_kmh is none { odd.push(spelling_of(sent.speed_kmh)) }
+  if record.weight_kg is none { odd.push(spelling_of(sent.weight_kg)) }
+  if record.lane is none and lane is some(spelling) { odd.push(spelling) }
+
+  keep(edit @by_id, record.id, record)
+  if not odd.is_empty() { keep(edit @odd, record.id, odd) }
 }
 
 // What's sent for a truck may come again, but may not change.
@@ -69,7 +85,10 @@ fn spelling_of(value: json.RawJson?) -> Text {
   json.normalize(value?.text() else "null") catch _ { panic("a RawJson is valid JSON") }
 }
 
-fn lane_number(spelling: Str) -> LaneNumber? { LaneNumber.of(try spelling.to_int()) }
+fn lane_number(spelling: Str?) -> LaneNumber? { LaneNumber.of(try (try spelling).to_int()) }
+
+// Returns none unless the value is a number that fits a float.
+fn number_in(value: json.RawJson?) -> F64? { (try value).text().to_float() }
 
 // `spacing_m` is from the axle in front.
 data ReportedAxle { spacing_m: F64, weight_kg: F64 }

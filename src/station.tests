@@ -1,3 +1,5 @@
+import ./samples { json_of }
+
 const day = Period { first: Moment.epoch(), last: Moment.epoch() + 24h - 1us }
 
 fn api() -> web.Client { service.client("https://station.example") }
@@ -14,7 +16,9 @@ fn ids_from(pages: [List<(Int, Int)>]) -> List<Int> {
     })
 
     next = if index + 1 < pages.size { "\"{index}\"" } else { "null" }
-    http.replies.push(web.reply(200, "\{\"items\": {json.encode(items)}, \"next\": {next}\}"))
+    http.replies.push(
+      web.reply(200, "\{\"items\": [{items.map(json_of).join(",")}], \"next\": {next}\}")
+    )
   }
 
   with Http = edit http { records(api(), day).map(record => record.id) }
@@ -33,7 +37,7 @@ test "two records of one truck are refused if they differ in speed or weight" {
     Record { ..one, weight_kg: none },
   )
   var http = web.FakeHttp {
-    replies: [web.reply(200, "\{\"items\": {json.encode([one, other])}\}")],
+    replies: [web.reply(200, "\{\"items\": [{json_of(one)}, {json_of(other)}]\}")],
   }
 
   with Http = edit http { expect records(api(), day) fails error.Error { .. } }
@@ -112,7 +116,7 @@ fn record_from(field: Str, sent: [Str], with_lanes: Bool) -> Record {
 // Each list has ways to write one value.
 fn readings() -> List<List<Text>> {
   [
-    ["72", "72.0", "7.2e1", "72.000000000000000000001"],
+    ["72", "\n 72\t ", "72.0", "7.2e1", "72.000000000000000000001"],
     ["0", "-0", "1e-999"],
     ["-1"],
     ["", "null"],
