@@ -212,3 +212,72 @@ test "no moment is worse for a lone truck of many axles, on a line of many rows"
 
   expect F64(Int(crossing.severity)) / 1e6 == worst
 }
+
+// ## A model that tries every axle at every row
+
+// The first moment at which the truck has come this far.
+fn model_reaches(truck: Truck, distance: Int) -> Moment {
+  truck.arrival + 1us * (distance * 3_600_000).ceil_div(truck.speed)
+}
+
+// Each axle is tried as it gets to each row, and on both sides of each jump.
+fn model_moments(road: Road, one: Vehicle) -> List<Moment> {
+  distances = road.lane(one.truck.lane).marks.map(mark => Int(mark.distance))
+  jumps = [-1] + distances.filter(at => at == road.length or distances.has(at + 1))
+  one.axles.flat_map(axle => {
+    distances.map(at => model_reaches(one.truck, axle.offset + at))
+      + jumps.map(at => model_reaches(one.truck, axle.offset + at + 1) - 1us)
+      + [model_reaches(one.truck, axle.offset + road.length + 1)]
+  })
+}
+
+type Texture = jagged | wandering | terraced | barely_sloped
+
+// Returns a value for each position, in millionths.
+fn Texture.draw(self, edit rng: random.Rng, positions: [Int]) -> List<(Int, Int)> {
+  var value = 1 + rng.below(3), trend = 0
+  positions.map(position => {
+    row = (position, value)
+    trend += rng.below(2_001) - 1_000
+    value = match self {
+      :jagged => rng.below(2_000_001) - 1_000_000
+      :wandering => value + trend
+      :terraced => if rng.below(20) == 0 { rng.below(7) - 3 } else { value }
+      :barely_sloped => value + rng.below(3) - 1
+    }
+
+    row
+  })
+}
+
+type LongRowCount = Int where 2 <= it <= 120
+
+// The trucks have few speeds and weights, and some lines have few values, so there are many ties.
+test "the moment is the earliest of the worst that trying every axle at every row finds" (
+  seed: u64,
+  texture: Texture,
+  row_count: LongRowCount,
+  sketches: [Sketch; 6],
+) {
+  var rng = random.new(seed), positions: List<Int> = [-500]
+  for i in 1..row_count {
+    positions.push(positions[i - 1] + [1, 7, 100, 100, 900][rng.below(5)])
+  }
+
+  road = two_way(texture.draw(edit rng, positions), texture.draw(edit rng, positions))
+
+  var vehicles = List<Vehicle>(), after = 0s
+  for id, sketch in sketches {
+    after += 5us * road.length * sketch.delay
+    axles = [(0, 1 + sketch.front), (300 * sketch.spacing, 1 + sketch.rear)]
+    speed = [72_000, 72_000, 72_000, 90_000, 80_001, 71_999, 3_600_000, 700][sketch.slowness]
+    vehicles.push(vehicle(id, after, axles, speed, if sketch.is_down { 2 } else { 1 }))
+  }
+
+  moments = vehicles.flat_map(one => model_moments(road, one))
+  for crossing in find(road, vehicles) {
+    tried = [crossing.period.first] + moments.filter(moment => crossing.period.has(moment))
+    worst = tried.min_by(moment => (-effects.effect_at(road, vehicles, moment).abs(), moment))
+    expect worst == crossing.moment
+  }
+}
