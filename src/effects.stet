@@ -55,6 +55,27 @@ pub fn effect_at(road: Road, vehicles: [Vehicle], moment: Moment) -> Effect {
   effect
 }
 
+// Returns a limit on how much the vehicles bend the beam in the period, either way. It lets each
+// axle have its own worst moment, so it's closer the shorter the period is.
+pub fn ceiling(road: Road, vehicles: [Vehicle], period: Period) -> Effect {
+  claim every moment: Moment {
+    if period.has(moment) { -result <= total(road, vehicles, moment) <= result }
+  }
+
+  var lowest: Effect = 0, highest: Effect = 0
+  for vehicle in vehicles {
+    lane = road.lane(vehicle.truck.lane)
+    (from, to) = (vehicle.truck.traveled(period.first), vehicle.truck.traveled(period.last))
+    for axle in vehicle.axles {
+      (low, high) = lane.limits(from - axle.offset, to - axle.offset)
+      lowest += axle.weight * low
+      highest += axle.weight * high
+    }
+  }
+
+  max(-lowest, highest)
+}
+
 // No layout of axles does more than the whole weight would at its own lane's peak.
 pub proof fn effect_is_limited(road: Road, vehicles: [Vehicle], moment: Moment) {
   spec limit = vehicles.sum(vehicle => limit_of(road, vehicle, moment))

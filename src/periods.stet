@@ -13,6 +13,16 @@ pub spec fn Period.contains(self, other: Period) -> Bool {
   @first <= other.first and other.last <= @last
 }
 
+pub fn Period.halves(self) -> (Period, Period) {
+  require @first < @last
+  claim every moment: Moment {
+    @has(moment) == (result.0.has(moment) or result.1.has(moment))
+  }
+
+  middle = @first + (@last - @first) / 2
+  (Period { first: @first, last: middle }, Period { first: middle + 1us, last: @last })
+}
+
 // Returns the shortest period that has all of these.
 pub fn span(periods: [Period]) -> Period {
   require periods.size > 0

@@ -12,11 +12,13 @@ pub type Direction = up | down
 pub data Mark { distance: Length, ordinate: Ordinate }
 
 // A lane measures everything from the end where its trucks come on, so that rolling a truck along
-// it is the same in both directions. `marks` has the line's rows, in the order that they're met.
+// it is the same in both directions. `marks` has the line's rows, in the order that they're met,
+// and `climbs` has the sum of all the line's rises up to each.
 pub type Lane {
   pub readonly line: Line,
   pub readonly direction: Direction,
   pub readonly marks: List<Mark>,
+  climbs: List<Int>,
 }
   claim @marks.size == @line.points.size and every i, mark in @marks {
     point = @line.points[if @direction is :up { i } else { @marks.size - 1 - i }]
@@ -43,7 +45,19 @@ pub fn Lane.new(take line: Line, direction: Direction) -> Lane {
       .map(point => Mark { distance: line.end() - point.position, ordinate: point.ordinate })
   }
 
-  Lane { line, direction, marks }
+  Lane { line, direction, marks, climbs: climbs_to(marks) }
+}
+
+// The line is 0 before its first mark.
+fn climbs_to(marks: [Mark]) -> List<Int> {
+  var climbs = List<Int>(), climb = 0, before: Ordinate = 0
+  for mark in marks {
+    climb += max(mark.ordinate - before, 0)
+    climbs.push(climb)
+    before = mark.ordinate
+  }
+
+  climbs
 }
 
 pub fn Lane.length(self) -> Length { @line.length() }
@@ -99,6 +113,27 @@ proof fn piece_is_straight(lane: Lane, next: Int, distance: Int) {
     at = if lane.direction is :up { next } else { points.size - next }
     prove influence.is_straight(points[at - 1], points[at], position, lane.line.at(position))
   }
+}
+
+// Returns how many of the marks an axle has got to, once it has come this far.
+pub fn Lane.marks_reached(self, distance: Int) -> Size {
+  @marks.partition_point(mark => mark.distance <= distance)
+}
+
+// Returns the sum of all the line's rises up to this distance.
+fn Lane.climb(self, distance: Int) -> Int {
+  reached = @marks_reached(distance)
+  if reached == 0 { return 0 }
+  @climbs[reached - 1] + max(@at(distance) - @marks[reached - 1].ordinate, 0)
+}
+
+// Returns a lower and an upper limit on the line's values between two distances, without going
+// through the marks there. They're exact where the line only rises or only falls.
+pub fn Lane.limits(self, from: Int, to: Int) -> (Ordinate, Ordinate) {
+  claim every distance in from..=to { result.0 <= @at(distance) <= result.1 }
+
+  climb = @climb(to) - @climb(from)
+  (max(@at(to) - climb, -@line.peak), min(@at(from) + climb, @line.peak))
 }
 
 pub const lane_count = 100

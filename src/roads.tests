@@ -39,3 +39,14 @@ test "a lane's values may all be 0, unless every lane's are" {
 
   panic("it was accepted")
 }
+
+test "a lane's limits are exact where it only rises or falls, and count the jumps at its ends" {
+  lane = Lane(lopsided(), :up)
+  expect lane.limits(2_000, 4_000) == (2_000_000, 3_000_000)
+  expect lane.limits(20_000, 30_000) == (-2_000_000, 2_000_000)
+  expect lane.limits(-9, -1) == (0, 0) and lane.limits(-1, 0) == (0, 1_000_000)
+  expect lane.limits(30_000, 30_001) == (-2_000_000, 0) and lane.limits(30_001, 30_009) == (0, 0)
+
+  // Over the peak, the lower one is below any value.
+  expect lane.limits(8_000, 12_500) == (4_000_000, 6_000_000)
+}

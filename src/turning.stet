@@ -1,5 +1,5 @@
 // Finds the moment when vehicles bend the beam most. The effect changes at a steady rate between
-// turning moments, so only those are tried.
+// turning moments, so only those are tried, and only in periods that could have the worst.
 part proofs/between_turns
 
 import ./deck { Deck }
@@ -104,74 +104,95 @@ pub fn worst_moment(road: Road, vehicles: [Vehicle], stays: [Period]) -> Moment 
     every vehicle in added { effects.stay(road, vehicle).has(moment) }
   }
 
-  var worst = stays[0].first, severity: Effect = 0
-  var at_arrival = Deck { moment: stays[0].first - 1us }
-  for at, vehicle in vehicles {
-    invariant 0 <= severity <= size_at(road, vehicles, worst)
-      and (severity > 0 or worst == stays[0].first)
-    invariant every i in 0..at {
-      every moment: Moment {
-        if is_turning(road, vehicles[i], moment) { size_at(road, vehicles, moment) <= severity }
-      }
-    }
-
-    at_arrival.advance(road, vehicles, stays[at].first - 1us)
-
-    // The next vehicle may arrive before this one leaves, so a copy goes through this one's stay.
-    var at_turn = copy at_arrival, moments = turning_moments(road, vehicle)
-    moments.sort()
-    spec before = severity
-    for tried, moment in moments {
-      invariant before <= severity <= size_at(road, vehicles, worst)
-        and (severity > 0 or worst == stays[0].first)
-      invariant every i in 0..tried { size_at(road, vehicles, moments[i]) <= severity }
-
-      at_turn.advance(road, vehicles, moment)
-      size = effects.effect_at(road, at_turn.on, moment).abs()
-      if size > severity or (size == severity and stays[0].first <= moment < worst) {
-        (worst, severity) = (moment, size)
-      }
-    }
-  }
-
-  proof effects.no_total_when_off(road, vehicles, worst)
-  worst
+  var worst = Worst { moment: stays[0].first, severity: 0 }
+  worst.search(road, vehicles, periods.span(stays))
+  proof effects.no_total_when_off(road, vehicles, worst.moment)
+  worst.moment
 }
 
-fn turning_moments(road: Road, vehicle: Vehicle) -> List<Moment> {
-  claim every moment: Moment {
-    if is_turning(road, vehicle, moment) { result.has(moment) }
+// The worst of the moments that have been tried.
+data Worst { moment: Moment, severity: Effect }
+
+fn Worst.loses_to(self, other: Worst) -> Bool {
+  other.severity > @severity or (other.severity == @severity and other.moment < @moment)
+}
+
+// With no more rows than this to try, it isn't worth halving a period. It only affects the speed.
+const few_rows = 32
+
+// Halves the period until it has few turning moments, and skips any half that can't have a worse
+// one. The more promising half goes first, so that the other is more likely to be skipped.
+fn Worst.search(edit self, road: Road, vehicles: [Vehicle], period: Period) {
+  if rows_reached(road, vehicles, period) <= few_rows { return @try_turns(road, vehicles, period) }
+
+  (early, late) = period.halves()
+  var halves = [early, late].map(half => (half, effects.ceiling(road, vehicles, half)))
+  if halves[1].1 > halves[0].1 { halves.reverse() }
+
+  for (half, ceiling) in halves {
+    if @loses_to(Worst { moment: half.first, severity: ceiling }) {
+      @search(road, vehicles.filter(vehicle => can_turn_in(half, road, vehicle)), half)
+    }
   }
+}
 
-  spec stay = effects.stay(road, vehicle)
-  claim every moment in result { stay.first - 1us <= moment <= stay.last + 1us }
+// Returns how many times an axle gets to a row of its line, after the period's first moment.
+fn rows_reached(road: Road, vehicles: [Vehicle], period: Period) -> Int {
+  vehicles.sum(vehicle => {
+    lane = road.lane(vehicle.truck.lane)
+    (from, to) = (vehicle.truck.traveled(period.first), vehicle.truck.traveled(period.last))
+    vehicle.axles.sum(
+      axle => lane.marks_reached(to - axle.offset) - lane.marks_reached(from - axle.offset)
+    )
+  })
+}
 
-  truck = vehicle.truck
+// A vehicle's turning moments are in its stay, or just before or after it.
+fn can_turn_in(period: Period, road: Road, vehicle: Vehicle) -> Bool {
+  stay = effects.stay(road, vehicle)
+  stay.first - 1us <= period.last and period.first <= stay.last + 1us
+}
+
+fn Worst.try_turns(edit self, road: Road, vehicles: [Vehicle], period: Period) {
+  var deck = Deck { moment: period.first }, moments = turning_moments(road, vehicles, period)
+  moments.sort()
+  for moment in moments {
+    deck.advance(road, vehicles, moment)
+    tried = Worst { moment, severity: effects.effect_at(road, deck.on, moment).abs() }
+    if @loses_to(tried) { self = tried }
+  }
+}
+
+fn turning_moments(road: Road, vehicles: [Vehicle], period: Period) -> List<Moment> {
   var moments = List<Moment>()
-  for axle in vehicle.axles {
-    moments.append(axle_turns(road.lane(truck.lane), truck, axle))
+  for vehicle in vehicles {
+    for axle in vehicle.axles {
+      moments.append(axle_turns(road.lane(vehicle.truck.lane), vehicle.truck, axle, period))
+    }
   }
 
+  moments.retain(moment => period.has(moment))
   moments
 }
 
-fn axle_turns(lane: Lane, truck: Truck, axle: Axle) -> List<Moment> {
+// Returns the axle's turning moments in the period, and a few others.
+fn axle_turns(lane: Lane, truck: Truck, axle: Axle, period: Period) -> List<Moment> {
   claim every moment: Moment {
-    if turns(lane, truck, axle, moment) { result.has(moment) }
+    if period.has(moment) and turns(lane, truck, axle, moment) { result.has(moment) }
   }
 
-  spec stay = truck.stay(lane.length() + axle.offset)
-  claim every moment in result { stay.first - 1us <= moment <= stay.last + 1us }
-
+  from = lane.marks_reached(truck.traveled(period.first) - axle.offset - 1)
+  to = lane.marks_reached(truck.traveled(period.last) - axle.offset)
   var moments: List<Moment> = [truck.arrival + truck.time_to_travel(axle.offset) - 1us]
-  for passed, mark in lane.marks {
-    invariant every i in 0..passed {
+  for passed in from..to {
+    invariant every i in from..passed {
       distance = lane.marks[i].distance
       moments.has(reaches(lane, truck, axle, distance))
         and (not is_jump(lane, distance)
           or moments.has(reaches(lane, truck, axle, distance + 1) - 1us))
     }
 
+    mark = lane.marks[passed]
     front = axle.offset + mark.distance
     moments.push(truck.arrival + truck.time_to_travel(front))
     if passed + 1 == lane.marks.size or lane.marks[passed + 1].distance == mark.distance + 1 {
