@@ -63,17 +63,41 @@ pub fn ceiling(road: Road, vehicles: [Vehicle], period: Period) -> Effect {
   }
 
   var lowest: Effect = 0, highest: Effect = 0
-  for vehicle in vehicles {
-    lane = road.lane(vehicle.truck.lane)
-    (from, to) = (vehicle.truck.traveled(period.first), vehicle.truck.traveled(period.last))
-    for axle in vehicle.axles {
-      (low, high) = lane.limits(from - axle.offset, to - axle.offset)
-      lowest += axle.weight * low
-      highest += axle.weight * high
+  for at, vehicle in vehicles {
+    invariant every moment: Moment {
+      if period.has(moment) { lowest <= total(road, vehicles[..at], moment) <= highest }
     }
+
+    (low, high) = limits_of(road, vehicle, period)
+    lowest += low
+    highest += high
   }
 
   max(-lowest, highest)
+}
+
+// One truck's limits fit an Int, since its axles add up to a Weight.
+fn limits_of(road: Road, vehicle: Vehicle, period: Period) -> (Int, Int) {
+  claim every moment: Moment {
+    if period.has(moment) { result.0 <= effect_of(road, vehicle, moment) <= result.1 }
+  }
+
+  lane = road.lane(vehicle.truck.lane)
+  (from, to) = (vehicle.truck.traveled(period.first), vehicle.truck.traveled(period.last))
+  var lowest = 0, highest = 0
+  for at, axle in vehicle.axles {
+    invariant every front in from..=to {
+      lowest
+        <= vehicle.axles[..at].sum(done => done.weight * lane.at(front - done.offset))
+        <= highest
+    }
+
+    (low, high) = lane.limits(from - axle.offset, to - axle.offset)
+    lowest += axle.weight * low
+    highest += axle.weight * high
+  }
+
+  (lowest, highest)
 }
 
 // No layout of axles does more than the whole weight would at its own lane's peak.

@@ -70,6 +70,20 @@ pub fn Line.at(self, position: Int) -> Ordinate {
   between(@points[next - 1], @points[next], position)
 }
 
+// Rounding never makes a piece of the line turn back.
+pub proof fn piece_is_monotonic(line: Line, next: Int, position: Int) {
+  require 1 <= next < line.points.size
+
+  spec (left, right) = (line.points[next - 1], line.points[next])
+  claim if left.position <= position < right.position {
+    if left.ordinate <= right.ordinate {
+      line.at(position) <= line.at(position + 1)
+    } else {
+      line.at(position) >= line.at(position + 1)
+    }
+  }
+}
+
 fn between(left: Point, right: Point, position: Int) -> Ordinate {
   require left.position < position <= right.position
   claim min(left.ordinate, right.ordinate) <= result <= max(left.ordinate, right.ordinate)

@@ -1,4 +1,6 @@
 // The lanes that cross the bridge. Each has its own influence line, and its own direction.
+part proofs/climbs
+
 import error
 import ./influence { Line, Point }
 import ./trucks { Truck }
@@ -11,6 +13,10 @@ pub type Direction = up | down
 // A row of the line. `distance` is from the end where the lane's trucks come on.
 pub data Mark { distance: Length, ordinate: Ordinate }
 
+// A sum of a line's rises. There's at most one for each millimeter, across the range of an
+// Ordinate.
+type Climb = Int where 0 <= it <= 200_000_001 * 2_000_000_000
+
 // A lane measures everything from the end where its trucks come on, so that rolling a truck along
 // it is the same in both directions. `marks` has the line's rows, in the order that they're met,
 // and `climbs` has the sum of all the line's rises up to each.
@@ -18,12 +24,25 @@ pub type Lane {
   pub readonly line: Line,
   pub readonly direction: Direction,
   pub readonly marks: List<Mark>,
-  climbs: List<Int>,
+  climbs: List<Climb>,
 }
   claim @marks.size == @line.points.size and every i, mark in @marks {
     point = @line.points[if @direction is :up { i } else { @marks.size - 1 - i }]
     mark.ordinate == point.ordinate and point.position == place(@line, @direction, mark.distance)
   }
+
+  claim are_climbs(@climbs, @marks)
+
+// The line is 0 before its first mark.
+spec fn are_climbs(climbs: [Climb], marks: [Mark]) -> Bool {
+  climbs.size == marks.size and every i, mark in marks {
+    if i == 0 {
+      climbs[0] == max(mark.ordinate, 0)
+    } else {
+      climbs[i] == climbs[i - 1] + max(mark.ordinate - marks[i - 1].ordinate, 0)
+    }
+  }
+}
 
 // Where an axle is on the line, once it's this far past the end where it came on.
 pub spec fn place(line: Line, direction: Direction, distance: Int) -> Int {
@@ -48,10 +67,15 @@ pub fn Lane.new(take line: Line, direction: Direction) -> Lane {
   Lane { line, direction, marks, climbs: climbs_to(marks) }
 }
 
-// The line is 0 before its first mark.
-fn climbs_to(marks: [Mark]) -> List<Int> {
-  var climbs = List<Int>(), climb = 0, before: Ordinate = 0
-  for mark in marks {
+fn climbs_to(marks: [Mark]) -> List<Climb> {
+  claim are_climbs(result, marks)
+
+  var climbs = List<Climb>(), climb: Climb = 0, before: Ordinate = 0
+  for at, mark in marks {
+    invariant are_climbs(climbs, marks[..at])
+    invariant (climb, before)
+      == if at == 0 { (0, 0) } else { (climbs[at - 1], marks[at - 1].ordinate) }
+
     climb += max(mark.ordinate - before, 0)
     climbs.push(climb)
     before = mark.ordinate
@@ -117,6 +141,9 @@ proof fn piece_is_straight(lane: Lane, next: Int, distance: Int) {
 
 // Returns how many of the marks an axle has got to, once it has come this far.
 pub fn Lane.marks_reached(self, distance: Int) -> Size {
+  claim result <= @marks.size
+  claim every i, mark in @marks { (i < result) == (mark.distance <= distance) }
+
   @marks.partition_point(mark => mark.distance <= distance)
 }
 
@@ -130,7 +157,11 @@ fn Lane.climb(self, distance: Int) -> Int {
 // Returns a lower and an upper limit on the line's values between two distances, without going
 // through the marks there. They're exact where the line only rises or only falls.
 pub fn Lane.limits(self, from: Int, to: Int) -> (Ordinate, Ordinate) {
-  claim every distance in from..=to { result.0 <= @at(distance) <= result.1 }
+  require -(1 << 62) <= from <= to <= 1 << 62
+  claim every distance in from..=to { result.0 <= @at(distance) <= result.1 } by {
+    climb_has_every_rise(self, from, distance)
+    climb_has_every_rise(self, distance, to)
+  }
 
   climb = @climb(to) - @climb(from)
   (max(@at(to) - climb, -@line.peak), min(@at(from) + climb, @line.peak))

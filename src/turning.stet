@@ -7,7 +7,7 @@ import ./effects
 import ./roads { Lane, Mark, Road }
 import ./periods { Period }
 import ./trucks { Axle, Truck, Vehicle }
-import ./units { Effect }
+import ./units { Distance, Effect }
 
 // When the axle gets this far along its lane, which is on the bridge or just past it.
 spec fn reaches(lane: Lane, truck: Truck, axle: Axle, distance: Int) -> Moment {
@@ -117,21 +117,59 @@ fn Worst.loses_to(self, other: Worst) -> Bool {
   other.severity > @severity or (other.severity == @severity and other.moment < @moment)
 }
 
+// No turning moment in the period is worse than `limit`.
+spec fn tops_turns_in(period: Period, limit: Int, road: Road, vehicles: [Vehicle]) -> Bool {
+  every vehicle in vehicles {
+    every moment: Moment {
+      if period.has(moment) and is_turning(road, vehicle, moment) {
+        size_at(road, vehicles, moment) <= limit
+      }
+    }
+  }
+}
+
+// It's still `before`, or else it's a worse moment from the period, with its real severity.
+spec fn Worst.improves(
+  self,
+  before: Worst,
+  road: Road,
+  vehicles: [Vehicle],
+  period: Period,
+) -> Bool {
+  self == before
+    or (before.loses_to(self)
+      and period.has(@moment)
+      and @severity == size_at(road, vehicles, @moment))
+}
+
+spec fn in_order(vehicles: [Vehicle]) -> Bool {
+  every j in 0..vehicles.size {
+    every i in 0..j { vehicles[i].truck.arrival <= vehicles[j].truck.arrival }
+  }
+}
+
 // With no more rows than this to try, it isn't worth halving a period. It only affects the speed.
 const few_rows = 32
 
 // Halves the period until it has few turning moments, and skips any half that can't have a worse
 // one. The more promising half goes first, so that the other is more likely to be skipped.
 fn Worst.search(edit self, road: Road, vehicles: [Vehicle], period: Period) {
+  proved require in_order(vehicles)
+  claim @improves(old self, road, vehicles, period)
+  claim tops_turns_in(period, @severity, road, vehicles)
+
   if rows_reached(road, vehicles, period) <= few_rows { return @try_turns(road, vehicles, period) }
 
   (early, late) = period.halves()
   var halves = [early, late].map(half => (half, effects.ceiling(road, vehicles, half)))
   if halves[1].1 > halves[0].1 { halves.reverse() }
 
-  for (half, ceiling) in halves {
+  for at, (half, ceiling) in halves {
+    invariant @improves(old self, road, vehicles, period)
+    invariant every i in 0..at { tops_turns_in(halves[i].0, @severity, road, vehicles) }
+
     if @loses_to(Worst { moment: half.first, severity: ceiling }) {
-      @search(road, vehicles.filter(vehicle => can_turn_in(half, road, vehicle)), half)
+      @search(road, near(half, road, vehicles), half)
     }
   }
 }
@@ -147,16 +185,45 @@ fn rows_reached(road: Road, vehicles: [Vehicle], period: Period) -> Int {
   })
 }
 
-// A vehicle's turning moments are in its stay, or just before or after it.
-fn can_turn_in(period: Period, road: Road, vehicle: Vehicle) -> Bool {
-  stay = effects.stay(road, vehicle)
-  stay.first - 1us <= period.last and period.first <= stay.last + 1us
+// Returns the vehicles that matter in the period. One has turning moments just outside its stay.
+fn near(period: Period, road: Road, vehicles: [Vehicle]) -> List<Vehicle> {
+  proved require in_order(vehicles)
+  claim in_order(result)
+  claim every moment: Moment {
+    if period.has(moment) {
+      effects.total(road, result, moment) == effects.total(road, vehicles, moment)
+    }
+  } by {
+    prove every vehicle in vehicles {
+      effects.stay(road, vehicle).has(moment) or effects.effect_of(road, vehicle, moment) == 0
+    }
+  }
+
+  claim every vehicle in vehicles {
+    every moment: Moment {
+      if period.has(moment) and is_turning(road, vehicle, moment) { result.has(vehicle) }
+    }
+  }
+
+  vehicles.filter(vehicle => {
+    stay = effects.stay(road, vehicle)
+    stay.first - 1us <= period.last and period.first <= stay.last + 1us
+  })
 }
 
 fn Worst.try_turns(edit self, road: Road, vehicles: [Vehicle], period: Period) {
+  proved require in_order(vehicles)
+  claim @improves(old self, road, vehicles, period)
+  claim tops_turns_in(period, @severity, road, vehicles)
+
   var deck = Deck { moment: period.first }, moments = turning_moments(road, vehicles, period)
   moments.sort()
-  for moment in moments {
+  for at, moment in moments {
+    invariant @improves(old self, road, vehicles, period)
+    invariant every i in 0..at { size_at(road, vehicles, moments[i]) <= @severity }
+    invariant deck.follows(road, vehicles)
+      and every i in at..moments.size { deck.moment <= moments[i] }
+
     deck.advance(road, vehicles, moment)
     tried = Worst { moment, severity: effects.effect_at(road, deck.on, moment).abs() }
     if @loses_to(tried) { self = tried }
@@ -164,6 +231,13 @@ fn Worst.try_turns(edit self, road: Road, vehicles: [Vehicle], period: Period) {
 }
 
 fn turning_moments(road: Road, vehicles: [Vehicle], period: Period) -> List<Moment> {
+  claim every moment in result { period.has(moment) }
+  claim every vehicle in vehicles {
+    every moment: Moment {
+      if period.has(moment) and is_turning(road, vehicle, moment) { result.has(moment) }
+    }
+  }
+
   var moments = List<Moment>()
   for vehicle in vehicles {
     for axle in vehicle.axles {
@@ -181,9 +255,12 @@ fn axle_turns(lane: Lane, truck: Truck, axle: Axle, period: Period) -> List<Mome
     if period.has(moment) and turns(lane, truck, axle, moment) { result.has(moment) }
   }
 
-  from = lane.marks_reached(truck.traveled(period.first) - axle.offset - 1)
-  to = lane.marks_reached(truck.traveled(period.last) - axle.offset)
-  var moments: List<Moment> = [truck.arrival + truck.time_to_travel(axle.offset) - 1us]
+  from = lane.marks.partition_point(mark => time_at(truck, axle, mark.distance + 1) < period.first)
+  to = lane.marks.partition_point(mark => time_at(truck, axle, mark.distance) - 1us <= period.last)
+  var moments: List<Moment> = [
+    time_at(truck, axle, 0) - 1us,
+    time_at(truck, axle, lane.length() + 1),
+  ]
   for passed in from..to {
     invariant every i in from..passed {
       distance = lane.marks[i].distance
@@ -192,16 +269,19 @@ fn axle_turns(lane: Lane, truck: Truck, axle: Axle, period: Period) -> List<Mome
           or moments.has(reaches(lane, truck, axle, distance + 1) - 1us))
     }
 
-    mark = lane.marks[passed]
-    front = axle.offset + mark.distance
-    moments.push(truck.arrival + truck.time_to_travel(front))
-    if passed + 1 == lane.marks.size or lane.marks[passed + 1].distance == mark.distance + 1 {
-      moments.push(truck.arrival + truck.time_to_travel(front + 1) - 1us)
+    distance = lane.marks[passed].distance
+    moments.push(time_at(truck, axle, distance))
+    if passed + 1 == lane.marks.size or lane.marks[passed + 1].distance == distance + 1 {
+      moments.push(time_at(truck, axle, distance + 1) - 1us)
     }
   }
 
-  moments.push(truck.arrival + truck.time_to_travel(axle.offset + lane.length() + 1))
   moments
+}
+
+// Returns when the axle gets this far along its lane.
+fn time_at(truck: Truck, axle: Axle, distance: Distance) -> Moment {
+  truck.arrival + truck.time_to_travel(axle.offset + distance)
 }
 
 // The vehicles outside `from..to` are off the bridge, so they add no effect and no slack.
