@@ -22,3 +22,17 @@ test "a bound reaches the list if there's room, or it at least ties with the las
   ranking.offer(lone_axle(2, 20))
   expect ranking.can_be_reached(100_000_000) and not ranking.can_be_reached(99_999_999)
 }
+
+// Each is worse than all those before it, so it goes to the head of the list.
+test "a list of 300,000 takes seconds" {
+  set_time_limit(60s)
+  count = 300_000
+  road = simple_span()
+  var ranking = Ranking(1_000_000)
+  for id in 1..=count {
+    ranking.offer(crossings.find(road, [vehicle(id, 1m * id, [(0, id)])])[0])
+  }
+
+  expect ranking.listed.map(crossing => crossing.trucks[0].id)
+    == List.filled_by(count, i => count - i)
+}
