@@ -1,3 +1,4 @@
+import random
 import ./influence { Line }
 import ./samples { road_of, morning, scales_at, simple_span, vehicle }
 import ./trucks { Vehicle }
@@ -222,4 +223,43 @@ test "a faster truck could have caught up after the scales, or got to them first
   // The listed truck takes 50 s between the scales and the bridge, and the other takes 30 s.
   (meters, time) = each((-1_000, -30s), (1_000, 30s))
   expect warning_count(Survey { ..with_scales(meters, "0:up"), faults: [period(time, time)] }) == 1
+}
+
+// ## Long lists
+
+type Order = rising | falling | shuffled | level
+
+// Work for each crossing that grew with any of these counts would take minutes.
+test "a long list takes seconds, in any order, however many faults and unusable records there are" {
+  set_time_limit(60s)
+  (count, order) = (200_000, each(Order.all))
+  var rng = random.new(1)
+
+  // They all weigh the same, so their bounds don't give away their order.
+  vehicles = List.filled_by(count, id => {
+    kg = match order {
+      :rising => 1 + id
+      :falling => count - id
+      :shuffled => 1 + rng.below(count)
+      :level => 1
+    }
+
+    vehicle(id, 1m * id, [(0, count + kg), (20_000, count + 1 - kg)])
+  })
+
+  // Every tenth crossing is beside a fault, and every twentieth is beside an unusable record.
+  faults =
+    List.filled_by(count, id => period(1m * id + if id % 10 == 0 { 1s } else { 9s }, 1m * id + 9s))
+  unusable = List.filled_by(count, id => morning + 1m * id + if id % 20 == 0 { 1s } else { 9s })
+  searched = Survey {
+    ..survey(),
+    dates: samples.any_time,
+    window: samples.any_time,
+    faults,
+    screened: Screened { ..survey().screened, unusable },
+  }
+
+  text = report_on(searched, vehicles, count)
+  expect text.count("in a crossing of") == count
+  expect text.count(faulty_warning) == count / 10 and text.count(outside_warning) == count / 20
 }
