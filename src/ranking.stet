@@ -1,4 +1,4 @@
-// The list of the worst crossings so far.
+// The list of the worst crossings.
 import ./crossings { Crossing }
 import ./units { Effect }
 
@@ -26,7 +26,10 @@ pub type Ranking {
     @listed.has(crossing) or (@listed.size == @room and not outranks(crossing, @listed[@room - 1]))
   }
 
-pub fn Ranking.new(room: Room) -> Ranking { Ranking { room, listed: [], offered: proof_only([]) } }
+// The list is full of crossings that are worse than `bound`.
+pub spec fn Ranking.is_beyond(self, bound: Int) -> Bool {
+  @listed.size == @room and every crossing in @listed { crossing.severity > bound }
+}
 
 // Of two that are equally bad, the earlier goes first.
 fn outranks(one: Crossing, other: Crossing) -> Bool {
@@ -36,7 +39,29 @@ fn outranks(one: Crossing, other: Crossing) -> Bool {
   one.severity > other.severity or (one.severity == other.severity and one.moment < other.moment)
 }
 
-pub fn Ranking.offer(edit self, crossing: Crossing) {
+fn is_milder(one: Crossing, other: Crossing) -> Bool { outranks(other, one) }
+
+// The worst crossings so far. Until the end, it only matters which is the mildest, so they're in a
+// heap, where an offer stays quick however many there are.
+pub type Shortlist {
+  pub readonly room: Room,
+  kept: Heap<Crossing>,
+  pub readonly offered: ProofOnly<List<Crossing>>,
+}
+  claim is_heap(@kept.items(), is_milder)
+  claim @kept.size == min(@room, @offered.size)
+  claim every crossing in @kept.items() { @offered.has(crossing) }
+  claim if crossings.are_apart(@offered) { crossings.are_apart(@kept.items()) }
+  claim every crossing in @offered {
+    @kept.items().has(crossing)
+      or (@kept.size == @room and every other in @kept.items() { not outranks(crossing, other) })
+  }
+
+pub fn Shortlist.new(room: Room) -> Shortlist {
+  Shortlist { room, kept: Heap(), offered: proof_only([]) }
+}
+
+pub fn Shortlist.offer(edit self, crossing: Crossing) {
   claim @room == old @room and @offered == old @offered + [crossing]
 
   // It takes a crossing that's worse than a bound to put the list out of that bound's reach.
@@ -44,21 +69,47 @@ pub fn Ranking.offer(edit self, crossing: Crossing) {
     if crossing.severity <= bound and @is_beyond(bound) { (old self).is_beyond(bound) }
   }
 
-  place = @listed.partition_point(other => not outranks(crossing, other))
-  @listed.insert(place, crossing)
-  @listed.truncate(@room)
+  spec before = @kept.items()
+  proof heap_root_is_minimum(before, is_milder)
+  if @kept.size < @room {
+    @kept.push(crossing, is_milder)
+    proof stay_apart(@kept.items(), before + [crossing])
+  } else if @kept.peek() is some(mildest) and outranks(crossing, mildest) {
+    @kept.replace_first(crossing, is_milder)
+    proof stay_apart(@kept.items(), before.with_item_at(0, crossing))
+    prove @kept.items().has(crossing)
+    prove every i in 1..before.size { @kept.items().has(before[i]) }
+    prove every other in @kept.items() { not outranks(before[0], other) }
+  }
+
   @offered = proof_only(@offered + [crossing])
+}
+
+proof fn stay_apart(shuffled: [Crossing], found: [Crossing]) {
+  require is_permutation(shuffled, found)
+  claim if crossings.are_apart(found) { crossings.are_apart(shuffled) }
 }
 
 // A bound that only ties with the last on the list still reaches it, since it may win by being
 // earlier.
-pub fn Ranking.can_be_reached(self, bound: Effect) -> Bool {
+pub fn Shortlist.can_be_reached(self, bound: Effect) -> Bool {
   claim result == not @is_beyond(bound)
 
-  @listed.size < @room or bound >= @listed[@room - 1].severity
+  proof heap_root_is_minimum(@kept.items(), is_milder)
+  mildest = @kept.peek() else return true
+  @kept.size < @room or bound >= mildest.severity
 }
 
-// The list is full of crossings that are worse than `bound`.
-pub spec fn Ranking.is_beyond(self, bound: Int) -> Bool {
-  @listed.size == @room and every crossing in @listed { crossing.severity > bound }
+pub spec fn Shortlist.is_beyond(self, bound: Int) -> Bool {
+  @kept.size == @room and every crossing in @kept.items() { crossing.severity > bound }
+}
+
+pub fn Shortlist.into_ranking(take self) -> Ranking {
+  claim result.room == old @room and result.offered == old @offered
+  claim every bound: i128 { result.is_beyond(bound) == (old self).is_beyond(bound) }
+
+  Shortlist { room, kept, offered } = take self
+  var listed = kept.into_list()
+  listed.sort_with(outranks)
+  Ranking { room, listed, offered }
 }

@@ -7,20 +7,21 @@ fn lone_axle(minute: Int, kg: Int) -> Crossing {
 }
 
 test "the list is the start of everything in order" (room: Few, passes: List<(Few, Few)>) {
-  var ranking = Ranking(room)
-  for (minute, kg) in passes { ranking.offer(lone_axle(minute, kg)) }
+  var worst = Shortlist(room)
+  for (minute, kg) in passes { worst.offer(lone_axle(minute, kg)) }
 
   expected = passes.sorted_by(((minute, kg)) => (-kg, minute))
-  expect ranking.listed == expected.first_items(room).map(((minute, kg)) => lone_axle(minute, kg))
+  expect worst.into_ranking().listed
+    == expected.first_items(room).map(((minute, kg)) => lone_axle(minute, kg))
 }
 
 test "a bound reaches the list if there's room, or it at least ties with the last" {
-  var ranking = Ranking(2)
-  ranking.offer(lone_axle(1, 30))
-  expect ranking.can_be_reached(0)
+  var worst = Shortlist(2)
+  worst.offer(lone_axle(1, 30))
+  expect worst.can_be_reached(0)
 
-  ranking.offer(lone_axle(2, 20))
-  expect ranking.can_be_reached(100_000_000) and not ranking.can_be_reached(99_999_999)
+  worst.offer(lone_axle(2, 20))
+  expect worst.can_be_reached(100_000_000) and not worst.can_be_reached(99_999_999)
 }
 
 // Each is worse than all those before it, so it goes to the head of the list.
@@ -28,11 +29,11 @@ test "a list of 300,000 takes seconds" {
   set_time_limit(60s)
   count = 300_000
   road = simple_span()
-  var ranking = Ranking(1_000_000)
+  var worst = Shortlist(1_000_000)
   for id in 1..=count {
-    ranking.offer(crossings.find(road, [vehicle(id, 1m * id, [(0, id)])])[0])
+    worst.offer(crossings.find(road, [vehicle(id, 1m * id, [(0, id)])])[0])
   }
 
-  expect ranking.listed.map(crossing => crossing.trucks[0].id)
+  expect worst.into_ranking().listed.map(crossing => crossing.trucks[0].id)
     == List.filled_by(count, i => count - i)
 }

@@ -6,7 +6,7 @@ import ./effects
 import ./groups { Bridge, Group }
 import ./roads { Road }
 import ./periods { Period, Run }
-import ./ranking { Ranking, Room }
+import ./ranking { Ranking, Room, Shortlist }
 import ./trucks { Axle, Truck, Vehicle }
 import ./turning
 
@@ -137,7 +137,7 @@ pub fn run<E>(
   queue.sort_by(group => -group.bound)
   prove are_all_groups(queue, bridge, traffic, dates)
 
-  var worst = Ranking(room), assessed = 0
+  var worst = Shortlist(room), assessed = 0
   while assessed < queue.size and worst.can_be_reached(queue[assessed].bound) {
     invariant 0 <= assessed <= queue.size and worst.room == room and ask.calls.size == assessed
     invariant assessed == 0 or not worst.is_beyond(queue[assessed - 1].bound)
@@ -181,19 +181,21 @@ pub fn run<E>(
     assessed += 1
   }
 
+  ranked = worst.into_ranking()
+
   // The groups that are left have no higher bounds than the one that stopped the loop.
-  prove every at in assessed..queue.size { worst.is_beyond(queue[at].bound) }
+  prove every at in assessed..queue.size { ranked.is_beyond(queue[at].bound) }
   prove every fleet: List<Vehicle> {
     if groups.fit(fleet, bridge, traffic) and has_fetched_axles(fleet) {
-      is_right(worst, bridge.road, fleet, dates)
+      is_right(ranked, bridge.road, fleet, dates)
     }
   } by {
     if groups.fit(fleet, bridge, traffic) and has_fetched_axles(fleet) {
-      list_is_right(worst, queue, assessed, bridge, traffic, fleet, dates)
+      list_is_right(ranked, queue, assessed, bridge, traffic, fleet, dates)
     }
   }
 
-  Outcome { ranking: worst, groups: queue, assessed }
+  Outcome { ranking: ranked, groups: queue, assessed }
 }
 
 // Returns the groups that have a truck inside the dates. Each is whole, and so is its bound.
