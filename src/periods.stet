@@ -38,6 +38,51 @@ pub fn span(periods: [Period]) -> Period {
   whole
 }
 
+// Any number of periods, kept so that looking for an overlap doesn't go through them all. One
+// that's inside an earlier one is left out, so both their starts and their ends are in order.
+pub type Timetable { periods: List<Period> }
+  claim every j in 0..@periods.size {
+    every i in 0..j {
+      @periods[i].first <= @periods[j].first and @periods[i].last < @periods[j].last
+    }
+  }
+
+pub spec fn Timetable.has(self, moment: Moment) -> Bool {
+  any period in @periods { period.has(moment) }
+}
+
+pub fn Timetable.new(periods: [Period]) -> Timetable {
+  claim every moment: Moment {
+    result.has(moment) == any period in periods { period.has(moment) }
+  }
+
+  var kept = List<Period>()
+  by_start = periods.sorted_by(period => period.first)
+  for at, period in by_start {
+    invariant every one in kept {
+      any i in 0..at { by_start[i] == one }
+    }
+
+    invariant every i in 0..at {
+      any one in kept { one.contains(by_start[i]) }
+    }
+
+    if kept.last() is some(latest) and period.last <= latest.last { continue }
+    kept.push(period)
+  }
+
+  Timetable { periods: kept }
+}
+
+pub fn Timetable.overlaps(self, other: Period) -> Bool {
+  claim result == any moment: Moment { @has(moment) and other.has(moment) }
+
+  ended = @periods.partition_point(period => period.last < other.first)
+  next = @periods.get(ended) else return false
+  prove if next.first <= other.last { @has(max(next.first, other.first)) }
+  next.first <= other.last
+}
+
 // The items of a list at `from..to`.
 pub data Run { from: Size, to: Size } where from < to
 

@@ -17,3 +17,18 @@ test "a run lasts until the bridge is empty" {
 test "a slow truck joins those that overtake it" {
   expect run_sizes([(0, 10), (1, 2), (5, 6), (9, 12), (13, 14)]) == [4, 1]
 }
+
+type Second = Int where 0 <= it <= 12
+
+fn between(ends: (Second, Second)) -> Period {
+  (a, b) = ends
+  Period { first: Moment.from_seconds(min(a, b)), last: Moment.from_seconds(max(a, b)) }
+}
+
+test "a timetable finds an overlap, though its periods are nested, repeated or out of order" (
+  ends: List<(Second, Second)>,
+  asked: (Second, Second),
+) {
+  (given, other) = (ends.map(between), between(asked))
+  expect Timetable(given).overlaps(other) == given.any(period => period.overlaps(other))
+}

@@ -4,7 +4,7 @@ import ./crossings { Crossing }
 import ./effects { Load }
 import ./groups { Bridge, Group }
 import ./lanes { Plan }
-import ./periods { Period }
+import ./periods { Period, Timetable }
 import ./scales { Scales, approach_of }
 import ./screening { Screened }
 import ./search { Outcome }
@@ -25,13 +25,31 @@ pub data Survey {
   scales: Scales? = none,
 }
 
+// The recorded times of trucks that couldn't be assessed. Each listed crossing looks them up.
+data Unassessed { faulty: Timetable, unusable: Timetable }
+
+spec fn Unassessed.are_from(self, survey: Survey) -> Bool {
+  every time: Moment {
+    @faulty.has(time) == survey.faults.any(fault => fault.has(time))
+      and @unusable.has(time) == survey.screened.unusable.has(time)
+  }
+}
+
+fn Unassessed.new(survey: Survey) -> Unassessed {
+  claim result.are_from(survey)
+
+  instants = survey.screened.unusable.map(time => Period { first: time, last: time })
+  Unassessed { faulty: Timetable(survey.faults), unusable: Timetable(instants) }
+}
+
 pub fn write(survey: Survey, outcome: Outcome) -> Text {
+  unassessed = Unassessed(survey)
   var text = summary(survey, outcome)
   if outcome.ranking.listed.is_empty() { text.add("\nThere are no crossings to list.\n") }
   for index, crossing in outcome.ranking.listed {
     text.add("\n{index + 1}. {kilonewton_meters(crossing.effect)} kN·m at {crossing.moment}, ")
     text.add("in a crossing of {crossing.trucks.size.with_noun("truck", "trucks")}\n")
-    for warning in warnings(survey, crossing) { text.add("   Warning: {warning}.\n") }
+    for warning in warnings(survey, unassessed, crossing) { text.add("   Warning: {warning}.\n") }
 
     outside_count = crossing.trucks.size - trucks.count_in(survey.dates, crossing.trucks)
     if outside_count > 0 {
@@ -109,7 +127,8 @@ spec fn could_join(survey: Survey, crossing: Crossing, time: Moment) -> Bool {
 }
 
 // Says why a crossing may have had more trucks in it than were assessed, or may not have happened.
-fn warnings(survey: Survey, crossing: Crossing) -> List<Text> {
+fn warnings(survey: Survey, unassessed: Unassessed, crossing: Crossing) -> List<Text> {
+  proved require unassessed.are_from(survey)
   claim every time: Moment {
     if could_join(survey, crossing, time) {
       (result.has(faulty_warning) or not survey.faults.any(fault => fault.has(time)))
@@ -125,12 +144,10 @@ fn warnings(survey: Survey, crossing: Crossing) -> List<Text> {
   times = times_to_join(survey, crossing)
 
   var found = List<Text>()
-  if survey.faults.any(fault => fault.overlaps(times)) { found.push(faulty_warning) }
+  if unassessed.faulty.overlaps(times) { found.push(faulty_warning) }
 
   is_all_read = survey.window.has(times.first) and survey.window.has(times.last)
-  if not is_all_read or survey.screened.unusable.any(time => times.has(time)) {
-    found.push(outside_warning)
-  }
+  if not is_all_read or unassessed.unusable.overlaps(times) { found.push(outside_warning) }
 
   if survey.plan is not none and effects.has_overlap(crossing.loads, crossing.moment) {
     found.push(overlap_warning)

@@ -101,9 +101,13 @@ test "a long list is printed whole, and each crossing's printed axles add up to 
   }
 }
 
+fn warnings_in(searched: Survey, crossing: Crossing) -> List<Text> {
+  warnings(searched, Unassessed(searched), crossing)
+}
+
 // The crossing is from 0 to 1 s.
 fn warning_count(searched: Survey) -> Int {
-  warnings(searched, crossings.find(simple_span(), [vehicle(0, 0s, [(0, 5_000)])])[0]).size
+  warnings_in(searched, crossings.find(simple_span(), [vehicle(0, 0s, [(0, 5_000)])])[0]).size
 }
 
 fn period(first: Duration, last: Duration) -> Period {
@@ -147,18 +151,19 @@ fn pulling_away() -> Crossing {
 test "the warnings go by the slowest truck, wherever it comes in the crossing" {
   crossing = each(overtaking(), pulling_away())
   expect crossing.loads.size == 2
-  expect warnings(Survey { ..survey(), faults: [period(-1m, -4s)] }, crossing) == [faulty_warning]
-  expect warnings(Survey { ..survey(), faults: [period(-1m, -4001ms)] }, crossing) == []
-  expect warnings(Survey { ..survey(), window: period(-4s, 1h) }, crossing) == [outside_warning]
-  expect warnings(Survey { ..survey(), window: period(-4001ms, 1h) }, crossing) == []
+  expect warnings_in(Survey { ..survey(), faults: [period(-1m, -4s)] }, crossing)
+    == [faulty_warning]
+  expect warnings_in(Survey { ..survey(), faults: [period(-1m, -4001ms)] }, crossing) == []
+  expect warnings_in(Survey { ..survey(), window: period(-4s, 1h) }, crossing) == [outside_warning]
+  expect warnings_in(Survey { ..survey(), window: period(-4001ms, 1h) }, crossing) == []
 }
 
 test "the warnings last until the last truck has left" {
   (crossing, end) = each((overtaking(), 2s), (pulling_away(), 2100ms))
-  expect warnings(Survey { ..survey(), faults: [period(end, 1m)] }, crossing) == [faulty_warning]
-  expect warnings(Survey { ..survey(), faults: [period(end + 1ms, 1m)] }, crossing) == []
-  expect warnings(Survey { ..survey(), window: period(-1h, end) }, crossing) == [outside_warning]
-  expect warnings(Survey { ..survey(), window: period(-1h, end + 1ms) }, crossing) == []
+  expect warnings_in(Survey { ..survey(), faults: [period(end, 1m)] }, crossing) == [faulty_warning]
+  expect warnings_in(Survey { ..survey(), faults: [period(end + 1ms, 1m)] }, crossing) == []
+  expect warnings_in(Survey { ..survey(), window: period(-1h, end) }, crossing) == [outside_warning]
+  expect warnings_in(Survey { ..survey(), window: period(-1h, end + 1ms) }, crossing) == []
 }
 
 test "each crossing is printed with its own warnings, and may have both" {
