@@ -1,6 +1,5 @@
 // The weighing station's server.
 import error
-import format
 import json { Json }
 import tasks
 import web
@@ -15,7 +14,15 @@ const calls_at_once = 8
 // A speed, a weight or a lane may hold any JSON at all, since it only has to be usable if the
 // record is sound.
 data Sent is Json { id: Int, time: Moment, speed_kmh: json.RawJson?, weight_kg: json.RawJson? }
-data SentWithLane is Json { rest: format.Flat<Sent>, lane: json.RawJson? }
+
+// Sent's fields are repeated here, since a Flat is much slower to read.
+data SentWithLane is Json {
+  id: Int,
+  time: Moment,
+  speed_kmh: json.RawJson?,
+  weight_kg: json.RawJson?,
+  lane: json.RawJson?,
+}
 
 // Returns each record in the window once. Nothing is grouped until all of them are here, so it
 // doesn't matter where the pages break, or whether they overlap or are out of order.
@@ -37,7 +44,8 @@ pub fn records(api: web.Client, window: Period, with_lanes: Bool = false) -> Lis
   var known = Known {}
   if with_lanes {
     service.each_item<SentWithLane>(api, "trucks", window, sent => {
-      known.add(sent.rest.value, spelling_of(sent.lane))
+      SentWithLane { id, time, speed_kmh, weight_kg, lane } = sent
+      known.add(Sent { id, time, speed_kmh, weight_kg }, spelling_of(lane))
     })
   } else {
     service.each_item<Sent>(api, "trucks", window, sent => known.add(sent, none))

@@ -149,7 +149,7 @@ spec fn in_order(vehicles: [Vehicle]) -> Bool {
 }
 
 // With no more rows than this to try, it isn't worth halving a period. It only affects the speed.
-const few_rows = 32
+const few_rows = 64
 
 // Halves the period until it has few turning moments, and skips any half that can't have a worse
 // one. The more promising half goes first, so that the other is more likely to be skipped.
@@ -241,7 +241,7 @@ fn turning_moments(road: Road, vehicles: [Vehicle], period: Period) -> List<Mome
   var moments = List<Moment>()
   for vehicle in vehicles {
     for axle in vehicle.axles {
-      moments.append(axle_turns(road.lane(vehicle.truck.lane), vehicle.truck, axle, period))
+      add_turns(edit moments, road.lane(vehicle.truck.lane), vehicle.truck, axle, period)
     }
   }
 
@@ -249,18 +249,16 @@ fn turning_moments(road: Road, vehicles: [Vehicle], period: Period) -> List<Mome
   moments
 }
 
-// Returns the axle's turning moments in the period, and a few others.
-fn axle_turns(lane: Lane, truck: Truck, axle: Axle, period: Period) -> List<Moment> {
+// Adds the axle's turning moments in the period, and a few others.
+fn add_turns(edit moments: List<Moment>, lane: Lane, truck: Truck, axle: Axle, period: Period) {
+  claim every moment in old moments { moments.has(moment) }
   claim every moment: Moment {
-    if period.has(moment) and turns(lane, truck, axle, moment) { result.has(moment) }
+    if period.has(moment) and turns(lane, truck, axle, moment) { moments.has(moment) }
   }
 
   from = lane.marks.partition_point(mark => time_at(truck, axle, mark.distance + 1) < period.first)
   to = lane.marks.partition_point(mark => time_at(truck, axle, mark.distance) - 1us <= period.last)
-  var moments: List<Moment> = [
-    time_at(truck, axle, 0) - 1us,
-    time_at(truck, axle, lane.length() + 1),
-  ]
+  moments.push(time_at(truck, axle, 0) - 1us)
   for passed in from..to {
     invariant every i in from..passed {
       distance = lane.marks[i].distance
@@ -276,7 +274,7 @@ fn axle_turns(lane: Lane, truck: Truck, axle: Axle, period: Period) -> List<Mome
     }
   }
 
-  moments
+  moments.push(time_at(truck, axle, lane.length() + 1))
 }
 
 // Returns when the axle gets this far along its lane.
