@@ -79,7 +79,6 @@ pub fn Timetable.overlaps(self, other: Period) -> Bool {
 
   ended = @periods.partition_point(period => period.last < other.first)
   next = @periods.get(ended) else return false
-  prove if next.first <= other.last { @has(max(next.first, other.first)) }
   next.first <= other.last
 }
 

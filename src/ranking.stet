@@ -95,7 +95,6 @@ proof fn stay_apart(shuffled: [Crossing], found: [Crossing]) {
 pub fn Shortlist.can_be_reached(self, bound: Effect) -> Bool {
   claim result == not @is_beyond(bound)
 
-  proof heap_root_is_minimum(@kept.items(), is_milder)
   mildest = @kept.peek() else return true
   @kept.size < @room or bound >= mildest.severity
 }

@@ -71,11 +71,7 @@ fn climbs_to(marks: [Mark]) -> List<Climb> {
   claim are_climbs(result, marks)
 
   var climbs = List<Climb>(), climb: Climb = 0, before: Ordinate = 0
-  for at, mark in marks {
-    invariant are_climbs(climbs, marks[..at])
-    invariant (climb, before)
-      == if at == 0 { (0, 0) } else { (climbs[at - 1], marks[at - 1].ordinate) }
-
+  for mark in marks {
     climb += max(mark.ordinate - before, 0)
     climbs.push(climb)
     before = mark.ordinate

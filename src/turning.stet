@@ -165,7 +165,6 @@ fn Worst.search(edit self, road: Road, vehicles: [Vehicle], period: Period) {
   if halves[1].1 > halves[0].1 { halves.reverse() }
 
   for at, (half, ceiling) in halves {
-    invariant @improves(old self, road, vehicles, period)
     invariant every i in 0..at { tops_turns_in(halves[i].0, @severity, road, vehicles) }
 
     if @loses_to(Worst { moment: half.first, severity: ceiling }) {
@@ -219,10 +218,7 @@ fn Worst.try_turns(edit self, road: Road, vehicles: [Vehicle], period: Period) {
   var deck = Deck { moment: period.first }, moments = turning_moments(road, vehicles, period)
   moments.sort()
   for at, moment in moments {
-    invariant @improves(old self, road, vehicles, period)
     invariant every i in 0..at { size_at(road, vehicles, moments[i]) <= @severity }
-    invariant deck.follows(road, vehicles)
-      and every i in at..moments.size { deck.moment <= moments[i] }
 
     deck.advance(road, vehicles, moment)
     tried = Worst { moment, severity: effects.effect_at(road, deck.on, moment).abs() }
@@ -239,7 +235,14 @@ fn turning_moments(road: Road, vehicles: [Vehicle], period: Period) -> List<Mome
   }
 
   var moments = List<Moment>()
-  for vehicle in vehicles {
+  for at, vehicle in vehicles {
+    // The prover can find this invariant, but only by a long search.
+    invariant every i in 0..at {
+      every moment: Moment {
+        if period.has(moment) and is_turning(road, vehicles[i], moment) { moments.has(moment) }
+      }
+    }
+
     for axle in vehicle.axles {
       add_turns(edit moments, road.lane(vehicle.truck.lane), vehicle.truck, axle, period)
     }

@@ -19,6 +19,14 @@ proof fn climb_has_one_rise(lane: Lane, distance: Int) {
 
   next = lane.marks_reached(distance)
   if 1 <= next < lane.marks.size { piece_is_monotonic(lane, next, distance) }
+
+  // One more millimeter gets to one more mark at the most.
+  if next < lane.marks.size and lane.marks[next].distance == distance + 1 {
+    prove lane.marks_reached(distance + 1) == next + 1
+    prove lane.at(distance + 1) == lane.marks[next].ordinate
+  } else {
+    prove lane.marks_reached(distance + 1) == next
+  }
 }
 
 proof fn piece_is_monotonic(lane: Lane, next: Int, distance: Int) {
