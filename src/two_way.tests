@@ -102,6 +102,19 @@ test "the lanes and their columns are checked before the settings" {
   expect result.exit_code == 2 and result.stdout == "" and result.stderr.contains(message)
 }
 
+test "a long line and a long list are checked before the settings" {
+  rows = List.filled_by(1_001, x => "{x},{F64(min(x, 1_000 - x)) / 2.0}\n").join("")
+  repeated = rows.replace("699,150.5\n", "699,150.5\n699,150.5\n")
+  (options, body, message) = each(
+    (the_4th, rows[..], "STATION_URL"),
+    (the_4th, repeated[..], "influence line"),
+    ("{the_4th} --top 1000000", "0,0\n10,6\n30,0\n", "STATION_URL"),
+    ("{the_4th} --top 0", "0,0\n10,6\n30,0\n", "--top"),
+  )
+  result = run_with([], options, "position_m,knm_per_kn\n{body}")
+  expect result.exit_code == 2 and result.stdout == "" and result.stderr.contains(message)
+}
+
 fn meeting() -> List<Pass> { [truck(1, 40, 2, 12h), truck(2, 40, 1, 12h + 500ms)] }
 
 test "trucks that meet on the bridge each count by their own lane's line and direction" {
