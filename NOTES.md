@@ -1,7 +1,9 @@
 # Notes
 
 ## Open questions
-None.
+- Are two records with one id different if only their junk is, as with speeds of `"ERR"` and null?
+  Junk is to be treated as null is, but different records are to stop the run. For now they stop it,
+  as two unusable lanes do, even in a faulty period.
 
 ## Rules that must always hold
 1. A crossing that belongs on the list is never missed: a group is skipped only when its upper
@@ -41,8 +43,8 @@ None.
 - The servers' replies are as README.md has them, and a fault with no `to` is refused.
 - Without `--lanes`, every truck rolls the same way along one line, and a record's `lane` isn't read.
 - Trucks in all `up` and `down` lanes share one bridge, even where a line is 0, and may overlap in
-  one lane. Their effects add with their signs, and crossings are ranked by the size of the
-  sum. A truck's travel is rounded down to whole millimeters in both directions.
+  one lane. Their effects add with their signs, and crossings are ranked by the size of the sum. A
+  truck's travel is rounded down to whole millimeters in both directions.
 - `--lanes` takes digits, a colon and `up`, `down` or `off`, with commas between and no spaces. `07`
   is lane 7, and its column is `lane_7`. Like any option, if it's given twice the last one counts.
 - Each lane's column needs a number in every row. They may all be 0, unless every lane's are.

@@ -49,12 +49,12 @@ It prints:
   `knm_per_kn`. Those lanes share the bridge, and their effects add with their signs. A truck in an
   `off` lane doesn't cross this bridge, and is only counted. A record in any other lane, or in none,
   is unusable, and stops the run if it's inside the dates and in no faulty period.
-- **Trucks that overlap in one lane** can't have done so, but distant scales or a truck that's
-  recorded under two ids can put them there. With `--lanes`, a crossing has a warning if two trucks in
-  its table of axles are in one lane, and touch or overlap at the listed moment. A truck reaches from
-  its first axle to its last, on the bridge or off it. The crossing keeps its effect and its place.
-  There's no such warning without `--lanes`, for trucks that are only very close, for an overlap at
-  another moment, or for a truck that has no axle on the bridge at that one.
+- **Two trucks can seem to overlap in one lane,** if the scales are distant or one truck is recorded
+  under two ids. With `--lanes`, a crossing has a warning if two trucks in its table of axles are in
+  one lane, and touch or overlap at the listed moment. A truck reaches from its first axle to its
+  last, on the bridge or off it. The crossing keeps its effect and its place. There's no such
+  warning without `--lanes`, for trucks that are only very close, for an overlap at another moment,
+  or for a truck that isn't in the table because none of its axles is on the bridge.
 - **`--scales-at`** says where the scales are, in meters, measured as `position_m` is. So
   `--scales-at -100` is 100 m before a line that starts at 0. It takes up to three decimal places,
   from 1,000 m before the line's first position to 1,000 m after its last. At its recorded time, a
@@ -93,7 +93,10 @@ settings or line, and 3 if the output can't be written. With 1 or 2, nothing is 
 pipe ends it quietly with 141.
 
 A made-up year of 3 million trucks in the demo's lanes took about half a minute and 1.3 GB, with
-servers on the same machine, and fetched the axles of 6% of them.
+servers on the same machine, and fetched the axles of 6% of them. A week of 100,000 on 1,000 m, with
+a row every meter, took about 10 s. Listing every crossing of a million trucks took under two
+minutes. Most of each was spent waiting for the servers. A line's rows cost more where many moments
+are nearly the worst, as under identical trucks at exact intervals.
 
 ## The servers
 | Call | Reply |
@@ -204,7 +207,10 @@ truck that's never fetched can't be checked.
 - That moving the dates leaves a crossing's trucks, effect and moment as they are, against a model
   that finds the crossings without the dates.
 - That the whole report is the same without the trucks in `off` lanes, apart from its counts.
+- That a line with many rows gives the very moment that trying every axle at every row would.
+- That many rows take little more time than a few, and that a long list takes time in step with its
+  trucks. The largest such run is slow/long_list.py, which is run by hand.
 - Putting the window into the servers' URLs.
 - Retries, time limits, exit codes, and that good data gives a report at all.
 - The report's units, rounding and layout, its counts of trucks and groups, its notes, and that it
-  prints every crossing, axle and warning.
+  prints the heading's two times, and every crossing, axle and warning.

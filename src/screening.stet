@@ -5,9 +5,10 @@ import ./scales { Scales, approach_of, arrival_after }
 import ./trucks { Truck }
 import ./units { LaneNumber, Speed, Weight }
 
-// A truck as the station reports it. Faulty scales may report any number, or something that's none,
-// so these are only checked once the record is known to be sound. `lane` is only read if there's a
-// plan of the lanes, and is none unless it's a number that a plan could name.
+// A truck as the station reports it. Faulty scales may report anything, so the speed and weight are
+// none unless they're numbers, and are only checked once the record is known to be sound. `lane` is
+// only read if there's a plan of the lanes, and is none unless it's a number that a plan could
+// name.
 pub data Record {
   id: Int,
   time: Moment,
