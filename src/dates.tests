@@ -3,7 +3,7 @@ import json
 import server/scenarios { FakeResponse, PeerRequest, Peers, peer_address, run_command }
 import ./main as command
 import ./crossings { Crossing }
-import ./end_to_end { asked, faulty_warning, figure, headlines, outside_warning, page_of }
+import ./end_to_end/reports { asked, faulty_warning, figure, headlines, outside_warning, page_of }
 import ./periods { Period }
 import ./samples { json_of, road_of, morning, vehicle }
 import ./screening { Record }

@@ -1,121 +1,35 @@
 // These tests run the real main against fakes of the two servers.
-import json
-import server/scenarios {
-  Behavior, FakeResponse, PeerRequest, Peers, peer_address, run_command, set_peer,
-  set_peer_behavior,
+import server/scenarios { Behavior, Peers, run_command, set_peer, set_peer_behavior }
+import ./end_to_end/fakes { Fault, Pass, Servers, expect_failure, report_for, with_servers }
+import ./samples { morning }
+
+fn truck(id: Int, after: Duration, take axles: List<(Int, Int)>) -> Pass {
+  Pass { id, time: morning + after, lane: none, axles }
 }
-import ./samples { json_of, morning }
-
-with scenarios
-
-// `axles` has (meters behind the axle in front, kg) pairs.
-data Pass { after: Duration, kg: Int, axles: List<(Int, Int)>, kmh: Int = 72 }
 
 // Trucks 2 and 3 share the bridge, and the scales are faulty for trucks 4 and 5.
-const traffic: List<Pass> = [
-  Pass { after: 0m, kg: 10_000, axles: [(0, 4_000), (4, 6_000)] },
-  Pass { after: 1m, kg: 36_000, axles: [(0, 6_000), (4, 30_000)] },
-  Pass { after: 2m, kg: 25_000, axles: [(0, 5_000), (4, 20_000)] },
-  Pass { after: 2m + 100ms, kg: 26_000, axles: [(0, 5_000), (4, 21_000)] },
-  Pass { after: 10m, kg: 99_000, axles: [(0, 99_000)] },
-  Pass { after: 11m, kg: -1, axles: [], kmh: 0 },
-  Pass { after: 30m, kg: 12_000, axles: [(0, 4_000), (4, 8_000)] },
-]
-
-// A truck's id is its place in `passes`.
-shared type Servers {
-  passes: List<Pass> = traffic,
-  page_size: Int = 3,
-  fetched: List<Int> = [],
-  failures_left: Int = 0,
-  is_fault_logged_late: Bool = false,  // not until the last page of trucks has been sent
-  is_last_page_sent: Bool = false,
-  axle_delays_ms: List<Int> = [],  // for each truck that has one
-  fetch_times: List<Moment> = [],
-  renamed: Text? = none,  // a field that's sent under another name
-}
-
-Servers is Peers {
-  fn respond(edit self, request: PeerRequest) -> FakeResponse {
-    var response = @answer(request)
-    if @renamed is some(field) {
-      response.body = response.body.replace("\"{field}\"", `"other"`)
-    }
-
-    response
+fn morning_traffic() -> Servers {
+  Servers {
+    passes: [
+      truck(0, 0m, [(0, 4_000), (4, 6_000)]),
+      truck(1, 1m, [(0, 6_000), (4, 30_000)]),
+      truck(2, 2m, [(0, 5_000), (4, 20_000)]),
+      truck(3, 2m + 100ms, [(0, 5_000), (4, 21_000)]),
+      truck(4, 10m, [(0, 99_000)]),
+      Pass { ..truck(5, 11m, []), speed: "0", weight: "-1" },
+      truck(6, 30m, [(0, 4_000), (4, 8_000)]),
+    ],
+    faults: [Fault { from: morning + 10m, to: morning + 20m }],
+    page_size: 3,
+    window: ("2026-03-01T23:00:00.000Z", "2026-03-03T01:00:00.000Z"),
   }
 }
 
-fn Servers.answer(edit self, request: PeerRequest) -> FakeResponse {
-  if @failures_left > 0 {
-    @failures_left -= 1
-    return FakeResponse { status: 500 }
-  }
+with scenarios
+with Peers = morning_traffic()
 
-  match (request.peer, request.route) {
-    ("faults", ["GET", "faults"])
-      if @is_fault_logged_late and not @is_last_page_sent => FakeResponse { body: `{"items": []}` }
-    ("faults", ["GET", "faults"]) => FakeResponse {
-      body: `{"items": [{"from": "2026-03-02T08:10:00Z", "to": "2026-03-02T08:20:00Z"}]}`,
-    }
-    ("station", ["GET", "trucks"]) => {
-      body = truck_page(@passes, @page_size, request)
-      @is_last_page_sent = body.contains(`"next":""`)
-      FakeResponse { body }
-    }
-    ("station", ["GET", "trucks", digits, "axles"]) => {
-      id = digits.to_int() else panic("an id is a number")
-      expect not (10m <= @passes[id].after <= 20m)  // A faulty record is never looked into.
-      @fetched.push(id)
-      @fetch_times.push(Clock.now())
-      axles =
-        @passes[id].axles.map(((meters, kg)) => "\{\"spacing_m\": {meters}, \"weight_kg\": {kg}\}")
-      FakeResponse {
-        body: json.object().raw_list("axles", axles).finish(),
-        delay_ms: @axle_delays_ms.get(id) else 0,
-      }
-    }
-    else => FakeResponse { status: 404 }
-  }
-}
-
-with Peers = Servers {}
-
-fn truck_page(passes: [Pass], page_size: Int, request: PeerRequest) -> Text {
-  expect request.query.get("from") == "2026-03-01T23:00:00.000Z"
-  expect request.query.get("to") == "2026-03-03T01:00:00.000Z"
-
-  // The cursor has characters that a URL has to escape.
-  cursor = request.query.get("cursor") else "a+/&=0"
-  start = cursor.trim_prefix("a+/&=").to_int() else panic("the cursor was changed")
-  end = min(start + page_size, passes.size)
-  items = List.filled_by(end - start, i => {
-    pass = passes[start + i]
-    json_of(screening.Record {
-      id: start + i,
-      time: morning + pass.after,
-      speed_kmh: F64(pass.kmh),
-      weight_kg: F64(pass.kg),
-    })
-  })
-
-  next = if end < passes.size { "a+/&={end}" } else { "" }
-  json.object().raw_list("items", items).put("next", next).finish()
-}
-
-fn with_servers(scene: fn()) {
-  variables: [Str] = [
-    "STATION_URL={peer_address("station")}",
-    "FAULTS_URL={peer_address("faults")}",
-  ]
-  files: [(Str, [u8])] = [
-    ("span.csv", "position_m,knm_per_kn\n0,0\n10,5\n20,0\n"),
-    ("bad.csv", "position_m,knm_per_kn\n0,0\n10,x\n"),
-  ]
-  scenarios.run(main, autostart: false, settings: variables, files: files, scene)
-}
-
-const top_two = "span.csv --from 2026-03-02 --before 2026-03-03 --top 2"
+const span = "position_m,knm_per_kn\n0,0\n10,5\n20,0\n"
+const top_two = "--from 2026-03-02 --before 2026-03-03 --top 2"
 
 const expected = """
   From 2026-03-02T00:00:00.000Z to 2026-03-03T00:00:00.000Z
@@ -140,37 +54,25 @@ const expected = """
 
   """
 
-fn expect_failure(arguments: Str, exit_code: Int, message: Str) {
-  result = run_command(arguments)
-  expect result.exit_code == exit_code and result.stdout == "" and result.stderr.contains(message)
-}
-
 test "the report is the same wherever the pages break, and only contenders are fetched" {
   Peers.page_size = each(1..=7)
-  with_servers(() => {
-    expect run_command(top_two) == scenarios.CommandResult { stdout: expected }
-    expect Peers.fetched.sorted() == [1, 2, 3]
-  })
+  expect report_for(top_two, span) == expected and Peers.fetched.sorted() == [1, 2, 3]
 }
 
 test "a fault that's logged while the pages are read still sets its records aside" {
   Peers.is_fault_logged_late = true
-  with_servers(() => {
-    expect run_command(top_two) == scenarios.CommandResult { stdout: expected }
-  })
+  expect report_for(top_two, span) == expected
 }
 
 test "a group's trucks are fetched eight at a time, and each gets its own axles" {
   // No two weigh the same, so a mix-up would stop the run. The first to be asked for answer last.
-  Peers.passes =
-    List.filled_by(20, i => Pass { after: 1s * i, kg: 9_000 + i, axles: [(0, 9_000 + i)] })
-  Peers.axle_delays_ms = List.filled_by(20, i => 5_000 - 100 * i)
-  with_servers(() => {
-    expect run_command(top_two).stdout
-      .contains("at 2026-03-02T08:00:19.500Z, in a crossing of 20 trucks")
-    times = Peers.fetch_times
-    expect times.size == 20 and times.count(asked => asked < times[0] + 4s) == 8
-  })
+  Peers.passes = List.filled_by(20, id => truck(id, 1s * id, [(0, 9_000 + id)]))
+  Peers.axle_delays_ms = List.filled_by(20, id => 5_000 - 100 * id)
+  expect report_for(top_two, span)
+    .contains("at 2026-03-02T08:00:19.500Z, in a crossing of 20 trucks")
+
+  times = Peers.fetch_times
+  expect times.size == 20 and times.count(asked => asked < times[0] + 4s) == 8
 }
 
 test "a time of day is kept, and so is its offset from UTC" {
@@ -179,10 +81,7 @@ test "a time of day is kept, and so is its offset from UTC" {
 
 test "a station with no trucks gives an empty list" {
   Peers.passes = []
-  with_servers(() => {
-    result = run_command(top_two)
-    expect result.exit_code == 0 and result.stdout.ends_with("There are no crossings to list.\n")
-  })
+  expect report_for(top_two, span).ends_with("There are no crossings to list.\n")
 }
 
 test "the extra hours don't make up for dates that are in the wrong order" {
@@ -192,78 +91,77 @@ test "the extra hours don't make up for dates that are in the wrong order" {
     "--from 2026-05-05T01:00:00+01:00 --before 2026-05-05",
     "--from 2026-05-05T00:59:59Z --before 2026-05-04T23:00:00Z",
   )
-  with_servers(() => expect_failure("span.csv {dates}", 2, "earlier"))
+  expect_failure(fakes.run(dates), 2, "earlier")
 }
 
 test "a mistake in the command or the table exits with 2" {
-  with_servers(() => {
-    expect_failure("span.csv --from 2026-03-02 --before 2026-03-02", 2, "earlier than --before")
-    expect_failure("span.csv --from March --before 2026-03-02", 2, "--from")
-    expect_failure(top_two.replace("--top 2", "--top 0"), 2, "--top")
-    expect_failure("{top_two} --max-length 0", 2, "--max-length")
-    expect_failure(top_two.replace("span", "gone"), 2, "no such file")
-    expect_failure(top_two.replace("span", "bad"), 2, "line 3")
-  })
+  (options, line, message) = each(
+    ("--from 2026-03-02 --before 2026-03-02", span, "earlier than --before"),
+    ("--from March --before 2026-03-02", span, "--from"),
+    ("--from 2026-03-02 --before 2026-03-03 --top 0", span, "--top"),
+    ("--from 2026-03-02 --before 2026-03-03 --max-length 0", span, "--max-length"),
+    (top_two, "position_m,knm_per_kn\n0,0\n10,x\n", "line 3"),
+  )
+  expect_failure(fakes.run(options, line), 2, message)
+}
+
+test "a line that isn't there exits with 2" {
+  with_servers(span, () => expect_failure(run_command("gone.csv {top_two}"), 2, "no such file"))
 }
 
 // ## Servers that fail or send what can't be right
 
 test "nothing is listed if either server keeps failing" {
-  with_servers(() => {
+  with_servers(span, () => {
     (peer, message) =
       each(("station", "can't get the trucks"), ("faults", "can't get the faulty periods"))
     set_peer(peer, each(:status(500), :status(404), :down, :stall, :drop))
-    expect_failure(top_two, 1, message)
+    expect_failure(run_command("line.csv {top_two}"), 1, message)
   })
 }
 
 test "nothing is listed if a contender's axles can't be had" {
-  with_servers(() => {
+  with_servers(span, () => {
     set_peer_behavior("station", Behavior {
       path: "/trucks/1/axles",
       response: each(:status(404), :stall),
     })
 
-    expect_failure(top_two, 1, "can't get the axles: truck 1")
+    expect_failure(run_command("line.csv {top_two}"), 1, "can't get the axles: truck 1")
   })
 }
 
 test "a record that can't be right stops the run, if the scales weren't faulty" {
-  Peers.passes[0].kmh = 0
-  with_servers(() => expect_failure(top_two, 1, "truck 0 has no usable speed"))
+  Peers.passes[0].speed = "0"
+  expect_failure(fakes.run(top_two, span), 1, "truck 0 has no usable speed")
 }
 
 // `next` is the one field that may be missing.
 test "nothing is listed if any field is missing from the replies" {
   Peers.renamed =
     each("items", "id", "time", "speed_kmh", "weight_kg", "axles", "spacing_m", "from", "to")
-  with_servers(() => expect_failure(top_two, 1, "heaviest-crossings: "))
+  expect_failure(fakes.run(top_two, span), 1, "heaviest-crossings: ")
 }
 
 test "axles that break what the bounds assumed stop the run" {
-  Peers.passes[1].kg = 35_000
-  with_servers(() => {
-    expect_failure(top_two, 1, "truck 1 weighs 35000 kg, but its axles add up to 36000 kg")
-    expect_failure(
-      "{top_two} --max-length 3.999",
-      1,
-      "truck 2 is 4.000 m long, so raise --max-length",
-    )
-  })
+  Peers.passes[1].weight = "35000"
+  (options, message) = each(
+    ("", "truck 1 weighs 35000 kg, but its axles add up to 36000 kg"),
+    (" --max-length 3.999", "truck 2 is 4.000 m long, so raise --max-length"),
+  )
+  expect_failure(fakes.run("{top_two}{options}", span), 1, message)
 }
 
 test "a sound truck beside a faulty record is ranked by itself, with a warning" {
-  Peers.passes.insert(4, Pass { after: 10m - 100ms, kg: 50_000, axles: [(0, 50_000)] })
-  with_servers(() => {
-    expect run_command(top_two).stdout.contains(
-      "1. 2,451.7 kN·m at 2026-03-02T08:10:00.400Z, in a crossing of 1 truck\n   Warning: a truck from a faulty period"
-    )
-  })
+  Peers.passes.insert(4, truck(7, 10m - 100ms, [(0, 50_000)]))
+  expect report_for(top_two, span).contains(
+    "1. 2,451.7 kN·m at 2026-03-02T08:10:00.400Z, in a crossing of 1 truck\n   Warning: a truck from a faulty period"
+  )
 }
 
 test "whatever goes wrong, the report is whole and right or the run fails" {
-  with_servers(() => {
-    result = simulate(() => run_command(top_two))
+  with_servers(span, () => {
+    result = simulate(() => run_command("line.csv {top_two}"))
     match result.exit_code {
       0 => expect result.stdout == expected
       1 | 2 => expect result.stdout == ""
@@ -279,8 +177,5 @@ test "whatever goes wrong, the report is whole and right or the run fails" {
 
 test "a call that fails once is made again" {
   Peers.failures_left = 1
-  with_servers(() => {
-    result = run_command(top_two)
-    expect result.exit_code == 0 and result.stdout == expected
-  })
+  expect report_for(top_two, span) == expected
 }

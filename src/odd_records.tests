@@ -4,7 +4,9 @@ import server/scenarios {
   CommandResult, FakeResponse, PeerRequest, Peers, peer_address, run_command,
 }
 import ./main as command
-import ./end_to_end { asked, faulty_warning, headlines, outside_warning, overlap_warning, page_of }
+import ./end_to_end/reports {
+  asked, faulty_warning, headlines, outside_warning, overlap_warning, page_of,
+}
 import ./periods { Period }
 
 with scenarios

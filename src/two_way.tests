@@ -5,7 +5,7 @@ import server/scenarios {
   CommandResult, FakeResponse, PeerRequest, Peers, peer_address, run_command,
 }
 import ./main as command
-import ./end_to_end {
+import ./end_to_end/reports {
   asked, faulty_warning, figure, headlines, outside_warning, overlap_warning, page_of,
 }
 import ./periods { Period }
