@@ -1,92 +1,37 @@
 // These tests run the real main on traffic at the ends of the dates.
-import json
-import server/scenarios { FakeResponse, PeerRequest, Peers, peer_address, run_command }
-import ./main as command
+import server/scenarios { Peers }
 import ./crossings { Crossing }
-import ./end_to_end/reports { asked, faulty_warning, figure, headlines, outside_warning, page_of }
+import ./end_to_end/fakes { Fault, Pass, Servers, day, report_for, the_4th }
+import ./end_to_end/reports { faulty_warning, figure, headlines, outside_warning }
 import ./periods { Period }
-import ./samples { json_of, road_of, morning, vehicle }
-import ./screening { Record }
+import ./samples { road_of, morning, vehicle }
 
 with scenarios
-
-// The start of 2026-05-05, in UTC.
-const midnight = Moment.from_seconds(1_777_939_200)
-
-const the_4th = "--from 2026-05-04 --before 2026-05-05"
-const the_5th = "--from 2026-05-05 --before 2026-05-06"
-
-fn truck(id: Int, after_midnight: Duration, tonnes: Int, kmh: F64? = 72.0) -> Record {
-  Record { id, time: midnight + after_midnight, speed_kmh: kmh, weight_kg: F64(tonnes * 1_000) }
-}
-
-// The servers only send what's in the times that they're asked for, one item to a page. Each truck
-// has two equal axles, 4 m apart.
-shared type Servers {
-  records: List<Record> = [],
-  faults: List<Fault> = [],
-  fetched: List<Int> = [],
-}
-
-data Fault { from: Moment, to: Moment? }
-
-// One that's still going on has a `to` of null.
-fn Fault.encoded(self) -> Text { "\{\"from\": \"{@from}\", \"to\": {json.encode(@to)}\}" }
-
-Servers is Peers {
-  fn respond(edit self, request: PeerRequest) -> FakeResponse {
-    match request.route {
-      ["GET", "trucks"] => {
-        (from, to) = (asked(request, "from"), asked(request, "to"))
-        page_of(@records.filter(record => from <= record.time < to).map(json_of), request)
-      }
-      ["GET", "trucks", digits, "axles"] => {
-        record = @records.first_where(one => one.id == digits.to_int()) else panic("no such truck")
-        @fetched.push(record.id)
-        kg = (record.weight_kg else panic("it has no weight")) / 2.0
-        axles = [0, 4].map(meters => "\{\"spacing_m\": {meters}, \"weight_kg\": {kg}\}")
-        FakeResponse { body: json.object().raw_list("axles", axles).finish() }
-      }
-      ["GET", "faults"] => {
-        (from, to) = (asked(request, "from"), asked(request, "to"))
-        touching = @faults.filter(fault => fault.from < to and from <= (fault.to else to))
-        page_of(touching.map(fault => fault.encoded()), request)
-      }
-      else => FakeResponse { status: 404 }
-    }
-  }
-}
-
 with Peers = Servers {}
 
-// Returns the report for a span of 30 m.
-fn report_for(options: Str) -> Text {
-  variables: [Str] = [
-    "STATION_URL={peer_address("station")}",
-    "FAULTS_URL={peer_address("faults")}",
-  ]
-  files: [(Str, [u8])] = [("line.csv", "position_m,knm_per_kn\n0,0\n15,7.5\n30,0\n")]
-  var report = ""
-  scenarios.run(command.main, autostart: false, settings: variables, files: files, () => {
-    result = run_command("line.csv {options}")
-    expect result.exit_code == 0 and result.stderr == ""
-    report = result.stdout
-  })
+// The start of 2026-05-05, in UTC.
+const midnight = day + 24h
 
-  report
+const the_5th = "--from 2026-05-05 --before 2026-05-06"
+const midspan = "position_m,knm_per_kn\n0,0\n15,7.5\n30,0\n"
+
+// It has two equal axles, 4 m apart.
+fn truck(id: Int, after_midnight: Duration, tonnes: Int, speed: Str = "72") -> Pass {
+  axles: List<(Int, Int)> = [(0, 500 * tonnes), (4, 500 * tonnes)]
+  Pass { id, time: midnight + after_midnight, lane: none, speed, axles }
 }
 
-fn pair_at_midnight() -> List<Record> {
+fn pair_at_midnight() -> List<Pass> {
   [truck(1, -12h, 40), truck(2, -50ms, 30), truck(3, 50ms, 30), truck(4, 12h, 40)]
 }
 
 test "two trucks that share the bridge across midnight are on both days' lists" {
-  Peers.records = pair_at_midnight()
+  Peers.passes = pair_at_midnight()
   (options, first_day, next_day, first_time, last_time) = each(
     (the_4th, "04", "05", "2026-05-04T12:00:00.000Z", "2026-05-04T23:59:59.950Z"),
     (the_5th, "05", "06", "2026-05-05T00:00:00.050Z", "2026-05-05T12:00:00.000Z"),
   )
-  expect report_for("{options} --top 1") == """
+  expect report_for("{options} --top 1", midspan) == """
     From 2026-05-{first_day}T00:00:00.000Z to 2026-05-{next_day}T00:00:00.000Z
     Sound trucks recorded: {first_time} to {last_time}
     Records: 2
@@ -107,7 +52,7 @@ test "two trucks that share the bridge across midnight are on both days' lists" 
   expect Peers.fetched.sorted() == [2, 3]
 }
 
-fn chain() -> List<Record> {
+fn chain() -> List<Pass> {
   [truck(1, -500ms, 10), truck(2, 1s, 10), truck(3, 2500ms, 60), truck(4, 10m, 90)]
 }
 
@@ -116,8 +61,8 @@ fn expect_one_record(report: Str) {
 }
 
 test "a crossing is listed whole, though its truck from inside the dates left before the worst" {
-  Peers.records = chain()
-  report = report_for(the_4th)
+  Peers.passes = chain()
+  report = report_for(the_4th, midspan)
   expect_one_record(report)
   expect Peers.fetched.sorted() == [1, 2, 3]
     and headlines(report) == [
@@ -127,16 +72,16 @@ test "a crossing is listed whole, though its truck from inside the dates left be
 }
 
 test "a heavy truck that comes after the dates, to an empty bridge, isn't listed" {
-  Peers.records = chain().filter(record => record.id != 2)
-  report = report_for(the_4th)
+  Peers.passes = chain().filter(pass => pass.id != 2)
+  report = report_for(the_4th, midspan)
   expect_one_record(report)
   expect Peers.fetched.sorted() == [1, 3]
     and headlines(report) == ["1. 637.4 kN·m at 2026-05-05T00:00:00.250Z, in a crossing of 1 truck"]
 }
 
 test "a crawling truck from the extra hour joins, with a warning that it might have come sooner" {
-  Peers.records = [truck(1, -25m, 30, kmh: 0.036), truck(2, 0s, 30)]
-  report = report_for(the_5th)
+  Peers.passes = [truck(1, -25m, 30, speed: "0.036"), truck(2, 0s, 30)]
+  report = report_for(the_5th, midspan)
   expect_one_record(report)
   expect headlines(report) == [
     "1. 3,824.6 kN·m at 2026-05-05T00:00:00.750Z, in a crossing of 2 trucks",
@@ -148,22 +93,22 @@ test "a crawling truck from the extra hour joins, with a warning that it might h
 test "the first instant of the extra hours is read, and the one that ends them isn't" {
   // At this speed, a truck is on the bridge for nearly two hours.
   times = [-1h - 1us, -1h, 0s, 1h + 1s - 1us, 1h + 1s]
-  Peers.records = List.filled_by(5, at => truck(at + 1, times[at], 30, kmh: 0.018))
-  report = report_for("--from 2026-05-05 --before 2026-05-05T00:00:01Z")
+  Peers.passes = List.filled_by(5, at => truck(at + 1, times[at], 30, speed: "0.018"))
+  report = report_for("--from 2026-05-05 --before 2026-05-05T00:00:01Z", midspan)
   expect Peers.fetched.sorted() == [2, 3, 4]
   expect headlines(report)[1..]
     == [outside_warning, "   Note: 2 of its trucks came from outside these dates."]
 }
 
 test "the widest dates still ask the servers for times that they can read" {
-  Peers.records = pair_at_midnight()
-  expect report_for("--from 0000-01-01 --before 9999-12-31T23:59:59.999999Z")
+  Peers.passes = pair_at_midnight()
+  expect report_for("--from 0000-01-01 --before 9999-12-31T23:59:59.999999Z", midspan)
     .contains("Records: 4\n")
 }
 
 // Runs the 4th, on which truck 2 has to be ranked alone.
 fn expect_truck_2_alone(warnings: List<Text>) {
-  report = report_for("{the_4th} --top 10")
+  report = report_for("{the_4th} --top 10", midspan)
   expect report.contains("Records: 2\nFrom faulty periods, and not ranked: 0\n")
   expect Peers.fetched == [1, 2]
     and headlines(report)
@@ -174,20 +119,20 @@ fn expect_truck_2_alone(warnings: List<Text>) {
 }
 
 test "a faulty record in the extra hours is left out with a warning, and isn't counted" {
-  Peers.records = pair_at_midnight()
-  Peers.records[2].speed_kmh = each(some(72.0), none)
+  Peers.passes = pair_at_midnight()
+  Peers.passes[2].speed = each("72", "null")
   Peers.faults = [Fault { from: midnight + 10ms, to: each(some(midnight + 10m), none) }]
   expect_truck_2_alone([faulty_warning])
 }
 
 test "an unusable record in the extra hours is left out with a warning, and the run goes on" {
-  Peers.records = pair_at_midnight()
-  Peers.records[2] = each(truck(3, 50ms, 30, kmh: none), truck(3, 50ms, 0))
+  Peers.passes = pair_at_midnight()
+  Peers.passes[2] = each(truck(3, 50ms, 30, speed: "null"), truck(3, 50ms, 0))
   expect_truck_2_alone([outside_warning])
 }
 
 test "a crossing at the end of the dates has no warning if nothing came to join it" {
-  Peers.records = pair_at_midnight().filter(record => record.id != 3)
+  Peers.passes = pair_at_midnight().filter(pass => pass.id != 3)
   expect_truck_2_alone([])
 }
 
@@ -210,33 +155,27 @@ fn Place.moment(self, dates: Period) -> Moment {
   }
 }
 
-fn is_faulty(record: Record) -> Bool {
-  Peers.faults.any(fault => fault.from <= record.time <= (fault.to else record.time))
-}
+fn is_faulty(pass: Pass) -> Bool { Peers.faults.any(fault => fault.has(pass.time)) }
 
 // The first `unusable` of the trucks have no speed, unless that would stop the run.
-fn set_records(dates: Period, sketches: [Sketch], unusable: Int) {
+fn set_passes(dates: Period, sketches: [Sketch], unusable: Int) {
   for id, sketch in sketches {
     after_midnight = sketch.place.moment(dates) - midnight
-    var record = truck(id, after_midnight, 10 * sketch.load, F64(18 * sketch.speed))
-    if id < unusable and (is_faulty(record) or not dates.has(record.time)) {
-      record.speed_kmh = none
-    }
+    var pass = truck(id, after_midnight, 10 * sketch.load, "{18 * sketch.speed}")
+    if id < unusable and (is_faulty(pass) or not dates.has(pass.time)) { pass.speed = "null" }
 
-    Peers.records.push(record)
+    Peers.passes.push(pass)
   }
 }
 
-fn whole(reading: F64?) -> Int { reading?.to_int() else panic("it isn't usable") }
-
-// Returns every crossing that these records make, worst first. It knows nothing of the dates.
-fn crossings_of(records: [Record], scales_m: Int) -> List<Crossing> {
-  vehicles = records.map(record => {
-    (kg, kmh) = (whole(record.weight_kg) / 2, whole(record.speed_kmh))
+// Returns every crossing that these trucks make, worst first. It knows nothing of the dates.
+fn crossings_of(passes: [Pass], scales_m: Int) -> List<Crossing> {
+  vehicles = passes.map(pass => {
+    (kg, kmh) = (pass.axles[0].1, pass.kmh())
     lead = 3600ms * -scales_m / kmh
     vehicle(
-      record.id,
-      record.time + lead - morning,
+      pass.id,
+      pass.time + lead - morning,
       [(0, kg), (4_000, kg)],
       speed: kmh * 1_000,
       lead: lead,
@@ -263,14 +202,14 @@ test "wherever the dates fall, the list has the worst whole crossings with a tru
     Peers.faults = [Fault { from: place.moment(dates), to: place.moment(dates) + 1400ms }]
   }
 
-  set_records(dates, sketches, unusable else 0)
+  set_passes(dates, sketches, unusable else 0)
 
   // These are whole microseconds from the bridge at every speed.
   scales_m = 15 * (scales else 0)
   placed = if scales is none { "" } else { " --scales-at {scales_m}" }
-  report = report_for("--from {midnight} --before {before} --top {top}{placed}")
+  report = report_for("--from {midnight} --before {before} --top {top}{placed}", midspan)
 
-  inside = Peers.records.filter(record => dates.has(record.time))
+  inside = Peers.passes.filter(pass => dates.has(pass.time))
   faulty_count = inside.count(is_faulty)
   expect figure(report, "Records:") == F64(inside.size)
   expect figure(report, "not ranked:") == F64(faulty_count)
@@ -278,12 +217,12 @@ test "wherever the dates fall, the list has the worst whole crossings with a tru
   expect figure(report, "their axles:") + figure(report, "their bounds:")
     == F64(inside.size - faulty_count)
 
-  sound = Peers.records.filter(
-    record => midnight - 1h <= record.time < before + 1h
-      and not is_faulty(record)
-      and record.speed_kmh is not none
+  sound = Peers.passes.filter(
+    pass => midnight - 1h <= pass.time < before + 1h
+      and not is_faulty(pass)
+      and pass.speed != "null"
   )
-  expect Peers.fetched.all(id => sound.any(record => record.id == id))
+  expect Peers.fetched.all(id => sound.any(pass => pass.id == id))
 
   wanted = crossings_of(sound, scales_m)
     .filter(crossing => crossing.trucks.any(one => dates.has(one.time)))

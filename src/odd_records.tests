@@ -1,94 +1,11 @@
 // These tests run the real main on records that can't be taken at their word.
 import json
-import server/scenarios {
-  CommandResult, FakeResponse, PeerRequest, Peers, peer_address, run_command,
-}
-import ./main as command
-import ./end_to_end/reports {
-  asked, faulty_warning, headlines, outside_warning, overlap_warning, page_of,
-}
-import ./periods { Period }
+import server/scenarios { CommandResult, Peers }
+import ./end_to_end/fakes { Fault, Pass, Servers, day, report_for, run, the_4th, with_lanes }
+import ./end_to_end/reports { faulty_warning, headlines, outside_warning, overlap_warning }
 
 with scenarios
-
-// The start of 2026-05-04, in UTC.
-const day = Moment.from_seconds(1_777_852_800)
-
-const the_4th = "--from 2026-05-04 --before 2026-05-05"
-const usual = "{the_4th} --lanes 1:up,2:down,3:off"
-
-// `speed` and `weight` are JSON. `axles` has (meters behind the axle in front, kg) pairs.
-data Pass {
-  id: Int,
-  after: Duration,
-  lane: Int = 1,
-  speed: Text = "72",
-  weight: Text = "40000",
-  axles: List<(Int, Int)> = [(0, 10_000), (4, 30_000)],
-}
-
-fn Pass.encoded(self) -> Text {
-  json.object()
-    .put("id", @id)
-    .put("time", day + @after)
-    .put("lane", @lane)
-    .raw("speed_kmh", @speed)
-    .raw("weight_kg", @weight)
-    .finish()
-}
-
-shared type Servers { passes: List<Pass> = [], faults: List<Period> = [], fetched: List<Int> = [] }
-
-Servers is Peers {
-  fn respond(edit self, request: PeerRequest) -> FakeResponse {
-    match request.route {
-      ["GET", "trucks"] => {
-        (from, to) = (asked(request, "from"), asked(request, "to"))
-        sent = @passes.filter(pass => from <= day + pass.after < to)
-        page_of(sent.map(pass => pass.encoded()), request)
-      }
-      ["GET", "trucks", digits, "axles"] => {
-        pass = @passes.first_where(one => one.id == digits.to_int()) else panic("no such truck")
-        @fetched.push(pass.id)
-        axles = pass.axles.map(((meters, kg)) => "\{\"spacing_m\": {meters}, \"weight_kg\": {kg}\}")
-        FakeResponse { body: json.object().raw_list("axles", axles).finish() }
-      }
-      ["GET", "faults"] => page_of(
-        @faults.map(fault => "\{\"from\": \"{fault.first}\", \"to\": \"{fault.last}\"\}"),
-        request,
-      )
-      else => FakeResponse { status: 404 }
-    }
-  }
-}
-
 with Peers = Servers {}
-
-fn fault(first: Duration, last: Duration) -> Period {
-  Period { first: day + first, last: day + last }
-}
-
-fn run(options: Str) -> CommandResult {
-  variables: [Str] = [
-    "STATION_URL={peer_address("station")}",
-    "FAULTS_URL={peer_address("faults")}",
-  ]
-  files: [(Str, [u8])] = [
-    ("line.csv", "position_m,knm_per_kn,lane_1,lane_2\n0,0,0,0\n10,6,6,3\n30,0,0,0\n"),
-  ]
-  var result = CommandResult {}
-  scenarios.run(command.main, autostart: false, settings: variables, files: files, () => {
-    result = run_command("line.csv {options}")
-  })
-
-  result
-}
-
-fn report_for(options: Str) -> Text {
-  result = run(options)
-  expect result.exit_code == 0 and result.stderr == ""
-  result.stdout
-}
 
 // ## Trucks that overlap in one lane
 
@@ -98,9 +15,12 @@ fn expect_one_crossing(options: Str, effect: Str, notices: [Str]) {
 }
 
 test "a truck that drives through another is listed with a warning, but only with --lanes" {
-  Peers.passes = [Pass { id: 1, after: 12h }, Pass { id: 2, after: 12h + 2500ms, speed: "90" }]
+  Peers.passes = [
+    Pass { id: 1, time: day + 12h },
+    Pass { id: 2, time: day + 12h + 2500ms, speed: "90" },
+  ]
   if each(true, false) {
-    expect report_for("{usual} --scales-at -240") == """
+    expect report_for("{with_lanes} --scales-at -240") == """
       From 2026-05-04T00:00:00.000Z to 2026-05-05T00:00:00.000Z
       Sound trucks recorded: 2026-05-04T12:00:00.000Z to 2026-05-04T12:00:02.500Z
       Records: 2
@@ -127,42 +47,42 @@ test "a truck that drives through another is listed with a warning, but only wit
 }
 
 test "a truck that's recorded under two ids has the warning" {
-  Peers.passes = [Pass { id: 1, after: 12h }, Pass { id: 2, after: 12h }]
-  expect_one_crossing(usual, "4,471.8", [overlap_warning])
+  Peers.passes = [Pass { id: 1, time: day + 12h }, Pass { id: 2, time: day + 12h }]
+  expect_one_crossing(with_lanes, "4,471.8", [overlap_warning])
 }
 
 test "trucks may be side by side in two lanes" {
-  Peers.passes = [Pass { id: 1, after: 12h }, Pass { id: 2, after: 12h, lane: 2 }]
+  Peers.passes = [Pass { id: 1, time: day + 12h }, Pass { id: 2, time: day + 12h, lane: 2 }]
   expect_one_crossing("{the_4th} --lanes 1:up,2:up", "3,353.9", [])
 }
 
 test "trucks that touch have the warning" {
-  Peers.passes = [Pass { id: 1, after: 12h }, Pass { id: 2, after: 12h + 200ms }]
-  expect_one_crossing(usual, "4,001.1", [overlap_warning])
+  Peers.passes = [Pass { id: 1, time: day + 12h }, Pass { id: 2, time: day + 12h + 200ms }]
+  expect_one_crossing(with_lanes, "4,001.1", [overlap_warning])
 }
 
 test "trucks that are 1 mm apart have none" {
-  Peers.passes = [Pass { id: 1, after: 12h }, Pass { id: 2, after: 12h + 200_050us }]
-  expect_one_crossing(usual, "4,001.0", [])
+  Peers.passes = [Pass { id: 1, time: day + 12h }, Pass { id: 2, time: day + 12h + 200_050us }]
+  expect_one_crossing(with_lanes, "4,001.0", [])
 }
 
 test "a truck reaches to its last axle, even if that's not yet on the bridge" {
   Peers.passes = [
-    Pass { id: 1, after: 12h, axles: [(0, 30_000), (40, 10_000)] },
-    Pass { id: 2, after: 12h + 500ms },
+    Pass { id: 1, time: day + 12h, axles: [(0, 30_000), (40, 10_000)] },
+    Pass { id: 2, time: day + 12h + 500ms },
   ]
-  expect_one_crossing(usual, "2,765.5", [overlap_warning])
+  expect_one_crossing(with_lanes, "2,765.5", [overlap_warning])
 }
 
 test "the warning comes once, after the others and before the note" {
   Peers.passes = [
-    Pass { id: 1, after: 24h - 1us },
-    Pass { id: 2, after: 24h - 1us },
-    Pass { id: 3, after: 24h },
-    Pass { id: 4, after: 24h + 100ms, speed: "null" },
+    Pass { id: 1, time: day + 24h - 1us },
+    Pass { id: 2, time: day + 24h - 1us },
+    Pass { id: 3, time: day + 24h },
+    Pass { id: 4, time: day + 24h + 100ms, speed: "null" },
   ]
-  Peers.faults = [fault(24h + 1s, 25h)]
-  expect headlines(report_for(usual))[1..] == [
+  Peers.faults = [Fault { from: day + 24h + 1s, to: day + 25h }]
+  expect headlines(report_for(with_lanes))[1..] == [
     faulty_warning,
     outside_warning,
     overlap_warning,
@@ -181,7 +101,7 @@ fn Sketch.length(self) -> Int { [0, 4, 12, 40][@spacing - 1] }
 fn Sketch.pass(self, id: Int) -> Pass {
   Pass {
     id,
-    after: 12h + 200ms * @step,
+    time: day + 12h + 200ms * @step,
     lane: if @is_down { 2 } else { 1 },
     speed: if @is_slow { "36" } else { "72" },
     axles: [(0, 8_000 * @front), (@length(), 40_000 - 8_000 * @front)],
@@ -207,7 +127,7 @@ test "a crossing has the warning just if its table puts two trucks in one place"
 ) {
   Peers.passes = List.filled_by(sketches.size, id => sketches[id].pass(id))
   placed = if scales is some(step) { " --scales-at {30 - 10 * step}" } else { "" }
-  for entry in report_for("{usual}{placed}").split_text("\n\n").list()[1..] {
+  for entry in report_for("{with_lanes}{placed}").split_text("\n\n").list()[1..] {
     shapes = entry.lines().filter_map(line => shape_in(line, sketches))
     is_impossible = shapes.any(one => shapes.any(other => {
       one.id != other.id and one.lane == other.lane and one.low <= other.low <= one.high
@@ -225,20 +145,20 @@ fn expect_recorded(options: Str, times: Str) {
 
 // Only trucks 3 and 4 are sound and inside the dates.
 fn set_sparse_day() {
-  Peers.faults = [fault(9h + 59m, 10h + 1m)]
+  Peers.faults = [Fault { from: day + 9h + 59m, to: day + 10h + 1m }]
   Peers.passes = [
-    Pass { id: 1, after: 9h, lane: 3 },
-    Pass { id: 2, after: 10h },
-    Pass { id: 3, after: 12h },
-    Pass { id: 4, after: 12h + 30s, lane: 2 },
-    Pass { id: 5, after: 24h + 30m },
+    Pass { id: 1, time: day + 9h, lane: 3 },
+    Pass { id: 2, time: day + 10h },
+    Pass { id: 3, time: day + 12h },
+    Pass { id: 4, time: day + 12h + 30s, lane: 2 },
+    Pass { id: 5, time: day + 24h + 30m },
   ]
 }
 
 test "the heading has the first and last recorded times, whatever crosses first or is skipped" {
   set_sparse_day()
   (top, fetched) = each((10, 2), (1, 1))
-  expect report_for("{usual} --scales-at -1000 --top {top}").starts_with("""
+  expect report_for("{with_lanes} --scales-at -1000 --top {top}").starts_with("""
     From 2026-05-04T00:00:00.000Z to 2026-05-05T00:00:00.000Z
     Sound trucks recorded: 2026-05-04T12:00:00.000Z to 2026-05-04T12:00:30.000Z
     Records: 4
@@ -248,7 +168,7 @@ test "the heading has the first and last recorded times, whatever crosses first 
 }
 
 test "a station with one day of the years that were asked for says so" {
-  Peers.passes = [Pass { id: 1, after: 12h }, Pass { id: 2, after: 12h + 30s + 1us }]
+  Peers.passes = [Pass { id: 1, time: day + 12h }, Pass { id: 2, time: day + 12h + 30s + 1us }]
   expect_recorded(
     "--from 2026-05-04 --before 2030-01-01",
     "2026-05-04T12:00:00.000Z to 2026-05-04T12:00:30.000001Z",
@@ -259,7 +179,7 @@ test "one sound truck gives both times" {
   set_sparse_day()
   Peers.passes.retain(pass => pass.id != 4)
   expect_recorded(
-    "{usual} --scales-at -1000",
+    "{with_lanes} --scales-at -1000",
     "2026-05-04T12:00:00.000Z to 2026-05-04T12:00:00.000Z",
   )
 }
@@ -267,7 +187,7 @@ test "one sound truck gives both times" {
 test "with no sound truck inside the dates, there are no times" {
   set_sparse_day()
   Peers.passes.retain(pass => pass.id != 3 and pass.id != 4)
-  expect_recorded("{usual} --scales-at -1000", "none")
+  expect_recorded("{with_lanes} --scales-at -1000", "none")
 }
 
 type StationLane = Int where 1 <= it <= 3
@@ -285,10 +205,10 @@ test "the heading's times are those of the first and last sound trucks inside th
   scales: Step?,
   top: Few,
 ) {
-  Peers.faults = [fault(faulty.after(), faulty.after() + 1m)]
+  Peers.faults = [Fault { from: day + faulty.after(), to: day + faulty.after() + 1m }]
   Peers.passes = List.filled_by(sightings.size, id => Pass {
     id,
-    after: sightings[id].after(),
+    time: day + sightings[id].after(),
     lane: sightings[id].lane,
   })
 
@@ -300,47 +220,48 @@ test "the heading's times are those of the first and last sound trucks inside th
 
   placed = if scales is some(step) { " --scales-at {130 * step - 1_000}" } else { "" }
   expected = if times.is_empty() { "none" } else { "{times[0]} to {times[times.size - 1]}" }
-  expect_recorded("{usual} --top {top}{placed}", expected)
+  expect_recorded("{with_lanes} --top {top}{placed}", expected)
 }
 
 // ## Junk for a speed or a weight
 
 // Returns truck 2 with each kind of junk in turn, and the field that has it.
 fn spoiled(after: Duration, lane: Int = 1) -> (Pass, Text) {
-  (pass, junk) = (Pass { id: 2, after, lane }, each(`"ERR"`, `"72"`, "true", `{}`, "[1]", "1e999"))
+  (pass, junk) =
+    (Pass { id: 2, time: day + after, lane }, each(`"ERR"`, `"72"`, "true", `{}`, "[1]", "1e999"))
   each((Pass { ..pass, speed: junk }, "speed"), (Pass { ..pass, weight: junk }, "weight"))
 }
 
 const truck_1_alone = "1. 2,235.9 kN·m at 2026-05-04T12:00:00.700Z, in a crossing of 1 truck"
 
 test "junk from a faulty period is counted as faulty" {
-  Peers.passes = [Pass { id: 1, after: 12h }, spoiled(13h).0]
-  Peers.faults = [fault(12h + 59m, 13h + 1m)]
-  report = report_for(each(usual, the_4th))
+  Peers.passes = [Pass { id: 1, time: day + 12h }, spoiled(13h).0]
+  Peers.faults = [Fault { from: day + 12h + 59m, to: day + 13h + 1m }]
+  report = report_for(each(with_lanes, the_4th))
   expect report.contains("Records: 2\nFrom faulty periods, and not ranked: 1\n")
   expect headlines(report) == [truck_1_alone] and Peers.fetched == [1]
 }
 
 test "junk from an off lane is counted as off the bridge" {
-  Peers.passes = [Pass { id: 1, after: 12h }, spoiled(13h, lane: 3).0]
-  report = report_for(usual)
+  Peers.passes = [Pass { id: 1, time: day + 12h }, spoiled(13h, lane: 3).0]
+  report = report_for(with_lanes)
   expect report.contains("Records: 2\n") and report.contains("off the bridge: 1\n")
   expect headlines(report) == [truck_1_alone] and Peers.fetched == [1]
 }
 
 test "junk from sound scales stops the run, with a message that names the truck" {
   (pass, field) = spoiled(13h)
-  Peers.passes = [Pass { id: 1, after: 12h }, pass]
-  expect run(usual) == CommandResult {
+  Peers.passes = [Pass { id: 1, time: day + 12h }, pass]
+  expect run(with_lanes) == CommandResult {
     exit_code: 1,
     stderr: "heaviest-crossings: truck 2 has no usable {field}, and isn't in a faulty period\n",
   }
 }
 
 test "junk from the extra hours is left out, with a warning" {
-  Peers.passes = [Pass { id: 1, after: 24h - 1s }, spoiled(24h).0]
-  expect report_for(usual).contains("Records: 1\n")
-  expect_one_crossing(usual, "2,235.9", [outside_warning])
+  Peers.passes = [Pass { id: 1, time: day + 24h - 1s }, spoiled(24h).0]
+  expect report_for(with_lanes).contains("Records: 1\n")
+  expect_one_crossing(with_lanes, "2,235.9", [outside_warning])
 }
 
 // Any JSON value at all, or a number that may be too large for a float.
@@ -358,13 +279,13 @@ test "no speed or weight from a faulty period or an off lane changes the report"
   is_late: Bool,
 ) {
   after = if is_late { 24h } else { 12h }
-  Peers.faults = [fault(after, after)]
+  Peers.faults = [Fault { from: day + after, to: day + after }]
   Peers.passes = [
-    Pass { id: 1, after: after - 1s },
-    Pass { id: 2, after },
-    Pass { id: 3, after: after + 1ms, lane: 3 },
+    Pass { id: 1, time: day + after - 1s },
+    Pass { id: 2, time: day + after },
+    Pass { id: 3, time: day + after + 1ms, lane: 3 },
   ]
-  expected = report_for(usual)
+  expected = report_for(with_lanes)
 
   // Each comes twice, since a record never contradicts itself.
   for at in 0..2 {
@@ -373,24 +294,24 @@ test "no speed or weight from a faulty period or an off lane changes the report"
   }
 
   Peers.passes = Peers.passes + Peers.passes
-  expect report_for(usual) == expected
+  expect report_for(with_lanes) == expected
 }
 
 test "anything but a number does what null does, wherever its record is" (
   sample: json.Sample,
   is_speed: Bool,
   is_late: Bool,
-  with_lanes: Bool,
+  has_lanes: Bool,
 ) {
   // A number is put in quotes.
   text = json.encode(sample.tree())
   junk = if text[0] is '-' | '0'..='9' { json.quote(text) } else { text }
 
-  pass = Pass { id: 2, after: if is_late { 24h } else { 24h - 1ms } }
+  pass = Pass { id: 2, time: day + if is_late { 24h } else { 24h - 1ms } }
   results = [junk, "null"].map(value => {
     odd = if is_speed { Pass { ..pass, speed: value } } else { Pass { ..pass, weight: value } }
-    Peers.passes = [Pass { id: 1, after: 24h - 1s }, odd]
-    run(if with_lanes { usual } else { the_4th })
+    Peers.passes = [Pass { id: 1, time: day + 24h - 1s }, odd]
+    run(if has_lanes { with_lanes } else { the_4th })
   })
 
   expect results[0] == results[1] and results[0].exit_code == if is_late { 0 } else { 1 }

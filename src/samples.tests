@@ -1,10 +1,8 @@
 // Bridges and trucks that several modules' tests use.
-import json
 import ./influence { Line, Point }
 import ./periods { Period }
 import ./roads { Lane, Road }
 import ./scales { Scales }
-import ./screening { Record }
 import ./trucks { Axle, Truck, Vehicle }
 import ./units { LaneNumber }
 
@@ -55,14 +53,4 @@ pub fn vehicle(
   Vehicle(truck, axles.map(((offset, weight)) => Axle { offset, weight }), 50_000) catch e {
     panic("{e}")
   }
-}
-
-// Returns the record as the station sends it, with no lane.
-pub fn json_of(record: Record) -> Text {
-  json.object()
-    .put("id", record.id)
-    .put("time", record.time)
-    .raw("speed_kmh", json.encode(record.speed_kmh))
-    .raw("weight_kg", json.encode(record.weight_kg))
-    .finish()
 }

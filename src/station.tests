@@ -1,8 +1,16 @@
-import ./samples { json_of }
-
 const day = Period { first: Moment.epoch(), last: Moment.epoch() + 24h - 1us }
 
 fn api() -> web.Client { service.client("https://station.example") }
+
+// Returns the record as the station sends it, with no lane.
+fn json_of(record: Record) -> Text {
+  json.object()
+    .put("id", record.id)
+    .put("time", record.time)
+    .raw("speed_kmh", json.encode(record.speed_kmh))
+    .raw("weight_kg", json.encode(record.weight_kg))
+    .finish()
+}
 
 // Takes pages of (id, hour) pairs, and returns the ids that are read.
 fn ids_from(pages: [List<(Int, Int)>]) -> List<Int> {

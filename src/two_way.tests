@@ -1,95 +1,23 @@
 // These tests run the real main on traffic in several lanes, and with the scales in several places.
-import json { Json }
 import time
-import server/scenarios {
-  CommandResult, FakeResponse, PeerRequest, Peers, peer_address, run_command,
+import server/scenarios { CommandResult, Peers }
+import ./end_to_end/fakes {
+  Fault, Pass, Servers, day, expect_failure, report_for, run, run_without_urls, the_4th, truck,
+  with_lanes,
 }
-import ./main as command
-import ./end_to_end/reports {
-  asked, faulty_warning, figure, headlines, outside_warning, overlap_warning, page_of,
-}
-import ./periods { Period }
+import ./end_to_end/reports { faulty_warning, figure, headlines, outside_warning, overlap_warning }
 
 with scenarios
-
-// The start of 2026-05-04, in UTC.
-const day = Moment.from_seconds(1_777_852_800)
-
-const the_4th = "--from 2026-05-04 --before 2026-05-05"
-const usual = "{the_4th} --lanes 1:up,2:down,3:off"
-
-const usual_line = "position_m,lane_1,lane_2\n0,0,0\n10,6,3\n30,0,0\n"
-
-// A none is sent as null for the speed, which has a default, and is left out for the lane.
-data Pass is Json { id: Int, time: Moment, speed_kmh: Int? = 72, weight_kg: Int, lane: Int? }
-
-fn truck(id: Int, tonnes: Int, lane: Int?, after: Duration) -> Pass {
-  Pass { id, time: day + after, weight_kg: tonnes * 1_000, lane }
-}
-
-// The station sends one truck to a page. Each has two axles 4 m apart, with a quarter of its weight
-// on the front one.
-shared type Servers { passes: List<Pass> = [], faults: List<Period> = [], fetched: List<Int> = [] }
-
-Servers is Peers {
-  fn respond(edit self, request: PeerRequest) -> FakeResponse {
-    match request.route {
-      ["GET", "trucks"] => {
-        (from, to) = (asked(request, "from"), asked(request, "to"))
-        page_of(@passes.filter(pass => from <= pass.time < to).map(json.encode), request)
-      }
-      ["GET", "trucks", digits, "axles"] => {
-        pass = @passes.first_where(one => one.id == digits.to_int()) else panic("no such truck")
-        @fetched.push(pass.id)
-        axles = [(0, 1), (4, 3)].map(
-          ((
-            meters,
-            quarters,
-          )) => "\{\"spacing_m\": {meters}, \"weight_kg\": {pass.weight_kg / 4 * quarters}\}"
-        )
-        FakeResponse { body: json.object().raw_list("axles", axles).finish() }
-      }
-      ["GET", "faults"] => page_of(
-        @faults.map(fault => "\{\"from\": \"{fault.first}\", \"to\": \"{fault.last}\"\}"),
-        request,
-      )
-      else => FakeResponse { status: 404 }
-    }
-  }
-}
-
 with Peers = Servers {}
 
-fn run(options: Str, line: Str = usual_line) -> CommandResult {
-  variables: [Str] = [
-    "STATION_URL={peer_address("station")}",
-    "FAULTS_URL={peer_address("faults")}",
-  ]
-  run_with(variables, options, line)
-}
-
-fn run_with(variables: [Str], options: Str, line: Str) -> CommandResult {
-  files: [(Str, [u8])] = [("line.csv", line)]
-  var result = CommandResult {}
-  scenarios.run(command.main, autostart: false, settings: variables, files: files, () => {
-    result = run_command("line.csv {options}")
-  })
-
-  result
-}
-
-fn report_for(options: Str, line: Str = usual_line) -> Text {
-  result = run(options, line)
-  expect result.exit_code == 0 and result.stderr == ""
-  result.stdout
-}
+const two_lanes = "position_m,lane_1,lane_2\n0,0,0\n10,6,3\n30,0,0\n"
 
 test "the lanes and their columns are checked before the settings" {
   (named, line, message) = each(
-    ("1:up,2:down,1:down", usual_line, "--lanes"),
-    ("1:off,2:off", usual_line, "--lanes"),
-    ("-1:up", usual_line, "--lanes"),
-    ("", usual_line, "--lanes"),
+    ("1:up,2:down,1:down", two_lanes, "--lanes"),
+    ("1:off,2:off", two_lanes, "--lanes"),
+    ("-1:up", two_lanes, "--lanes"),
+    ("", two_lanes, "--lanes"),
     ("1:up,2:down", "position_m,knm_per_kn,lane_1\n0,0,0\n10,6,6\n30,0,0\n", "lane_2"),
     ("1:up,2:off", "position_m,lane_1,lane_2\n0,0,0\n10,0,3\n", "every value is 0"),
     (
@@ -98,8 +26,7 @@ test "the lanes and their columns are checked before the settings" {
       "STATION_URL",
     ),
   )
-  result = run_with([], "{the_4th} --lanes {named}", line)
-  expect result.exit_code == 2 and result.stdout == "" and result.stderr.contains(message)
+  expect_failure(run_without_urls("{the_4th} --lanes {named}", line), 2, message)
 }
 
 test "a long line and a long list are checked before the settings" {
@@ -111,15 +38,14 @@ test "a long line and a long list are checked before the settings" {
     ("{the_4th} --top 1000000", "0,0\n10,6\n30,0\n", "STATION_URL"),
     ("{the_4th} --top 0", "0,0\n10,6\n30,0\n", "--top"),
   )
-  result = run_with([], options, "position_m,knm_per_kn\n{body}")
-  expect result.exit_code == 2 and result.stdout == "" and result.stderr.contains(message)
+  expect_failure(run_without_urls(options, "position_m,knm_per_kn\n{body}"), 2, message)
 }
 
 fn meeting() -> List<Pass> { [truck(1, 40, 2, 12h), truck(2, 40, 1, 12h + 500ms)] }
 
 test "trucks that meet on the bridge each count by their own lane's line and direction" {
   Peers.passes = meeting()
-  expect report_for(usual) == """
+  expect report_for(with_lanes) == """
     From 2026-05-04T00:00:00.000Z to 2026-05-05T00:00:00.000Z
     Sound trucks recorded: 2026-05-04T12:00:00.000Z to 2026-05-04T12:00:00.500Z
     Records: 2
@@ -154,7 +80,7 @@ test "two lanes may go the same way" {
 
 test "trucks in lanes of opposite signs relieve each other" {
   Peers.passes = meeting()
-  expect headlines(report_for(usual, usual_line.replace(",3\n", ",-3\n")))
+  expect headlines(report_for(with_lanes, two_lanes.replace(",3\n", ",-3\n")))
     == ["1. 1,176.8 kN·m at 2026-05-04T12:00:01.200Z, in a crossing of 2 trucks"]
 }
 
@@ -165,7 +91,7 @@ test "a heavier group in a milder lane isn't fetched" {
     truck(3, 20, 1, 14h),
     truck(4, 28, 2, 14h),
   ]
-  report = report_for("{usual} --top 1")
+  report = report_for("{with_lanes} --top 1")
   expect Peers.fetched == [2] and report.contains("3 trucks in 2 groups, none above 2,000.6 kN·m\n")
   expect headlines(report)
     == ["1. 2,235.9 kN·m at 2026-05-04T13:00:00.700Z, in a crossing of 1 truck"]
@@ -183,9 +109,9 @@ fn with_bypass() -> List<Pass> {
 
 test "a truck in an off lane is only counted, and a fault covers every lane" {
   Peers.passes = with_bypass()
-  Peers.passes[1].speed_kmh = each(some(72), none)
-  Peers.faults = [Period { first: day + 13h, last: day + 13h + 1m }]
-  report = report_for(usual)
+  Peers.passes[1].speed = each("72", "null")
+  Peers.faults = [Fault { from: day + 13h, to: day + 13h + 1m }]
+  report = report_for(with_lanes)
   expect report.contains("""
     Records: 5
     From faulty periods, and not ranked: 2
@@ -201,7 +127,7 @@ test "a truck in an off lane is only counted, and a fault covers every lane" {
 
 test "a record with no usable lane stops the run, if the scales weren't faulty" {
   Peers.passes = with_bypass()
-  expect run(usual) == CommandResult {
+  expect run(with_lanes) == CommandResult {
     exit_code: 1,
     stderr: "heaviest-crossings: truck 5 has no usable lane, and isn't in a faulty period\n",
   }
@@ -210,16 +136,13 @@ test "a record with no usable lane stops the run, if the scales weren't faulty" 
 test "a truck from the extra hour joins, gives a warning or is ignored, as its lane says" {
   alone = "1. 1,059.1 kN·m at 2026-05-05T00:00:00.950Z, in a crossing of 1 truck"
   together = "1. 3,295.0 kN·m at 2026-05-05T00:00:00.950Z, in a crossing of 2 trucks"
-  (lane, speed_kmh, expected) = each(
-    (1, some(72), "{together}\n   Note: 1 of its trucks came from outside these dates."),
-    (7, some(72), "{alone}\n{outside_warning}"),
-    (3, none, "{alone}"),
+  (lane, speed, expected) = each(
+    (1, "72", "{together}\n   Note: 1 of its trucks came from outside these dates."),
+    (7, "72", "{alone}\n{outside_warning}"),
+    (3, "null", "{alone}"),
   )
-  Peers.passes = [
-    truck(1, 40, 2, 24h - 250ms),
-    Pass { ..truck(2, 40, lane, 24h + 250ms), speed_kmh },
-  ]
-  report = report_for(usual)
+  Peers.passes = [truck(1, 40, 2, 24h - 250ms), Pass { ..truck(2, 40, lane, 24h + 250ms), speed }]
+  report = report_for(with_lanes)
   expect report.contains("Records: 1\n") and report.contains("off the bridge: 0\n")
   expect headlines(report).join("\n") == expected
 }
@@ -227,17 +150,16 @@ test "a truck from the extra hour joins, gives a warning or is ignored, as its l
 test "two records with one id and different lanes stop the run, but only with --lanes" {
   Peers.passes = [truck(1, 40, 1, 12h), truck(1, 40, each(some(2), some(3), some(700), none), 12h)]
   if each(true, false) {
-    result = run(usual)
+    result = run(with_lanes)
     expect result.exit_code == 1 and result.stderr.contains("two different records of truck 1")
   } else {
-    report = report_for(the_4th, usual_line.replace("lane_1", "knm_per_kn"))
+    report = report_for(the_4th, two_lanes.replace("lane_1", "knm_per_kn"))
     expect report.contains("Records: 1\n") and not report.lower_ascii().contains("lane")
   }
 }
 
 // ## Saying where the scales are
 
-const shared_line = "position_m,knm_per_kn,lane_1,lane_2\n0,0,0,0\n10,6,6,3\n30,0,0,0\n"
 const both_ways = "{the_4th} --lanes 1:up,2:down"
 
 test "where the scales are is checked against the line, before the settings" {
@@ -251,19 +173,17 @@ test "where the scales are is checked against the line, before the settings" {
     ("15e-1", near, "STATION_URL"),
     ("1.5000", near, "STATION_URL"),
   )
-  result = run_with([], "{the_4th} --scales-at {meters}", line)
-  expect result.exit_code == 2 and result.stdout == "" and result.stderr.contains(message)
+  expect_failure(run_without_urls("{the_4th} --scales-at {meters}", line), 2, message)
 }
 
 test "anything but a number of meters with up to three places is refused" {
   meters = each("", "1.0005", "-0.0001", "ten", "10m", "1,000", "nan", "inf", "-9e15", "1e99")
-  result = run_with([], "{the_4th} --scales-at {meters}", shared_line)
-  expect result.exit_code == 2 and result.stdout == "" and result.stderr.contains("--scales-at")
+  expect_failure(run_without_urls("{the_4th} --scales-at {meters}"), 2, "--scales-at")
 }
 
 test "one truck rolls from the scales to the bridge, and another has already crossed it" {
   Peers.passes = [truck(1, 40, 1, 12h), truck(2, 40, 2, 13h)]
-  expect report_for("{both_ways} --scales-at -100", shared_line) == """
+  expect report_for("{both_ways} --scales-at -100") == """
     From 2026-05-04T00:00:00.000Z to 2026-05-05T00:00:00.000Z
     Sound trucks recorded: 2026-05-04T12:00:00.000Z to 2026-05-04T13:00:00.000Z
     Records: 2
@@ -290,7 +210,7 @@ test "one truck rolls from the scales to the bridge, and another has already cro
 
 test "trucks meet on a bridge that has the scales in its middle" {
   Peers.passes = [truck(1, 40, 2, 12h + 750ms), truck(2, 40, 1, 12h + 1250ms)]
-  expect report_for("{both_ways} --scales-at 15", shared_line).ends_with("""
+  expect report_for("{both_ways} --scales-at 15").ends_with("""
     Scales at: 15 m
 
     1. 3,295.0 kN·m at 2026-05-04T12:00:01.200Z, in a crossing of 2 trucks
@@ -305,7 +225,7 @@ test "trucks meet on a bridge that has the scales in its middle" {
 
 test "the scales may be past the bridge, without --lanes" {
   Peers.passes = [truck(1, 40, none, 12h)]
-  expect report_for("{the_4th} --scales-at 130.500", shared_line).ends_with("""
+  expect report_for("{the_4th} --scales-at 130.500").ends_with("""
     Longest truck allowed for: 50 m
     Scales at: 130.5 m
 
@@ -319,14 +239,14 @@ test "the scales may be past the bridge, without --lanes" {
 
 test "scales where the trucks come on only add a line to the heading" {
   Peers.passes = [truck(1, 40, none, 12h)]
-  report = report_for("{the_4th} --scales-at {each("0", "-0.000")}", shared_line)
+  report = report_for("{the_4th} --scales-at {each("0", "-0.000")}")
   expect report.contains(" at 2026-05-04T12:00:00.700Z")
-  expect report == report_for(the_4th, shared_line).replace("50 m\n", "50 m\nScales at: 0 m\n")
+  expect report == report_for(the_4th).replace("50 m\n", "50 m\nScales at: 0 m\n")
 }
 
 test "the scales' position is printed with no commas" {
   meters = each("-1000", "1029.999", "-0.05")
-  expect report_for("{usual} --scales-at {meters}").contains("\nScales at: {meters} m\n\n")
+  expect report_for("{with_lanes} --scales-at {meters}").contains("\nScales at: {meters} m\n\n")
 }
 
 test "trucks that pass the scales on different days can meet on the bridge" {
@@ -348,7 +268,7 @@ test "trucks that pass the scales on different days can meet on the bridge" {
 
 test "a faulty record that would have met a truck gives a warning, though it came long after" {
   Peers.passes = [truck(1, 40, 1, 12h), truck(2, 40, 2, 12h + 101s)]
-  Peers.faults = [Period { first: day + 12h + 100s, last: day + 13h }]
+  Peers.faults = [Fault { from: day + 12h + 100s, to: day + 13h }]
   report = report_for("{both_ways} --scales-at -1000")
   expect Peers.fetched == [1]
     and headlines(report)
@@ -366,8 +286,8 @@ fn Step.time(self) -> Moment { day + 24h + 900ms * self }
 
 // Only a truck in the off lane may have no speed.
 fn Sketch.pass(self, id: Int) -> Pass {
-  speed_kmh = if @speed is none and @lane == 3 { none } else { some(18 * (@speed else 4)) }
-  Pass { id, time: @step.time(), speed_kmh, weight_kg: 12_000 * @load, lane: @lane }
+  speed = if @speed is none and @lane == 3 { "null" } else { "{18 * (@speed else 4)}" }
+  Pass { ..truck(id, 12 * @load, @lane, @step.time() - day), speed }
 }
 
 // Leaves out the counts that a truck in an off lane is part of.
@@ -383,21 +303,21 @@ test "trucks in an off lane change nothing but the counts, which add up" (
 ) {
   placed = if scales is some(step) { " --scales-at {-9 * step}" } else { "" }
   if fault is some(step) {
-    Peers.faults = [Period { first: step.time(), last: step.time() + 1s }]
+    Peers.faults = [Fault { from: step.time(), to: step.time() + 1s }]
   }
 
   passes = List.filled_by(sketches.size, id => sketches[id].pass(id))
   Peers.passes = passes.filter(pass => pass.lane != 3)
-  without = report_for("{usual} --top {top}{placed}")
+  without = report_for("{with_lanes} --top {top}{placed}")
   fetched_without = Peers.fetched.sorted()
 
   Peers.passes = passes
   Peers.fetched = []
-  report = report_for("{usual} --top {top}{placed}")
+  report = report_for("{with_lanes} --top {top}{placed}")
   expect findings(report) == findings(without) and Peers.fetched.sorted() == fetched_without
 
   inside = passes.filter(pass => pass.time < day + 24h)
-  sound = inside.filter(pass => not Peers.faults.any(period => period.has(pass.time)))
+  sound = inside.filter(pass => not Peers.faults.any(logged => logged.has(pass.time)))
   expect figure(report, "Records:") == F64(inside.size)
   expect figure(report, "not ranked:") == F64(inside.size - sound.size)
   expect figure(report, "off the bridge:") == F64(sound.count(pass => pass.lane == 3))
@@ -411,7 +331,7 @@ test "it's the same bridge if the line is written from its other end, and the la
 ) {
   Peers.passes = List.filled_by(sketches.size, id => sketches[id].pass(id))
   turned = "position_m,lane_1,lane_2\n0,0,0\n20,6,3\n30,0,0\n"
-  expect headlines(report_for("{usual} --top {top}"))
+  expect headlines(report_for("{with_lanes} --top {top}"))
     == headlines(report_for("{the_4th} --lanes 1:down,2:up,3:off --top {top}", turned))
 }
 
@@ -428,7 +348,7 @@ data Meeting { micros: Delay, kmh: Kmh, load: Few, is_down: Bool }
 fn Meeting.pass(self, id: Int, scales: Millimeters) -> Pass {
   to_middle = 3600us * (15_000 - scales) / @kmh
   after = 12h + 1us * @micros + if @is_down { to_middle } else { -to_middle }
-  Pass { ..truck(id, 12 * @load, if @is_down { 2 } else { 1 }, after), speed_kmh: @kmh }
+  Pass { ..truck(id, 12 * @load, if @is_down { 2 } else { 1 }, after), speed: "{@kmh}" }
 }
 
 test "each listed axle is where its truck's time, speed and direction put it, from the scales" (
@@ -436,7 +356,7 @@ test "each listed axle is where its truck's time, speed and direction put it, fr
   scales: Millimeters,
 ) {
   Peers.passes = List.filled_by(meetings.size, id => meetings[id].pass(id, scales))
-  report = report_for("{usual} --scales-at {Meters.units(scales)}")
+  report = report_for("{with_lanes} --scales-at {Meters.units(scales)}")
   entries = report.split_text("\n\n").list()[1..]
   expect entries.sum(entry => figure(entry, "in a crossing of")) == 6.0
 
@@ -451,7 +371,7 @@ test "each listed axle is where its truck's time, speed and direction put it, fr
       listed = behind + if pass.lane == 2 { scales - position } else { position - scales }
 
       // Travel is in whole millimeters, and may begin up to a microsecond late.
-      (micros, kmh) = ((moment - pass.time).micros(), pass.speed_kmh else panic("it has no speed"))
+      (micros, kmh) = ((moment - pass.time).micros(), pass.kmh())
       expect ((micros - 1) * kmh).floor_div(3_600) <= listed <= (micros * kmh).floor_div(3_600)
     }
   }

@@ -26,8 +26,12 @@ pub data Pass {
   axles: List<(Int, Int)> = [(0, 10_000), (4, 30_000)],  // (meters behind the one in front, kg)
 }
 
-// Returns the usual two axles, with a quarter of the weight on the front one.
-pub fn tonnes(total: Int) -> List<(Int, Int)> { [(0, 250 * total), (4, 750 * total)] }
+// It has two axles 4 m apart, with a quarter of its weight on the front one. `after` is from `day`.
+pub fn truck(id: Int, tonnes: Int, lane: Int?, after: Duration) -> Pass {
+  Pass { id, time: day + after, lane, axles: [(0, 250 * tonnes), (4, 750 * tonnes)] }
+}
+
+pub fn Pass.kmh(self) -> Int { @speed.to_int() else panic("{@speed} is no whole speed") }
 
 fn Pass.encoded(self) -> Text {
   var object = json.object()

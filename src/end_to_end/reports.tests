@@ -1,19 +1,4 @@
-// What the tests that run the real main share: parts of fake servers, and ways to read a report.
-import json
-import time
-import server/scenarios { FakeResponse, PeerRequest }
-
-pub fn asked(request: PeerRequest, name: Str) -> Moment {
-  time.parse(request.query.get(name) else "") else panic("{name} isn't an RFC 3339 time")
-}
-
-pub fn page_of(items: [Text], request: PeerRequest) -> FakeResponse {
-  at = (request.query.get("cursor") else "0").to_int() else panic("the cursor was changed")
-  next = if at + 1 < items.size { "{at + 1}" } else { "" }
-  FakeResponse {
-    body: json.object().raw_list("items", items[at..].first_items(1)).put("next", next).finish(),
-  }
-}
+// Ways for tests to read a report.
 
 pub const faulty_warning =
   "   Warning: a truck from a faulty period may have been on the bridge too."
