@@ -1,87 +1,16 @@
-// These tests run the real main against fakes of the two servers.
-import server/scenarios { Behavior, Peers, run_command, set_peer, set_peer_behavior }
-import ./end_to_end/fakes { Fault, Pass, Servers, expect_failure, report_for, with_servers }
+// These tests are of the options and the line, which are read before any server is called. The
+// tests of whole runs are in end_to_end/.
+import server/scenarios { Peers, run_command }
+import ./end_to_end/fakes {
+  Servers, expect_failure, run_without_urls, the_4th, usual_line, with_servers,
+}
 import ./samples { morning }
 
-fn truck(id: Int, after: Duration, take axles: List<(Int, Int)>) -> Pass {
-  Pass { id, time: morning + after, lane: none, axles }
-}
-
-// Trucks 2 and 3 share the bridge, and the scales are faulty for trucks 4 and 5.
-fn morning_traffic() -> Servers {
-  Servers {
-    passes: [
-      truck(0, 0m, [(0, 4_000), (4, 6_000)]),
-      truck(1, 1m, [(0, 6_000), (4, 30_000)]),
-      truck(2, 2m, [(0, 5_000), (4, 20_000)]),
-      truck(3, 2m + 100ms, [(0, 5_000), (4, 21_000)]),
-      truck(4, 10m, [(0, 99_000)]),
-      Pass { ..truck(5, 11m, []), speed: "0", weight: "-1" },
-      truck(6, 30m, [(0, 4_000), (4, 8_000)]),
-    ],
-    faults: [Fault { from: morning + 10m, to: morning + 20m }],
-    page_size: 3,
-    window: ("2026-03-01T23:00:00.000Z", "2026-03-03T01:00:00.000Z"),
-  }
-}
-
 with scenarios
-with Peers = morning_traffic()
-
-const span = "position_m,knm_per_kn\n0,0\n10,5\n20,0\n"
-const top_two = "--from 2026-03-02 --before 2026-03-03 --top 2"
-
-const expected = """
-  From 2026-03-02T00:00:00.000Z to 2026-03-03T00:00:00.000Z
-  Sound trucks recorded: 2026-03-02T08:00:00.000Z to 2026-03-02T08:30:00.000Z
-  Records: 7
-  From faulty periods, and not ranked: 2
-  Assessed by their axles: 3 trucks in 2 groups
-  Skipped by their bounds: 2 trucks in 2 groups, none above 588.4 kN·m
-  Longest truck allowed for: 50 m
-
-  1. 2,147.7 kN·m at 2026-03-02T08:02:00.700Z, in a crossing of 2 trucks
-     truck  km/h  axle      kg    at m   kN·m
-         2    72     1   5,000  14.000  147.1
-         2    72     2  20,000  10.000  980.7
-         3    72     1   5,000  12.000  196.1
-         3    72     2  21,000   8.000  823.8
-
-  2. 1,647.5 kN·m at 2026-03-02T08:01:00.700Z, in a crossing of 1 truck
-     truck  km/h  axle      kg    at m     kN·m
-         1    72     1   6,000  14.000    176.5
-         1    72     2  30,000  10.000  1,471.0
-
-  """
-
-test "the report is the same wherever the pages break, and only contenders are fetched" {
-  Peers.page_size = each(1..=7)
-  expect report_for(top_two, span) == expected and Peers.fetched.sorted() == [1, 2, 3]
-}
-
-test "a fault that's logged while the pages are read still sets its records aside" {
-  Peers.is_fault_logged_late = true
-  expect report_for(top_two, span) == expected
-}
-
-test "a group's trucks are fetched eight at a time, and each gets its own axles" {
-  // No two weigh the same, so a mix-up would stop the run. The first to be asked for answer last.
-  Peers.passes = List.filled_by(20, id => truck(id, 1s * id, [(0, 9_000 + id)]))
-  Peers.axle_delays_ms = List.filled_by(20, id => 5_000 - 100 * id)
-  expect report_for(top_two, span)
-    .contains("at 2026-03-02T08:00:19.500Z, in a crossing of 20 trucks")
-
-  times = Peers.fetch_times
-  expect times.size == 20 and times.count(asked => asked < times[0] + 4s) == 8
-}
+with Peers = Servers {}
 
 test "a time of day is kept, and so is its offset from UTC" {
   expect Time.read("2026-03-02T09:30:00.250+01:00") == Time { moment: morning + 30m + 250ms }
-}
-
-test "a station with no trucks gives an empty list" {
-  Peers.passes = []
-  expect report_for(top_two, span).ends_with("There are no crossings to list.\n")
 }
 
 test "the extra hours don't make up for dates that are in the wrong order" {
@@ -91,91 +20,71 @@ test "the extra hours don't make up for dates that are in the wrong order" {
     "--from 2026-05-05T01:00:00+01:00 --before 2026-05-05",
     "--from 2026-05-05T00:59:59Z --before 2026-05-04T23:00:00Z",
   )
-  expect_failure(fakes.run(dates), 2, "earlier")
+  expect_failure(run_without_urls(dates), 2, "earlier")
 }
 
 test "a mistake in the command or the table exits with 2" {
   (options, line, message) = each(
-    ("--from 2026-03-02 --before 2026-03-02", span, "earlier than --before"),
-    ("--from March --before 2026-03-02", span, "--from"),
-    ("--from 2026-03-02 --before 2026-03-03 --top 0", span, "--top"),
-    ("--from 2026-03-02 --before 2026-03-03 --max-length 0", span, "--max-length"),
-    (top_two, "position_m,knm_per_kn\n0,0\n10,x\n", "line 3"),
+    ("--from 2026-03-02 --before 2026-03-02", usual_line, "earlier than --before"),
+    ("--from March --before 2026-03-02", usual_line, "--from"),
+    ("--from 2026-03-02 --before 2026-03-03 --top 0", usual_line, "--top"),
+    ("--from 2026-03-02 --before 2026-03-03 --max-length 0", usual_line, "--max-length"),
+    (the_4th, "position_m,knm_per_kn\n0,0\n10,x\n", "line 3"),
   )
-  expect_failure(fakes.run(options, line), 2, message)
+  expect_failure(run_without_urls(options, line), 2, message)
 }
 
 test "a line that isn't there exits with 2" {
-  with_servers(span, () => expect_failure(run_command("gone.csv {top_two}"), 2, "no such file"))
-}
-
-// ## Servers that fail or send what can't be right
-
-test "nothing is listed if either server keeps failing" {
-  with_servers(span, () => {
-    (peer, message) =
-      each(("station", "can't get the trucks"), ("faults", "can't get the faulty periods"))
-    set_peer(peer, each(:status(500), :status(404), :down, :stall, :drop))
-    expect_failure(run_command("line.csv {top_two}"), 1, message)
-  })
-}
-
-test "nothing is listed if a contender's axles can't be had" {
-  with_servers(span, () => {
-    set_peer_behavior("station", Behavior {
-      path: "/trucks/1/axles",
-      response: each(:status(404), :stall),
-    })
-
-    expect_failure(run_command("line.csv {top_two}"), 1, "can't get the axles: truck 1")
-  })
-}
-
-test "a record that can't be right stops the run, if the scales weren't faulty" {
-  Peers.passes[0].speed = "0"
-  expect_failure(fakes.run(top_two, span), 1, "truck 0 has no usable speed")
-}
-
-// `next` is the one field that may be missing.
-test "nothing is listed if any field is missing from the replies" {
-  Peers.renamed =
-    each("items", "id", "time", "speed_kmh", "weight_kg", "axles", "spacing_m", "from", "to")
-  expect_failure(fakes.run(top_two, span), 1, "heaviest-crossings: ")
-}
-
-test "axles that break what the bounds assumed stop the run" {
-  Peers.passes[1].weight = "35000"
-  (options, message) = each(
-    ("", "truck 1 weighs 35000 kg, but its axles add up to 36000 kg"),
-    (" --max-length 3.999", "truck 2 is 4.000 m long, so raise --max-length"),
-  )
-  expect_failure(fakes.run("{top_two}{options}", span), 1, message)
-}
-
-test "a sound truck beside a faulty record is ranked by itself, with a warning" {
-  Peers.passes.insert(4, truck(7, 10m - 100ms, [(0, 50_000)]))
-  expect report_for(top_two, span).contains(
-    "1. 2,451.7 kN·m at 2026-03-02T08:10:00.400Z, in a crossing of 1 truck\n   Warning: a truck from a faulty period"
+  with_servers(
+    usual_line,
+    () => expect_failure(run_command("gone.csv {the_4th}"), 2, "no such file"),
   )
 }
 
-test "whatever goes wrong, the report is whole and right or the run fails" {
-  with_servers(span, () => {
-    result = simulate(() => run_command("line.csv {top_two}"))
-    match result.exit_code {
-      0 => expect result.stdout == expected
-      1 | 2 => expect result.stdout == ""
-
-      // Standard output itself failed, and what was printed can't be taken back.
-      3 => expect expected.starts_with(result.stdout)
-        and result.stderr.contains("the output is incomplete")
-      137 => expect expected.starts_with(result.stdout)  // The simulation killed it.
-      else => panic("exit code {result.exit_code}")
-    }
-  })
+test "the lanes and their columns are checked before the settings" {
+  (named, line, message) = each(
+    ("1:up,2:down,1:down", usual_line, "--lanes"),
+    ("1:off,2:off", usual_line, "--lanes"),
+    ("-1:up", usual_line, "--lanes"),
+    ("", usual_line, "--lanes"),
+    ("1:up,2:down", "position_m,knm_per_kn,lane_1\n0,0,0\n10,6,6\n30,0,0\n", "lane_2"),
+    ("1:up,2:off", "position_m,lane_1,lane_2\n0,0,0\n10,0,3\n", "every value is 0"),
+    (
+      "99:down,3:off,0:up",
+      "lane_99,position_m,lane_0,lane_5\n0,0,0,a\n-3,10,0,b\n0,30,0,c\n",
+      "STATION_URL",
+    ),
+  )
+  expect_failure(run_without_urls("{the_4th} --lanes {named}", line), 2, message)
 }
 
-test "a call that fails once is made again" {
-  Peers.failures_left = 1
-  expect report_for(top_two, span) == expected
+test "a long line and a long list are checked before the settings" {
+  rows = List.filled_by(1_001, x => "{x},{F64(min(x, 1_000 - x)) / 2.0}\n").join("")
+  repeated = rows.replace("699,150.5\n", "699,150.5\n699,150.5\n")
+  (options, body, message) = each(
+    (the_4th, rows[..], "STATION_URL"),
+    (the_4th, repeated[..], "influence line"),
+    ("{the_4th} --top 1000000", "0,0\n10,6\n30,0\n", "STATION_URL"),
+    ("{the_4th} --top 0", "0,0\n10,6\n30,0\n", "--top"),
+  )
+  expect_failure(run_without_urls(options, "position_m,knm_per_kn\n{body}"), 2, message)
+}
+
+test "where the scales are is checked against the line, before the settings" {
+  near = "position_m,knm_per_kn\n0,0\n10,6\n30,0\n"
+  far = "position_m,knm_per_kn\n5000,0\n5010,6\n5030,0\n"
+  (meters, line, message) = each(
+    ("-1000", near, "STATION_URL"),
+    ("1030.001", near, "--scales-at has to be from -1000.000 to 1030.000"),
+    ("6030", far, "STATION_URL"),
+    ("3999.999", far, "--scales-at has to be from 4000.000 to 6030.000"),
+    ("15e-1", near, "STATION_URL"),
+    ("1.5000", near, "STATION_URL"),
+  )
+  expect_failure(run_without_urls("{the_4th} --scales-at {meters}", line), 2, message)
+}
+
+test "anything but a number of meters with up to three places is refused" {
+  meters = each("", "1.0005", "-0.0001", "ten", "10m", "1,000", "nan", "inf", "-9e15", "1e99")
+  expect_failure(run_without_urls("{the_4th} --scales-at {meters}"), 2, "--scales-at")
 }

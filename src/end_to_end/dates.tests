@@ -1,10 +1,10 @@
 // These tests run the real main on traffic at the ends of the dates.
 import server/scenarios { Peers }
-import ./crossings { Crossing }
-import ./end_to_end/fakes { Fault, Pass, Servers, day, report_for, the_4th }
-import ./end_to_end/reports { faulty_warning, figure, headlines, outside_warning }
-import ./periods { Period }
-import ./samples { road_of, morning, vehicle }
+import ../crossings { Crossing }
+import ./fakes { Fault, Pass, Servers, day, report_for, the_4th }
+import ./reports { faulty_warning, figure, headlines, outside_warning }
+import ../periods { Period }
+import ../samples { road_of, morning, vehicle }
 
 with scenarios
 with Peers = Servers {}
