@@ -16,6 +16,12 @@ pub fn headlines(report: Str) -> List<Text> {
     .map(line => copy line)
 }
 
+// `notices` are its warnings and its note.
+pub fn expect_one_crossing(report: Str, effect: Str, notices: [Str]) {
+  lines = headlines(report)
+  expect lines[0].starts_with("1. {effect} kN·m") and lines[1..].join("\n") == notices.join("\n")
+}
+
 // Returns the number after `label`.
 pub fn figure(text: Str, label: Str) -> F64 {
   rest = text.cut_text(label).1 else panic("there's no {label}")
