@@ -58,6 +58,28 @@ test "the lanes and their columns are checked before the settings" {
   expect_failure(run_without_urls("{the_4th} --lanes {named}", line), 2, message)
 }
 
+test "an empty cell is refused, in other words with --lanes than without" {
+  (options, column, message) = each(
+    (the_4th, "knm_per_kn", "knm_per_kn: is empty, but must be a number, on line 3"),
+    ("{the_4th} --lanes 1:up", "lane_1", "lane_1: must be a number, on line 3"),
+  )
+  expect_failure(run_without_urls(options, "position_m,{column}\n0,0\n10,\n30,0\n"), 2, message)
+}
+
+test "a blank row is skipped, and the line is checked once it's rounded" {
+  (rows, message) = each(
+    ("0,0\n,\n10,6\n30,0\n", "STATION_URL"),
+    ("0,0\n0.0004,6\n30,0\n", "at least 1 mm"),
+    ("0,0\n10,0.0000004\n30,0\n", "every value is 0"),
+  )
+  expect_failure(run_without_urls(the_4th, "position_m,knm_per_kn\n{rows}"), 2, message)
+}
+
+test "if --lanes is given twice, the last one counts" {
+  line = "position_m,lane_7\n0,0\n10,6\n30,0\n"
+  expect_failure(run_without_urls("{the_4th} --lanes 1:up --lanes 07:down", line), 2, "STATION_URL")
+}
+
 test "a long line and a long list are checked before the settings" {
   rows = List.filled_by(1_001, x => "{x},{F64(min(x, 1_000 - x)) / 2.0}\n").join("")
   repeated = rows.replace("699,150.5\n", "699,150.5\n699,150.5\n")
@@ -82,6 +104,17 @@ test "where the scales are is checked against the line, before the settings" {
     ("1.5000", near, "STATION_URL"),
   )
   expect_failure(run_without_urls("{the_4th} --scales-at {meters}", line), 2, message)
+}
+
+test "the scales' range goes by the line's ends, whichever lanes are named" {
+  options = "{the_4th} --lanes 2:down --scales-at -1020.001"
+  line = "position_m,lane_2\n-20,0\n0,6\n10,0\n"
+  expect_failure(run_without_urls(options, line), 2, "from -1020.000 to 1010.000")
+}
+
+test "a mistake in the line is reported before one in where the scales are" {
+  line = "position_m,knm_per_kn\n0,0\n"
+  expect_failure(run_without_urls("{the_4th} --scales-at 5000", line), 2, "two rows")
 }
 
 test "anything but a number of meters with up to three places is refused" {
