@@ -1,7 +1,8 @@
 // Rolls vehicles across the bridge, and finds the worst moment of each crossing.
 part proofs/crossings
 
-import ./effects { Load }
+import ./effects
+import ./loads { Load }
 import ./roads { Road }
 import ./periods { Period }
 import ./trucks { Truck, Vehicle }
@@ -52,7 +53,7 @@ pub spec fn trucks_in(period: Period, vehicles: [Vehicle]) -> [Truck] {
 pub spec fn is_real(crossing: Crossing, road: Road, vehicles: [Vehicle]) -> Bool {
   crossing.period.has(crossing.moment)
     and crossing.effect == effects.total(road, vehicles, crossing.moment)
-    and effects.are_real(crossing.loads, road, vehicles, crossing.moment)
+    and loads.are_real(crossing.loads, road, vehicles, crossing.moment)
 }
 
 // No moment of it is worse: exactly so when an axle gets to a point of the line, and otherwise to
@@ -130,6 +131,6 @@ fn assess(road: Road, vehicles: [Vehicle], stays: [Period]) -> Crossing {
     moment,
     effect,
     severity: effect.abs(),
-    loads: effects.loads_at(road, vehicles, moment),
+    loads: loads.loads_at(road, vehicles, moment),
   }
 }

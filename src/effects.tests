@@ -1,3 +1,4 @@
+import ./loads { loads_at }
 import ./samples { morning, simple_span, two_way, vehicle }
 
 test "each axle adds its weight times the line's value under it" {

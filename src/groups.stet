@@ -1,8 +1,10 @@
 // Finds the trucks that may have shared the bridge, and bounds their effect, without their axles.
+part proofs/bounds
+
 import ./effects
-import ./roads { Road }
+import ./roads { Lane, Road }
 import ./periods { Period, Run }
-import ./trucks { Truck, Vehicle }
+import ./trucks { Axle, Truck, Vehicle }
 import ./units { Effect, Length }
 
 // `max_length` is the furthest that any truck's last axle may be from its first.
@@ -141,16 +143,6 @@ pub proof fn bound_is_safe(
   require is_bound(bound, bridge, group) and fit(vehicles, bridge, group)
   claim -bound <= effects.total(bridge.road, vehicles, moment) <= bound
 
-  effects.effect_is_limited(bridge.road, vehicles, moment)
+  effect_is_limited(bridge.road, vehicles, moment)
   vehicles_do_less(bridge, group, vehicles, moment)
-}
-
-proof fn vehicles_do_less(bridge: Bridge, group: [Truck], vehicles: [Vehicle], moment: Moment) {
-  require fit(vehicles, bridge, group)
-  claim vehicles.sum(vehicle => effects.limit_of(bridge.road, vehicle, moment))
-    <= limit_at(bridge, group, moment)
-
-  if group.size > 0 {
-    vehicles_do_less(bridge, group[..group.size - 1], vehicles[..group.size - 1], moment)
-  }
 }

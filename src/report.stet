@@ -1,9 +1,10 @@
 // Writes what a search found, for an engineer to read.
 import unicode
 import ./crossings { Crossing }
-import ./effects { Load }
 import ./groups { Bridge, Group }
 import ./lanes { Plan }
+import ./loads { Load }
+import ./overlaps
 import ./periods { Period, Timetable }
 import ./scales { Scales, approach_of }
 import ./screening { Screened }
@@ -139,7 +140,7 @@ fn warnings(survey: Survey, unassessed: Unassessed, crossing: Crossing) -> List<
 
   // Unless the lanes are told apart, trucks in one place may simply be side by side.
   claim result.has(overlap_warning)
-    == (survey.plan is not none and effects.share_a_point(crossing.loads, crossing.moment))
+    == (survey.plan is not none and overlaps.share_a_point(crossing.loads, crossing.moment))
 
   times = times_to_join(survey, crossing)
 
@@ -149,7 +150,7 @@ fn warnings(survey: Survey, unassessed: Unassessed, crossing: Crossing) -> List<
   is_all_read = survey.window.has(times.first) and survey.window.has(times.last)
   if not is_all_read or unassessed.unusable.overlaps(times) { found.push(outside_warning) }
 
-  if survey.plan is not none and effects.has_overlap(crossing.loads, crossing.moment) {
+  if survey.plan is not none and overlaps.has_overlap(crossing.loads, crossing.moment) {
     found.push(overlap_warning)
   }
 

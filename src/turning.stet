@@ -2,6 +2,7 @@
 // turning moments, so only those are tried, and only in periods that could have the worst.
 part proofs/between_turns
 
+import ./ceilings
 import ./deck { Deck }
 import ./effects
 import ./roads { Lane, Mark, Road }
@@ -161,7 +162,7 @@ fn Worst.search(edit self, road: Road, vehicles: [Vehicle], period: Period) {
   if rows_reached(road, vehicles, period) <= few_rows { return @try_turns(road, vehicles, period) }
 
   (early, late) = period.halves()
-  var halves = [early, late].map(half => (half, effects.ceiling(road, vehicles, half)))
+  var halves = [early, late].map(half => (half, ceilings.ceiling(road, vehicles, half)))
   if halves[1].1 > halves[0].1 { halves.reverse() }
 
   for at, (half, ceiling) in halves {
