@@ -5,9 +5,11 @@ import ./effects
 import ./loads { Load }
 import ./roads { Road }
 import ./periods { Period }
+import ./proofs/off_bridge
 import ./trucks { Truck, Vehicle }
 import ./turning
 import ./units { Effect }
+import ./worst_moment
 
 // All that happens from when a truck comes onto an empty bridge until it's empty again. `moment` is
 // when the beam is bent most, and `effect` and `loads` are for that moment.
@@ -122,7 +124,7 @@ fn assess(road: Road, vehicles: [Vehicle], stays: [Period]) -> Crossing {
   claim result.period == periods.span(stays)
   claim is_true(result, road, vehicles)
 
-  moment = turning.worst_moment(road, vehicles, stays)
+  moment = worst_moment.find(road, vehicles, stays)
   effect = effects.effect_at(road, vehicles, moment)
   proof no_moment_is_empty(stays)
   Crossing {

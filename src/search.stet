@@ -6,6 +6,7 @@ import ./effects
 import ./groups { Bridge, Group }
 import ./roads { Road }
 import ./periods { Period, Run }
+import ./proofs/off_bridge
 import ./ranking { Ranking, Room, Shortlist }
 import ./trucks { Axle, Truck, Vehicle }
 import ./turning

@@ -4,7 +4,7 @@
 part of turning
 
 // If an axle is on the bridge, then it has a turning moment on each side of this one.
-proof fn turns_are_enough(limit: Int, road: Road, vehicles: [Vehicle], moment: Moment) {
+pub proof fn turns_are_enough(limit: Int, road: Road, vehicles: [Vehicle], moment: Moment) {
   require limit >= 0 and tops_every_turn(limit, road, vehicles)
   claim is_within(limit, road, vehicles, moment)
 

@@ -39,14 +39,14 @@ pub proof fn others_change_nothing(
   prove vehicles[..from].count(vehicle => crossing.period.has(vehicle.truck.arrival)) == 0
   prove vehicles[to..].count(vehicle => crossing.period.has(vehicle.truck.arrival)) == 0
   prove is_real(crossing, road, vehicles) by {
-    turning.only_those_on_count(road, vehicles, from, to, crossing.moment)
+    off_bridge.only_those_on_count(road, vehicles, from, to, crossing.moment)
   }
 
   prove every moment: Moment {
     if crossing.period.has(moment) { turning.is_topped(crossing.severity, road, vehicles, moment) }
   } by {
     if crossing.period.has(moment) {
-      turning.only_those_on_count(road, vehicles, from, to, moment)
+      off_bridge.only_those_on_count(road, vehicles, from, to, moment)
     }
   }
 }

@@ -288,7 +288,7 @@ proof fn skipped_group_is_mild(
 
   run = group.run
   group_is_not_left(run, member, moment, bridge, traffic, fleet)
-  turning.only_those_on_count(bridge.road, fleet, run.from, run.to, moment)
+  off_bridge.only_those_on_count(bridge.road, fleet, run.from, run.to, moment)
   groups.bound_is_safe(
     bridge,
     traffic[run.from..run.to],
