@@ -84,10 +84,7 @@ pub spec fn are_all(found: [Crossing], road: Road, vehicles: [Vehicle]) -> Bool 
 // Returns the crossings that these vehicles make. There may be several, since trucks that seemed
 // close enough to share the bridge may turn out too short to.
 pub fn find(road: Road, vehicles: [Vehicle]) -> List<Crossing> {
-  proved require every i in 1..vehicles.size {
-    vehicles[i - 1].truck.arrival <= vehicles[i].truck.arrival
-  }
-
+  proved require trucks.vehicles_in_order(vehicles)
   claim are_all(result, road, vehicles)
   claim every j in 0..result.size {
     every i in 0..j { result[i].period.last < result[j].period.first }

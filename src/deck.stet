@@ -19,10 +19,7 @@ pub spec fn Deck.follows(self, road: Road, vehicles: [Vehicle]) -> Bool {
 
 pub fn Deck.advance(edit self, road: Road, vehicles: [Vehicle], to: Moment) {
   proved require @follows(road, vehicles) and @moment <= to
-  proved require every j in 0..vehicles.size {
-    every i in 0..j { vehicles[i].truck.arrival <= vehicles[j].truck.arrival }
-  }
-
+  proved require trucks.vehicles_in_order(vehicles)
   claim @follows(road, vehicles) and @moment == to
   claim every vehicle in @on { effects.stay(road, vehicle).has(to) }
   claim effects.total(road, @on, to) == effects.total(road, vehicles, to)

@@ -12,10 +12,8 @@ pub fn stay(road: Road, vehicle: Vehicle) -> Period {
 // `stays` has each vehicle's stay, in order of arrival.
 pub spec fn are_stays(stays: [Period], road: Road, vehicles: [Vehicle]) -> Bool {
   stays.size == vehicles.size
-    and (every i, vehicle in vehicles { stays[i] == stay(road, vehicle) })
-    and every j in 0..stays.size {
-      every i in 0..j { stays[i].first <= stays[j].first }
-    }
+    and trucks.vehicles_in_order(vehicles)
+    and every i, vehicle in vehicles { stays[i] == stay(road, vehicle) }
 }
 
 pub spec fn effect_of(road: Road, vehicle: Vehicle, moment: Moment) -> Int {

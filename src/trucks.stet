@@ -17,6 +17,7 @@ pub data Truck {
   lane: LaneNumber = only_lane,
 }
 
+// The trucks are in order of arrival.
 pub spec fn in_order(traffic: [Truck]) -> Bool {
   every i in 1..traffic.size { traffic[i - 1].arrival <= traffic[i].arrival }
 }
@@ -86,6 +87,10 @@ pub type Vehicle {
   claim @axles.sum(axle => axle.weight) == @truck.weight
   claim every axle in @axles { axle.offset <= @length }
   claim any axle in @axles { axle.offset == @length }
+
+pub spec fn vehicles_in_order(vehicles: [Vehicle]) -> Bool {
+  in_order(vehicles.map(vehicle => vehicle.truck))
+}
 
 // The ways that a truck's axles can contradict what its group's bound assumed.
 pub type Misfit = wrong_total(Truck, total: Int) | too_long(Truck, length: Length)

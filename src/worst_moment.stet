@@ -5,7 +5,7 @@ import ./deck { Deck }
 import ./effects
 import ./periods { Period }
 import ./roads { Lane, Road }
-import ./trucks { Axle, Truck, Vehicle }
+import ./trucks { Axle, Truck, Vehicle, vehicles_in_order }
 import ./turning { is_jump, is_turning, is_within, reaches, size_at, tops_every_turn, turns }
 import ./units { Distance, Effect }
 
@@ -73,19 +73,13 @@ spec fn Worst.improves(
       and @severity == size_at(road, vehicles, @moment))
 }
 
-spec fn in_order(vehicles: [Vehicle]) -> Bool {
-  every j in 0..vehicles.size {
-    every i in 0..j { vehicles[i].truck.arrival <= vehicles[j].truck.arrival }
-  }
-}
-
 // With no more rows than this to try, it isn't worth halving a period. It only affects the speed.
 const few_rows = 64
 
 // Halves the period until it has few turning moments, and skips any half that can't have a worse
 // one. The more promising half goes first, so that the other is more likely to be skipped.
 fn Worst.search(edit self, road: Road, vehicles: [Vehicle], period: Period) {
-  proved require in_order(vehicles)
+  proved require vehicles_in_order(vehicles)
   claim @improves(old self, road, vehicles, period)
   claim tops_turns_in(period, @severity, road, vehicles)
 
@@ -115,8 +109,8 @@ fn rows_reached(road: Road, vehicles: [Vehicle], period: Period) -> Int {
 
 // Returns the vehicles that matter in the period. One has turning moments just outside its stay.
 fn near(period: Period, road: Road, vehicles: [Vehicle]) -> List<Vehicle> {
-  proved require in_order(vehicles)
-  claim in_order(result)
+  proved require vehicles_in_order(vehicles)
+  claim vehicles_in_order(result)
   claim every moment: Moment {
     if period.has(moment) {
       effects.total(road, result, moment) == effects.total(road, vehicles, moment)
@@ -140,7 +134,7 @@ fn near(period: Period, road: Road, vehicles: [Vehicle]) -> List<Vehicle> {
 }
 
 fn Worst.try_turns(edit self, road: Road, vehicles: [Vehicle], period: Period) {
-  proved require in_order(vehicles)
+  proved require vehicles_in_order(vehicles)
   claim @improves(old self, road, vehicles, period)
   claim tops_turns_in(period, @severity, road, vehicles)
 
