@@ -22,8 +22,8 @@ pub data Survey {
   window: Period,
   faults: List<Period>,
   screened: Screened,
-  plan: Plan? = none,
-  scales: Scales? = none,
+  plan: Plan?,
+  scales: Scales?,
 }
 
 // The recorded times of trucks that couldn't be assessed. Each listed crossing looks them up.

@@ -10,7 +10,9 @@ fn survey() -> Survey {
     dates: Period { first: morning - 1h, last: morning + 1h - 1us },
     window: Period { first: morning - 2h, last: morning + 2h - 1us },
     faults: [],
-    screened: Screened { sound: [], faulty_count: 1_200, unusable: [] },
+    screened: Screened { sound: [], faulty_count: 1_200, off_count: 0, unusable: [] },
+    plan: none,
+    scales: none,
   }
 }
 

@@ -9,23 +9,12 @@ import ./units { LaneNumber, Speed, Weight }
 // none unless they're numbers, and are only checked once the record is known to be sound. `lane` is
 // only read if there's a plan of the lanes, and is none unless it's a number that a plan could
 // name.
-pub data Record {
-  id: Int,
-  time: Moment,
-  speed_kmh: F64?,
-  weight_kg: F64?,
-  lane: LaneNumber? = none,
-}
+pub data Record { id: Int, time: Moment, speed_kmh: F64?, weight_kg: F64?, lane: LaneNumber? }
 
 // `sound` is in order of arrival. It has trucks from outside the dates too, but the counts are only
 // of those inside them. `unusable` has the times of the records outside them that had no usable
 // lane, speed or weight.
-pub data Screened {
-  sound: List<Truck>,
-  faulty_count: Int,
-  off_count: Int = 0,
-  unusable: List<Moment>,
-}
+pub data Screened { sound: List<Truck>, faulty_count: Int, off_count: Int, unusable: List<Moment> }
 
 // A record inside the dates, and in no faulty period, that can't be right. Each case has the
 // truck's id.
@@ -73,8 +62,8 @@ pub fn screen(
   take records: List<Record>,
   faults: [Period],
   dates: Period,
-  plan: Plan? = none,
-  scales: Scales? = none,
+  plan: Plan?,
+  scales: Scales?,
 ) -> Screened {
   claim if succeeds { trucks.in_order(result.sound) }
 

@@ -26,7 +26,7 @@ data SentWithLane is Json {
 
 // Returns each record in the window once. Nothing is grouped until all of them are here, so it
 // doesn't matter where the pages break, or whether they overlap or are out of order.
-pub fn records(api: web.Client, window: Period, with_lanes: Bool = false) -> List<Record> {
+pub fn records(api: web.Client, window: Period, with_lanes: Bool) -> List<Record> {
   claim if succeeds {
     service.each_item(window: window) returned _ and web.Client.get_json never failed
   }

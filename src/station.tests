@@ -21,6 +21,7 @@ fn ids_from(pages: [List<(Int, Int)>]) -> List<Int> {
       time: day.first + 1h * hour,
       speed_kmh: 80.0,
       weight_kg: none,
+      lane: none,
     })
 
     next = if index + 1 < pages.size { "\"{index}\"" } else { "null" }
@@ -29,7 +30,9 @@ fn ids_from(pages: [List<(Int, Int)>]) -> List<Int> {
     )
   }
 
-  with Http = edit http { records(api(), day).map(record => record.id) }
+  with Http = edit http {
+    records(api(), day, with_lanes: false).map(record => record.id)
+  }
 }
 
 test "a record that's on two pages is read once" {
@@ -38,7 +41,7 @@ test "a record that's on two pages is read once" {
 }
 
 test "two records of one truck are refused if they differ in speed or weight" {
-  one = Record { id: 1, time: day.first, speed_kmh: 80.0, weight_kg: 9_000.0 }
+  one = Record { id: 1, time: day.first, speed_kmh: 80.0, weight_kg: 9_000.0, lane: none }
   other = each(
     Record { ..one, speed_kmh: 80.1 },
     Record { ..one, weight_kg: 9_001.0 },
@@ -48,7 +51,9 @@ test "two records of one truck are refused if they differ in speed or weight" {
     replies: [web.reply(200, "\{\"items\": [{json_of(one)}, {json_of(other)}]\}")],
   }
 
-  with Http = edit http { expect records(api(), day) fails error.Error { .. } }
+  with Http = edit http {
+    expect records(api(), day, with_lanes: false) fails error.Error { .. }
+  }
 }
 
 // Sends truck 1 once for each of these lanes, where "" leaves the field out, and returns its lane.
@@ -190,7 +195,15 @@ test "a thousand pages are all read" {
 test "spacings add up to each axle's offset" {
   body = `{"axles": [{"spacing_m": 0, "weight_kg": 6000}, {"spacing_m": 3.6, "weight_kg": 9000}, {"spacing_m": 1.31, "weight_kg": 8000}]}`
   var http = web.FakeHttp { replies: [web.reply(200, body)] }
-  truck = Truck { id: 7, time: day.first, arrival: day.first, speed: 80_000, weight: 23_000 }
+  truck = Truck {
+    id: 7,
+    time: day.first,
+    arrival: day.first,
+    speed: 80_000,
+    weight: 23_000,
+    lane: 1,
+  }
+
   found = with Http = edit http { axles(api(), [truck]) }
   expect found[0].map(axle => (Int(axle.offset), Int(axle.weight)))
     == [(0, 6_000), (3_600, 9_000), (4_910, 8_000)]
@@ -203,7 +216,15 @@ test "every axle of a very long truck is read" {
   })
 
   var http = web.FakeHttp { replies: [web.reply(200, json.encode(AxleReply { axles: reported }))] }
-  truck = Truck { id: 7, time: day.first, arrival: day.first, speed: 10_000, weight: 360_780 }
+  truck = Truck {
+    id: 7,
+    time: day.first,
+    arrival: day.first,
+    speed: 10_000,
+    weight: 360_780,
+    lane: 1,
+  }
+
   found = with Http = edit http { axles(api(), [truck]) }
   expect found == [List.filled_by(40, i => Axle { offset: i * 1_200, weight: 9_000 + i })]
 }

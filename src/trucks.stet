@@ -14,7 +14,7 @@ pub data Truck {
   arrival: Moment,  // when its front axle comes onto the bridge
   speed: Speed,
   weight: Weight,
-  lane: LaneNumber = only_lane,
+  lane: LaneNumber,
 }
 
 // The trucks are in order of arrival.

@@ -1,5 +1,13 @@
 const noon = Moment.from_seconds(43_200)
-const truck = Truck { id: 1, time: noon - 5s, arrival: noon, speed: 72_000, weight: 30_000 }
+
+const truck = Truck {
+  id: 1,
+  time: noon - 5s,
+  arrival: noon,
+  speed: 72_000,
+  weight: 30_000,
+  lane: 1,
+}
 
 test "at 72 km/h, a truck covers 20 m in a second" {
   expect truck.traveled(noon + 1s) == 20_000 and truck.traveled(noon - 1us) == -1
