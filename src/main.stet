@@ -23,6 +23,7 @@ import ./search
 import ./service
 import ./station
 import ./trucks
+import ./units { Thousandths }
 
 // Lists the recorded crossings that bent a beam most. Set STATION_URL to the weighing station's
 // server, and FAULTS_URL to the server that knows when its scales were faulty.
@@ -48,7 +49,6 @@ Options is cli.Cli {
   scales_at as "--scales-at METERS"
 }
 
-type Thousandths = Decimal(3)
 type Meters = Thousandths where 0 < it <= 200_000
 
 data Time { moment: Moment }

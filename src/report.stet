@@ -10,10 +10,9 @@ import ./scales { Scales, approach_of }
 import ./screening { Screened }
 import ./search { Outcome }
 import ./trucks
-import ./units { Effect, LaneNumber }
+import ./units { Effect, LaneNumber, Thousandths }
 
 type Tenths = Decimal(1)
-type Thousandths = Decimal(3)
 
 // What was searched. `dates` are what the engineer asked for, and `window` is all that was read.
 pub data Survey {

@@ -31,6 +31,9 @@ pub type LaneNumber = Int where 0 <= it <= 99
 // A Weight times an Ordinate, or a sum of those.
 pub type Effect = i128
 
+// Meters or km/h, as a user reads and writes them. Its `units` are millimeters or meters an hour.
+pub type Thousandths = Decimal(3)
+
 // Returns the nearest whole number to `value * scale`, or none if that's no Int.
 pub fn scaled(value: F64, scale: F64) -> Int? { (value * scale).round().to_int() }
 

@@ -3,6 +3,7 @@ import time
 import server/scenarios { Peers }
 import ./fakes { Fault, Pass, Servers, day, report_for, the_4th, truck, with_lanes }
 import ./reports { faulty_warning, figure, headlines, overlap_warning }
+import ../units { Thousandths }
 
 with scenarios
 with Peers = Servers {}
@@ -109,7 +110,6 @@ type Millimeters = Int where -1_000_000 <= it <= 1_030_000
 type Kmh = Int where 5 <= it <= 130
 type Delay = Int where 0 <= it <= 5_000_000
 type Few = Int where 1 <= it <= 4
-type Meters = Decimal(3)
 
 // It gets to the middle of the bridge about `micros` after noon, so many meet there.
 data Meeting { micros: Delay, kmh: Kmh, load: Few, is_down: Bool }
@@ -125,7 +125,7 @@ test "each listed axle is where its truck's time, speed and direction put it, fr
   scales: Millimeters,
 ) {
   Peers.passes = List.filled_by(meetings.size, id => meetings[id].pass(id, scales))
-  report = report_for("{with_lanes} --scales-at {Meters.units(scales)}")
+  report = report_for("{with_lanes} --scales-at {Thousandths.units(scales)}")
   entries = report.split_text("\n\n").list()[1..]
   expect entries.sum(entry => figure(entry, "in a crossing of")) == 6.0
 
@@ -135,7 +135,7 @@ test "each listed axle is where its truck's time, speed and direction put it, fr
     expect lines.size > 2
     for row in lines[2..] {
       pass = Peers.passes[row[0].to_int() else panic("it has no id")]
-      position = (Meters.read(row[5]) else panic("it has no position")).units
+      position = (Thousandths.read(row[5]) else panic("it has no position")).units
       behind = if row[3] == "1" { 0 } else { 4_000 }
       listed = behind + if pass.lane == 2 { scales - position } else { position - scales }
 
