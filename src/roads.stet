@@ -4,7 +4,7 @@ part proofs/climbs
 import error
 import ./influence { Line, Point }
 import ./trucks { Truck }
-import ./units { LaneNumber, Length, Ordinate }
+import ./units { LaneNumber, Length, Ordinate, Position }
 
 // A truck goes `up` from the line's first position to its last, and `down` from the last to the
 // first.
@@ -166,9 +166,10 @@ pub fn Lane.limits(self, from: Int, to: Int) -> (Ordinate, Ordinate) {
 pub const lane_count = 100
 
 // Each lane is at its own number. One that doesn't cross the bridge doesn't bend the beam, so its
-// line is 0 all along.
-pub type Road { lanes: List<Lane>, pub readonly length: Length }
-  claim @lanes.size == lane_count and every lane in @lanes { lane.length() == @length }
+// line is 0 all along. Every line has the same ends, and the first is at `start`.
+pub type Road { lanes: List<Lane>, pub readonly start: Position, pub readonly length: Length }
+  claim @lanes.size == lane_count
+    and every lane in @lanes { lane.line.start() == @start and lane.length() == @length }
 
 // Takes the lanes that cross the bridge, whose lines have the same ends.
 pub fn Road.new(crossing: Map<LaneNumber, Lane>) -> Road {
@@ -185,7 +186,7 @@ pub fn Road.new(crossing: Map<LaneNumber, Lane>) -> Road {
   level = Line([Point { position: start, ordinate: 0 }, Point { position: end, ordinate: 0 }])
   elsewhere = Lane(level, :up)
   lanes = List.filled_by(lane_count, number => crossing.get(number) else elsewhere)
-  Road { lanes, length: end - start }
+  Road { lanes, start, length: end - start }
 }
 
 // Returns a road on which every truck goes up the same line.
@@ -195,6 +196,7 @@ pub fn one_lane(line: Line) -> Road {
   Road(Map.of_pairs([(trucks.only_lane, Lane(line, :up))]))
 }
 
+pub fn Road.end(self) -> Int { @start + @length }
 pub fn Road.lane(self, number: LaneNumber) -> read Lane { @lanes[number] }
 
 // Returns how much the truck would bend the beam, either way, with all its weight at the peak of

@@ -26,16 +26,13 @@ pub spec fn Scales.are_on(self, road: Road) -> Bool {
 pub fn Scales.new(road: Road, position: Int) -> Scales {
   claim if succeeds { result.position == position and result.are_on(road) }
 
-  // Every lane's line has the same ends.
-  line = road.lane(trucks.only_lane).line
-  (lowest, highest) = (line.start() - furthest, line.end() + furthest)
+  (lowest, highest) = (road.start - furthest, road.end() + furthest)
   if not (lowest <= position <= highest) { fail TooFar { lowest, highest } }
 
   approaches = List.filled_by(roads.lane_count, number => {
-    lane = road.lane(number)
-    Approach(match lane.direction {
-      :up => lane.line.start() - position
-      :down => position - lane.line.end()
+    Approach(match road.lane(number).direction {
+      :up => road.start - position
+      :down => position - road.end()
     })
   })
 
