@@ -1,9 +1,10 @@
+import ./lanes { only_lane }
 import ./samples { road_of, morning, simple_span, two_way }
 
 // At 20 m/s, a truck may be on this bridge for 2 s.
 fn bridge() -> Bridge { Bridge { road: simple_span(), max_length: 20_000 } }
 
-fn truck(id: Int, ms: Int, weight: Int, lane: Int = trucks.only_lane) -> Truck {
+fn truck(id: Int, ms: Int, weight: Int, lane: Int = only_lane) -> Truck {
   time = morning + 1ms * ms
   Truck { id, time, arrival: time, speed: 72_000, weight, lane }
 }

@@ -93,8 +93,15 @@ fn between(left: Point, right: Point, position: Int) -> Ordinate {
   left.ordinate + rise * (position - left.position) / (right.position - left.position)
 }
 
+// ## Reading the table
+// There are two readers, because csv.decode needs its columns' names when the program is built, and
+// those of the lanes only come with --lanes. `parse_lanes` could read either table, but it words
+// its refusals differently, and both wordings have to stay. They share the rules for
+// a row, in `point_of`, and for a line, in `Line.new`.
+
 data Row is csv.Csv { position_m: F64, knm_per_kn: F64 }
 
+// Returns the line of a run without --lanes.
 pub fn parse(text: Str) -> Line {
   rows = csv.decode<Row>(text, ',', csv.RecordOptions { trim_cells: true })
   Line(rows.map(row => point_of(row.position_m, row.knm_per_kn)))

@@ -1,4 +1,5 @@
-// What the engineer says of the station's lanes, as in `1:up,2:down,3:off`.
+// Which of the station's lanes cross the bridge, and which way. Every run has such a plan, with
+// --lanes or without.
 import ./influence { Line }
 import ./roads { Direction, Lane, Road }
 import ./units { LaneNumber }
@@ -10,8 +11,24 @@ pub table Course | direction: Direction? {
   off            | none
 }
 
+// Unless the engineer names the lanes, every truck is taken to be in this one.
+pub const only_lane: LaneNumber = 0
+
 // The lanes are in rising order, and at least one isn't off.
-pub type Plan { pub readonly courses: Map<LaneNumber, Course> }
+pub type Plan { pub readonly courses: Map<LaneNumber, Course>, pub readonly is_named: Bool }
+  claim @is_named or every number: LaneNumber {
+    if number == only_lane { @courses.get(number) is some(:up) } else { not @courses.has(number) }
+  }
+
+// Returns the plan of a run without --lanes, in which every truck goes up the same line.
+pub fn one_lane() -> Plan {
+  claim not result.is_named
+
+  Plan { courses: Map.of_pairs([(only_lane, Course.up)]), is_named: false }
+}
+
+// What the engineer gives to --lanes, as in `1:up,2:down,3:off`.
+pub type NamedPlan = Plan where it.is_named
 
 pub Plan is Shown, FromText {
   misfit = "must be like 1:up,2:down,3:off, with each lane from 0 to 99 named once, and not all off"
@@ -31,7 +48,7 @@ pub Plan is Shown, FromText {
     named.sort_by(((number, _)) => number)
     courses = Map.of_pairs(named)
     if courses.size < named.size or courses.all((_, course) => course is :off) { return none }
-    Plan { courses }
+    Plan { courses, is_named: true }
   }
 }
 
@@ -44,6 +61,20 @@ pub fn Plan.on_bridge(self) -> List<LaneNumber> {
   }
 
   @courses.filter_map((number, course) => if course is :off { none } else { number })
+}
+
+// Returns the line of each lane on the bridge, from the engineer's table.
+pub fn Plan.read_lines(self, table_text: Str) -> Map<LaneNumber, Line> {
+  claim if succeeds {
+    if @is_named {
+      last influence.parse_lanes returned lines and identical(result, lines)
+    } else {
+      last influence.parse returned line and result.get(only_lane) == line
+    }
+  }
+
+  if @is_named { return influence.parse_lanes(table_text, @on_bridge()) }
+  Map.of_pairs([(only_lane, influence.parse(table_text))])
 }
 
 // Each lane on the bridge has its own line, and the direction that was named for it.

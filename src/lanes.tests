@@ -24,3 +24,10 @@ test "each lane on the bridge gets its own line and direction" {
   road = plan.road(Map.of_pairs([(LaneNumber(0), low), (LaneNumber(99), high)]))
   expect road.lane(0) == Lane(low, :up) and road.lane(99) == Lane(high, :down)
 }
+
+test "without --lanes, the only lane goes up the line in knm_per_kn" {
+  plan = one_lane()
+  road = plan.road(plan.read_lines("position_m,lane_0,knm_per_kn\n0,5,0\n0.01,5,0.000009\n"))
+  expect plan.on_bridge() == [only_lane]
+  expect road.lane(only_lane) == Lane(line_of([(0, 0), (10, 9)]), :up)
+}

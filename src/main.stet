@@ -11,8 +11,7 @@ import time
 import web
 import ./fault_log
 import ./groups { Bridge }
-import ./influence
-import ./lanes { Plan }
+import ./lanes { NamedPlan, Plan }
 import ./periods { Period }
 import ./ranking { Room }
 import ./report
@@ -33,7 +32,7 @@ data Options {
   before: Time,             // and from before this one
   top: Room = 10,           // how many crossings to list
   max_length: Meters = 50,  // the furthest that any truck's last axle is from its first
-  lanes: Plan?,             // as in 1:up,2:down,3:off, for which LINE has lane_1 and lane_2
+  lanes: NamedPlan?,        // as in 1:up,2:down,3:off, for which LINE has lane_1 and lane_2
 
   // where a truck's front axle is at its recorded time, measured as position_m is
   // (up to 1,000 m beyond either end of LINE) (where the truck comes on, by default)
@@ -68,6 +67,13 @@ spec fn are_asked_for(dates: Period, options: Options) -> Bool {
   dates.first == options.from.moment and dates.last + 1us == options.before.moment
 }
 
+spec fn is_asked_for(plan: Plan, options: Options) -> Bool {
+  match options.lanes {
+    some(named) => identical(plan, named)
+    none => not plan.is_named
+  }
+}
+
 // The ways that a run can fail. Each one holds the message for the user.
 type Failure = bad_setup(Text) | bad_source(Text)
 
@@ -77,22 +83,14 @@ fn connect() -> (web.Client, web.Client) {
   (service.client(station_url), service.client(faults_url))
 }
 
-fn read_road(file: cli.File, plan: Plan?) -> Road {
+fn read_road(file: cli.File, plan: Plan) -> Road {
   claim if succeeds {
-    match plan {
-      some(named) => last influence.parse_lanes returned lines and named.is_followed(result, lines)
-      none => last influence.parse returned line
-        and result.lane(trucks.only_lane) == roads.Lane(line, :up)
-    }
+    last Plan.read_lines(reader, _) returned lines
+      and identical(reader, plan)
+      and plan.is_followed(result, lines)
   }
 
-  {
-    text = io.read_text(file.path())
-    match plan {
-      some(named) => named.road(influence.parse_lanes(text, named.on_bridge()))
-      none => roads.one_lane(influence.parse(text))
-    }
-  } catch e {
+  plan.road(plan.read_lines(io.read_text(file.path()))) catch e {
     fail Failure.bad_setup("can't read the influence line: {e}")
   }
 }
@@ -125,7 +123,7 @@ fn run(options: Options) -> Text {
 
   // Their lanes are read just if the engineer named any, and those names give the road too.
   claim before station.records(_, _, with_lanes) { with_lanes == (options.lanes is not none) }
-  claim before read_road(_, plan) { identical(plan, options.lanes) }
+  claim before read_road(_, plan) { is_asked_for(plan, options) }
 
   // The faults are asked for once all the trucks are in, and for the same window, so they include
   // one that was logged while the pages were read.
@@ -136,7 +134,7 @@ fn run(options: Options) -> Text {
   claim before screening.screen(given, against, inside, plan, _) {
     (last station.records returned all_read and identical(all_read, given))
       and (last fault_log.faults returned logged and logged == against)
-      and identical(plan, options.lanes)
+      and is_asked_for(plan, options)
       and are_asked_for(inside, options)
   }
 
@@ -151,7 +149,8 @@ fn run(options: Options) -> Text {
 
   // So no truck is searched, or fetched, unless its lane crosses the bridge.
   claim before search.run(_, traffic, _, _, _) {
-    every truck in traffic { screening.is_on_bridge(options.lanes, truck.lane) }
+    last read_road(_, plan) returned _
+      and every truck in traffic { screening.is_on_bridge(plan, truck.lane) }
   }
 
   // Each one rolls from where the engineer says the scales are, or else is timed as it comes on.
@@ -174,7 +173,7 @@ fn run(options: Options) -> Text {
         and asked == searched.window)
       and (last screening.screen returned kept and kept == searched.screened)
       and are_asked_for(searched.dates, options)
-      and identical(searched.plan, options.lanes)
+      and is_asked_for(searched.plan, options)
       and searched.scales?.position == options.scales_at?.units
       and (searched.scales is not some(placed) or placed.are_on(searched.bridge.road))
   }
@@ -188,17 +187,14 @@ fn run(options: Options) -> Text {
   claim if succeeds { last report.write returned text and text == result }
   claim never uses Stdout
 
-  bridge = Bridge {
-    road: read_road(options.line, options.lanes),
-    max_length: options.max_length.units,
-  }
-
+  plan = options.lanes else lanes.one_lane()
+  bridge = Bridge { road: read_road(options.line, plan), max_length: options.max_length.units }
   scales = place_scales(bridge.road, options.scales_at)
   dates = Period { first: options.from.moment, last: options.before.moment - 1us }
   window = window_around(dates)
   (station_api, faults_api) = connect() catch e { fail Failure.bad_setup("{e}") }
 
-  records = station.records(station_api, window, with_lanes: options.lanes is not none) catch e {
+  records = station.records(station_api, window, with_lanes: plan.is_named) catch e {
     fail Failure.bad_source("can't get the trucks: {e.operator_message()}")
   }
 
@@ -206,7 +202,7 @@ fn run(options: Options) -> Text {
     fail Failure.bad_source("can't get the faulty periods: {e.operator_message()}")
   }
 
-  screened = screening.screen(records, faults, dates, options.lanes, scales) catch e {
+  screened = screening.screen(records, faults, dates, plan, scales) catch e {
     fail Failure.bad_source(describe_record(e))
   }
 
@@ -231,7 +227,7 @@ fn run(options: Options) -> Text {
     })
   }
 
-  survey = report.Survey { bridge, dates, window, faults, screened, plan: options.lanes, scales }
+  survey = report.Survey { bridge, dates, window, faults, screened, plan, scales }
   report.write(survey, outcome)
 }
 

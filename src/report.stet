@@ -21,7 +21,7 @@ pub data Survey {
   window: Period,
   faults: List<Period>,
   screened: Screened,
-  plan: Plan?,
+  plan: Plan,
   scales: Scales?,
 }
 
@@ -58,7 +58,7 @@ pub fn write(survey: Survey, outcome: Outcome) -> Text {
       )
     }
 
-    for line in load_table(crossing.loads, with_lanes: survey.plan is not none).lines() {
+    for line in load_table(crossing.loads, with_lanes: survey.plan.is_named).lines() {
       text.add("   {line}\n")
     }
   }
@@ -82,7 +82,7 @@ fn summary(survey: Survey, outcome: Outcome) -> Text {
   text.add("Sound trucks recorded: {recorded else "none"}\n")
   text.add("Records: {record_count.with_commas()}\n")
   text.add("From faulty periods, and not ranked: {faulty_count.with_commas()}\n")
-  if survey.plan is not none {
+  if survey.plan.is_named {
     text.add("In lanes off the bridge: {off_count.with_commas()}\n")
   }
 
@@ -90,8 +90,8 @@ fn summary(survey: Survey, outcome: Outcome) -> Text {
   text.add("Skipped by their bounds: {trucks_in_groups(survey, skipped)}{highest}\n")
   max_length = thousandths(survey.bridge.max_length).without_trailing_zeros()
   text.add("Longest truck allowed for: {max_length} m\n")
-  if survey.plan is some(plan) {
-    named = plan.courses.map((number, course) => "{number} {course.name}")
+  if survey.plan.is_named {
+    named = survey.plan.courses.map((number, course) => "{number} {course.name}")
     text.add("Lanes: {named.join(", ")}\n")
   }
 
@@ -139,7 +139,7 @@ fn warnings(survey: Survey, unassessed: Unassessed, crossing: Crossing) -> List<
 
   // Unless the lanes are told apart, trucks in one place may simply be side by side.
   claim result.has(overlap_warning)
-    == (survey.plan is not none and overlaps.share_a_point(crossing.loads, crossing.moment))
+    == (survey.plan.is_named and overlaps.share_a_point(crossing.loads, crossing.moment))
 
   times = times_to_join(survey, crossing)
 
@@ -149,7 +149,7 @@ fn warnings(survey: Survey, unassessed: Unassessed, crossing: Crossing) -> List<
   is_all_read = survey.window.has(times.first) and survey.window.has(times.last)
   if not is_all_read or unassessed.unusable.overlaps(times) { found.push(outside_warning) }
 
-  if survey.plan is not none and overlaps.has_overlap(crossing.loads, crossing.moment) {
+  if survey.plan.is_named and overlaps.has_overlap(crossing.loads, crossing.moment) {
     found.push(overlap_warning)
   }
 
@@ -166,7 +166,7 @@ fn times_to_join(survey: Survey, crossing: Crossing) -> Period {
 
   slowest = crossing.loads.map(load => load.truck.speed).min() else return crossing.period
   distance = survey.bridge.road.length + survey.bridge.max_length
-  on_bridge = survey.plan?.on_bridge() else [trucks.only_lane]
+  on_bridge = survey.plan.on_bridge()
   prove every lane: LaneNumber {
     if screening.is_on_bridge(survey.plan, lane) { on_bridge.has(lane) }
   }

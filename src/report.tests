@@ -11,7 +11,7 @@ fn survey() -> Survey {
     window: Period { first: morning - 2h, last: morning + 2h - 1us },
     faults: [],
     screened: Screened { sound: [], faulty_count: 1_200, off_count: 0, unusable: [] },
-    plan: none,
+    plan: lanes.one_lane(),
     scales: none,
   }
 }
@@ -184,7 +184,7 @@ test "each crossing is printed with its own warnings, and may have both" {
 // Each lane on the bridge has the simple span's line, which is from 0 to 20 m.
 fn with_scales(meters: Int, named: Str) -> Survey {
   plan = Plan.read(named) else panic("it's a plan")
-  line = simple_span().lane(trucks.only_lane).line
+  line = simple_span().lane(lanes.only_lane).line
   road = plan.road(Map<LaneNumber, Line>.of(plan.on_bridge(), lane => (lane, line))) catch e {
     panic("{e}")
   }

@@ -189,13 +189,6 @@ pub fn Road.new(crossing: Map<LaneNumber, Lane>) -> Road {
   Road { lanes, start, length: end - start }
 }
 
-// Returns a road on which every truck goes up the same line.
-pub fn one_lane(line: Line) -> Road {
-  claim if succeeds { result.lane(trucks.only_lane) == Lane(line, :up) }
-
-  Road(Map.of_pairs([(trucks.only_lane, Lane(line, :up))]))
-}
-
 pub fn Road.end(self) -> Int { @start + @length }
 pub fn Road.lane(self, number: LaneNumber) -> read Lane { @lanes[number] }
 

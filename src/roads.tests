@@ -32,7 +32,7 @@ test "a lane's values may all be 0, unless every lane's are" {
   road = two_way(level, [(0, 0), (5_000, -1)])
   expect road.lane(1).line.peak == 0 and road.lane(2).line.peak == 1 and road.length == 5_000
 
-  _ = one_lane(line_of(level)) catch e {
+  _ = Road(Map.of_pairs([(LaneNumber(0), Lane(line_of(level), :up))])) catch e {
     expect "{e}".contains("every value is 0")
     return
   }

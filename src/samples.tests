@@ -1,5 +1,6 @@
 // Bridges and trucks that several modules' tests use.
 import ./influence { Line, Point }
+import ./lanes { only_lane }
 import ./periods { Period }
 import ./roads { Lane, Road }
 import ./scales { Scales }
@@ -19,7 +20,7 @@ pub fn line_of(points: [(Int, Int)]) -> Line {
 
 // Returns a road of one lane, whose line has these points.
 pub fn road_of(points: [(Int, Int)]) -> Road {
-  roads.one_lane(line_of(points)) catch e { panic("{e}") }
+  Road(Map.of_pairs([(only_lane, Lane(line_of(points), :up))])) catch e { panic("{e}") }
 }
 
 // Lane 1 goes up the first of these lines, and lane 2 goes down the second.
@@ -45,7 +46,7 @@ pub fn vehicle(
   after: Duration,
   axles: [(Int, Int)],
   speed: Int = 72_000,
-  lane: Int = trucks.only_lane,
+  lane: Int = only_lane,
   lead: Duration = 0s,
 ) -> Vehicle {
   (arrival, total) = (morning + after, axles.sum(axle => axle.1))

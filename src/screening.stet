@@ -7,8 +7,7 @@ import ./units { LaneNumber, Speed, Weight }
 
 // A truck as the station reports it. Faulty scales may report anything, so the speed and weight are
 // none unless they're numbers, and are only checked once the record is known to be sound. `lane` is
-// only read if there's a plan of the lanes, and is none unless it's a number that a plan could
-// name.
+// none unless it's a number that a plan could name.
 pub data Record { id: Int, time: Moment, speed_kmh: F64?, weight_kg: F64?, lane: LaneNumber? }
 
 // `sound` is in order of arrival. It has trucks from outside the dates too, but the counts are only
@@ -24,36 +23,35 @@ spec fn is_faulty(faults: [Period], moment: Moment) -> Bool {
   any fault in faults { fault.first <= moment <= fault.last }
 }
 
-spec fn is_off(plan: Plan?, record: Record) -> Bool {
-  plan is some(named) and record.lane is some(number) and named.courses.get(number) is some(:off)
+spec fn is_off(plan: Plan, record: Record) -> Bool {
+  record.lane is some(number) and plan.courses.get(number) is some(:off)
 }
 
-// The lane goes up or down the bridge. With no plan, there's just one.
-pub spec fn is_on_bridge(plan: Plan?, number: LaneNumber) -> Bool {
-  named = plan else return number == trucks.only_lane
-  named.courses.get(number) is some(:up | :down)
+// The lane goes up or down the bridge.
+pub spec fn is_on_bridge(plan: Plan, number: LaneNumber) -> Bool {
+  plan.courses.get(number) is some(:up | :down)
 }
 
 // The truck has the record's id, time and lane, its speed in meters an hour and its weight. It
 // gets to the bridge from the scales.
-pub spec fn describes(plan: Plan?, scales: Scales?, record: Record, truck: Truck) -> Bool {
+pub spec fn describes(plan: Plan, scales: Scales?, record: Record, truck: Truck) -> Bool {
   truck.id == record.id
     and truck.time == record.time
     and truck.arrival == arrival_after(record.time, approach_of(scales, truck.lane), truck.speed)
     and is_on_bridge(plan, truck.lane)
-    and (plan is none or record.lane == truck.lane)
+    and record.lane == truck.lane
     and (record.speed_kmh is some(kmh) and units.scaled(kmh, 1e3) == Int(truck.speed))
     and (record.weight_kg is some(kg) and units.weight_of(kg) == truck.weight)
 }
 
-spec fn is_usable(plan: Plan?, record: Record) -> Bool {
-  (plan is none or (record.lane is some(number) and is_on_bridge(plan, number)))
+spec fn is_usable(plan: Plan, record: Record) -> Bool {
+  (record.lane is some(number) and is_on_bridge(plan, number))
     and speed_of(record.speed_kmh) is not none
     and weight_of(record.weight_kg) is not none
 }
 
 // The record can't be used, and neither a fault nor a lane off the bridge accounts for that.
-spec fn is_spoiled(faults: [Period], plan: Plan?, record: Record) -> Bool {
+spec fn is_spoiled(faults: [Period], plan: Plan, record: Record) -> Bool {
   not is_faulty(faults, record.time) and not is_off(plan, record) and not is_usable(plan, record)
 }
 
@@ -62,7 +60,7 @@ pub fn screen(
   take records: List<Record>,
   faults: [Period],
   dates: Period,
-  plan: Plan?,
+  plan: Plan,
   scales: Scales?,
 ) -> Screened {
   claim if succeeds { trucks.in_order(result.sound) }
@@ -174,7 +172,7 @@ pub fn screen(
       continue
     }
 
-    if plan is some(named) and record.lane is some(number) and named.is_off(number) {
+    if record.lane is some(number) and plan.is_off(number) {
       if dates.has(record.time) { off_count += 1 }
       continue
     }
@@ -194,7 +192,7 @@ pub fn screen(
   Screened { sound, faulty_count, off_count, unusable }
 }
 
-fn Record.truck(self, plan: Plan?, scales: Scales?) -> Truck {
+fn Record.truck(self, plan: Plan, scales: Scales?) -> Truck {
   claim succeeds == is_usable(plan, self)
   claim if succeeds {
     every truck: Truck { describes(plan, scales, self, truck) == (truck == result) }
@@ -208,9 +206,8 @@ fn Record.truck(self, plan: Plan?, scales: Scales?) -> Truck {
 }
 
 // Returns none unless the lane crosses the bridge.
-fn lane_of(recorded: LaneNumber?, plan: Plan?) -> LaneNumber? {
-  named = plan else return trucks.only_lane
-  if (try named.courses.get(try recorded)) is :off { none } else { recorded }
+fn lane_of(recorded: LaneNumber?, plan: Plan) -> LaneNumber? {
+  if (try plan.courses.get(try recorded)) is :off { none } else { recorded }
 }
 
 fn speed_of(kmh: F64?) -> Speed? { Speed.of(try units.scaled(try kmh, 1e3)) }

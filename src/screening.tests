@@ -6,7 +6,7 @@ fn record(second: Int) -> Record {
     time: Moment.from_seconds(second),
     speed_kmh: 80.5,
     weight_kg: 40_000.0,
-    lane: none,
+    lane: lanes.only_lane,
   }
 }
 
@@ -16,13 +16,13 @@ fn fault(first: Int, last: Int) -> Period {
 
 // As in a run with neither --lanes nor --scales-at.
 fn screen_one_lane(records: [Record], faults: [Period], dates: Period) -> Screened {
-  screen(records, faults, dates, none, none)
+  screen(records, faults, dates, lanes.one_lane(), none)
 }
 
 test "a sound record becomes a truck" {
   time = Moment.from_seconds(7)
   expect screen_one_lane([record(7)], [], any_time).sound
-    == [Truck { id: 7, time, arrival: time, speed: 80_500, weight: 40_000, lane: trucks.only_lane }]
+    == [Truck { id: 7, time, arrival: time, speed: 80_500, weight: 40_000, lane: lanes.only_lane }]
 }
 
 test "faults include both of their ends, and may be nested or out of order" {
@@ -63,11 +63,9 @@ test "outside the dates, an unusable record is left out, and a faulty one isn't 
 
 fn plan() -> Plan { Plan.read("1:up,2:down,3:off") else panic("it's a plan") }
 
-test "a truck keeps its lane if there's a plan, and is in the only lane if there's none" {
+test "a truck keeps its lane" {
   sent = [Record { ..record(1), lane: 2 }, Record { ..record(2), lane: 1 }]
   expect screen(sent, [], any_time, plan(), none).sound.map(truck => Int(truck.lane)) == [2, 1]
-  expect screen_one_lane(sent, [], any_time).sound
-    == screen_one_lane([record(1), record(2)], [], any_time).sound
 }
 
 test "the first rule that fits a record applies: a fault, an unusable lane, then an off lane" {

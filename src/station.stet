@@ -3,6 +3,7 @@ import error
 import json { Json }
 import tasks
 import web
+import ./lanes { only_lane }
 import ./periods { Period }
 import ./screening { Record }
 import ./service
@@ -25,7 +26,8 @@ data SentWithLane is Json {
 }
 
 // Returns each record in the window once. Nothing is grouped until all of them are here, so it
-// doesn't matter where the pages break, or whether they overlap or are out of order.
+// doesn't matter where the pages break, or whether they overlap or are out of order. Unless the
+// lanes are read, every record is in the only lane.
 pub fn records(api: web.Client, window: Period, with_lanes: Bool) -> List<Record> {
   claim if succeeds {
     service.each_item(window: window) returned _ and web.Client.get_json never failed
@@ -39,6 +41,10 @@ pub fn records(api: web.Client, window: Period, with_lanes: Bool) -> List<Record
     every j in 0..result.size {
       every i in 0..j { result[i].id != result[j].id }
     }
+  }
+
+  claim if succeeds and not with_lanes {
+    every record in result { record.lane == only_lane }
   }
 
   var known = Known {}
@@ -69,7 +75,7 @@ fn Known.add(edit self, sent: Sent, lane: Str?) {
     time: sent.time,
     speed_kmh: number_in(sent.speed_kmh),
     weight_kg: number_in(sent.weight_kg),
-    lane: lane_number(lane),
+    lane: if lane is some(spelling) { lane_number(spelling) } else { only_lane },
   }
 
   var odd = List<Text>()
@@ -93,7 +99,7 @@ fn spelling_of(value: json.RawJson?) -> Text {
   json.normalize(value?.text() else "null") catch _ { panic("a RawJson is valid JSON") }
 }
 
-fn lane_number(spelling: Str?) -> LaneNumber? { LaneNumber.of(try (try spelling).to_int()) }
+fn lane_number(spelling: Str) -> LaneNumber? { LaneNumber.of(try spelling.to_int()) }
 
 // Returns none unless the value is a number that fits a float.
 fn number_in(value: json.RawJson?) -> F64? { (try value).text().to_float() }

@@ -106,9 +106,9 @@ test "two records of one truck are refused if their lanes differ, usable or not"
   }
 }
 
-test "without a plan of the lanes, it doesn't matter what a record's lane holds" {
+test "without --lanes, a record is in the only lane, whatever its own holds" {
   choices = odd_lanes() + ["1", `1, "lane": 2`]
-  expect lane_from(choices.map(lane => lane[..]), with_lanes: false) is none
+  expect lane_from(choices.map(lane => lane[..]), with_lanes: false) == only_lane
 }
 
 // Sends truck 1 once for each of these values of `field`, where "" leaves the field out.

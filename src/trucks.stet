@@ -5,9 +5,6 @@ import ./units { Distance, LaneNumber, Length, Speed, Weight }
 // A speed of 1 m an hour covers a millimeter in this many microseconds.
 pub const micros_per_mm = 3_600_000
 
-// Unless the lanes are told apart, every truck is taken to be in this one.
-pub const only_lane: LaneNumber = 0
-
 pub data Truck {
   id: Int,
   time: Moment,     // as it was recorded, which is what the dates and the faults go by
