@@ -82,6 +82,12 @@ pub fn Timetable.overlaps(self, other: Period) -> Bool {
   next.first <= other.last
 }
 
+pub fn Timetable.covers(self, moment: Moment) -> Bool {
+  claim result == @has(moment)
+
+  @overlaps(Period { first: moment, last: moment })
+}
+
 // The items of a list at `from..to`.
 pub data Run { from: Size, to: Size } where from < to
 

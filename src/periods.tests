@@ -31,4 +31,5 @@ test "a timetable finds an overlap, though its periods are nested, repeated or o
 ) {
   (given, other) = (ends.map(between), between(asked))
   expect Timetable(given).overlaps(other) == given.any(period => period.overlaps(other))
+  expect Timetable(given).covers(other.first) == given.any(period => period.has(other.first))
 }

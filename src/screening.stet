@@ -1,6 +1,6 @@
 // Sets aside the records from faulty periods and from lanes off the bridge, and checks the rest.
 import ./lanes { Plan }
-import ./periods { Period }
+import ./periods { Period, Timetable }
 import ./scales { Scales, approach_of, arrival_after }
 import ./trucks { Truck }
 import ./units { LaneNumber, Speed, Weight }
@@ -125,58 +125,35 @@ pub fn screen(
     }
   }
 
+  // The first of these three rules that fits a record applies.
+  faulty = Timetable(faults)
+  faulty_count = set_aside(edit records, dates, record => faulty.covers(record.time))
+  off_count =
+    set_aside(edit records, dates, record => record.lane is some(lane) and plan.is_off(lane))
+  (sound, unusable) = to_trucks(records, dates, plan, scales)
+
+  Screened { sound, faulty_count, off_count, unusable }
+}
+
+// Removes the records that fit the rule, and returns how many of them were inside the dates.
+fn set_aside(edit records: List<Record>, dates: Period, fits: fn(Record) -> Bool) -> Int {
+  inside_count = records.count(record => dates.has(record.time))
+  records.retain(record => not fits(record))
+  inside_count - records.count(record => dates.has(record.time))
+}
+
+// Returns the usable records as trucks, in order of arrival, and the times of the others. It fails
+// with the earliest of those others that's inside the dates.
+fn to_trucks(
+  take records: List<Record>,
+  dates: Period,
+  plan: Plan,
+  scales: Scales?,
+) -> (List<Truck>, List<Moment>) {
   records.sort_by(record => (record.time, record.id))
-  by_start = faults.sorted_by(fault => fault.first)
 
   var sound = List<Truck>(), unusable = List<Moment>()
-  var faulty_count = 0, off_count = 0, ended = 0
-  for at, record in records {
-    invariant every i in 0..ended { at > 0 and by_start[i].last < records[at - 1].time }
-    invariant every truck in sound {
-      at > 0 and truck.time <= records[at - 1].time and not is_faulty(faults, truck.time)
-    }
-
-    invariant scales is not none
-      or (trucks.in_order(sound) and every truck in sound { truck.arrival == truck.time })
-
-    invariant every i in 0..at {
-      if dates.has(records[i].time) { not is_spoiled(faults, plan, records[i]) }
-    }
-
-    invariant faulty_count
-      == records[..at].count(done => dates.has(done.time) and is_faulty(faults, done.time))
-    invariant off_count == records[..at].count(
-      done => dates.has(done.time) and not is_faulty(faults, done.time) and is_off(plan, done)
-    )
-    invariant sound.count(truck => dates.has(truck.time)) + faulty_count + off_count
-      == records[..at].count(done => dates.has(done.time))
-    invariant every moment: Moment {
-      unusable.has(moment) == any i in 0..at {
-        records[i].time == moment and is_spoiled(faults, plan, records[i])
-      }
-    }
-
-    invariant every truck: Truck {
-      sound.count(other => other == truck) == records[..at].count(
-        done => not is_faulty(faults, done.time) and describes(plan, scales, done, truck)
-      )
-    }
-
-    // If any fault has this record, then so does the first to start of those that haven't ended.
-    while ended < by_start.size and by_start[ended].last < record.time { ended += 1 }
-
-    is_in_fault = ended < by_start.size and by_start[ended].first <= record.time
-    prove is_in_fault == is_faulty(faults, record.time)  // The other faults needn't be looked at.
-    if is_in_fault {
-      if dates.has(record.time) { faulty_count += 1 }
-      continue
-    }
-
-    if record.lane is some(number) and plan.is_off(number) {
-      if dates.has(record.time) { off_count += 1 }
-      continue
-    }
-
+  for record in records {
     truck = record.truck(plan, scales) catch problem {
       if dates.has(record.time) { fail problem }
       unusable.push(record.time)
@@ -189,7 +166,7 @@ pub fn screen(
   // Trucks needn't get to the bridge in the order that they pass the scales.
   if scales is not none { sound.sort_by(truck => (truck.arrival, truck.id)) }
 
-  Screened { sound, faulty_count, off_count, unusable }
+  (sound, unusable)
 }
 
 fn Record.truck(self, plan: Plan, scales: Scales?) -> Truck {

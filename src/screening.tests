@@ -90,6 +90,16 @@ test "the first rule that fits a record applies: a fault, an unusable lane, then
   }
 }
 
+test "of several unusable records, the earliest is reported, and then the lowest id" {
+  odd = [(1, 5), (4, 3), (2, 3)].map(((id, second)) => Record {
+    ..record(second),
+    id,
+    speed_kmh: none,
+  })
+
+  expect screen_one_lane(odd, [], any_time) fails :bad_speed(2)
+}
+
 // They're 100 m before a bridge of 30 m.
 fn far_scales() -> Scales {
   rows: List<(Int, Int)> = [(0, 0), (30_000, 1)]
