@@ -49,49 +49,62 @@ pub fn records(api: web.Client, window: Period, with_lanes: Bool) -> List<Record
 
   var known = Known {}
   if with_lanes {
-    service.each_item<SentWithLane>(api, "trucks", window, sent => {
-      SentWithLane { id, time, speed_kmh, weight_kg, lane } = sent
-      known.add(Sent { id, time, speed_kmh, weight_kg }, spelling_of(lane))
-    })
+    service.each_item<SentWithLane>(api, "trucks", window, sent => known.add(sent.entry()))
   } else {
-    service.each_item<Sent>(api, "trucks", window, sent => known.add(sent, none))
+    service.each_item<Sent>(api, "trucks", window, sent => known.add(sent.entry()))
   }
 
   // The faults are only known for the window, so a record from outside it can't be trusted.
-  var by_id = take known.by_id
-  by_id.retain((_, record) => window.has(record.time))
-  by_id.values()
+  known.by_id.filter_map((_, entry) => if window.has(entry.time) { entry.record() } else { none })
 }
 
-// The records that have come so far. A Record has none for any value that it can't hold, so `odd`
-// has their spellings, to tell one from another.
-type Known { by_id: Map<Int, Record> = Map(), odd: Map<Int, List<Text>> = Map() }
-  claim every id, record in @by_id { record.id == id }
-
-// `lane` is its spelling, if the lanes are read.
-fn Known.add(edit self, sent: Sent, lane: Str?) {
-  record = Record {
-    id: sent.id,
-    time: sent.time,
-    speed_kmh: number_in(sent.speed_kmh),
-    weight_kg: number_in(sent.weight_kg),
-    lane: if lane is some(spelling) { lane_number(spelling) } else { only_lane },
-  }
-
-  var odd = List<Text>()
-  if record.speed_kmh is none { odd.push(spelling_of(sent.speed_kmh)) }
-  if record.weight_kg is none { odd.push(spelling_of(sent.weight_kg)) }
-  if record.lane is none and lane is some(spelling) { odd.push(spelling) }
-
-  keep(edit @by_id, record.id, record)
-  if not odd.is_empty() { keep(edit @odd, record.id, odd) }
-}
+// The entries that have come so far.
+type Known { by_id: Map<Int, Entry> = Map() }
+  claim every id, entry in @by_id { entry.id == id }
 
 // What's sent for a truck may come again, but may not change.
-fn keep<T: Equal + Copy + Owned>(edit by_id: Map<Int, T>, id: Int, sent: T) {
-  if by_id.get_or_insert(id, sent) != sent {
-    fail error.other("it has two different records of truck {id}")
+fn Known.add(edit self, entry: Entry) {
+  if @by_id.get_or_insert(entry.id, entry) != entry {
+    fail error.other("it has two different records of truck {entry.id}")
   }
+}
+
+// All that's read of a record. Two records with one id are different just if their entries are.
+data Entry {
+  id: Int,
+  time: Moment,
+  speed_kmh: Reading<F64>,
+  weight_kg: Reading<F64>,
+  lane: Reading<LaneNumber>,
+}
+
+// Junk keeps its spelling, since `"ERR"` differs from null. It's boxed so that the millions of
+// entries that have none stay small.
+type Reading<T> = number(T) | junk(Box<Text>)
+
+fn Sent.entry(self) -> Entry {
+  (speed_kmh, weight_kg) = (read_float(@speed_kmh), read_float(@weight_kg))
+  Entry { id: @id, time: @time, speed_kmh, weight_kg, lane: :number(only_lane) }
+}
+
+fn SentWithLane.entry(self) -> Entry {
+  (speed_kmh, weight_kg) = (read_float(@speed_kmh), read_float(@weight_kg))
+  Entry { id: @id, time: @time, speed_kmh, weight_kg, lane: read_lane(@lane) }
+}
+
+// Anything but a number that fits a float is junk.
+fn read_float(value: json.RawJson?) -> Reading<F64> {
+  :number(value?.text().to_float() else return :junk(Box.of(spelling_of(value))))
+}
+
+// Anything but exactly a whole number from 0 to 99 is junk.
+fn read_lane(value: json.RawJson?) -> Reading<LaneNumber> {
+  spelling = spelling_of(value)
+  if spelling.to_int() is some(whole) and LaneNumber.of(whole) is some(lane) {
+    return :number(lane)
+  }
+
+  :junk(Box.of(spelling))
 }
 
 // Equal values get one spelling, so 2.0 is 2. A missing value is the same as null.
@@ -99,10 +112,19 @@ fn spelling_of(value: json.RawJson?) -> Text {
   json.normalize(value?.text() else "null") catch _ { panic("a RawJson is valid JSON") }
 }
 
-fn lane_number(spelling: Str) -> LaneNumber? { LaneNumber.of(try spelling.to_int()) }
+fn Entry.record(self) -> Record {
+  Record {
+    id: @id,
+    time: @time,
+    speed_kmh: @speed_kmh.value(),
+    weight_kg: @weight_kg.value(),
+    lane: @lane.value(),
+  }
+}
 
-// Returns none unless the value is a number that fits a float.
-fn number_in(value: json.RawJson?) -> F64? { (try value).text().to_float() }
+fn Reading.value<T: Copy>(self) -> T? {
+  if self is :number(value) { value } else { none }
+}
 
 // `spacing_m` is from the axle in front.
 data ReportedAxle { spacing_m: F64, weight_kg: F64 }

@@ -167,6 +167,19 @@ test "two records of one truck are refused if their speeds or weights differ, us
   }
 }
 
+test "two records of one truck are refused if the same junk is in different fields" {
+  items = [`"speed_kmh": "ERR"`, `"weight_kg": "ERR"`].map(
+    member => "\{{member}, \"id\": 1, \"time\": \"{day.first}\"\}"
+  )
+  var http = web.FakeHttp {
+    replies: [web.reply(200, json.object().raw_list("items", items).finish())],
+  }
+
+  with Http = edit http {
+    expect records(api(), day, each(true, false)) fails error.Error { .. }
+  }
+}
+
 test "records from outside the window are left out" {
   expect ids_from([[(1, -1), (2, 0), (3, 23), (4, 24)]]) == [2, 3]
 }
