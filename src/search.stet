@@ -135,7 +135,7 @@ pub fn run<E>(
   claim if succeeds { ask never failed and assess never failed }
 
   var queue = groups_in(dates, bridge, traffic)
-  queue.sort_by(group => -group.bound)
+  queue.sort_with((one, other) => one.bound > other.bound)
   prove are_all_groups(queue, bridge, traffic, dates)
 
   var worst = Shortlist(room), assessed = 0

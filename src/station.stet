@@ -63,9 +63,10 @@ type Known { by_id: Map<Int, Entry> = Map() }
   claim every id, entry in @by_id { entry.id == id }
 
 // What's sent for a truck may come again, but may not change.
-fn Known.add(edit self, entry: Entry) {
-  if @by_id.get_or_insert(entry.id, entry) != entry {
-    fail error.other("it has two different records of truck {entry.id}")
+fn Known.add(edit self, take entry: Entry) {
+  id = entry.id
+  if @by_id.put(id, entry) is some(earlier) and earlier != @by_id[id] {
+    fail error.other("it has two different records of truck {id}")
   }
 }
 
