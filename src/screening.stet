@@ -127,19 +127,55 @@ pub fn screen(
 
   // The first of these three rules that fits a record applies.
   faulty = Timetable(faults)
+  prove every moment: Moment { faulty.has(moment) == is_faulty(faults, moment) }
   faulty_count = set_aside(edit records, dates, record => faulty.covers(record.time))
+  spec not_faulty = records
   off_count =
     set_aside(edit records, dates, record => record.lane is some(lane) and plan.is_off(lane))
+  spec left = records
+  prove every truck: Truck {
+    left.count(record => describes(plan, scales, record, truck))
+      == not_faulty.count(record => describes(plan, scales, record, truck))
+  }
+
   (sound, unusable) = to_trucks(records, dates, plan, scales)
+  prove every truck in sound {
+    any record in left { describes(plan, scales, record, truck) }
+  } by {
+    prove sound.count(other => other == truck) > 0
+  }
 
   Screened { sound, faulty_count, off_count, unusable }
 }
 
 // Removes the records that fit the rule, and returns how many of them were inside the dates.
-fn set_aside(edit records: List<Record>, dates: Period, fits: fn(Record) -> Bool) -> Int {
+fn set_aside(edit records: List<Record>, dates: Period, fits: pure fn(Record) -> Bool) -> Int {
+  claim identical(records, (old records).filter(record => not fits(record)))
+  claim result == (old records).count(record => dates.has(record.time) and fits(record))
+  claim result + records.count(record => dates.has(record.time))
+    == (old records).count(record => dates.has(record.time))
+
   inside_count = records.count(record => dates.has(record.time))
   records.retain(record => not fits(record))
   inside_count - records.count(record => dates.has(record.time))
+}
+
+// Each usable record is one of the trucks, and each of the others has its time in `unusable`.
+spec fn are_made_from(
+  records: [Record],
+  sound: [Truck],
+  unusable: [Moment],
+  plan: Plan,
+  scales: Scales?,
+) -> Bool {
+  (every truck: Truck {
+    sound.count(other => other == truck)
+      == records.count(record => describes(plan, scales, record, truck))
+  })
+    and every moment: Moment {
+      unusable.has(moment)
+        == any record in records { record.time == moment and not is_usable(plan, record) }
+    }
 }
 
 // Returns the usable records as trucks, in order of arrival, and the times of the others. It fails
@@ -150,10 +186,30 @@ fn to_trucks(
   plan: Plan,
   scales: Scales?,
 ) -> (List<Truck>, List<Moment>) {
+  claim succeeds
+    == every record in old records { is_usable(plan, record) or not dates.has(record.time) }
+  claim if succeeds { trucks.in_order(result.0) }
+  claim if succeeds { are_made_from(old records, result.0, result.1, plan, scales) }
+  claim if succeeds {
+    result.0.count(truck => dates.has(truck.time))
+      == (old records).count(record => dates.has(record.time))
+  }
+
   records.sort_by(record => (record.time, record.id))
 
   var sound = List<Truck>(), unusable = List<Moment>()
-  for record in records {
+  for at, record in records {
+    invariant every i in 0..at {
+      is_usable(plan, records[i]) or not dates.has(records[i].time)
+    }
+
+    invariant are_made_from(records[..at], sound, unusable, plan, scales)
+    invariant sound.count(truck => dates.has(truck.time))
+      == records[..at].count(done => dates.has(done.time))
+    invariant scales is not none
+      or (trucks.in_order(sound)
+        and every truck in sound { at > 0 and truck.arrival <= records[at - 1].time })
+
     truck = record.truck(plan, scales) catch problem {
       if dates.has(record.time) { fail problem }
       unusable.push(record.time)

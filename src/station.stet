@@ -51,7 +51,11 @@ pub fn records(api: web.Client, window: Period, with_lanes: Bool) -> List<Record
   if with_lanes {
     service.each_item<SentWithLane>(api, "trucks", window, sent => known.add(sent.entry()))
   } else {
-    service.each_item<Sent>(api, "trucks", window, sent => known.add(sent.entry()))
+    service.each_item<Sent>(api, "trucks", window, sent => {
+      invariant every _, entry in known.by_id { entry.lane == :number(only_lane) }
+
+      known.add(sent.entry())
+    })
   }
 
   // The faults are only known for the window, so a record from outside it can't be trusted.

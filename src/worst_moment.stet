@@ -32,6 +32,14 @@ pub fn find(road: Road, vehicles: [Vehicle], stays: [Period]) -> Moment {
   var worst = Worst { moment: stays[0].first, severity: 0 }
   worst.search(road, vehicles, periods.span(stays))
   proof effects.no_total_when_off(road, vehicles, worst.moment)
+
+  // Outside the period that was searched, the bridge is empty.
+  prove every moment: Moment {
+    periods.span(stays).has(moment) or size_at(road, vehicles, moment) == 0
+  } by {
+    effects.no_total_when_off(road, vehicles, moment)
+  }
+
   worst.moment
 }
 
