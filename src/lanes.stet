@@ -82,7 +82,8 @@ pub spec fn Plan.is_followed(self, road: Road, lines: Map<LaneNumber, Line>) -> 
   every number, course in @courses {
     lane = road.lane(number)
     course is :off
-      or (lines.get(number) == lane.line and (lane.direction is :up) == (course is :up))
+      or (lines.get(number) is some(line)
+        and lane == Lane(line, if course is :up { :up } else { :down }))
   }
 }
 
@@ -94,9 +95,9 @@ pub fn Plan.road(self, lines: Map<LaneNumber, Line>) -> Road {
     invariant every done, its_course in @courses {
       _rest.has(done)
         or its_course is :off
-        or (crossing.get(done) is some(lane)
-          and lines.get(done) == lane.line
-          and its_course.direction == lane.direction)
+        or (lines.get(done) is some(line)
+          and its_course.direction is some(direction)
+          and crossing.get(done) == Lane(line, direction))
     }
 
     direction = course.direction else continue

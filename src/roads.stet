@@ -55,6 +55,9 @@ pub spec fn place(line: Line, direction: Direction, distance: Int) -> Int {
 pub fn Lane.new(take line: Line, direction: Direction) -> Lane {
   claim result.line == old line and result.direction == direction
 
+  // Its climbs always fit, so a claim can make a Lane without assuming that this returns.
+  claim never panics
+
   marks = match direction {
     :up => line.points.map(point => Mark {
       distance: point.position - line.start(),
@@ -68,10 +71,14 @@ pub fn Lane.new(take line: Line, direction: Direction) -> Lane {
 }
 
 fn climbs_to(marks: [Mark]) -> List<Climb> {
+  proved require every i in 1..marks.size { marks[i - 1].distance < marks[i].distance }
   claim are_climbs(result, marks)
 
   var climbs = List<Climb>(), climb: Climb = 0, before: Ordinate = 0
-  for mark in marks {
+  for at, mark in marks {
+    // The marks are at least 1 mm apart, and no rise is more than the range of an Ordinate.
+    invariant climb <= if at == 0 { 0 } else { (marks[at - 1].distance + 1) * 2_000_000_000 }
+
     climb += max(mark.ordinate - before, 0)
     climbs.push(climb)
     before = mark.ordinate
