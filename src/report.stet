@@ -167,17 +167,10 @@ fn times_to_join(survey: Survey, crossing: Crossing) -> Period {
   slowest = crossing.loads.map(load => load.truck.speed).min() else return crossing.period
   distance = survey.bridge.road.length + survey.bridge.max_length
   on_bridge = survey.plan.on_bridge()
-  prove every lane: LaneNumber {
-    if screening.is_on_bridge(survey.plan, lane) { on_bridge.has(lane) }
-  }
-
-  prove every load in crossing.loads { slowest <= load.truck.speed }
-
   approaches = on_bridge.map(lane => approach_of(survey.scales, lane))
   times = periods.span(
     approaches.map(approach => scales.times_to_be_on(crossing.period, approach, distance, slowest))
   )
-  prove times.contains(crossing.period)
   prove every lane in on_bridge {
     every time: Moment {
       if scales.can_be_on(

@@ -125,24 +125,28 @@ pub fn screen(
     }
   }
 
-  // The first of these three rules that fits a record applies.
+  // A record from a faulty period is set aside first, whatever it holds.
   faulty = Timetable(faults)
   prove every moment: Moment { faulty.has(moment) == is_faulty(faults, moment) }
   faulty_count = set_aside(edit records, dates, record => faulty.covers(record.time))
   spec not_faulty = records
+
+  // Then so is one from a lane off the bridge.
   off_count =
     set_aside(edit records, dates, record => record.lane is some(lane) and plan.is_off(lane))
   spec left = records
+
+  // Only the rest have to be usable.
+  (sound, unusable) = to_trucks(records, dates, plan, scales)
+
+  // Each truck is from a record that was left, and none from an off lane could have made one.
+  prove every truck in sound {
+    any record in left { describes(plan, scales, record, truck) }
+  }
+
   prove every truck: Truck {
     left.count(record => describes(plan, scales, record, truck))
       == not_faulty.count(record => describes(plan, scales, record, truck))
-  }
-
-  (sound, unusable) = to_trucks(records, dates, plan, scales)
-  prove every truck in sound {
-    any record in left { describes(plan, scales, record, truck) }
-  } by {
-    prove sound.count(other => other == truck) > 0
   }
 
   Screened { sound, faulty_count, off_count, unusable }

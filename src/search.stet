@@ -136,10 +136,13 @@ pub fn run<E>(
 
   var queue = groups_in(dates, bridge, traffic)
   queue.sort_with((one, other) => one.bound > other.bound)
+
+  // Sorting loses no group.
   prove are_all_groups(queue, bridge, traffic, dates)
 
   var worst = Shortlist(room), assessed = 0
   while assessed < queue.size and worst.can_be_reached(queue[assessed].bound) {
+    // Each group so far was fetched once, and could still reach the list, and no other was fetched.
     invariant 0 <= assessed <= queue.size and worst.room == room and ask.calls.size == assessed
     invariant assessed == 0 or not worst.is_beyond(queue[assessed - 1].bound)
     invariant every ask(asked, _) returned _ {
@@ -169,6 +172,7 @@ pub fn run<E>(
       }
     }
 
+    // No crossing is worse than its group's bound.
     prove every crossing in found { crossing.severity <= group.bound }
     for at, crossing in found {
       invariant worst.offered == earlier + found[..at]
