@@ -1,22 +1,26 @@
 # Heaviest Real Crossings
-Rolls the trucks that a roadside weighing station recorded across a bridge's influence line, and
-lists the crossings that bent the beam most, with the axle positions that did it.
+This command tells a bridge engineer which real trucks have bent a beam the most. You give it the
+beam's influence line, which is a table of how much a load at each position bends the beam, and the
+dates that you care about. It gets the trucks from a roadside weighing station, leaves out those that
+were weighed while the scales were faulty, and rolls the rest across the bridge. Then it lists the
+worst crossings, with the position of each axle at the worst moment.
 
-Trucks that may have shared the bridge make a *group*. A group's *bound* is the most that the trucks
-which can be on at once would do, each with all its weight at its own lane's peak, whatever that
-peak's sign. Axles are fetched from the highest bound down, until no bound can reach the list. A
-*crossing* lasts from an empty bridge until it's empty again.
+A *crossing* lasts from when a truck comes onto an empty bridge until the bridge is empty again. So
+trucks that were on the bridge together count together.
 
-## Running it
-Build it with `stet build`. This tries it on a day of made-up two-way traffic:
+## Trying it
+You need Stet to build it, and Python 3 for the demo, which stands in for the station with made-up
+traffic. Run these commands from the top of the project. They find the worst crossing of one day, on
+a span of 30 m with a lane in each direction.
 
+    stet build
     python3 demo/servers.py 8040 &
     sleep 2
     export STATION_URL=http://127.0.0.1:8040/station FAULTS_URL=http://127.0.0.1:8040/log
     tmp/main demo/midspan.csv --lanes 1:up,2:down,3:off --from 2026-03-04 --before 2026-03-05 --top 1
     kill $!
 
-It prints:
+The program prints this report:
 
     From 2026-03-04T00:00:00.000Z to 2026-03-05T00:00:00.000Z
     Sound trucks recorded: 2026-03-04T00:00:21.628Z to 2026-03-04T23:59:39.576Z
@@ -42,63 +46,139 @@ It prints:
         8390     1  81.7     5   6,722   8.100  133.5
         8390     1  81.7     6   6,722   6.800  112.1
 
-- **The influence line** is CSV with the columns `position_m`, which rises, and `knm_per_kn`. It's
-  straight between its rows, and 0 outside them. Without `--lanes`, every truck goes up that line.
-- **`--lanes`** names each of the station's lanes once, by a number from 0 to 99, as `up`, `down` or
-  `off`. Each `up` or `down` lane then has a column of its own, such as `lane_2`, in place of
-  `knm_per_kn`. Those lanes share the bridge, and their effects add with their signs. A truck in an
-  `off` lane doesn't cross this bridge, and is only counted. A record in any other lane, or in none,
-  is unusable, and stops the run if it's inside the dates and in no faulty period.
-- **Two trucks can seem to overlap in one lane,** if the scales are distant or one truck is recorded
-  under two ids. With `--lanes`, a crossing has a warning if two trucks in its table of axles are in
-  one lane, and touch or overlap at the listed moment. A truck reaches from its first axle to its
-  last, on the bridge or off it. The crossing keeps its effect and its place. There's no such
-  warning without `--lanes`, for trucks that are only very close, for an overlap at another moment,
-  or for a truck that isn't in the table because none of its axles is on the bridge.
-- **`--scales-at`** says where the scales are, in meters, measured as `position_m` is. So
-  `--scales-at -100` is 100 m before a line that starts at 0. It takes up to three decimal places,
-  from 1,000 m before the line's first position to 1,000 m after its last. At its recorded time, a
-  truck's front axle is there, in every lane and both directions. It keeps its recorded speed all the
-  way, so one that's rolling away from the bridge has already crossed it. **The further away the
-  scales are, the more the list relies on trucks keeping their speed.** Over 1,000 m, a truck that
-  averages 1 km/h less than its recorded 80 km/h is 12.5 m from where the list has it.
-- **Without `--scales-at`, each direction's time is taken where it comes onto the bridge.** At its
-  recorded time, an `up` truck's front axle reaches the line's first position, and a `down` truck's
-  reaches the last. Each rolls toward the other end at its recorded speed. With the option or
-  without, a crossing's time is its worst moment, and `at m` is the line's own position.
-- **`--from` and `--before`** take a date in UTC or an RFC 3339 time. **`--top`** is 10 by default.
-  A crossing can be listed if one of its sound trucks has its recorded time inside those dates,
-  wherever the scales are. It's assessed whole, with a note of how many trucks came from outside, so
-  its worst moment may be outside the dates, and it can be on two neighboring runs' lists. The
-  heading only counts the records inside the dates, and the groups that have a truck there.
-- **`Sound trucks recorded`** has the earliest and latest recorded times of the sound trucks inside
-  the dates, assessed or skipped, or `none`. Compare it with the dates above it, since a station may
-  have records for only part of them. A gap between those times isn't shown.
-- **One extra hour** of trucks and faults is read on each side of the dates, and no more. A crossing
-  with a truck from beyond that is cut short, and may be missed. If it's listed, it has a warning,
-  unless that truck was slower than the listed ones. A record in the extra hours with no usable
-  lane, speed or weight is left out, with the same warning. A run made within an hour after
-  `--before` sees only what's recorded so far, and doesn't warn of that.
-- **`--max-length`** is the furthest, in meters, that any truck's last axle is from its first, and
-  is 50 by default. A lower one means fewer fetches. The list relies on it: a longer truck that's
-  never fetched can't be checked, and can hide a crossing.
-- **Faulty periods** are read once, after the trucks, so one that's logged later waits for the next
-  run. Sound trucks beside a faulty record are ranked by themselves, with a warning. That record's
-  speed isn't trusted, so a truck that's slower than the listed ones may give no warning. Faults go
-  by the time at the scales. A record's truck may have been in any lane, and faster by any amount,
-  so the further away the scales are, the more crossings near a fault have the warning.
+### Reading the report
+The worst crossing of the day bent the beam by 1,856.9 kN·m, just after 21:57:22 UTC, when trucks
+8389 and 8390 met on the bridge. Each crossing is listed once, at its worst moment. Its table has a
+row for each axle that was on the bridge then, counting from the front of each truck. `at m` is the
+axle's position on your line, and `kN·m` is what that axle added, so the last column adds up to the
+crossing's effect.
 
-It exits with 1 if a server fails or sends what can't be right, 2 for a mistake in the options,
-settings or line, and 3 if the output can't be written. With 1 or 2, nothing is listed. A closed
-pipe ends it quietly with 141.
+The heading accounts for every record inside the dates. Of the 2,919 here, none was from a faulty
+period, and 283 were in a lane that doesn't cross the bridge. The rest are the *sound* trucks.
 
-A made-up year of 3 million trucks in the demo's lanes took about half a minute and 1.3 GB, with
-servers on the same machine, and fetched the axles of 6% of them. A week of 100,000 on 1,000 m, with
-a row every meter, took about 10 s. Listing every crossing of a million trucks took under two
-minutes. Most of each was spent waiting for the servers. A line's rows cost more where many moments
-are nearly the worst, as under identical trucks at exact intervals.
+The station gives a truck's axles in a call of their own, so the program asks for as few as it can.
+It puts trucks that may have shared the bridge in a *group*. A group's *bound* is the most that those
+of its trucks which can be on at once would do, each with all its weight at the peak of its own
+lane's line, whatever that peak's sign. Axles are fetched from the highest bound down, until no bound
+can reach the list. Here 172 trucks were assessed by their axles. The other 2,464 were skipped,
+because none of their groups could have done more than 1,854.1 kN·m.
+
+`Sound trucks recorded` has the earliest and the latest recorded time of the sound trucks inside the
+dates, or `none`. Compare it with the dates above it, since a station may have records for only part
+of them.
+
+A crossing may have these lines above its table. None of them changes its effect or its place.
+
+| The line | What it means |
+|-|-|
+| `Warning: a truck from a faulty period…` | A truck that was weighed by faulty scales could have joined the crossing. Only the sound trucks were counted, so the real effect may have been worse. |
+| `Warning: a truck from outside these dates…` | An unusable record from the extra hour on each side of the dates, or a truck from beyond those hours, could have joined it. |
+| `Warning: two trucks overlap in one lane…` | Two trucks in its table touch or overlap at the listed moment, so it may not have happened. That can come from distant scales, or from one truck that was recorded under two ids. |
+| `Note: 1 of its trucks came from outside these dates.` | The crossing was assessed whole, with trucks that were recorded before or after the dates. |
+
+## Running it on your bridge
+Set `STATION_URL` to the weighing station's server, and `FAULTS_URL` to the server that knows when
+its scales were faulty. [The servers](#the-servers) says what they have to send. Then run:
+
+    tmp/main LINE --from TIME --before TIME
+
+**Write the influence line** as a CSV file, and give its name as `LINE`. It needs the columns
+`position_m`, which has to rise from row to row, and `knm_per_kn`. The line is taken to be straight
+between its rows, and 0 outside them. This one is for the middle of a simple span of 30 m:
+
+    position_m,knm_per_kn
+    0,0
+    15,7.5
+    30,0
+
+**Choose the dates** with `--from` and `--before`, each of which takes a date in UTC or an RFC 3339
+time. A crossing can be listed if one of its sound trucks was recorded inside those dates. The
+program also reads one extra hour on each side, to find the trucks that joined such a crossing. So a
+crossing's worst moment may be outside the dates, and it can be on two neighboring runs' lists. The
+heading only counts the records inside the dates, and the groups that have a truck there.
+
+That's enough for a first run. It lists ten crossings, and takes every truck to come onto the bridge
+at the line's first position at its recorded time, and to keep its recorded speed. Four more options
+change that.
+
+**`--top`** sets how many crossings to list.
+
+**`--lanes`** gives each lane its own direction and line. Name each of the station's lanes once, by
+its number from 0 to 99, as in `--lanes 1:up,2:down,3:off`. An `up` truck comes on at the line's
+first position, and a `down` truck comes on at its last. Each of those lanes needs a column of its
+own, such as `lane_2`, in place of `knm_per_kn`. They share the bridge, and their effects add with
+their signs. A truck in an `off` lane doesn't cross this bridge, so it's only counted.
+
+**`--scales-at`** says where the scales are, if trucks aren't timed as they come onto the bridge. It's
+in meters, measured as `position_m` is, so `--scales-at -100` is 100 m before a line that starts
+at 0. It takes up to three decimal places, from 1,000 m before the line's first position to 1,000 m
+after its last. Each truck's front axle is there at its recorded time, in every lane and both
+directions, so a truck that's rolling away from the bridge has already crossed it. The dates, the
+faulty periods and the heading still go by the recorded time.
+
+**`--max-length`** is the furthest, in meters, that any truck's last axle is from its first. It's 50
+by default, and a lower one means fewer fetches.
+
+### When a run fails
+The program exits with 1 if a server fails or sends what can't be right, and with 2 if there's a
+mistake in the options, the two URLs or the line. In both cases it says why, and lists nothing. It
+exits with 3 if the output can't be written, and a closed pipe ends it quietly with 141.
+
+A record is *unusable* if its speed or its weight isn't a usable number, as with null, 0, `"ERR"`,
+`"72"` or `1e999`. With `--lanes`, it's also unusable if it isn't in one of the lanes that you named.
+Such a record stops the run if it's inside the dates, in no faulty period and in no `off` lane. In
+the extra hours it's left out. Two different records with one id always stop the run. So does a
+fetched truck that's longer than `--max-length`, or whose axles don't add up exactly to its weight.
+
+## Limits
+Read these before you rely on a list.
+
+**What the list shows**
+- Crossings are ranked by the size of their effect, whatever its sign. So a line with both signs may
+  never show its worst effect of one sign.
+- A crawling truck, or a long bridge that's busy, keeps the bridge from emptying. That makes one
+  entry of many trucks, and only its worst moment is shown.
+- A line that has lost its last rows is taken as a shorter bridge. A jump in the line needs two rows
+  that are 1 mm apart.
+- The further away the scales are, the more the list relies on trucks keeping their speed. Over
+  1,000 m, a truck that averages 1 km/h less than its recorded 80 km/h is 12.5 m from where the list
+  has it.
+- A truck that's longer than `--max-length` can hide a crossing, since one that's never fetched
+  can't be checked.
+
+**The records**
+- A fetched axle of 0 kg stops the run, and no option leaves a record out.
+- A record that's timed outside the dates and their extra hours, as after a clock is reset, is
+  ignored without notice. A gap between the first and the last sound truck isn't shown either.
+- A crossing with a truck from beyond the extra hours is cut short, and may be missed.
+- A run that's made within an hour after `--before` sees only what's recorded so far, and doesn't
+  warn of that.
+- The faulty periods are read once, after the trucks, so one that's logged later waits for the next
+  run.
+
+**The warnings**
+- The first two warnings allow for a truck in any lane that's as slow as the slowest in the table,
+  or faster by any amount. So a slower truck may give no warning, and the further away the scales
+  are, the more crossings near a fault have one.
+- The warning of an overlap needs `--lanes`. It takes a truck to reach from its first axle to its
+  last, on the bridge or off it. It isn't given for trucks that are only very close, for an overlap
+  at another moment, or for a truck that isn't in the table because none of its axles is on the
+  bridge.
+
+**How long it takes**
+- Groups are fetched in turn, so a month of traffic took nearly four minutes with servers that were
+  50 ms away. Nothing slows the calls for a server that has a quota, and a server that sends endless
+  new cursors never lets the run end.
+- With servers on the same machine, a made-up year of 3 million trucks in the demo's lanes took about
+  a minute and 420 MB, and fetched the axles of 6% of them. A week of 100,000 trucks on 1,000 m, with
+  a row every meter, took about 10 s. Listing every crossing of a million trucks took under two
+  minutes. Most of each was spent waiting for the servers.
+- A line's rows cost more where many moments are nearly the worst, as under identical trucks at exact
+  intervals.
 
 ## The servers
+The program makes these three calls.
+
 | Call | Reply |
 |-|-|
 | `GET $STATION_URL/trucks?from=…&to=…` | `{"items": [{"id": 7, "time": "2026-03-02T08:00:00.120Z", "lane": 2, "speed_kmh": 80.5, "weight_kg": 17000}], "next": "…"}` |
@@ -111,19 +191,18 @@ its weight. `lane` is only read with `--lanes`. The faults cover every lane, and
 that touch the times asked for. One that's still going on has a `to` of null, and one with no `to`
 is refused.
 
-A record's speed or weight may be any JSON value. One that isn't a usable number, such as null,
-`"ERR"`, `"72"` or `1e999`, only stops the run inside the dates, in no faulty period and no `off`
-lane. Two different records with one id always stop it.
+A record's speed or weight may be any JSON value, since faulty scales may report anything.
 
 ## What's proved
-These hold with `--lanes` and `--scales-at`, and without. They have three limits:
+Stet's compiler proves the rules below for every input, with `--lanes` and `--scales-at` and without.
+The proofs have three limits:
 - They suppose that each truck keeps its recorded speed, is no longer than `--max-length`, and has
-  axles that add up to its weight.
+  axles that add up to its weight. The last two are checked for each truck that's fetched, and can't
+  be checked for the others.
 - They start once the options, the line and the servers' replies have been read, and stop before the
   report is laid out. Reading and printing are only tested.
-- The list and the groups only take account of *sound* trucks. A faulty or unusable record, or a
-  truck from outside the window, can make a real crossing worse than it's listed, or keep it off the
-  list.
+- The list and the groups only take account of sound trucks. A faulty or unusable record, or a truck
+  from outside the window, can make a real crossing worse than it's listed, or keep it off the list.
 
 The *window* is the dates and their extra hours, in recorded time. A *sound* truck is a usable record
 from the window, in no faulty period, whose lane crosses the bridge. *Worse* means a larger effect,
@@ -187,30 +266,43 @@ rows 1 mm apart, adds nothing to it.
 - No report is printed unless both servers' pages were read up to one with no `next`, and every
   call for a page or for axles worked, if only on a retry.
 
-## What's checked as it runs
-That a fetched truck is no longer than `--max-length`, and that its axles add up to its weight. A
-truck that's never fetched can't be checked.
-
 ## What's only tested
-- Reading the line's CSV, the options and the servers' JSON, and rounding their numbers. That
-  includes finding each lane's column and each record's lane, the range of `--scales-at`, and that a
-  fault with a `to` of null lasts to the end of the window.
-- That a speed or weight of any JSON value is read, and counts as null if it isn't a number.
-- That every record and fault on every page is kept, wherever the pages break, that two different
-  records with one id are refused, and that each truck gets the reply that was meant for it.
-- That a lone truck's worst moment needs no margin, against a model that tries every millimeter,
-  on up to 14 axles and 400 rows. Other models try every microsecond or millisecond of several trucks.
-- That the earliest of a crossing's equally bad moments is given, that each axle on the bridge is
-  shown once, and that the other two warnings aren't given needlessly.
-- The definitions that the claims share with the code: how far a speed takes a truck, and how long
-  it stays on the bridge.
-- That moving the dates leaves a crossing's trucks, effect and moment as they are, against a model
-  that finds the crossings without the dates.
-- That the whole report is the same without the trucks in `off` lanes, apart from its counts.
-- That a line with many rows gives the very moment that trying every axle at every row would.
-- That many rows take little more time than a few, and that a long list takes time in step with its
-  trucks. The largest such run is slow/long_list.py, which is run by hand.
-- Putting the window into the servers' URLs.
-- Retries, time limits, exit codes, and that good data gives a report at all.
-- The report's units, rounding and layout, its counts of trucks and groups, its notes, and that it
+These are tried on chosen and drawn cases, and aren't proved.
+
+**Reading**
+- The line's CSV, the options and the servers' JSON are read and rounded correctly. That includes
+  finding each lane's column and each record's lane, the range of `--scales-at`, and that a fault
+  with a `to` of null lasts to the end of the window.
+- A speed or weight of any JSON value is read. One that isn't a number is as unusable as null.
+- Every record and fault on every page is kept, wherever the pages break. Two different records with
+  one id are refused, and each truck gets the reply that was meant for it.
+- The window is put into the servers' URLs.
+- Retries, time limits and exit codes work as they should, and good data gives a report at all.
+
+**The crossings**
+- A lone truck's worst moment needs no margin. It's compared with a model that tries every
+  millimeter, on up to 14 axles and 400 rows. Other models try every microsecond or millisecond of
+  several trucks.
+- A line with many rows gives the very moment that trying every axle at every row would, and the
+  earliest of a crossing's equally bad moments is given.
+- The claims share two definitions with the code, so those are tested: how far a speed takes a truck,
+  and how long it stays on the bridge.
+- Moving the dates leaves a crossing's trucks, effect and moment as they are. It's compared with a
+  model that finds the crossings without the dates.
+
+**The report**
+- Its units, rounding, layout and notes are right, and so are its counts of trucks and groups. It
   prints the heading's two times, and every crossing, axle and warning.
+- Each axle on the bridge is shown once, and the first two warnings aren't given needlessly.
+- The whole report is the same without the trucks in `off` lanes, apart from its counts.
+
+**Speed**
+- Many rows take little more time than a few, and a long list takes time in step with its trucks.
+
+## Working on it
+Start at `run` in src/main.stet, which calls each step in turn. NOTES.md has the rules that must
+always hold. Each module's tests are beside it, and those of whole runs are in src/end_to_end/, where
+they share the servers in fakes.tests. The scripts in test/ run the built program.
+
+Run `stet prove --thorough` and `stet test --thorough --scripts` before you hand in a change. The
+largest test, slow/long_list.py, takes a few minutes, so it's run by hand.
